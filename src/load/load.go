@@ -1,0 +1,116 @@
+// Package load parses and type-checks one file of a package.
+package load
+
+import (
+	"errors"
+	"go/ast"
+	"go/build"
+	"go/importer"
+	"go/parser"
+	"go/scanner"
+	"go/token"
+	"go/types"
+	"os"
+	"path/filepath"
+	"slices"
+	"strings"
+	"sync"
+)
+
+// Source is a file's name and what it holds.
+type Source struct{ Name, Text string }
+
+// File is a file that has passed the type checker.
+type File struct {
+	Syntax         *ast.File
+	Lines          *token.File
+	Package        *types.Package
+	Info           *types.Info
+	MissingImports []string
+}
+
+// Check returns the first of the sources, or else all that's wrong with any of them.
+func Check(sources []Source) (*File, []string) {
+	fset := token.NewFileSet()
+	var files []*ast.File
+	var problems []string
+	for _, source := range sources {
+		file, err := parser.ParseFile(fset, source.Name, source.Text, parser.ParseComments|parser.SkipObjectResolution)
+		problems = append(problems, Problems(err)...)
+		files = append(files, file)
+	}
+	if problems != nil {
+		return nil, problems
+	}
+
+	imports := &standardImporter{}
+	config := types.Config{
+		Importer:    imports,
+		FakeImportC: true,
+		Error: func(err error) {
+			if !strings.HasPrefix(err.(types.Error).Msg, "could not import ") {
+				problems = append(problems, err.Error())
+			}
+		},
+	}
+	info := &types.Info{
+		Types: map[ast.Expr]types.TypeAndValue{},
+		Defs:  map[*ast.Ident]types.Object{},
+		Uses:  map[*ast.Ident]types.Object{},
+	}
+	pkg, _ := config.Check(files[0].Name.Name, fset, files, info) // config.Error gets every error.
+	if problems != nil {
+		return nil, problems
+	}
+	return &File{files[0], fset.File(files[0].Pos()), pkg, info, imports.missing}, nil
+}
+
+// Problems returns a line for each problem in an error from the parser.
+func Problems(err error) []string {
+	if err == nil {
+		return nil
+	}
+	var list scanner.ErrorList
+	if !errors.As(err, &list) {
+		return []string{err.Error()}
+	}
+	var lines []string
+	for _, problem := range list {
+		lines = append(lines, problem.Error())
+	}
+	return lines
+}
+
+// standardImporter loads Go's standard library from its source, and lists what it couldn't load.
+// The sandbox has no go command to find other modules with.
+type standardImporter struct{ missing []string }
+
+var (
+	libraryLock sync.Mutex
+	library     = newLibrary() // This keeps each package that it has loaded.
+)
+
+func newLibrary() types.Importer {
+	build.Default.CgoEnabled = false
+	if build.Default.GOROOT == "" {
+		if found, _ := filepath.Glob("/usr/*/go/src/builtin"); found != nil {
+			build.Default.GOROOT = filepath.Dir(filepath.Dir(found[len(found)-1]))
+		}
+	}
+	return importer.ForCompiler(token.NewFileSet(), "source", nil)
+}
+
+func (s *standardImporter) Import(path string) (*types.Package, error) {
+	libraryLock.Lock()
+	defer libraryLock.Unlock()
+
+	_, err := os.Stat(filepath.Join(build.Default.GOROOT, "src", path))
+	var pkg *types.Package
+	if err == nil {
+		pkg, err = library.Import(path)
+	}
+	if err != nil && !slices.Contains(s.missing, path) {
+		s.missing = append(s.missing, path)
+	}
+	return pkg, err
+}
