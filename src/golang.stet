@@ -1,4 +1,5 @@
 // Go's own parser, type checker and formatter. golang.go answers the port.
+import ./syntax { File }
 
 pub data SourceFile { name: Text, text: Text }
 
@@ -6,6 +7,7 @@ pub data SourceFile { name: Text, text: Text }
 pub data InvalidGo { problems: List<Text> }
 
 pub data Parsed {
+  file: File,
   missing_imports: List<Text>,  // These couldn't be loaded, so their uses weren't checked.
 }
 

@@ -1,0 +1,60 @@
+import ./samples { file_with }
+import ./syntax { Code, Exit, Logic, Statement }
+
+fn statements_of(body: Str) -> List<Statement> { file_with(body).functions[0].body.statements }
+
+fn code_of(statement: Statement) -> Code {
+  :action(code) = statement.kind else panic("it's a simple statement")
+  code
+}
+
+fn sketch(logic: Logic) -> Text {
+  match logic {
+    :test(test) => "[{test.code.text} | {test.opposite}]"
+    :negation(inner) => "not {sketch(inner)}"
+    :both(left, right) => "({sketch(left)} and {sketch(right)})"
+    :either(left, right) => "({sketch(left)} or {sketch(right)})"
+  }
+}
+
+fn read_condition(text: Str) -> Text {
+  statements = statements_of("if {text} \{}")
+  :branch(branch) = statements[0].kind else panic("it's an if")
+  sketch(branch.condition.logic)
+}
+
+test "a condition is split into its tests" {
+  expect read_condition("a && !(b || c)") == "([a | !a] and not ([b | !b] or [c | !c]))"
+  expect read_condition("i >= n") == "not [i < n | i >= n]"
+  expect read_condition("x != y") == "not [x == y | x != y]"
+}
+
+test "a comparison of floats isn't reversed, because of NaN" {
+  expect read_condition("x >= y") == "[x >= y | !(x >= y)]"
+  expect read_condition("1 < x") == "[1 < x | !(1 < x)]"
+}
+
+test "a break belongs to the nearest switch or loop, or to the one that it names" {
+  statements = statements_of(`L: for { switch { case a: break; continue; break L } }`)
+  outer = statements[1]
+  inner = outer.arms[0].statements[0]
+  expect inner.arms[0].statements.map(statement => statement.kind) == [
+    :exit(Exit { continues: false, owner: inner.id }),
+    :exit(Exit { continues: true, owner: outer.id }),
+    :exit(Exit { continues: false, owner: outer.id, has_label: true }),
+  ]
+}
+
+test "names are resolved, even inside a function literal" {
+  statements = statements_of(`p := 1; p, q := func() int { return p + n }(), 2; do(q)`)
+  p = code_of(statements[0]).names.declares[0]
+  second = code_of(statements[1])
+  expect second.names.reuses == [p] and second.names.declares.map(name => name.text) == ["q"]
+  expect second.names.uses.map(name => name.text) == ["p", "int", "p", "n"]
+  expect second.tokens == "p , q := func ( ) int \0 ( ) , 2" and second.bodies == [1]
+}
+
+test "only the built-in panic stops a function" {
+  expect statements_of(`panic(1)`)[0].kind is :stop(_)
+  expect statements_of(`panic := do; panic(1)`)[1].kind is :action(_)
+}

@@ -1,0 +1,74 @@
+// The control flow of a Go function, as a tree. All that isn't control flow stays source text.
+
+// `declared_at` is the offset of a local declaration, and is 0 for a name of the whole package.
+pub data Name { text: Text, declared_at: Size }
+
+// What some code has to do with scopes.
+pub data Names {
+  uses: List<Name> = [],  // This includes what's used inside its function literals.
+  declares: List<Name> = [],
+  reuses: List<Name> = [],  // `:=` only assigns to these, because its block already has them.
+}
+
+// A statement, a test or a header, which is moved and printed whole.
+pub data Code {
+  text: Text,                  // A function's body appears as its index, between two zero bytes.
+  tokens: Text,                // The same, without layout, comments or those indexes.
+  variables: List<Size> = [],  // `declared_at`, for each name in `tokens`.
+  bodies: List<Size> = [],     // The index of each function whose body is left out.
+  names: Names = Names {},
+}
+
+// `i >= n` is read as the negation of `i < n`, so a test has one form however it's spelled.
+pub data Test { code: Code, opposite: Text }
+
+pub type Logic = test(Test) | negation(Logic) | both(Logic, Logic) | either(Logic, Logic)
+
+// `written` is the source text, until the condition is changed.
+pub data Condition { logic: Logic, written: Text? = none }
+
+pub data Goto { label: Text }
+
+// A break or a continue. `owner` is the id of its loop, switch or select.
+pub data Exit { continues: Bool, owner: Size, has_label: Bool = false }
+
+pub data Branch { setup: Code?, condition: Condition }
+pub data Loop { setup: Code? = none, condition: Condition? = none, step: Code? = none }
+pub type ChoiceKind = values | types | select
+pub data Choice { kind: ChoiceKind, header: Code }
+
+pub type Kind =
+  | action(Code)
+  | stop(Code)  // A return or a panic.
+  | label(Text)
+  | goto(Goto)
+  | exit(Exit)
+  | fall_through
+  | branch(Branch)  // This always has two arms, though the second may be empty.
+  | for_loop(Loop)
+  | range_loop(Code)
+  | choice(Choice)  // This has an arm for each case.
+  | block
+
+pub data Statement {
+  kind: Kind,
+  arms: List<Arm> = [],
+  id: Size = 0,  // Its offset in the source, or 0 if it's new.
+  line: Size = 0,
+  name: Text? = none,  // The label that it had.
+}
+
+// The statements between two braces, or of one case.
+pub data Arm {
+  statements: List<Statement> = [],
+  values: List<Code> = [],  // What a case matches. The default case has none.
+}
+
+pub data Function {
+  name: Text,  // For a literal, this is the name of the function that it's in.
+  text: Text,  // The body and its braces, as in a Code.
+  body: Arm,
+}
+
+// `code` is the whole file, without the bodies of its functions.
+pub data File { code: Code, functions: List<Function> }
