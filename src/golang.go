@@ -32,7 +32,7 @@ func Read(file SourceFile, others []SourceFile) (Parsed, error) {
 	}
 
 	r := &reader{Index: excerpt.New(checked, file.Text)}
-	tree := File{Code: r.code(excerpt.Span{From: checked.Syntax.FileStart, To: checked.Syntax.FileEnd})}
+	tree := File{Code: r.codeWithComments(excerpt.Span{From: checked.Syntax.FileStart, To: checked.Syntax.FileEnd})}
 	for _, function := range r.Functions {
 		r.results = function.Type.Results
 		tree.Functions = append(tree.Functions, Function{
@@ -58,25 +58,72 @@ type owner struct {
 	isLoop bool
 }
 
-func (r *reader) block(block *ast.BlockStmt) Arm { return r.arm(block.List) }
+func (r *reader) block(block *ast.BlockStmt) Arm { return r.arm(block.List, excerpt.Of(block)) }
 
-func (r *reader) arm(list []ast.Stmt) Arm {
+// arm reads the statements, and gives them the comments in the rest of the span.
+func (r *reader) arm(list []ast.Stmt, span excerpt.Span) Arm {
 	var arm Arm
+
+	// commentsUpTo returns those that the last statement doesn't take.
+	commentsUpTo := func(to token.Pos) []string {
+		gap := excerpt.Span{From: span.From, To: to}
+		comments := r.Comments(gap)
+		for len(arm.Statements) > 0 && len(comments) > 0 && r.Line(comments[0].From) == r.Line(gap.From) {
+			last := &arm.Statements[len(arm.Statements)-1]
+			if len(last.Arms) > 0 && last.Line == r.Line(gap.From) {
+				last.Above = append(last.Above, comments[0].Text) // It's about all of a one-line if.
+			} else {
+				last.Beside = append(last.Beside, comments[0].Text)
+			}
+			gap.From, comments = comments[0].To, comments[1:]
+		}
+		return r.Above(comments, gap)
+	}
+	add := func(node ast.Stmt, name *string, end token.Pos) {
+		statement := r.statement(node, name)
+		statement.Above = append(commentsUpTo(node.Pos()), statement.Above...)
+		arm.Statements = append(arm.Statements, statement)
+		span.From = end
+	}
+
 	for _, node := range list {
 		var name *string
 		for label, ok := node.(*ast.LabeledStmt); ok; label, ok = node.(*ast.LabeledStmt) {
-			arm.Statements = append(arm.Statements, r.statement(label, nil))
+			add(label, nil, label.Label.End())
 			node, name = label.Stmt, &label.Label.Name
 		}
 		if _, isEmpty := node.(*ast.EmptyStmt); !isEmpty {
-			arm.Statements = append(arm.Statements, r.statement(node, name))
+			add(node, name, node.End())
 		}
 	}
+	arm.Closing = commentsUpTo(span.To)
 	return arm
 }
 
+// header returns the part of a statement whose comments have no place in it, and so go above it.
+func header(node ast.Stmt) excerpt.Span {
+	span := excerpt.Span{From: node.Pos(), To: node.Pos()}
+	switch n := node.(type) {
+	case *ast.BranchStmt:
+		span.To = n.End()
+	case *ast.IfStmt:
+		span.To = n.Body.Lbrace
+	case *ast.ForStmt:
+		span.To = n.Body.Lbrace
+	case *ast.RangeStmt:
+		span.To = n.Body.Lbrace
+	case *ast.SwitchStmt:
+		span.To = n.Body.Lbrace
+	case *ast.TypeSwitchStmt:
+		span.To = n.Body.Lbrace
+	case *ast.SelectStmt:
+		span.To = n.Body.Lbrace
+	}
+	return span
+}
+
 func (r *reader) statement(node ast.Stmt, name *string) Statement {
-	s := Statement{ID: r.Lines.Offset(node.Pos()), Line: r.Line(node.Pos()), Name: name}
+	s := Statement{ID: r.Lines.Offset(node.Pos()), Line: r.Line(node.Pos()), Name: name, Above: r.Texts(header(node))}
 	outer := r.owners
 	defer func() { r.owners = outer }()
 	switch node.(type) {
@@ -86,7 +133,6 @@ func (r *reader) statement(node ast.Stmt, name *string) Statement {
 		r.owners = append(r.owners, owner{s.ID, name, false})
 	}
 
-	header := func(body *ast.BlockStmt) Code { return r.code(excerpt.Span{From: node.Pos(), To: body.Lbrace}) }
 	switch n := node.(type) {
 	case *ast.LabeledStmt:
 		s.Kind = KindLabel{n.Label.Name}
@@ -103,17 +149,18 @@ func (r *reader) statement(node ast.Stmt, name *string) Statement {
 		s.Kind = KindForLoop{Loop{Setup: r.optionalCode(n.Init), Condition: r.condition(n.Cond), Step: r.optionalCode(n.Post)}}
 		s.Arms = []Arm{r.block(n.Body)}
 	case *ast.RangeStmt:
-		s.Kind, s.Arms = KindRangeLoop{header(n.Body)}, []Arm{r.block(n.Body)}
+		s.Kind, s.Arms = KindRangeLoop{r.code(header(n))}, []Arm{r.block(n.Body)}
 	case *ast.SwitchStmt:
-		s.Kind, s.Arms = KindChoice{Choice{Kind: ChoiceKindValues, Header: header(n.Body)}}, r.cases(n.Body)
+		r.choice(&s, ChoiceKindValues, n, n.Body)
 	case *ast.TypeSwitchStmt:
-		s.Kind, s.Arms = KindChoice{Choice{Kind: ChoiceKindTypes, Header: header(n.Body)}}, r.cases(n.Body)
+		r.choice(&s, ChoiceKindTypes, n, n.Body)
 	case *ast.SelectStmt:
-		s.Kind, s.Arms = KindChoice{Choice{Kind: ChoiceKindSelect, Header: header(n.Body)}}, r.cases(n.Body)
+		r.choice(&s, ChoiceKindSelect, n, n.Body)
 	default:
-		s.Kind = KindAction{r.code(excerpt.Of(n))}
+		code := r.codeWithComments(excerpt.Of(n))
+		s.Kind = KindAction{code}
 		if r.isPanic(n) {
-			s.Kind = KindStop{r.code(excerpt.Of(n))}
+			s.Kind = KindStop{code}
 		}
 	}
 	return s
@@ -149,7 +196,7 @@ func (r *reader) isPanic(node ast.Stmt) bool {
 
 // returnCode notes that a bare return uses the function's named results.
 func (r *reader) returnCode(node *ast.ReturnStmt) Code {
-	code := r.code(excerpt.Of(node))
+	code := r.codeWithComments(excerpt.Of(node))
 	if node.Results == nil && r.results != nil {
 		for _, field := range r.results.List {
 			for _, name := range field.Names {
@@ -161,38 +208,73 @@ func (r *reader) returnCode(node *ast.ReturnStmt) Code {
 }
 
 func (r *reader) elseArm(node *ast.IfStmt) Arm {
+	span := excerpt.Span{From: node.Body.End(), To: node.End()}
 	switch other := node.Else.(type) {
 	case *ast.BlockStmt:
-		return r.block(other)
+		return r.arm(other.List, span)
 	case *ast.IfStmt:
-		return r.arm([]ast.Stmt{other})
+		return r.arm([]ast.Stmt{other}, span)
 	}
 	return Arm{}
 }
 
-func (r *reader) cases(block *ast.BlockStmt) []Arm {
-	var arms []Arm
-	for _, clause := range block.List {
-		var arm Arm
-		switch c := clause.(type) {
-		case *ast.CaseClause:
-			arm = r.arm(c.Body)
-			for _, value := range c.List {
-				arm.Values = append(arm.Values, r.code(excerpt.Of(value)))
-			}
-		case *ast.CommClause:
-			arm = r.arm(c.Body)
-			if c.Comm != nil {
-				arm.Values = []Code{r.code(excerpt.Of(c.Comm))}
-			}
-		}
-		arms = append(arms, arm)
+func (r *reader) choice(s *Statement, kind ChoiceKind, node ast.Stmt, block *ast.BlockStmt) {
+	s.Kind = KindChoice{Choice{Kind: kind, Header: r.code(header(node))}}
+	if len(block.List) == 0 {
+		s.Above = append(s.Above, r.Texts(excerpt.Of(block))...)
 	}
-	return arms
+
+	from := block.Lbrace
+	for i, clause := range block.List {
+		values, colon, body := partsOf(clause)
+		to := block.Rbrace
+		if i+1 < len(block.List) {
+			to = r.headingStart(clause.End(), block.List[i+1].Pos())
+		}
+		arm := r.arm(body, excerpt.Span{From: colon, To: to})
+		arm.Heading = r.Texts(excerpt.Span{From: from, To: colon})
+		for _, value := range values {
+			arm.Values = append(arm.Values, r.code(excerpt.Of(value)))
+		}
+		s.Arms = append(s.Arms, arm)
+		from = to
+	}
+}
+
+func partsOf(clause ast.Stmt) (values []ast.Node, colon token.Pos, body []ast.Stmt) {
+	if c, ok := clause.(*ast.CommClause); ok {
+		if c.Comm != nil {
+			values = []ast.Node{c.Comm}
+		}
+		return values, c.Colon, c.Body
+	}
+	c := clause.(*ast.CaseClause)
+	for _, value := range c.List {
+		values = append(values, value)
+	}
+	return values, c.Colon, c.Body
+}
+
+// headingStart finds the first comment between two cases that isn't indented under the first.
+func (r *reader) headingStart(from, nextCase token.Pos) token.Pos {
+	column := func(at token.Pos) int { return r.Lines.PositionFor(at, false).Column }
+	for _, comment := range r.Comments(excerpt.Span{From: from, To: nextCase}) {
+		if column(comment.From) <= column(nextCase) {
+			return comment.From
+		}
+	}
+	return nextCase
+}
+
+// codeWithComments is for a whole statement, which is never taken apart.
+func (r *reader) codeWithComments(span excerpt.Span) Code {
+	code := r.code(span)
+	code.Text = r.Text(span)
+	return code
 }
 
 func (r *reader) code(span excerpt.Span) Code {
-	code := Code{Text: r.Text(span), Tokens: r.Tokens(span)}
+	code := Code{Text: r.TextWithoutComments(span), Tokens: r.Tokens(span)}
 	for _, body := range r.Bodies(span) {
 		code.Bodies = append(code.Bodies, body.Index)
 	}
@@ -223,7 +305,7 @@ func (r *reader) condition(node ast.Expr) *Condition {
 	if node == nil {
 		return nil
 	}
-	written := r.Text(excerpt.Of(node))
+	written := r.TextWithoutComments(excerpt.Of(node))
 	return &Condition{Logic: r.logic(node), Written: &written}
 }
 
@@ -258,7 +340,7 @@ var oppositeOperators = map[token.Token]token.Token{
 func (r *reader) comparison(node *ast.BinaryExpr, test Test) Logic {
 	left, right := excerpt.Of(node.X), excerpt.Of(node.Y)
 	spell := func(operator token.Token) string {
-		return protect(node, fmt.Sprint(r.Text(left), " ", operator, " ", r.Text(right)))
+		return protect(node, fmt.Sprint(r.TextWithoutComments(left), " ", operator, " ", r.TextWithoutComments(right)))
 	}
 
 	// With a NaN, a < b and a >= b are both false, so neither is the other's opposite.

@@ -55,13 +55,17 @@ pub data Statement {
   arms: List<Arm> = [],
   id: Size = 0,  // Its offset in the source, or 0 if it's new.
   line: Size = 0,
-  name: Text? = none,  // The label that it had.
+  name: Text? = none,       // The label that it had.
+  above: List<Text> = [],   // Comments, with "" for a blank line.
+  beside: List<Text> = [],  // The comments at the end of its last line.
 }
 
 // The statements between two braces, or of one case.
 pub data Arm {
   statements: List<Statement> = [],
-  values: List<Code> = [],  // What a case matches. The default case has none.
+  values: List<Code> = [],   // What a case matches. The default case has none.
+  heading: List<Text> = [],  // The comments above a case.
+  closing: List<Text> = [],  // The comments below the last statement.
 }
 
 pub data Function {

@@ -59,11 +59,13 @@ type Index struct {
 	source    string
 	words     []word
 	names     []Name
+	comments  []Comment
 }
 
 func New(file *load.File, source string) *Index {
 	x := &Index{File: file, source: source}
 	x.findWords()
+	x.findComments()
 	for _, declaration := range file.Syntax.Decls {
 		x.findFunctionsAndNames(declaration)
 	}
