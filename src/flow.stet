@@ -1,0 +1,170 @@
+// The graph of which statement can follow which. This is the one place that says what Go's control
+// flow means to the check, so it shares no code with the rewriting.
+import ./syntax { Arm, Choice, Code, Logic, Loop, Statement }
+
+pub data Node {
+  step: Code?,       // What's performed here. A label or a jump performs nothing.
+  next: List<Size>,  // A node for each outcome. A test has true first.
+  statement: Size,   // The id of the statement that it's a part of.
+  line: Size,
+}
+
+pub type Flow { pub readonly nodes: List<Node>, pub readonly entry: Size }
+
+const returned: Size = 0  // The end of a function acts as a bare return.
+const stuck: Size = 1     // A loop that performs nothing, or a select that has nothing to do.
+
+pub fn Flow.of(body: Arm) -> Flow {
+  ends = ["return", "stuck"].map(word => {
+    Node { step: Code { text: word, tokens: word }, next: [], statement: 0, line: 0 }
+  })
+
+  var builder = Builder { nodes: ends }
+  entry = builder.arm(body, returned, none)
+  Flow { nodes: builder.nodes, entry }
+}
+
+// The first node that performs something, from this one on.
+pub fn Flow.landing(self, start: Size) -> Size {
+  var at = start
+  for _ in 0..@nodes.size {
+    if @nodes[at].step is not none { return at }
+    at = @nodes[at].next[0]
+  }
+
+  stuck
+}
+
+// Works from the last statement to the first. Each method is given the node that comes after its
+// code, and returns the node at which that code starts.
+type Builder {
+  nodes: List<Node>,
+  labels: Map<Text, Size> = Map(),
+  break_targets: Map<Size, Size> = Map(),  // These two are by the id of the loop or switch.
+  continue_targets: Map<Size, Size> = Map(),
+}
+
+fn Builder.add(edit self, take step: Code?, take next: List<Size>, statement: Statement) -> Size {
+  @nodes.push(Node { step, next, statement: statement.id, line: statement.line })
+  @nodes.size - 1
+}
+
+fn Builder.perform(edit self, code: Code?, after: Size, statement: Statement) -> Size {
+  if code is none { after } else { @add(code, [after], statement) }
+}
+
+fn Builder.arm(edit self, arm: Arm, after: Size, next_case: Size?) -> Size {
+  var start = after
+  for statement in reverse arm.statements { start = @statement(statement, start, next_case) }
+  start
+}
+
+// A goto may be met before its label, so the label's node is filled in later.
+fn Builder.label(edit self, name: Str, statement: Statement) -> Size {
+  if @labels.get(name) is some(node) { return node }
+  node = @add(none, [], statement)
+  @labels[name] = node
+  node
+}
+
+fn Builder.statement(edit self, statement: Statement, after: Size, next_case: Size?) -> Size {
+  match statement.kind {
+    :action(code) => @add(code, [after], statement)
+    :stop(code) => @add(code, [], statement)
+    :label(name) => {
+      node = @label(name, statement)
+      @nodes[node] = Node {
+        step: none,
+        next: [after],
+        statement: statement.id,
+        line: statement.line,
+      }
+
+      node
+    }
+    :goto(jump) => {
+      target = @label(jump.label, statement)
+      @add(none, [target], statement)
+    }
+    :exit(exit) => {
+      target = (if exit.continues { @continue_targets } else { @break_targets }).get(exit.owner)
+        else panic("an exit is inside its owner")
+      @add(none, [target], statement)
+    }
+    :fall_through => next_case else panic("go/types only allows fallthrough before another case")
+    :branch(branch) => {
+      if_true = @arm(statement.arms[0], after, none)
+      if_false = @arm(statement.arms[1], after, none)
+      first_test = @tests(branch.condition.logic, if_true, if_false, statement)
+      @perform(branch.setup, first_test, statement)
+    }
+    :for_loop(header) => @for_loop(header, statement, after)
+    :range_loop(header) => {
+      top = @add(header, [], statement)
+      body = @loop_body(statement, top, after)
+      @nodes[top].next = [body, after]
+      @add(header, [top], statement)  // Starting a range again differs from going on with it.
+    }
+    :choice(choice) => @choice(choice, statement, after)
+    :block => @arm(statement.arms[0], after, none)
+  }
+}
+
+fn Builder.tests(
+  edit self,
+  logic: Logic,
+  if_true: Size,
+  if_false: Size,
+  statement: Statement,
+) -> Size {
+  match logic {
+    :test(test) => @add(test.code, [if_true, if_false], statement)
+    :negation(inner) => @tests(inner, if_false, if_true, statement)
+    :both(left, right) => {
+      second = @tests(right, if_true, if_false, statement)
+      @tests(left, second, if_false, statement)
+    }
+    :either(left, right) => {
+      second = @tests(right, if_true, if_false, statement)
+      @tests(left, if_true, second, statement)
+    }
+  }
+}
+
+fn Builder.for_loop(edit self, header: Loop, statement: Statement, after: Size) -> Size {
+  top = @add(none, [], statement)
+  step = @perform(header.step, top, statement)
+  var start = @loop_body(statement, step, after)
+  if header.condition is some(condition) {
+    start = @tests(condition.logic, start, after, statement)
+  }
+
+  @nodes[top].next = [start]
+  @perform(header.setup, top, statement)
+}
+
+fn Builder.loop_body(edit self, statement: Statement, again: Size, after: Size) -> Size {
+  @break_targets[statement.id] = after
+  @continue_targets[statement.id] = again
+  @arm(statement.arms[0], again, none)
+}
+
+// Each value of each case is a test, and the default case comes after them all.
+fn Builder.choice(edit self, choice: Choice, statement: Statement, after: Size) -> Size {
+  @break_targets[statement.id] = after
+  var start = if choice.kind is :select { stuck } else { after }
+  var next_case: Size? = none
+  var last_first = List<(Code, Size)>()
+  for arm in reverse statement.arms {
+    body = @arm(arm, after, next_case)
+    next_case = body
+    if arm.values.is_empty() { start = body }
+    for value in reverse arm.values { last_first.push((value, body)) }
+  }
+
+  for (value, body) in last_first {
+    start = @add(Code { ..value, tokens: "case {value.tokens}" }, [body, start], statement)
+  }
+
+  @add(choice.header, [start], statement)
+}
