@@ -33,6 +33,11 @@ func Read(file SourceFile, others []SourceFile) (Parsed, error) {
 
 	r := &reader{Index: excerpt.New(checked, file.Text)}
 	tree := File{Code: r.codeWithComments(excerpt.Span{From: checked.Syntax.FileStart, To: checked.Syntax.FileEnd})}
+	for _, group := range checked.Syntax.Comments {
+		for _, comment := range group.List {
+			tree.Comments = append(tree.Comments, comment.Text)
+		}
+	}
 	for _, function := range r.Functions {
 		r.results = function.Type.Results
 		tree.Functions = append(tree.Functions, Function{

@@ -75,4 +75,24 @@ pub data Function {
 }
 
 // `code` is the whole file, without the bodies of its functions.
-pub data File { code: Code, functions: List<Function> }
+pub data File { code: Code, functions: List<Function>, comments: List<Text> }
+
+// Visits this statement and then all that are inside it, in the order of the source.
+pub fn Statement.visit(self, visitor: fn(Statement)) {
+  visitor(self)
+  for arm in @arms {
+    for statement in arm.statements { statement.visit(visitor) }
+  }
+}
+
+pub fn Arm.visit(self, visitor: fn(Statement)) {
+  for statement in @statements { statement.visit(visitor) }
+}
+
+pub fn Arm.goto_count(self) -> Int {
+  var count = 0
+  @visit(statement => if statement.kind is :goto(_) { count += 1 })
+  count
+}
+
+pub fn File.goto_count(self) -> Int { @functions.sum(function => function.body.goto_count()) }

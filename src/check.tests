@@ -1,0 +1,51 @@
+import ./samples { file_with, source_with }
+
+fn fault_in(before: Str, after: Str) -> Fault? {
+  original = file_with(before)
+  _ = approve(original, source_with(after), []) catch fault { return fault }
+  none
+}
+
+test "a faithful rewrite is approved" {
+  expect fault_in(`if i >= n { goto L }; j++; L:`, `if i < n { j++ }`) is none
+  expect fault_in(`L: p := i; if p < n { goto L }`, `for { p := i; if p >= n { break } }`) is none
+  expect fault_in(
+    `if a { p := 1; do(p) } else { p := 2; do(p) }`,
+    `if !a { p := 2; do(p) } else { p := 1; do(p) }`,
+  ) is none
+}
+
+test "a change of order, or of a test's sense, is refused" {
+  expect fault_in(`i++; j++`, `j++; i++`) == :acts_differently
+  expect fault_in(`if a { goto L }; j++; L:`, `if a { j++ }`) == :acts_differently
+  expect fault_in(`if a && b { j++ }`, `if b && a { j++ }`) == :acts_differently
+  expect fault_in(`if !(x < y) { j++ }`, `if x >= y { j++ }`) == :acts_differently
+}
+
+test "a break that's caught by another statement is refused" {
+  before = `for { switch { case a: goto L }; i++ }; L:`
+  expect fault_in(before, `for { switch { case a: break }; i++ }`) == :acts_differently
+  expect fault_in(before, `L: for { switch { case a: break L }; i++ }`) is none
+}
+
+test "a name that comes to mean another variable is refused" {
+  expect fault_in(`i := 1; do(i); i++`, `{ i := 1; do(i) }; i++`) == :acts_differently
+  expect fault_in(
+    `p := 1; do(p); p, q := 2, 3; do(p, q)`,
+    `p := 1; do(p); { p, q := 2, 3; do(p, q) }`,
+  ) == :acts_differently
+  expect fault_in(`i := 1; do(i); do(func() { i++ })`, `{ i := 1; do(i) }; do(func() { i++ })`)
+    == :acts_differently
+}
+
+test "a change inside a function literal is refused" {
+  expect fault_in(`do(func() { i++; j++ })`, `do(func() { j++; i++ })`) == :acts_differently
+}
+
+test "code that doesn't compile, adds a goto or loses something is refused" {
+  expect fault_in(`i++`, `L: i++`) is some(:invalid_go(_))
+  expect fault_in(`i++`, `i++ }`) is some(:invalid_go(_))
+  expect fault_in(`i++`, `goto L; L: i++`) == :more_gotos
+  expect fault_in(`return; i++`, `return`) == :lost_statement
+  expect fault_in(`i++ // in seconds`, `i++`) == :lost_comment
+}
