@@ -106,7 +106,7 @@ fn Builder.statement(edit self, statement: Statement, after: Size, next_case: Si
       @add(header, [top], statement)  // Starting a range again differs from going on with it.
     }
     :choice(choice) => @choice(choice, statement, after)
-    :block => @arm(statement.arms[0], after, none)
+    :block | :knot => @arm(statement.arms[0], after, none)
   }
 }
 

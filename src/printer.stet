@@ -79,6 +79,7 @@ fn Printer.statement(edit self, statement: Statement, depth: Int) {
     :range_loop(header) => @block(header.text, statement.arms[0], depth)
     :choice(choice) => @cases(choice.header, statement.arms, depth)
     :block => @block("", statement.arms[0], depth)
+    :knot => panic("knots are unwrapped before they're printed")
   }
 }
 

@@ -27,7 +27,8 @@ pub type Logic = test(Test) | negation(Logic) | both(Logic, Logic) | either(Logi
 // `written` is the source text, until the condition is changed.
 pub data Condition { logic: Logic, written: Text? = none }
 
-pub data Goto { label: Text }
+// A pinned goto is in a knot or leads into one, and has to be left alone.
+pub data Goto { label: Text, is_pinned: Bool = false }
 
 // A break or a continue. `owner` is the id of its loop, switch or select.
 pub data Exit { continues: Bool, owner: Size, has_label: Bool = false }
@@ -49,6 +50,8 @@ pub type Kind =
   | range_loop(Code)
   | choice(Choice)  // This has an arm for each case.
   | block
+  // A loop with several entrances. It has no braces, so its labels can be seen from outside.
+  | knot
 
 pub data Statement {
   kind: Kind,
@@ -96,3 +99,33 @@ pub fn Arm.goto_count(self) -> Int {
 }
 
 pub fn File.goto_count(self) -> Int { @functions.sum(function => function.body.goto_count()) }
+
+// The labels that a goto can use to reach this statement from its neighbors.
+pub fn Statement.labels(self) -> List<Text> {
+  match @kind {
+    :label(name) => [name]
+    :knot => @arms[0].statements.flat_map(statement => statement.labels())
+    else => []
+  }
+}
+
+// Removes a run of statements, and returns them.
+pub fn Arm.cut(edit self, from: Int, to: Int) -> List<Statement> {
+  rest = @statements.split_off(to)
+  run = @statements.split_off(from)
+  @statements.append(rest)
+  run
+}
+
+// Replaces a statement with what's in its only arm.
+pub fn Arm.splice(edit self, position: Int) {
+  var statement = @statements.remove(position)
+  @statements.replace_range(position, position, statement.arms[0].statements.take())
+  @add_comments(position, statement.above + statement.beside)
+}
+
+// Puts comments just above a position, which may be the end.
+pub fn Arm.add_comments(edit self, position: Int, comments: [Text]) {
+  edit lines = if position < @statements.size { @statements[position].above } else { @closing }
+  lines.replace_range(0, 0, copy comments)
+}

@@ -1,0 +1,108 @@
+// Finds the loops that have several entrances, and protects them from being rewritten.
+import graph { Graph }
+import ./flow { Flow }
+import ./syntax { Arm, Statement }
+
+pub data Knot {
+  first: Size,  // These are the ids of its first and last statements.
+  last: Size,
+  entrances: List<Size>,  // These are lines.
+}
+
+// A loop with one entrance may hide a knot, so each is searched again without that entrance.
+pub fn find(body: Arm) -> List<Knot> {
+  flow = Flow.of(body)
+  whole = Graph.of_lists(flow.nodes.map(node => node.next.map(next => Int(next))))
+  is_reached = whole.reached([flow.entry])
+  sources = whole.reversed()
+
+  var knots = List<Knot>()
+  var regions: List<List<Size>> = [whole.reachable([flow.entry]).map(node => Size(node))]
+  while regions.pop() is some(region) {
+    for cycle in cycles_in(flow, region) {
+      members = Set.of(cycle)
+      var entrances = List<Size>()
+      for node in cycle {
+        is_entered = node == flow.entry
+          or sources.successors(node).any(source => is_reached[source] and not members.has(source))
+        if is_entered { entrances.push_unique(flow.landing(node)) }
+      }
+
+      if entrances is [only] {
+        // If it isn't a member, the loop is all jumps, and there's nothing inside it.
+        if members.has(only) { regions.push(cycle.filter(node => node != only)) }
+      } else {
+        ids = cycle.map(node => flow.nodes[node].statement).sorted()
+        lines = entrances.map(node => flow.nodes[node].line).sorted()
+        knots.push(Knot { first: ids[0], last: ids[ids.size - 1], entrances: lines })
+      }
+    }
+  }
+
+  knots
+}
+
+// The largest groups of the region's nodes that can all reach each other without leaving it.
+fn cycles_in(flow: Flow, region: [Size]) -> List<List<Size>> {
+  var positions = Map<Size, Int>()
+  for position, node in region { positions[node] = position }
+  inside = Graph.of_lists(
+    region.map(node => flow.nodes[node].next.filter_map(next => positions.get(next)))
+  )
+  groups = inside.strongly_connected_components().to_lists().filter(group => group.size > 1)
+  groups.map(group => group.map(position => region[position]))
+}
+
+// Wraps each knot in one statement, which no rule looks into, and pins the gotos in it and into it.
+pub fn pin(edit body: Arm) {
+  for knot in find(body) { wrap(edit body, knot) }
+
+  var labels = Set<Text>()
+  body.visit(statement => labels.extend(pinned_labels(statement)))
+  pin_gotos(edit body, labels, is_inside: false)
+}
+
+fn pinned_labels(statement: Statement) -> List<Text> {
+  if statement.kind is :knot { statement.labels() } else { [] }
+}
+
+fn wrap(edit arm: Arm, knot: Knot) {
+  var from = position_of(arm, knot.first)
+  to = position_of(arm, knot.last) + 1
+  edit arms = arm.statements[from].arms
+  if to == from + 1
+      and arms.find_last_where(
+        inner => inner.statements.first() is some(first) and first.id <= knot.first
+      ) is some(index) {
+    return wrap(edit arms[index], knot)
+  }
+
+  while from > 0 and arm.statements[from - 1].kind is :label(_) { from -= 1 }
+  statements = arm.cut(from, to)
+  Statement { id, line, .. } = statements[0]
+  arm.statements.insert(from, Statement { kind: :knot, id, line, arms: [Arm { statements }] })
+}
+
+// The position of the statement that is, or holds, the one with this id.
+fn position_of(arm: Arm, id: Size) -> Size {
+  arm.statements.find_last_where(statement => statement.id <= id) else panic("it's in this arm")
+}
+
+fn pin_gotos(edit arm: Arm, labels: Set<Text>, is_inside: Bool) {
+  for edit statement in arm.statements {
+    if edit statement.kind is :goto(jump) { jump.is_pinned = is_inside or labels.has(jump.label) }
+    is_knot = statement.kind is :knot
+    for edit inner in statement.arms { pin_gotos(edit inner, labels, is_inside or is_knot) }
+  }
+}
+
+// Puts the statements of each knot back among their neighbors.
+pub fn unwrap(edit arm: Arm) {
+  for edit statement in arm.statements {
+    for edit inner in statement.arms { unwrap(edit inner) }
+  }
+
+  for position in reverse 0..arm.statements.size {
+    if arm.statements[position].kind is :knot { arm.splice(position) }
+  }
+}
