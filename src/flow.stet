@@ -1,5 +1,6 @@
 // The graph of which statement can follow which. This is the one place that says what Go's control
 // flow means to the check, so it shares no code with the rewriting.
+import graph { Graph }
 import ./syntax { Arm, Choice, Code, Logic, Loop, Statement }
 
 pub data Node {
@@ -23,6 +24,13 @@ pub fn Flow.of(body: Arm) -> Flow {
   entry = builder.arm(body, returned, none)
   Flow { nodes: builder.nodes, entry }
 }
+
+pub fn Flow.graph(self) -> Graph {
+  Graph.of_lists(@nodes.map(node => node.next.map(next => Int(next))))
+}
+
+// The nodes that can be reached from the entry.
+pub fn Flow.reached(self) -> List<Size> { @graph().reachable([@entry]).map(node => Size(node)) }
 
 // The first node that performs something, from this one on.
 pub fn Flow.landing(self, start: Size) -> Size {

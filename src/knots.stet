@@ -6,25 +6,25 @@ import ./syntax { Arm, Statement }
 pub data Knot {
   first: Size,  // These are the ids of its first and last statements.
   last: Size,
-  entrances: List<Size>,  // These are lines.
+  line: Size,             // Where it starts.
+  entrances: List<Size>,  // These are lines too.
 }
 
 // A loop with one entrance may hide a knot, so each is searched again without that entrance.
 pub fn find(body: Arm) -> List<Knot> {
   flow = Flow.of(body)
-  whole = Graph.of_lists(flow.nodes.map(node => node.next.map(next => Int(next))))
-  is_reached = whole.reached([flow.entry])
-  sources = whole.reversed()
+  reached = Set.of(flow.reached())
+  sources = flow.graph().reversed()
 
   var knots = List<Knot>()
-  var regions: List<List<Size>> = [whole.reachable([flow.entry]).map(node => Size(node))]
+  var regions: List<List<Size>> = [reached.keys()]
   while regions.pop() is some(region) {
     for cycle in cycles_in(flow, region) {
       members = Set.of(cycle)
       var entrances = List<Size>()
       for node in cycle {
         is_entered = node == flow.entry
-          or sources.successors(node).any(source => is_reached[source] and not members.has(source))
+          or sources.successors(node).any(source => reached.has(source) and not members.has(source))
         if is_entered { entrances.push_unique(flow.landing(node)) }
       }
 
@@ -32,9 +32,10 @@ pub fn find(body: Arm) -> List<Knot> {
         // If it isn't a member, the loop is all jumps, and there's nothing inside it.
         if members.has(only) { regions.push(cycle.filter(node => node != only)) }
       } else {
-        ids = cycle.map(node => flow.nodes[node].statement).sorted()
+        nodes = cycle.map(node => (flow.nodes[node].statement, flow.nodes[node].line)).sorted()
+        (first, line) = nodes[0]
         lines = entrances.map(node => flow.nodes[node].line).sorted()
-        knots.push(Knot { first: ids[0], last: ids[ids.size - 1], entrances: lines })
+        knots.push(Knot { first, last: nodes[nodes.size - 1].0, line, entrances: lines })
       }
     }
   }

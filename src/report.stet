@@ -1,0 +1,86 @@
+// Explains the gotos that remain. It works from the printed file, so it can't miss one.
+import ./flow { Flow }
+import ./knots { Knot }
+import ./syntax { Arm, File, Function, Goto, Statement }
+
+pub data Note { line: Size, text: Text }
+
+pub fn notes(printed: File) -> List<Note> {
+  printed.functions.flat_map(function => notes_on(function)).sorted_by(note => note.line)
+}
+
+fn notes_on(function: Function) -> List<Note> {
+  if function.body.goto_count() == 0 { return [] }
+
+  var notes = knots.find(function.body).map(knot => knot_note(knot))
+  var body = copy function.body
+  knots.pin(edit body)
+  survey = Survey.of(body)
+  body.visit(statement => {
+    if statement.kind is :goto(jump) {
+      text = "goto {jump.label} remains: {survey.reason(jump, statement)}"
+      notes.push(Note { line: statement.line, text })
+    }
+  })
+
+  notes
+}
+
+fn knot_note(knot: Knot) -> Note {
+  lines = knot.entrances.map(line => "{line}")
+  listed = "{lines[..lines.size - 1].join(", ")} and {lines[lines.size - 1]}"
+  Note {
+    line: knot.line,
+    text: "this loop has {lines.size} entrances, at lines {listed}, so it was left as it was",
+  }
+}
+
+// What's known about a function's gotos. Each goto is known by its id.
+type Survey {
+  labels: Map<Text, (Size, Size)> = Map(),  // Each label's id and line.
+  in_knot: Set<Size> = Set(),
+  leaves_loop: Set<Size> = Set(),
+  can_run: Set<Size>,
+}
+
+fn Survey.of(body: Arm) -> Survey {
+  flow = Flow.of(body)
+  var survey = Survey { can_run: Set.of(flow.reached().map(node => flow.nodes[node].statement)) }
+  body.visit(statement => match statement.kind {
+    :label(name) => survey.labels[name] = (statement.id, statement.line)
+    :knot => statement.visit(inner => survey.in_knot.add(inner.id))
+    :for_loop(_) | :range_loop(_) => survey.leaves_loop.extend(gotos_out_of(statement))
+    else => {}
+  })
+
+  survey
+}
+
+fn gotos_out_of(outer: Statement) -> List<Size> {
+  var labels = Set<Text>(), ids = List<Size>()
+  outer.visit(statement => if statement.kind is :label(name) { labels.add(name) })
+  outer.visit(statement => {
+    if statement.kind is :goto(jump) and not labels.has(jump.label) { ids.push(statement.id) }
+  })
+
+  ids
+}
+
+fn Survey.reason(self, jump: Goto, statement: Statement) -> Text {
+  (label_id, line) = @labels.get(jump.label) else panic("go/types found its label")
+  if @in_knot.has(statement.id) { return "it's within a loop that has several entrances" }
+  if jump.is_pinned {
+    return "it enters a loop that has several entrances, at line {line}"
+  }
+
+  if not @can_run.has(statement.id) { return "it can never run" }
+
+  cost = "Removing it may take a flag or a copy of some code"
+  if label_id < statement.id {
+    "it goes back to line {line}, and the code in between doesn't form a loop of its own. {cost}"
+  } else if @leaves_loop.has(statement.id) {
+    "it leaves a loop for line {line}, skipping code that a break would run. {cost}"
+  } else {
+    "its path to line {line} crosses another, so the two don't nest as an if and an else. {cost}"
+  }
+}
