@@ -1,5 +1,5 @@
-// Spells the conditions of ifs and loops.
-import ./syntax { Condition, Logic }
+// Spells and changes the conditions of ifs and loops.
+import ./syntax { Condition, Logic, Statement }
 
 pub fn text(condition: Condition) -> Text {
   condition.written else spell(condition.logic, is_negated: false, is_inside_and: false)
@@ -17,4 +17,20 @@ fn spell(logic: Logic, is_negated: Bool, is_inside_and: Bool) -> Text {
       if is_inside_and and not is_and { "({joined})" } else { joined }
     }
   }
+}
+
+pub fn negated(take condition: Condition) -> Condition {
+  logic = match take condition.logic {
+    :negation(inner) => inner
+    other => :negation(other)
+  }
+
+  Condition { logic }
+}
+
+// Turns `if c { A } else { B }` into `if !c { B } else { A }`.
+pub fn swap_arms(edit statement: Statement) {
+  :branch(branch) = edit statement.kind else panic("only an if has its arms swapped")
+  branch.condition = negated(branch.condition)
+  statement.arms.swap(0, 1)
 }

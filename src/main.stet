@@ -35,7 +35,7 @@ fn print_messages(lines: [Text]) {
 
 fn run(options: Options) {
   untangled = untangle(read_source(options.file), read_others(options))
-  io.write_stdout(untangled.source)
+  io.write_stdout(untangled.printed.source)
   print_messages(untangled.report)
 }
 

@@ -1,15 +1,31 @@
 // Explains the gotos that remain. It works from the printed file, so it can't miss one.
+import ./check { Fault }
 import ./flow { Flow }
 import ./knots { Knot }
 import ./syntax { Arm, File, Function, Goto, Statement }
 
 pub data Note { line: Size, text: Text }
 
-pub fn notes(printed: File) -> List<Note> {
-  printed.functions.flat_map(function => notes_on(function)).sorted_by(note => note.line)
+// Reasons that only the rewriting knows, by the names of a function and of a label in it.
+pub type Reasons = Map<(Text, Text), Text>
+
+pub fn refusal(fault: Fault) -> Text {
+  why = match fault {
+    :invalid_go(problems) => "isn't valid Go ({problems})"
+    :acts_differently => "couldn't be shown to act like the original"
+    :more_gotos => "has more gotos"
+    :lost_statement => "lacks a statement"
+    :lost_comment => "lacks a comment"
+  }
+
+  "its function was left as it was, because the rewritten one {why}"
 }
 
-fn notes_on(function: Function) -> List<Note> {
+pub fn notes(printed: File, reasons: Reasons) -> List<Note> {
+  printed.functions.flat_map(function => notes_on(function, reasons)).sorted_by(note => note.line)
+}
+
+fn notes_on(function: Function, reasons: Reasons) -> List<Note> {
   if function.body.goto_count() == 0 { return [] }
 
   var notes = knots.find(function.body).map(knot => knot_note(knot))
@@ -18,8 +34,8 @@ fn notes_on(function: Function) -> List<Note> {
   survey = Survey.of(body)
   body.visit(statement => {
     if statement.kind is :goto(jump) {
-      text = "goto {jump.label} remains: {survey.reason(jump, statement)}"
-      notes.push(Note { line: statement.line, text })
+      reason = survey.reason(jump, statement, reasons.get((function.name, jump.label)))
+      notes.push(Note { line: statement.line, text: "goto {jump.label} remains: {reason}" })
     }
   })
 
@@ -66,13 +82,14 @@ fn gotos_out_of(outer: Statement) -> List<Size> {
   ids
 }
 
-fn Survey.reason(self, jump: Goto, statement: Statement) -> Text {
+fn Survey.reason(self, jump: Goto, statement: Statement, known: Text?) -> Text {
   (label_id, line) = @labels.get(jump.label) else panic("go/types found its label")
   if @in_knot.has(statement.id) { return "it's within a loop that has several entrances" }
   if jump.is_pinned {
     return "it enters a loop that has several entrances, at line {line}"
   }
 
+  if known is some(reason) { return reason }
   if not @can_run.has(statement.id) { return "it can never run" }
 
   cost = "Removing it may take a flag or a copy of some code"

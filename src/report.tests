@@ -2,7 +2,7 @@ import ./samples { file_with }
 
 // The body starts on line 4.
 fn explain(body: Str) -> List<Text> {
-  notes(file_with(body.replace(" | ", "\n"))).map(note => "{note.line}: {note.text}")
+  notes(file_with(body.replace(" | ", "\n")), Map()).map(note => "{note.line}: {note.text}")
 }
 
 test "a knot is reported with its entrances" {

@@ -1,6 +1,7 @@
 // Helpers for tests that start from a few lines of Go.
 import ./golang { Golang, SourceFile }
 import ./syntax { File }
+import ./untangle { untangle }
 
 const declarations = `
   var (
@@ -21,4 +22,16 @@ pub fn source_with(body: Str, signature: Str = "()") -> SourceFile {
 
 pub fn file_with(body: Str, signature: Str = "()") -> File {
   Golang.read(source_with(body, signature), []).file
+}
+
+// A function's body on one line, with "; " between statements and no other layout.
+fn one_line(source: Str) -> Text {
+  lines = source.lines()
+  end = lines.find("}") else panic("the function has a closing brace")
+  joined = lines[3..end].map(line => line.trim()).filter(line => not line.is_empty()).join("; ")
+  joined.replace("\{; ", "\{ ").replace("; }", " }").replace(":; ", ": ")
+}
+
+pub fn untangled(body: Str, signature: Str = "()") -> Text {
+  one_line(untangle(source_with(body, signature), []).printed.source)
 }

@@ -58,9 +58,10 @@ pub data Statement {
   arms: List<Arm> = [],
   id: Size = 0,  // Its offset in the source, or 0 if it's new.
   line: Size = 0,
-  name: Text? = none,       // The label that it had.
-  above: List<Text> = [],   // Comments, with "" for a blank line.
-  beside: List<Text> = [],  // The comments at the end of its last line.
+  name: Text? = none,        // The label that it had.
+  is_rebuilt: Bool = false,  // Rules only polish what was made from gotos.
+  above: List<Text> = [],    // Comments, with "" for a blank line.
+  beside: List<Text> = [],   // The comments at the end of its last line.
 }
 
 // The statements between two braces, or of one case.
@@ -100,6 +101,41 @@ pub fn Arm.goto_count(self) -> Int {
 
 pub fn File.goto_count(self) -> Int { @functions.sum(function => function.body.goto_count()) }
 
+pub fn Statement.is_loop(self) -> Bool { @kind is :for_loop(_) | :range_loop(_) }
+
+pub fn Statement.can_look_into(self) -> Bool { not @arms.is_empty() and @kind is not :knot }
+
+// Its label, if it's a goto that may be rewritten.
+pub fn Statement.free_target(self) -> Text? {
+  if @kind is :goto(jump) and not jump.is_pinned { jump.label } else { none }
+}
+
+// The label of each goto in it that may be rewritten.
+pub fn Statement.targets(self) -> List<Text> {
+  var labels = List<Text>()
+  @visit(statement => if statement.free_target() is some(label) { labels.push(label) })
+  labels
+}
+
+// Changes the labels of gotos, and returns whether there were any to change.
+pub fn Arm.retarget(edit self, changes: Map<Text, Text>) -> Bool {
+  var is_changed = false
+  for edit statement in @statements {
+    if edit statement.kind is :goto(jump)
+        and not jump.is_pinned
+        and changes.get(jump.label) is some(label) {
+      jump.label = label
+      is_changed = true
+    }
+
+    for edit arm in statement.arms {
+      if arm.retarget(changes) { is_changed = true }
+    }
+  }
+
+  is_changed
+}
+
 // The labels that a goto can use to reach this statement from its neighbors.
 pub fn Statement.labels(self) -> List<Text> {
   match @kind {
@@ -115,6 +151,12 @@ pub fn Arm.cut(edit self, from: Int, to: Int) -> List<Statement> {
   run = @statements.split_off(from)
   @statements.append(rest)
   run
+}
+
+// Removes a statement, and leaves its comments in its place.
+pub fn Arm.remove(edit self, position: Int) {
+  statement = @statements.remove(position)
+  @add_comments(position, statement.above + statement.beside)
 }
 
 // Replaces a statement with what's in its only arm.

@@ -1,20 +1,76 @@
 // The whole job, for one file.
-import ./golang { Golang, SourceFile }
-import ./report
+import ./check { Approved, Fault }
+import ./golang { Golang, Parsed, SourceFile }
+import ./printer
+import ./report { Reasons }
+import ./rewrite { rewrite }
+import ./syntax { Arm, File }
 
-pub data Untangled { source: Text, report: List<Text> }
+pub data Untangled { printed: Approved, report: List<Text> }
 
 pub fn untangle(input: SourceFile, others: [SourceFile]) -> Untangled {
-  original = Golang.read(input, others)
-  source = Golang.format(input.text)
-  printed = Golang.read(SourceFile { name: input.name, text: source }, others).file
+  // Mistakes are reported at the lines of the input, before formatting moves them.
+  as_written = Golang.read(input, others)
+  formatted = SourceFile { name: input.name, text: Golang.format(input.text) }
+  original = if formatted == input { as_written } else { Golang.read(formatted, others) }
 
+  var job = Job { name: input.name, original: original.file, others }
+  var proposals = List<Proposal>()
+  for index, function in original.file.functions {
+    if rewrite(function.body) is some(body) { proposals.push(Proposal { index, body }) }
+  }
+
+  printed = job.finish(proposals)
+  Untangled { report: report_on(input.name, original, printed.file, job.reasons), printed }
+}
+
+data Proposal { index: Size, body: Arm }
+
+type Job {
+  name: Str,
+  original: read File,
+  others: [SourceFile],
+  accepted: Map<Size, Arm> = Map(),
+  latest: Approved? = none,
+  reasons: Reasons = Map(),
+}
+
+fn Job.finish(edit self, proposals: [Proposal]) -> Approved {
+  if not proposals.is_empty() { @accept(proposals) }
+  @latest.take()
+    else (@approve() catch fault { panic("the unchanged file failed its check: {fault}") })
+}
+
+fn Job.approve(self) -> Approved {
+  draft = SourceFile { name: @name, text: printer.source(@original, @accepted) }
+  check.approve(@original, draft, @others)
+}
+
+// Tries the proposals together, and halves them after a failure, so one bad one spoils no other.
+fn Job.accept(edit self, proposals: [Proposal]) {
+  for proposal in proposals { @accepted[proposal.index] = proposal.body }
+  @latest = @approve() catch fault {
+    for proposal in proposals { _ = @accepted.swap_remove(proposal.index) }
+    if proposals is [only] { return @refuse(only.index, fault) }
+    @accept(proposals[..proposals.size / 2])
+    return @accept(proposals[proposals.size / 2..])
+  }
+}
+
+fn Job.refuse(edit self, index: Size, fault: Fault) {
+  function = @original.functions[index]
+  function.body.visit(statement => {
+    if statement.kind is :label(label) { @reasons[(function.name, label)] = report.refusal(fault) }
+  })
+}
+
+fn report_on(name: Str, original: Parsed, printed: File, reasons: Reasons) -> List<Text> {
   before = original.file.goto_count().with_noun("goto", "gotos")
-  var lines: List<Text> = ["{input.name}: {before} before, {printed.goto_count()} after"]
+  var lines: List<Text> = ["{name}: {before} before, {printed.goto_count()} after"]
   for path in original.missing_imports {
     lines.push("package {path} couldn't be loaded, so its uses weren't type-checked")
   }
 
-  for note in report.notes(printed) { lines.push("output line {note.line}: {note.text}") }
-  Untangled { source, report: lines }
+  for note in report.notes(printed, reasons) { lines.push("output line {note.line}: {note.text}") }
+  lines
 }

@@ -1,0 +1,32 @@
+import ./samples { untangled }
+
+test "a goto to the next statement is dropped" {
+  expect untangled(`i++; goto L; L: j++`) == `i++; j++`
+  expect untangled(`if a { i++; goto L }; L: j++`) == `if a { i++ }; j++`
+}
+
+test "a test is still made when its goto is dropped" {
+  expect untangled(`if a { goto L }; L: j++`) == `if a { }; j++`
+}
+
+test "an empty first arm is swapped with the second" {
+  expect untangled(`if i < n { goto L } else { j++ }; L: k++`) == `if i >= n { j++ }; k++`
+}
+
+test "a chain of gotos is followed, and a goto that can't run is dropped" {
+  expect untangled(`goto A; B: goto C; A: goto B; C: i++`) == `i++`
+}
+
+test "a goto that ends every arm is written once" {
+  expect untangled(`if a { i++; goto L } else { j++; goto L }; goto L; L: k++`)
+    == `if a { i++ } else { j++ }; k++`
+}
+
+test "a label that a break uses is kept" {
+  expect untangled(`goto L; L: for { for { break L } }`) == `L: for { for { break L } }`
+}
+
+test "the comments of a goto and a label stay" {
+  expect untangled("i++\ngoto L // one\n// two\nL: // three\nj++")
+    == `i++; // one; // two; // three; j++`
+}

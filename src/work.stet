@@ -1,0 +1,23 @@
+// What the rules share while they rewrite one function.
+import ./syntax { Arm }
+
+pub type Work { labels: Set<Text>, next_numbers: Map<Text, Int> = Map() }
+
+pub fn Work.new(body: Arm) -> Work {
+  var labels = Set<Text>()
+  body.visit(statement => if statement.kind is :label(name) { labels.add(name) })
+  Work { labels }
+}
+
+// Returns a label that the function has never had.
+pub fn Work.new_label(edit self, stem: Str) -> Text {
+  edit number = @next_numbers.get_or_insert(stem, 1)
+  loop {
+    label: Text = if number == 1 { stem } else { "{stem}{number}" }
+    number += 1
+    if not @labels.has(label) {
+      @labels.add(label)
+      return label
+    }
+  }
+}
