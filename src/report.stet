@@ -9,6 +9,10 @@ pub data Note { line: Size, text: Text }
 // Reasons that only the rewriting knows, by the names of a function and of a label in it.
 pub type Reasons = Map<(Text, Text), Text>
 
+pub fn scope_obstacle(name: Str) -> Text {
+  "moving the code around it would change what the name {name} refers to. Try renaming {name}, or declaring it at the top of the function"
+}
+
 pub fn refusal(fault: Fault) -> Text {
   why = match fault {
     :invalid_go(problems) => "isn't valid Go ({problems})"

@@ -35,3 +35,6 @@ fn one_line(source: Str) -> Text {
 pub fn untangled(body: Str, signature: Str = "()") -> Text {
   one_line(untangle(source_with(body, signature), []).printed.source)
 }
+
+// The report's notes, without its first line.
+pub fn explained(body: Str) -> Text { untangle(source_with(body), []).report[1..].join("\n") }

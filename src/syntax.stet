@@ -145,6 +145,14 @@ pub fn Statement.labels(self) -> List<Text> {
   }
 }
 
+// Adds statements at the end, below any comments there.
+pub fn Arm.add(edit self, take statements: List<Statement>) {
+  position = @statements.size
+  comments = @closing.take()
+  @statements.append(statements)
+  @add_comments(position, comments)
+}
+
 // Removes a run of statements, and returns them.
 pub fn Arm.cut(edit self, from: Int, to: Int) -> List<Statement> {
   rest = @statements.split_off(to)
@@ -162,6 +170,7 @@ pub fn Arm.remove(edit self, position: Int) {
 // Replaces a statement with what's in its only arm.
 pub fn Arm.splice(edit self, position: Int) {
   var statement = @statements.remove(position)
+  @add_comments(position, statement.arms[0].closing)
   @statements.replace_range(position, position, statement.arms[0].statements.take())
   @add_comments(position, statement.above + statement.beside)
 }

@@ -17,7 +17,11 @@ pub fn untangle(input: SourceFile, others: [SourceFile]) -> Untangled {
   var job = Job { name: input.name, original: original.file, others }
   var proposals = List<Proposal>()
   for index, function in original.file.functions {
-    if rewrite(function.body) is some(body) { proposals.push(Proposal { index, body }) }
+    rewritten = rewrite(function.body)
+    if rewritten.body is some(body) { proposals.push(Proposal { index, body }) }
+    for label, name in rewritten.obstacles {
+      job.reasons[(function.name, label)] = report.scope_obstacle(name)
+    }
   }
 
   printed = job.finish(proposals)

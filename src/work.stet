@@ -1,7 +1,12 @@
 // What the rules share while they rewrite one function.
-import ./syntax { Arm }
+import ./syntax { Arm, Name }
 
-pub type Work { labels: Set<Text>, next_numbers: Map<Text, Int> = Map() }
+pub type Work {
+  labels: Set<Text>,
+  next_numbers: Map<Text, Int> = Map(),
+  // For a label, a name that a rewrite would harm.
+  pub readonly obstacles: Map<Text, Text> = Map(),
+}
 
 pub fn Work.new(body: Arm) -> Work {
   var labels = Set<Text>()
@@ -20,4 +25,10 @@ pub fn Work.new_label(edit self, stem: Str) -> Text {
       return label
     }
   }
+}
+
+// Notes why a rule didn't apply, for the report. It returns false, for the rule to return.
+pub fn Work.give_up(edit self, label: Str, name: Name) -> Bool {
+  @obstacles[label] = name.text
+  false
 }

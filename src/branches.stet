@@ -1,0 +1,85 @@
+// Rebuilds two-way choices.
+import ./conditions
+import ./context { can_match_nothing, has_exit, runs_on }
+import ./scopes
+import ./sweep { Site }
+import ./syntax { Arm, Statement }
+import ./work { Work }
+
+// If a statement's gotos skip the code after it, and only one of its arms runs on into that code,
+// the code belongs in that arm. Tidying then drops the gotos.
+//
+//     if c { A; goto L }; B; L:   becomes   if c { A; goto L } else { B }; L:
+pub fn absorb_skipped_code(edit arm: Arm, site: Site, edit work: Work) -> Bool {
+  statement = arm.statements[site.position]
+  if statement.kind is not :branch(_) | :choice(_) | :block { return false }
+  (end, label) = skipped_code(arm, site) else return false
+  index = only_open_arm(statement) else return false
+
+  start = site.position + 1
+  obstacle = scopes.obstacle_to_block(arm, start, end)
+    else scopes.obstacle_to_move(arm.statements[start..end], scopes.declared_in(statement, index))
+  if obstacle is some(name) { return work.give_up(label, name) }
+
+  skipped = arm.cut(start, end)
+  edit grown = arm.statements[site.position]
+  grown.arms[index].add(skipped)
+  grown.is_rebuilt = true
+  true
+}
+
+// Finds the nearest position that a goto in the statement leads to, and that goto's label. It's
+// none if the code up to there can be reached in any way but through its top.
+pub fn skipped_code(arm: Arm, site: Site) -> (Size, Text)? {
+  targets = arm.statements[site.position].targets()
+  if targets.is_empty() { return none }
+
+  start = site.position + 1
+  for end in start + 1..=arm.statements.size {
+    if site.outline.is_entered_before(end - 1, start) { return none }
+    if arm.statements[end - 1].kind is :fall_through { return none }
+    if site.context.labels_at(arm, end).first_where(label => targets.has(label)) is some(label)
+        and site.outline.is_closed(start, end) {
+      return (end, label)
+    }
+  }
+
+  none
+}
+
+// The arm that runs on to the next statement, if there's no other way to get there.
+fn only_open_arm(statement: Statement) -> Size? {
+  if can_match_nothing(statement) or has_exit(statement, continues: false) { return none }
+  if statement.arms.count(arm => runs_on(arm)) != 1 { return none }
+  statement.arms.find_where(arm => runs_on(arm))
+}
+
+// The other rules expect a conditional goto to have no else.
+//
+//     if c { goto L } else { A }   becomes   if c { goto L }; A
+pub fn lift_else(edit arm: Arm, site: Site) -> Bool {
+  statement = arm.statements[site.position]
+  :branch(branch) = statement.kind else return false
+  guard = statement.arms.find_where(inner => only_target(inner) is not none) else return false
+  lifted = statement.arms[1 - guard].statements
+  if branch.setup is not none or lifted.is_empty() or not scopes.declared_by(lifted).is_empty() {
+    return false
+  }
+
+  make_guard(edit arm, site.position, guard)
+  true
+}
+
+// The label, if the arm is nothing but a goto that may be rewritten.
+pub fn only_target(arm: Arm) -> Text? {
+  if arm.statements is [only] { only.free_target() } else { none }
+}
+
+// Makes one arm of an if its only arm, and puts the other's statements after the if.
+pub fn make_guard(edit arm: Arm, position: Size, guard: Size) {
+  edit statement = arm.statements[position]
+  if guard == 1 { conditions.swap_arms(edit statement) }
+  lifted = replace(edit statement.arms[1], Arm {})
+  arm.statements.insert(position + 1, Statement { kind: :block, arms: [lifted] })
+  arm.splice(position + 1)
+}
