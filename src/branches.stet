@@ -3,7 +3,7 @@ import ./conditions
 import ./context { can_match_nothing, has_exit, runs_on }
 import ./scopes
 import ./sweep { Site }
-import ./syntax { Arm, Statement }
+import ./syntax { Arm, Statement, size_of }
 import ./work { Work }
 
 // If a statement's gotos skip the code after it, and only one of its arms runs on into that code,
@@ -31,20 +31,37 @@ pub fn absorb_skipped_code(edit arm: Arm, site: Site, edit work: Work) -> Bool {
 // Finds the nearest position that a goto in the statement leads to, and that goto's label. It's
 // none if the code up to there can be reached in any way but through its top.
 pub fn skipped_code(arm: Arm, site: Site) -> (Size, Text)? {
-  targets = arm.statements[site.position].targets()
+  statement = arm.statements[site.position]
+  targets = statement.targets()
   if targets.is_empty() { return none }
 
   start = site.position + 1
   for end in start + 1..=arm.statements.size {
     if site.outline.is_entered_before(end - 1, start) { return none }
     if arm.statements[end - 1].kind is :fall_through { return none }
-    if site.context.labels_at(arm, end).first_where(label => targets.has(label)) is some(label)
-        and site.outline.is_closed(start, end) {
-      return (end, label)
+    label = site.context.labels_at(arm, end).first_where(label => targets.has(label)) else continue
+    if site.context.exit_to(label) is not none
+        and is_better_as_exit(statement, label, arm, start, end) {
+      continue
     }
+
+    if site.outline.is_closed(start, end) { return (end, label) }
   }
 
   none
+}
+
+// The most statements that go into an `if` to save a lone break or continue.
+const max_guarded = 3
+
+// For a goto that could be a break or a continue, says whether that would be easier to read.
+fn is_better_as_exit(statement: Statement, label: Text, arm: Arm, start: Int, end: Int) -> Bool {
+  ends_an_arm = statement.arms.any(inner => inner.statements.last()?.free_target() == label)
+  leads_to_another_exit = arm.statements.get(end)?.kind is some(:goto(_))
+  is_lone = statement.kind is :branch(_) and only_target(statement.arms[0]) is not none
+  not ends_an_arm
+    or leads_to_another_exit
+    or (is_lone and size_of(arm.statements[start..end]) > max_guarded)
 }
 
 // The arm that runs on to the next statement, if there's no other way to get there.

@@ -1,9 +1,12 @@
 // Says where control goes from a place in a tree, so that rules can tell when two ways are the
 // same.
-import ./syntax { Arm, Statement }
+import ./syntax { Arm, Exit, Statement }
 
-// What lies around an arm. Going past its end is the same as a goto to any label in `after`.
-pub data Context { after: List<Text> = [] }
+// What lies around an arm.
+pub data Context {
+  after: List<Text> = [],  // Going past the arm's end is the same as a goto to any of these.
+  exits: List<(Text, Exit)> = [],  // Labels that a break or a continue would reach, innermost last.
+}
 
 // The labels that control reaches from a position without performing anything.
 pub fn Context.labels_at(self, arm: Arm, position: Int) -> List<Text> {
@@ -19,11 +22,30 @@ pub fn Context.labels_at(self, arm: Arm, position: Int) -> List<Text> {
   labels + @after
 }
 
+// The break or continue that could stand in for a goto to this label.
+pub fn Context.exit_to(self, label: Str) -> Exit? {
+  @exits.last_where(((target, _)) => target == label).map(((_, exit)) => exit)
+}
+
 // The context of the arms of the statement at this position.
 pub fn Context.inside(self, arm: Arm, position: Int) -> Context {
-  Context {
-    after: if arm.statements[position].is_loop() { [] } else { @labels_at(arm, position + 1) },
+  owner = arm.statements[position]
+  following = @labels_at(arm, position + 1)
+  var exits = copy @exits
+  if owner.is_loop() or owner.kind is :choice(_) {
+    for label in following {
+      exits.push((label, Exit { continues: false, owner: owner.id }))
+    }
   }
+
+  if not owner.is_loop() { return Context { after: following, exits } }
+
+  for statement in reverse owner.arms[0].statements {
+    :label(label) = statement.kind else break
+    exits.push((label, Exit { continues: true, owner: owner.id }))
+  }
+
+  Context { exits }
 }
 
 // Whether control can run off the end. This follows Go's rules for terminating statements, so that

@@ -1,7 +1,16 @@
-// Gives a label to each break and continue that needs one.
+// Rebuilds early exits: a goto that leaves a loop or a switch, or goes on to a loop's next turn.
+import ./sweep { Site }
 import ./syntax { Arm, Statement }
 import ./work { Work }
 
+pub fn make_exit(edit arm: Arm, site: Site) -> Bool {
+  label = arm.statements[site.position].free_target() else return false
+  exit = site.context.exit_to(label) else return false
+  arm.statements[site.position].kind = :exit(exit)
+  true
+}
+
+// Gives a label to each break and continue that needs one.
 // This comes last, when it's known which loops and switches lie between an exit and its owner.
 pub fn add_labels(edit body: Arm, edit work: Work) {
   var owners = Set<Size>()
@@ -54,6 +63,6 @@ fn label_owners(edit arm: Arm, owners: Set<Size>, edit in_use: Set<Text>, edit w
     in_use.add(name)
     owner.name = name
     above = owner.above.take()
-    arm.statements.insert(position, Statement { kind: :label(name), above })
+    arm.statements.insert(position, Statement { ..Statement.label(name), above })
   }
 }

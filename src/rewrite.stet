@@ -3,6 +3,7 @@ import ./branches
 import ./context { Context }
 import ./exits
 import ./knots
+import ./loops
 import ./sweep { Site, sweep }
 import ./syntax { Arm }
 import ./tidy { tidy }
@@ -25,22 +26,25 @@ pub fn rewrite(original: Arm) -> Rewritten {
 fn restructure(take body: Arm) -> (Arm, Work) {
   var work = Work.new(body)
   knots.pin(edit body)
-  simplify(edit body, Rule.all, edit work)
+  simplify(edit body, [:wrap_loop, :lift_else, :absorb_skipped_code], edit work)
+  simplify(edit body, [:make_exit], edit work)
   knots.unwrap(edit body)
   exits.add_labels(edit body, edit work)
   (body, work)
 }
 
-// A rule is only tried once those before it have nothing left to do.
-type Rule = lift_else | absorb_skipped_code
+type Rule = wrap_loop | lift_else | absorb_skipped_code | make_exit
 
 fn Rule.apply(self, edit arm: Arm, site: Site, edit work: Work) -> Bool {
   match self {
+    :wrap_loop => loops.wrap_loop(edit arm, site, edit work)
+    :make_exit => exits.make_exit(edit arm, site)
     :lift_else => branches.lift_else(edit arm, site)
     :absorb_skipped_code => branches.absorb_skipped_code(edit arm, site, edit work)
   }
 }
 
+// Applies rules until none has anything to do. Each is only tried once those before it are done.
 fn simplify(edit body: Arm, rules: [Rule], edit work: Work) {
   context = Context {}
   loop {

@@ -56,7 +56,7 @@ pub type Kind =
 pub data Statement {
   kind: Kind,
   arms: List<Arm> = [],
-  id: Size = 0,  // Its offset in the source, or 0 if it's new.
+  id: Size = 0,  // Its offset in the source, or 0 if it's new and isn't a loop.
   line: Size = 0,
   name: Text? = none,        // The label that it had.
   is_rebuilt: Bool = false,  // Rules only polish what was made from gotos.
@@ -100,6 +100,10 @@ pub fn Arm.goto_count(self) -> Int {
 }
 
 pub fn File.goto_count(self) -> Int { @functions.sum(function => function.body.goto_count()) }
+
+pub fn Statement.label(name: Str) -> Statement { Statement { kind: :label(name) } }
+
+pub fn Statement.goto(label: Str) -> Statement { Statement { kind: :goto(Goto { label }) } }
 
 pub fn Statement.is_loop(self) -> Bool { @kind is :for_loop(_) | :range_loop(_) }
 
@@ -179,4 +183,14 @@ pub fn Arm.splice(edit self, position: Int) {
 pub fn Arm.add_comments(edit self, position: Int, comments: [Text]) {
   edit lines = if position < @statements.size { @statements[position].above } else { @closing }
   lines.replace_range(0, 0, copy comments)
+}
+
+// How many statements there are, counting inner ones, but not labels or gotos.
+pub fn size_of(statements: [Statement]) -> Int {
+  var size = 0
+  for outer in statements {
+    outer.visit(statement => if statement.kind is not :label(_) | :goto(_) { size += 1 })
+  }
+
+  size
 }

@@ -3,15 +3,26 @@ import ./syntax { Arm, Name }
 
 pub type Work {
   labels: Set<Text>,
+  last_id: Size,
   next_numbers: Map<Text, Int> = Map(),
   // For a label, a name that a rewrite would harm.
   pub readonly obstacles: Map<Text, Text> = Map(),
 }
 
 pub fn Work.new(body: Arm) -> Work {
-  var labels = Set<Text>()
-  body.visit(statement => if statement.kind is :label(name) { labels.add(name) })
-  Work { labels }
+  var work = Work { labels: Set(), last_id: 0 }
+  body.visit(statement => {
+    if statement.kind is :label(name) { work.labels.add(name) }
+    work.last_id = max(work.last_id, statement.id)
+  })
+
+  work
+}
+
+// Returns an id for a new loop, so that its breaks and continues can name it.
+pub fn Work.new_id(edit self) -> Size {
+  @last_id += 1
+  @last_id
 }
 
 // Returns a label that the function has never had.

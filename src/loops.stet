@@ -1,0 +1,84 @@
+// Rebuilds loops.
+import graph { Graph }
+import ./context { goes_on, runs_on }
+import ./outline { Outline }
+import ./scopes
+import ./sweep { Site }
+import ./syntax { Arm, Loop, Statement }
+import ./work { Work }
+
+// Wraps the code between a label and the last goto back to it. The ways round and out are still
+// gotos, so the other rules treat them like any others until they become continue and break.
+//
+//     L: A; if c { goto L }   becomes   for { A; if c { goto again }; goto done; again: }; done:
+pub fn wrap_loop(edit arm: Arm, site: Site, edit work: Work) -> Bool {
+  :label(label) = copy arm.statements[site.position].kind else return false
+  start = site.position + 1
+  end = loop_end(arm, site, label) else return false
+  if scopes.obstacle_to_block(arm, start, end) is some(name) { return work.give_up(label, name) }
+
+  var body = Arm { statements: arm.cut(start, end) }
+  again = work.new_label("again")
+  _ = body.retarget(Map.of_pairs([(label, again)]))
+  if body.statements is [only] and can_restart(only) {
+    // It's a loop already, whose gotos are really continues.
+    body.statements[0].arms[0].add([Statement.label(again)])
+    arm.statements.replace_range(start, start, body.statements)
+    return true
+  }
+
+  if runs_on(body) {
+    done = work.new_label("done")
+    body.add([Statement.goto(done)])
+    arm.statements.insert(start, Statement.label(done))
+  }
+
+  body.add([Statement.label(again)])
+  rebuilt = Statement {
+    kind: :for_loop(Loop {}),
+    arms: [body],
+    id: work.new_id(),
+    name: label,
+    is_rebuilt: true,
+  }
+
+  arm.statements.insert(start, rebuilt)
+  true
+}
+
+fn can_restart(statement: Statement) -> Bool {
+  statement.kind is :for_loop(Loop { setup: none, step: none, .. })
+}
+
+// Where the loop that starts at a label ends. It grows until every goto into it comes from inside.
+fn loop_end(arm: Arm, site: Site, label: Text) -> Size? {
+  start = site.position + 1
+  last = try site.outline.users_of(site.position)
+    .last_where(user => { user >= start and arm.statements[user].targets().has(label) })
+
+  var end = last + 1, position = start
+  while position < end {
+    if site.outline.is_entered_before(position, start) { return none }
+    if site.outline.users_of(position).last() is some(user) { end = max(end, user + 1) }
+    position += 1
+  }
+
+  if not steps_between(arm, site.outline, start, end).reached([0])[last - start] { return none }
+  end
+}
+
+// Which statement of a run can follow which. The run's first statement is node 0.
+pub fn steps_between(arm: Arm, outline: Outline, from: Int, to: Int) -> Graph {
+  var successors = List.filled(to - from, List<Int>())
+  for position in from..to {
+    if position + 1 < to and goes_on(arm.statements[position]) {
+      successors[position - from].push(position + 1 - from)
+    }
+
+    for user in outline.users_of(position) {
+      if from <= user < to { successors[user - from].push(position - from) }
+    }
+  }
+
+  Graph.of_lists(successors)
+}
