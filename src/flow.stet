@@ -30,7 +30,10 @@ pub fn Flow.graph(self) -> Graph {
 }
 
 // The nodes that can be reached from the entry.
-pub fn Flow.reached(self) -> List<Size> { @graph().reachable([@entry]).map(node => Size(node)) }
+pub fn Flow.reached(self) -> List<Size> {
+  // allow(slow-guard): It only tests the one start.
+  @graph().reachable([@entry]).map(node => Size(node))
+}
 
 // The first node that performs something, from this one on.
 pub fn Flow.landing(self, start: Size) -> Size {

@@ -63,6 +63,7 @@ fn loop_end(arm: Arm, site: Site, label: Text) -> Size? {
     position += 1
   }
 
+  // allow(slow-guard): It only tests the one start.
   if not steps_between(arm, site.outline, start, end).reached([0])[last - start] { return none }
   end
 }

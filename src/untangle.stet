@@ -70,7 +70,7 @@ fn Job.refuse(edit self, index: Size, fault: Fault) {
 
 fn report_on(name: Str, original: Parsed, printed: File, reasons: Reasons) -> List<Text> {
   before = original.file.goto_count().with_noun("goto", "gotos")
-  var lines: List<Text> = ["{name}: {before} before, {printed.goto_count()} after"]
+  var lines: List<Text> = ["{name}: {before} before, {printed.goto_count().with_commas()} after"]
   for path in original.missing_imports {
     lines.push("package {path} couldn't be loaded, so its uses weren't type-checked")
   }

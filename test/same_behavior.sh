@@ -1,0 +1,30 @@
+#!/bin/sh
+# Untangles random programs, and has Go's own compiler confirm that they do what they did before.
+# This is the test of the parts that the program's own check relies on.
+set -eu
+
+export GOCACHE="$PWD/cache" CGO_ENABLED=0
+go build -o generate "$(dirname "$0")"/../testdata/generate/*.go
+
+# Takes the generator's arguments.
+compare() {
+  ./generate "$@" > old.go
+  "$PROGRAM" old.go > new.go 2> report
+  go build -gcflags='-N -l' -o old old.go
+  go build -gcflags='-N -l' -o new new.go
+  ./old 2> old.trace
+  ./new 2> new.trace
+  test "$(wc -l < old.trace)" = "$3"
+  diff old.trace new.trace
+
+  test -z "$(gofmt -l new.go)"
+  test "$(grep -c '^[[:space:]]*goto ' new.go)" = "$(grep -c ' remains: ' report)"
+  test "$(grep -o 'note [0-9]*' old.go | sort)" = "$(grep -o 'note [0-9]*' new.go | sort)"
+
+  # The check refuses a wrong rewrite, but the rules should never propose one.
+  if grep 'the rewritten one' report; then exit 1; fi
+  head -1 report
+}
+
+compare spaghetti 1 600 12
+compare spaghetti 2 100 40

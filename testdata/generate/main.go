@@ -1,0 +1,120 @@
+// Prints a Go program of random functions, for the scripts in test/.
+//
+//	generate KIND SEED FUNCTIONS SIZE
+//
+// The program runs each function with many sequences of outcomes, and prints what it performed.
+package main
+
+import (
+	"fmt"
+	"math/rand"
+	"os"
+	"strconv"
+	"strings"
+)
+
+const harness = `package main
+
+import "math"
+
+var (
+	random, trace uint64
+	fuel, v, w    int
+)
+
+func s(id, value int) {
+	if fuel--; fuel < 0 {
+		panic("out of fuel")
+	}
+	trace = (trace*31+uint64(id))*1000003 + uint64(value)
+}
+
+func n(id int) int {
+	s(id, 0)
+	random = random*6364136223846793005 + 1442695040888963407
+	return int(random >> 62)
+}
+
+func t(id int) bool    { return n(id) < 2 }
+func x(id int) float64 { return []float64{0, 1, 2, math.NaN()}[n(id)] }
+
+func run(f func() int) {
+	defer func() { recover() }()
+	result := f()
+	s(0, result)
+}
+
+func main() {
+	for i, f := range functions {
+		trace = 0
+		for seed := range uint64(300) {
+			random, fuel, v, w = seed, 150, 0, 0
+			run(f)
+		}
+		println(i, trace)
+	}
+}
+`
+
+type generator struct {
+	*rand.Rand
+	last int
+}
+
+func (g *generator) id() int { g.last++; return g.last }
+
+func (g *generator) label() string { return fmt.Sprint("L", g.id()) }
+
+func (g *generator) pick(choices ...string) string { return choices[g.Intn(len(choices))] }
+
+func (g *generator) action() string {
+	return g.pick(fmt.Sprintf("s(%d, v)", g.id()), fmt.Sprintf("s(%d, w)", g.id()), g.pick("v++", "w += v", "v = n(0)"))
+}
+
+func (g *generator) test() string {
+	id := g.id()
+	operator := g.pick("<", "<=", "==", "!=", ">=", ">")
+	return g.pick(fmt.Sprintf("t(%d)", id), fmt.Sprintf("!t(%d)", id),
+		fmt.Sprintf("n(%d) %s v%%3", id, operator), fmt.Sprintf("x(%d) %s 1", id, operator))
+}
+
+// withoutUnusedLabels joins the lines, but leaves out the labels that Go would refuse.
+func withoutUnusedLabels(lines []string) string {
+	used := map[string]bool{}
+	words := strings.Fields(strings.Join(lines, " "))
+	for i, word := range words[:len(words)-1] {
+		if word == "goto" || word == "break" || word == "continue" {
+			used[words[i+1]] = true
+		}
+	}
+	var text strings.Builder
+	for _, line := range lines {
+		if name, _, _ := strings.Cut(line, ":"); !strings.HasPrefix(line, "L") || used[name] {
+			text.WriteString(line + "\n")
+		}
+	}
+	return text.String()
+}
+
+func number(position int) int {
+	value, err := strconv.Atoi(os.Args[position])
+	if err != nil {
+		panic(err)
+	}
+	return value
+}
+
+func main() {
+	g := &generator{Rand: rand.New(rand.NewSource(int64(number(2))))}
+	body := map[string]func(size int) []string{
+		"spaghetti": g.spaghetti,
+	}[os.Args[1]]
+
+	fmt.Print(harness)
+	var names []string
+	for i := range number(3) {
+		names = append(names, fmt.Sprint("f", i))
+		fmt.Printf("\nfunc f%d() int {\n%s}\n", i, withoutUnusedLabels(body(number(4))))
+	}
+	fmt.Printf("\nvar functions = []func() int{%s}\n", strings.Join(names, ", "))
+}

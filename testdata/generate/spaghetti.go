@@ -1,0 +1,133 @@
+package main
+
+import (
+	"fmt"
+	"slices"
+)
+
+// reach is where a statement may jump to.
+type reach struct {
+	ahead, behind []string
+	exits         []string // Each is a break or a continue.
+}
+
+// spaghetti is any valid mix of gotos, Go's own control flow, shadowed variables and comments.
+func (g *generator) spaghetti(size int) []string {
+	return append(g.tangle(2+g.Intn(size), reach{}), "return v")
+}
+
+func (g *generator) tangle(size int, outer reach) []string {
+	// Go refuses a goto over a declaration, so there are none ahead until this one.
+	declaration := -1
+	if g.Intn(4) == 0 {
+		declaration = g.Intn(size + 1)
+	}
+	labels := make([]string, size+1)
+	for i := range labels {
+		if g.Intn(3) == 0 {
+			labels[i] = g.label()
+		}
+	}
+
+	var lines []string
+	for i, label := range labels {
+		if label != "" {
+			lines = append(lines, label+": ;"+g.comment())
+		}
+		if i == declaration {
+			name := g.pick("v", "w")
+			lines = append(lines, name+" := v + w + 1", "_ = "+name)
+		}
+		if i == size {
+			break
+		}
+		here := reach{slices.Clone(outer.ahead), slices.Clone(outer.behind), outer.exits}
+		for j, target := range labels {
+			if target != "" && j <= i {
+				here.behind = append(here.behind, target)
+			} else if target != "" && (i >= declaration || j <= declaration) {
+				here.ahead = append(here.ahead, target)
+			}
+		}
+		lines = append(lines, g.comment())
+		lines = append(lines, g.strand(size/2, here)...)
+		lines[len(lines)-1] += g.comment()
+	}
+	return append(lines, g.comment())
+}
+
+func (g *generator) comment() string {
+	if g.Intn(6) > 0 {
+		return " "
+	}
+	return fmt.Sprintf(g.pick(" // note %d", " /* note %d */"), g.id())
+}
+
+// jump puts a step before a goto back, so that every loop uses fuel.
+func (g *generator) jump(here reach, isAfterTest bool) []string {
+	switch choice := g.Intn(10); {
+	case choice < 6 && here.ahead != nil:
+		return []string{"goto " + g.pick(here.ahead...)}
+	case choice < 8 && here.behind != nil:
+		if isAfterTest {
+			return []string{"goto " + g.pick(here.behind...)}
+		}
+		return []string{fmt.Sprintf("s(%d, v)", g.id()), "goto " + g.pick(here.behind...)}
+	case choice < 9 && here.exits != nil:
+		return []string{g.pick(here.exits...)}
+	}
+	return []string{g.pick("return v", "return w", "panic(0)")}
+}
+
+func (g *generator) strand(size int, here reach) []string {
+	inner := func(exits ...string) []string {
+		if g.Intn(3) == 0 {
+			return g.jump(here, true)
+		}
+		return g.tangle(g.Intn(min(size, 5)+1), reach{here.ahead, here.behind, slices.Concat(here.exits, exits)})
+	}
+	condition := g.pick(g.test(), g.test(), g.test()+" && "+g.test(), "!("+g.test()+" || "+g.test()+")")
+	setup := g.pick("", "", "", "", "v := w; v >= 0 && ")
+	lines := func(parts ...any) []string {
+		var all []string
+		for _, part := range parts {
+			if line, ok := part.(string); ok {
+				all = append(all, line)
+			} else {
+				all = append(all, part.([]string)...)
+			}
+		}
+		return all
+	}
+
+	switch choice := g.Intn(40); {
+	case choice < 12:
+		return lines("if "+condition+" {"+g.comment(), g.jump(here, true), "}")
+	case choice < 15:
+		return g.jump(here, false)
+	case choice < 18:
+		return lines("if "+setup+condition+" {", inner(), "}")
+	case choice < 20:
+		return lines("if "+setup+condition+" {", inner(), "} else {", inner(), "}")
+	case choice < 23:
+		name := g.label()
+		header := g.pick(condition, "v = 0; "+condition+"; v++", "w := v; "+condition+"; w++", "range n(0)", "")
+		return lines(name+":", "for "+header+" {", "s(0, w)", inner("break", "continue", "break "+name, "continue "+name), "}")
+	case choice < 26:
+		cases := lines(g.pick("switch n(0) {", "switch w := n(0); w {"))
+		values := []string{"case 0:", g.pick("case 1:", "case v:"), "case 2, 3:", "default:"}
+		order := g.Perm(4)[:1+g.Intn(4)]
+		for i, value := range order {
+			cases = lines(cases, g.comment(), values[value], inner("break"))
+			if i+1 < len(order) && g.Intn(5) == 0 {
+				cases = append(cases, "fallthrough")
+			}
+		}
+		return lines(cases, "}")
+	case choice < 27:
+		return lines("{", g.tangle(g.Intn(min(size, 5)+1), here), "}")
+	case choice < 28 && size > 1:
+		return lines("w += func() int {", g.spaghetti(min(size, 5)), "}()")
+	}
+	return lines(g.action())
+}
