@@ -331,6 +331,10 @@ func (r *reader) logic(node ast.Expr) Logic {
 		}
 		return r.comparison(n, test)
 	}
+	if known := r.Info.TypeOf(node); known != nil {
+		name := types.Default(types.Unalias(known)).String()
+		test.TypeName = &name
+	}
 	test.Code.Text = protect(node, test.Code.Text)
 	test.Opposite = "!" + test.Code.Text
 	return LogicTest{test}

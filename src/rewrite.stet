@@ -4,6 +4,7 @@ import ./context { Context }
 import ./exits
 import ./knots
 import ./loops
+import ./short_circuits
 import ./sweep { Site, sweep }
 import ./syntax { Arm }
 import ./tidy { tidy }
@@ -26,31 +27,44 @@ pub fn rewrite(original: Arm) -> Rewritten {
 fn restructure(take body: Arm) -> (Arm, Work) {
   var work = Work.new(body)
   knots.pin(edit body)
-  simplify(edit body, [:wrap_loop, :lift_else, :absorb_skipped_code], edit work)
-  simplify(edit body, [:make_exit], edit work)
+  for phase in Phase.all { simplify(edit body, phase, edit work) }
   knots.unwrap(edit body)
   exits.add_labels(edit body, edit work)
   (body, work)
 }
 
-type Rule = wrap_loop | lift_else | absorb_skipped_code | make_exit
+type Phase =
+  | structure  // Gotos become loops and branches, or come to have the effect of an exit.
+  | exits      // Those become break and continue.
+
+// In each phase, a rule is only tried once those above it have nothing left to do.
+table Rule            | phase: Phase {
+  wrap_loop           | :structure
+  lift_else           | :structure
+  join_with_or        | :structure
+  join_with_and       | :structure
+  absorb_skipped_code | :structure
+  make_exit           | :exits
+}
 
 fn Rule.apply(self, edit arm: Arm, site: Site, edit work: Work) -> Bool {
   match self {
     :wrap_loop => loops.wrap_loop(edit arm, site, edit work)
-    :make_exit => exits.make_exit(edit arm, site)
     :lift_else => branches.lift_else(edit arm, site)
+    :join_with_or => short_circuits.join_with_or(edit arm, site)
+    :join_with_and => short_circuits.join_with_and(edit arm, site)
     :absorb_skipped_code => branches.absorb_skipped_code(edit arm, site, edit work)
+    :make_exit => exits.make_exit(edit arm, site)
   }
 }
 
-// Applies rules until none has anything to do. Each is only tried once those before it are done.
-fn simplify(edit body: Arm, rules: [Rule], edit work: Work) {
+fn simplify(edit body: Arm, phase: Phase, edit work: Work) {
   context = Context {}
   loop {
     while tidy(edit body, context) {}
-    is_changed = rules.any(rule => {
-      sweep(edit body, context, (edit arm, site) => rule.apply(edit arm, site, edit work))
+    is_changed = Rule.all.any(rule => {
+      rule.phase == phase
+        and sweep(edit body, context, (edit arm, site) => rule.apply(edit arm, site, edit work))
     })
 
     if not is_changed { return }

@@ -1,5 +1,5 @@
 // Finds a name whose meaning would change if some statements were moved.
-import ./syntax { Arm, Code, Logic, Name, Statement }
+import ./syntax { Arm, Code, Logic, Name, Statement, Test }
 
 // The names that these statements add to their own block.
 pub fn declared_by(statements: [Statement]) -> List<Name> {
@@ -71,11 +71,14 @@ fn each_header(statement: Statement, visitor: fn(Code)) {
   match statement.kind {
     :branch(branch) => {
       if branch.setup is some(code) { visitor(code) }
-      each_test(branch.condition.logic, visitor)
+      each_test(branch.condition.logic, test => visitor(test.code))
     }
     :for_loop(header) => {
       if header.setup is some(code) { visitor(code) }
-      if header.condition is some(condition) { each_test(condition.logic, visitor) }
+      if header.condition is some(condition) {
+        each_test(condition.logic, test => visitor(test.code))
+      }
+
       if header.step is some(code) { visitor(code) }
     }
     :range_loop(code) => visitor(code)
@@ -89,9 +92,9 @@ fn each_header(statement: Statement, visitor: fn(Code)) {
   }
 }
 
-pub fn each_test(logic: Logic, visitor: fn(Code)) {
+pub fn each_test(logic: Logic, visitor: fn(Test)) {
   match logic {
-    :test(test) => visitor(test.code)
+    :test(test) => visitor(test)
     :negation(inner) => each_test(inner, visitor)
     :both(left, right) | :either(left, right) => {
       each_test(left, visitor)

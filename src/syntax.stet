@@ -20,7 +20,8 @@ pub data Code {
 }
 
 // `i >= n` is read as the negation of `i < n`, so a test has one form however it's spelled.
-pub data Test { code: Code, opposite: Text }
+// A comparison has no `type_name`, because it suits any kind of bool.
+pub data Test { code: Code, opposite: Text, type_name: Text? }
 
 pub type Logic = test(Test) | negation(Logic) | both(Logic, Logic) | either(Logic, Logic)
 
@@ -138,6 +139,17 @@ pub fn Arm.retarget(edit self, changes: Map<Text, Text>) -> Bool {
   }
 
   is_changed
+}
+
+// All of its comments, even those inside it.
+pub fn Statement.comments(self) -> List<Text> {
+  var lines = List<Text>()
+  @visit(statement => {
+    lines.append(statement.above + statement.beside)
+    for arm in statement.arms { lines.append(arm.heading + arm.closing) }
+  })
+
+  lines.filter(line => not line.is_empty())
 }
 
 // The labels that a goto can use to reach this statement from its neighbors.
