@@ -1,6 +1,7 @@
 // Rewrites one function. This only proposes: the check module decides what's printed.
 import ./branches
 import ./context { Context }
+import ./detours
 import ./exits
 import ./knots
 import ./loops
@@ -44,6 +45,7 @@ table Rule            | phase: Phase {
   join_with_or        | :structure
   join_with_and       | :structure
   absorb_skipped_code | :structure
+  move_detour         | :structure
   make_exit           | :exits
 }
 
@@ -54,6 +56,7 @@ fn Rule.apply(self, edit arm: Arm, site: Site, edit work: Work) -> Bool {
     :join_with_or => short_circuits.join_with_or(edit arm, site)
     :join_with_and => short_circuits.join_with_and(edit arm, site)
     :absorb_skipped_code => branches.absorb_skipped_code(edit arm, site, edit work)
+    :move_detour => detours.move_detour(edit arm, site, edit work)
     :make_exit => exits.make_exit(edit arm, site)
   }
 }

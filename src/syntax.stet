@@ -122,6 +122,12 @@ pub fn Statement.targets(self) -> List<Text> {
   labels
 }
 
+// Whether it is, or holds, any goto to this label.
+pub fn Statement.leads_to(self, label: Str) -> Bool {
+  (@kind is :goto(jump) and jump.label == label)
+    or @arms.any(arm => arm.statements.any(statement => statement.leads_to(label)))
+}
+
 // Changes the labels of gotos, and returns whether there were any to change.
 pub fn Arm.retarget(edit self, changes: Map<Text, Text>) -> Bool {
   var is_changed = false

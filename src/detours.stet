@@ -1,0 +1,153 @@
+// A detour is code that's only reached by the gotos of one statement. It's moved into that
+// statement, to just after those gotos.
+//
+//     if c { goto L }; A; return; L: B; return   becomes   if c { goto L; L: B; return }; A; return
+import ./context { goes_on }
+import ./scopes
+import ./sweep { Site }
+import ./syntax { Arm, Name, Statement, size_of }
+import ./work { Work }
+
+pub fn move_detour(edit arm: Arm, site: Site, edit work: Work) -> Bool {
+  moves_for(arm, site)
+    .any(move => not move.gap.is_in_loop and apply(edit arm, site, move, edit work))
+}
+
+// A detour's label and statements, and where they would go.
+data Move { label: Text, from: Size, to: Size, gap: Gap }
+
+// A place that control doesn't run into. `path` has the arm to enter and the position in it, for
+// each level down.
+data Gap {
+  path: List<(Size, Size)>,
+  is_at_end: Bool,
+  is_in_loop: Bool = false,
+  declared: List<Name> = [],
+}
+
+fn moves_for(arm: Arm, site: Site) -> List<Move> {
+  statement = arm.statements[site.position]
+  if not statement.can_look_into() { return [] }
+
+  Set.of(statement.targets()).filter_map(label => {
+    from = try site.outline.position_of(label)
+    to = try detour_end(arm, site, from)
+    Move { label, from, to, gap: try find_gap(statement, label) }
+  })
+}
+
+// Where the detour that starts at a label ends, if it is one.
+fn detour_end(arm: Arm, site: Site, from: Size) -> Size? {
+  if from == 0 or goes_on(arm.statements[from - 1]) { return none }
+
+  var to = from + 1
+  while to < arm.statements.size
+      and to != site.position
+      and not site.outline.is_entered_before(to, from) {
+    if arm.statements[to].kind is :fall_through { return none }
+    to += 1
+  }
+
+  for position in reverse from + 1..to {
+    is_entered_after = site.outline.users_of(position).any(user => user >= to)
+    is_continue =
+      arm.statements[position].kind is :label(label) and site.context.exit_to(label) is not none
+    if is_entered_after or is_continue { to = position }
+  }
+
+  is_private = site.outline.users_of(from).all(user => user == site.position or from <= user < to)
+  if is_private and site.outline.is_closed(from + 1, to) and size_of(arm.statements[from..to]) > 0 {
+    to
+  } else {
+    none
+  }
+}
+
+// The outermost gap that comes right after all of a statement's gotos to a label.
+fn find_gap(statement: Statement, label: Text) -> Gap? {
+  if not statement.can_look_into() { return none }
+  index = try statement.arms.find_where(arm => arm.statements.any(inner => inner.leads_to(label)))
+  if statement.arms[index + 1..].any(arm => arm.statements.any(inner => inner.leads_to(label))) {
+    return none
+  }
+
+  var gap = try find_gap_in(statement.arms[index], label)
+  gap.path[0].0 = index
+  gap.is_in_loop = gap.is_in_loop or statement.is_loop()
+  gap.declared.append(scopes.declared_in(statement, index))
+  gap
+}
+
+fn find_gap_in(arm: Arm, label: Text) -> Gap? {
+  last = try arm.statements.find_last_where(statement => statement.leads_to(label))
+  is_only = not arm.statements[..last].any(statement => statement.leads_to(label))
+  if is_only and not is_gap(arm, last + 1) and find_gap(arm.statements[last], label) is some(gap) {
+    return Gap { ..gap, path: [(0, last)] + gap.path }
+  }
+
+  for position in last + 1..=arm.statements.size {
+    if is_gap(arm, position) {
+      return Gap { path: [(0, position)], is_at_end: position == arm.statements.size }
+    }
+  }
+
+  none
+}
+
+// A statement mustn't be parted from the label or goto that its breaks would lead to.
+fn is_gap(arm: Arm, position: Int) -> Bool {
+  previous = arm.statements[position - 1]
+  if goes_on(previous) or previous.kind is :fall_through { return false }
+  next = arm.statements.get(position) else return true
+  label = next.free_target() else next.labels().first() else return true
+  not previous.leads_to(label)
+}
+
+fn apply(edit arm: Arm, site: Site, move: Move, edit work: Work) -> Bool {
+  if obstacle(arm, site, move) is some(name) { return work.give_up(move.label, name) }
+
+  // The detour has to get back to whatever came after it.
+  last = arm.statements[move.to - 1]
+  next_label = arm.statements.get(move.to)?.labels().first()
+  needs_goto =
+    goes_on(last) or (last.can_look_into() and next_label is some(name) and last.leads_to(name))
+  var detour = arm.cut(move.from, move.to)
+  if needs_goto {
+    rest = work.new_label("rest")
+    detour.push(Statement.goto(rest))
+    arm.statements.insert(move.from, Statement.label(rest))
+  }
+
+  shift = if move.from < site.position { detour.size - 2 * Int(needs_goto) } else { 0 }
+  insert(edit arm.statements[site.position - shift], move.gap.path, detour)
+  true
+}
+
+fn obstacle(arm: Arm, site: Site, move: Move) -> Name? {
+  detour = arm.statements[move.from..move.to]
+
+  // Go doesn't let a goto jump over a declaration, as one that's before the gap might.
+  if not move.gap.is_at_end and scopes.declared_by(detour).first() is some(name) { return name }
+
+  between = if site.position < move.from {
+    arm.statements[site.position..move.from]
+  } else {
+    arm.statements[move.to..site.position]
+  }
+
+  scopes.obstacle_to_block(arm, move.from, move.to)
+    else scopes.obstacle_to_move(detour, move.gap.declared + scopes.declared_by(between))
+}
+
+fn insert(edit statement: Statement, path: [(Size, Size)], take detour: List<Statement>) {
+  (index, position) = path[0]
+  statement.is_rebuilt = statement.is_rebuilt or not statement.is_loop()
+  edit arm = statement.arms[index]
+  if path.size > 1 {
+    insert(edit arm.statements[position], path[1..], detour)
+  } else if position == arm.statements.size {
+    arm.add(detour)
+  } else {
+    arm.statements.replace_range(position, position, detour)
+  }
+}
