@@ -51,8 +51,8 @@ pub fn skipped_code(arm: Arm, site: Site) -> (Size, Text)? {
   none
 }
 
-// The most statements that go into an `if` to save a lone break or continue.
-const max_guarded = 3
+// The most statements that go into an `if` to save a lone break, continue or return.
+pub const max_guarded = 3
 
 // For a goto that could be a break or a continue, says whether that would be easier to read.
 fn is_better_as_exit(statement: Statement, label: Text, arm: Arm, start: Int, end: Int) -> Bool {

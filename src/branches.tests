@@ -34,8 +34,8 @@ test "a composite literal keeps its parentheses" {
 }
 
 test "code isn't moved to where one of its names is hidden" {
-  before = `if i := n; i > 0 { goto L }; i++; L:`
-  expect untangled(before) == `if i := n; i > 0 { goto L }; i++; L:`
+  before = `if i := n; i > 0 { goto L }; i++; L: k++`
+  expect untangled(before) == before
   expect explained(before).contains("what the name i refers to")
   expect untangled(`if i := n; i > 0 { goto L }; j++; L:`) == `if i := n; i <= 0 { j++ }`
 }

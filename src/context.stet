@@ -6,6 +6,7 @@ import ./syntax { Arm, Exit, Statement }
 pub data Context {
   after: List<Text> = [],  // Going past the arm's end is the same as a goto to any of these.
   exits: List<(Text, Exit)> = [],  // Labels that a break or a continue would reach, innermost last.
+  is_function: Bool = false,  // The arm is the function's whole body.
 }
 
 // The labels that control reaches from a position without performing anything.

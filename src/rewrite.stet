@@ -5,6 +5,7 @@ import ./detours
 import ./exits
 import ./knots
 import ./loops
+import ./returns
 import ./short_circuits
 import ./sweep { Site, sweep }
 import ./syntax { Arm }
@@ -44,8 +45,10 @@ table Rule            | phase: Phase {
   lift_else           | :structure
   join_with_or        | :structure
   join_with_and       | :structure
+  return_from_guards  | :structure
   absorb_skipped_code | :structure
   move_detour         | :structure
+  return_early        | :structure
   make_exit           | :exits
 }
 
@@ -55,14 +58,16 @@ fn Rule.apply(self, edit arm: Arm, site: Site, edit work: Work) -> Bool {
     :lift_else => branches.lift_else(edit arm, site)
     :join_with_or => short_circuits.join_with_or(edit arm, site)
     :join_with_and => short_circuits.join_with_and(edit arm, site)
+    :return_from_guards => returns.return_from_guards(edit arm, site, edit work)
     :absorb_skipped_code => branches.absorb_skipped_code(edit arm, site, edit work)
     :move_detour => detours.move_detour(edit arm, site, edit work)
+    :return_early => returns.return_early(edit arm, site, edit work)
     :make_exit => exits.make_exit(edit arm, site)
   }
 }
 
 fn simplify(edit body: Arm, phase: Phase, edit work: Work) {
-  context = Context {}
+  context = Context { is_function: true }
   loop {
     while tidy(edit body, context) {}
     is_changed = Rule.all.any(rule => {
