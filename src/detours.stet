@@ -13,6 +13,40 @@ pub fn move_detour(edit arm: Arm, site: Site, edit work: Work) -> Bool {
     .any(move => not move.gap.is_in_loop and apply(edit arm, site, move, edit work))
 }
 
+// The most statements that are moved into a loop just to be skipped by its other exits. With any
+// more, the goto is easier to read.
+pub const max_skipped = 8
+
+// A loop can only break to one place, so the code at each of its other exits goes inside it. The
+// shortest goes first, which leaves the main path outside.
+pub fn move_detour_into_loop(edit arm: Arm, site: Site, edit work: Work) -> Bool {
+  var moves = moves_for(arm, site)
+  if moves.is_empty() { return false }
+
+  far = far_targets(arm, site)
+  has_choice = moves.any(move => far.has(move.label))
+  moves.retain(move => {
+    uncovers_far = site.context.labels_at(arm, move.to).any(label => far.has(label))
+    is_short = size_of(arm.statements[move.from..move.to]) <= max_skipped
+    far.has(move.label) or (uncovers_far and (has_choice or is_short))
+  })
+
+  moves.sort_by(move => size_of(arm.statements[move.from..move.to]) + move.gap.reluctance())
+  moves.any(move => apply(edit arm, site, move, edit work))
+}
+
+// The labels of a statement's gotos that no break or continue would reach.
+pub fn far_targets(arm: Arm, site: Site) -> List<Text> {
+  near = site.context.labels_at(arm, site.position + 1)
+  arm.statements[site.position].targets()
+    .filter(label => { not near.has(label) and site.context.exit_to(label) is none })
+}
+
+// A loop's first test can only become its condition if its exit stays bare.
+fn Gap.reluctance(self) -> Int {
+  if @path is [(_, 0), _] { max_skipped / 2 } else { 0 }
+}
+
 // A detour's label and statements, and where they would go.
 data Move { label: Text, from: Size, to: Size, gap: Gap }
 

@@ -25,3 +25,24 @@ test "a detour isn't moved to where one of its names is hidden" {
   before = `if a { k := 1; if k > n { goto D } }; j++; return; D: k++; return`
   expect untangled(before) == before and explained(before).contains("the name k")
 }
+
+test "the code at a loop's second exit moves into the loop" {
+  expect untangled(`for range n { if a { goto D } }; i++; return; D: do(j); return`)
+    == `for range n { if a { do(j); return } }; i++; return`
+}
+
+test "the longer exit stays outside, whichever comes first" {
+  long = `do(1); do(2); do(3); return`
+  expect untangled(`L: i++; if a { goto A }; if b { goto B }; goto L; A: do(); return; B: ` + long)
+    == `for { i++; if a { do(); return }; if b { break } }; ` + long
+}
+
+test "a search skips the code for not finding anything" {
+  expect untangled(`for i = 0; i < n; i++ { if a { goto F } }; i = -1; F: do(i)`)
+    == `for i = 0; ; i++ { if i >= n { i = -1; break }; if a { break } }; do(i)`
+}
+
+test "a long way to the cleanup isn't moved into a loop" {
+  before = `for b { if a { goto C } }; ` + "i++; ".repeat(9) + `C: do(i)`
+  expect untangled(before) == before and explained(before).contains("it leaves a loop")
+}

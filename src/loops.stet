@@ -1,10 +1,13 @@
 // Rebuilds loops.
 import graph { Graph }
-import ./context { goes_on, runs_on }
+import ./branches { skipped_code }
+import ./conditions
+import ./context { goes_on, has_exit, runs_on }
+import ./detours { far_targets, max_skipped }
 import ./outline { Outline }
 import ./scopes
 import ./sweep { Site }
-import ./syntax { Arm, Loop, Statement }
+import ./syntax { Arm, Branch, Loop, Statement, size_of }
 import ./work { Work }
 
 // Wraps the code between a label and the last goto back to it. The ways round and out are still
@@ -66,6 +69,40 @@ fn loop_end(arm: Arm, site: Site, label: Text) -> Size? {
   // allow(slow-guard): It only tests the one start.
   if not steps_between(arm, site.outline, start, end).reached([0])[last - start] { return none }
   end
+}
+
+// A search often jumps over the code for "not found". Spelling out the loop's condition gives that
+// code a place in the loop, as a detour.
+//
+//     for c { A }   becomes   for { if !c { goto done }; A }; done:
+pub fn spell_out_condition(edit arm: Arm, site: Site, edit work: Work) -> Bool {
+  start = site.position + 1
+  :for_loop(Loop { condition: some(condition), .. }) =
+    copy arm.statements[site.position].kind else return false
+  (end, label) = skipped_code(arm, site) else return false
+  if not far_targets(arm, site).has(label)
+      or has_exit(arm.statements[site.position], continues: false)
+      or not 0 < size_of(arm.statements[start..end]) <= max_skipped {
+    return false
+  }
+
+  hidden = scopes.declared_in(arm.statements[site.position], 0)
+  if scopes.obstacle_to_move(arm.statements[start..end], hidden) is some(name) {
+    return work.give_up(label, name)
+  }
+
+  done = work.new_label("done")
+  leave = Statement {
+    kind: :branch(Branch { setup: none, condition: conditions.negated(condition) }),
+    arms: [Arm { statements: [Statement.goto(done)] }, Arm {}],
+  }
+
+  arm.statements.insert(start, Statement.label(done))
+  edit opened = arm.statements[site.position]
+  opened.arms[0].statements.insert(0, leave)
+  opened.is_rebuilt = true
+  if edit opened.kind is :for_loop(header) { header.condition = none }
+  true
 }
 
 // Which statement of a run can follow which. The run's first statement is node 0.

@@ -40,16 +40,18 @@ type Phase =
   | exits      // Those become break and continue.
 
 // In each phase, a rule is only tried once those above it have nothing left to do.
-table Rule            | phase: Phase {
-  wrap_loop           | :structure
-  lift_else           | :structure
-  join_with_or        | :structure
-  join_with_and       | :structure
-  return_from_guards  | :structure
-  absorb_skipped_code | :structure
-  move_detour         | :structure
-  return_early        | :structure
-  make_exit           | :exits
+table Rule              | phase: Phase {
+  wrap_loop             | :structure
+  lift_else             | :structure
+  join_with_or          | :structure
+  join_with_and         | :structure
+  return_from_guards    | :structure
+  absorb_skipped_code   | :structure
+  move_detour           | :structure
+  return_early          | :structure
+  move_detour_into_loop | :structure
+  spell_out_condition   | :structure
+  make_exit             | :exits
 }
 
 fn Rule.apply(self, edit arm: Arm, site: Site, edit work: Work) -> Bool {
@@ -62,6 +64,8 @@ fn Rule.apply(self, edit arm: Arm, site: Site, edit work: Work) -> Bool {
     :absorb_skipped_code => branches.absorb_skipped_code(edit arm, site, edit work)
     :move_detour => detours.move_detour(edit arm, site, edit work)
     :return_early => returns.return_early(edit arm, site, edit work)
+    :move_detour_into_loop => detours.move_detour_into_loop(edit arm, site, edit work)
+    :spell_out_condition => loops.spell_out_condition(edit arm, site, edit work)
     :make_exit => exits.make_exit(edit arm, site)
   }
 }
