@@ -38,6 +38,12 @@ test "a name that comes to mean another variable is refused" {
     == :acts_differently
 }
 
+test "a step isn't the same as the end of the body, if the loop declares its variable" {
+  expect fault_in(`for i = 0; a; { do(&i); i++ }`, `for i = 0; a; i++ { do(&i) }`) is none
+  expect fault_in(`for i := 0; a; { do(&i); i++ }`, `for i := 0; a; i++ { do(&i) }`)
+    == :acts_differently
+}
+
 test "a change inside a function literal is refused" {
   expect fault_in(`do(func() { i++; j++ })`, `do(func() { j++; i++ })`) == :acts_differently
 }

@@ -144,7 +144,12 @@ fn Builder.tests(
 
 fn Builder.for_loop(edit self, header: Loop, statement: Statement, after: Size) -> Size {
   top = @add(none, [], statement)
-  step = @perform(header.step, top, statement)
+  var step = @perform(header.step, top, statement)
+  if header.setup is some(setup) and not setup.names.declares.is_empty() {
+    // Each turn gets its own copy of these variables, which a closure can notice.
+    step = @add(Code { text: "", tokens: "copy the loop's variables" }, [step], statement)
+  }
+
   var start = @loop_body(statement, step, after)
   if header.condition is some(condition) {
     start = @tests(condition.logic, start, after, statement)

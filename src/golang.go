@@ -163,6 +163,7 @@ func (r *reader) statement(node ast.Stmt, name *string) Statement {
 		r.choice(&s, ChoiceKindSelect, n, n.Body)
 	default:
 		code := r.codeWithComments(excerpt.Of(n))
+		code.Assigns = r.assigned(n)
 		s.Kind = KindAction{code}
 		if r.isPanic(n) {
 			s.Kind = KindStop{code}
@@ -197,6 +198,24 @@ func (r *reader) isPanic(node ast.Stmt) bool {
 		}
 	}
 	return false
+}
+
+func (r *reader) assigned(node ast.Stmt) *Name {
+	var target ast.Expr
+	switch n := node.(type) {
+	case *ast.IncDecStmt:
+		target = n.X
+	case *ast.AssignStmt:
+		if n.Tok != token.DEFINE && len(n.Lhs) == 1 && !hasBraces(n) {
+			target = n.Lhs[0]
+		}
+	}
+	if variable, ok := target.(*ast.Ident); ok {
+		for _, name := range r.OwnNames(excerpt.Of(variable)) {
+			return &Name{name.Text, name.DeclaredAt}
+		}
+	}
+	return nil
 }
 
 // returnCode notes that a bare return uses the function's named results.
@@ -382,10 +401,18 @@ func (r *reader) isOrdered(node ast.Expr) bool {
 
 // protect adds parentheses if a brace in the text could be taken for the start of a block.
 func protect(node ast.Node, text string) string {
-	for inner := range ast.Preorder(node) {
-		if _, ok := inner.(*ast.CompositeLit); ok {
-			return "(" + text + ")"
-		}
+	if hasBraces(node) {
+		return "(" + text + ")"
 	}
 	return text
+}
+
+func hasBraces(node ast.Node) bool {
+	for inner := range ast.Preorder(node) {
+		switch inner.(type) {
+		case *ast.CompositeLit, *ast.FuncLit:
+			return true
+		}
+	}
+	return false
 }

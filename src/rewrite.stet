@@ -4,6 +4,7 @@ import ./context { Context }
 import ./detours
 import ./exits
 import ./knots
+import ./loop_headers
 import ./loops
 import ./returns
 import ./short_circuits
@@ -38,20 +39,25 @@ fn restructure(take body: Arm) -> (Arm, Work) {
 type Phase =
   | structure  // Gotos become loops and branches, or come to have the effect of an exit.
   | exits      // Those become break and continue.
+  | polish     // What was rebuilt is put as a person would write it.
 
 // In each phase, a rule is only tried once those above it have nothing left to do.
 table Rule              | phase: Phase {
   wrap_loop             | :structure
   lift_else             | :structure
+  take_counter          | :structure
   join_with_or          | :structure
   join_with_and         | :structure
   return_from_guards    | :structure
   absorb_skipped_code   | :structure
   move_detour           | :structure
+  take_target_as_step   | :structure
   return_early          | :structure
   move_detour_into_loop | :structure
   spell_out_condition   | :structure
   make_exit             | :exits
+  take_condition        | :polish
+  take_setup            | :polish
 }
 
 fn Rule.apply(self, edit arm: Arm, site: Site, edit work: Work) -> Bool {
@@ -66,6 +72,10 @@ fn Rule.apply(self, edit arm: Arm, site: Site, edit work: Work) -> Bool {
     :return_early => returns.return_early(edit arm, site, edit work)
     :move_detour_into_loop => detours.move_detour_into_loop(edit arm, site, edit work)
     :spell_out_condition => loops.spell_out_condition(edit arm, site, edit work)
+    :take_counter => loop_headers.take_counter(edit arm, site)
+    :take_target_as_step => loop_headers.take_target_as_step(edit arm, site)
+    :take_condition => loop_headers.take_condition(edit arm, site)
+    :take_setup => loop_headers.take_setup(edit arm, site)
     :make_exit => exits.make_exit(edit arm, site)
   }
 }

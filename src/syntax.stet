@@ -17,6 +17,7 @@ pub data Code {
   variables: List<Size> = [],  // `declared_at`, for each name in `tokens`.
   bodies: List<Size> = [],     // The index of each function whose body is left out.
   names: Names = Names {},
+  assigns: Name? = none,  // Its variable, if it's an assignment that would fit in a loop's header.
 }
 
 // `i >= n` is read as the negation of `i < n`, so a test has one form however it's spelled.
