@@ -3,7 +3,7 @@ import ./samples { explained, untangled }
 test "the code for each outcome moves to its test" {
   before =
     `if i < 0 { goto A } else if i == 0 { goto B } else { goto C }; A: j++; goto C; B: k++; C:`
-  expect untangled(before) == `if i >= 0 { if i == 0 { k++ } } else { j++ }`
+  expect untangled(before) == `if i < 0 { j++ } else if i == 0 { k++ }`
 }
 
 test "a detour comes back to the code that followed it" {

@@ -27,6 +27,5 @@ test "a goto to the step becomes a continue" {
 test "an assignment isn't the step if a way round skips it, or if it needs the body's variables" {
   expect untangled(`L: if i > n { goto E }; for b { goto L }; i++; goto L; E:`)
     == `L: for i <= n { for b { continue L }; i++ }`
-  expect untangled(`L: if i <= n { p := 2; i += p; goto L }`)
-    == `for { if i <= n { p := 2; i += p } else { break } }`
+  expect untangled(`L: if i <= n { p := 2; i += p; goto L }`) == `for i <= n { p := 2; i += p }`
 }

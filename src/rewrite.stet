@@ -6,6 +6,7 @@ import ./exits
 import ./knots
 import ./loop_headers
 import ./loops
+import ./polish
 import ./returns
 import ./short_circuits
 import ./sweep { Site, sweep }
@@ -56,7 +57,11 @@ table Rule              | phase: Phase {
   move_detour_into_loop | :structure
   spell_out_condition   | :structure
   make_exit             | :exits
+  drop_else             | :polish
+  shorten_guard         | :polish
+  order_arms            | :polish
   take_condition        | :polish
+  take_last_counter     | :polish
   take_setup            | :polish
 }
 
@@ -72,10 +77,13 @@ fn Rule.apply(self, edit arm: Arm, site: Site, edit work: Work) -> Bool {
     :return_early => returns.return_early(edit arm, site, edit work)
     :move_detour_into_loop => detours.move_detour_into_loop(edit arm, site, edit work)
     :spell_out_condition => loops.spell_out_condition(edit arm, site, edit work)
-    :take_counter => loop_headers.take_counter(edit arm, site)
+    :take_counter | :take_last_counter => loop_headers.take_counter(edit arm, site)
     :take_target_as_step => loop_headers.take_target_as_step(edit arm, site)
     :take_condition => loop_headers.take_condition(edit arm, site)
     :take_setup => loop_headers.take_setup(edit arm, site)
+    :drop_else => polish.drop_else(edit arm, site)
+    :shorten_guard => polish.shorten_guard(edit arm, site)
+    :order_arms => polish.order_arms(edit arm, site)
     :make_exit => exits.make_exit(edit arm, site)
   }
 }
