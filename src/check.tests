@@ -44,6 +44,13 @@ test "a step isn't the same as the end of the body, if the loop declares its var
     == :acts_differently
 }
 
+test "only constant cases may change places" {
+  expect fault_in(`switch i { case 1: j++; case 2: k++ }`, `switch i { case 2: k++; case 1: j++ }`)
+    is none
+  expect fault_in(`switch i { case 1: j++; case n: k++ }`, `switch i { case n: k++; case 1: j++ }`)
+    == :acts_differently
+}
+
 test "a change inside a function literal is refused" {
   expect fault_in(`do(func() { i++; j++ })`, `do(func() { j++; i++ })`) == :acts_differently
 }

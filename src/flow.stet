@@ -178,6 +178,7 @@ fn Builder.choice(edit self, choice: Choice, statement: Statement, after: Size) 
     for value in reverse arm.values { last_first.push((value, body)) }
   }
 
+  if choice.kind is :constants { last_first.sort_by(((value, _)) => value.tokens[..]) }
   for (value, body) in last_first {
     start = @add(Code { ..value, tokens: "case {value.tokens}" }, [body, start], statement)
   }

@@ -156,7 +156,7 @@ func (r *reader) statement(node ast.Stmt, name *string) Statement {
 	case *ast.RangeStmt:
 		s.Kind, s.Arms = KindRangeLoop{r.code(header(n))}, []Arm{r.block(n.Body)}
 	case *ast.SwitchStmt:
-		r.choice(&s, ChoiceKindValues, n, n.Body)
+		r.choice(&s, r.switchKind(n), n, n.Body)
 	case *ast.TypeSwitchStmt:
 		r.choice(&s, ChoiceKindTypes, n, n.Body)
 	case *ast.SelectStmt:
@@ -263,6 +263,21 @@ func (r *reader) choice(s *Statement, kind ChoiceKind, node ast.Stmt, block *ast
 		s.Arms = append(s.Arms, arm)
 		from = to
 	}
+}
+
+// switchKind relies on go/types, which refuses two cases with the same integer or string.
+func (r *reader) switchKind(node *ast.SwitchStmt) ChoiceKind {
+	if node.Tag == nil || !r.isOrdered(node.Tag) {
+		return ChoiceKindValues
+	}
+	for _, clause := range node.Body.List {
+		for _, value := range clause.(*ast.CaseClause).List {
+			if r.Info.Types[value].Value == nil {
+				return ChoiceKindValues
+			}
+		}
+	}
+	return ChoiceKindConstants
 }
 
 func partsOf(clause ast.Stmt) (values []ast.Node, colon token.Pos, body []ast.Stmt) {

@@ -10,6 +10,7 @@ import ./polish
 import ./returns
 import ./short_circuits
 import ./sweep { Site, sweep }
+import ./switches
 import ./syntax { Arm }
 import ./tidy { tidy }
 import ./work { Work }
@@ -52,6 +53,7 @@ table Rule              | phase: Phase {
   return_from_guards    | :structure
   absorb_skipped_code   | :structure
   move_detour           | :structure
+  gather_cases          | :structure
   take_target_as_step   | :structure
   return_early          | :structure
   move_detour_into_loop | :structure
@@ -60,6 +62,7 @@ table Rule              | phase: Phase {
   drop_else             | :polish
   shorten_guard         | :polish
   order_arms            | :polish
+  drop_empty_default    | :polish
   take_condition        | :polish
   take_last_counter     | :polish
   take_setup            | :polish
@@ -84,6 +87,8 @@ fn Rule.apply(self, edit arm: Arm, site: Site, edit work: Work) -> Bool {
     :drop_else => polish.drop_else(edit arm, site)
     :shorten_guard => polish.shorten_guard(edit arm, site)
     :order_arms => polish.order_arms(edit arm, site)
+    :gather_cases => switches.gather_cases(edit arm, site, edit work)
+    :drop_empty_default => switches.drop_empty_default(edit arm, site)
     :make_exit => exits.make_exit(edit arm, site)
   }
 }

@@ -37,7 +37,13 @@ pub data Exit { continues: Bool, owner: Size, has_label: Bool = false }
 
 pub data Branch { setup: Code?, condition: Condition }
 pub data Loop { setup: Code? = none, condition: Condition? = none, step: Code? = none }
-pub type ChoiceKind = values | types | select
+
+pub type ChoiceKind =
+  | values
+  | constants  // They're distinct integers or strings, so the order of the cases doesn't matter.
+  | types
+  | select
+
 pub data Choice { kind: ChoiceKind, header: Code }
 
 pub type Kind =
