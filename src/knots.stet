@@ -1,6 +1,6 @@
 // Finds the loops that have several entrances, and protects them from being rewritten.
-import graph { Graph }
 import ./flow { Flow }
+import ./graphs { components_within }
 import ./syntax { Arm, Statement }
 
 pub data Knot {
@@ -14,12 +14,14 @@ pub data Knot {
 pub fn find(body: Arm) -> List<Knot> {
   flow = Flow.of(body)
   reached = Set.of(flow.reached())
-  sources = flow.graph().reversed()
+  steps = flow.graph()
+  sources = steps.reversed()
 
   var knots = List<Knot>()
   var regions: List<List<Size>> = [reached.keys()]
   while regions.pop() is some(region) {
-    for cycle in cycles_in(flow, region) {
+    for cycle in components_within(steps, region) {
+      if cycle.size == 1 { continue }
       members = Set.of(cycle)
       var entrances = List<Size>()
       for node in cycle {
@@ -41,17 +43,6 @@ pub fn find(body: Arm) -> List<Knot> {
   }
 
   knots
-}
-
-// The largest groups of the region's nodes that can all reach each other without leaving it.
-fn cycles_in(flow: Flow, region: [Size]) -> List<List<Size>> {
-  var positions = Map<Size, Int>()
-  for position, node in region { positions[node] = position }
-  inside = Graph.of_lists(
-    region.map(node => flow.nodes[node].next.filter_map(next => positions.get(next)))
-  )
-  groups = inside.strongly_connected_components().to_lists().filter(group => group.size > 1)
-  groups.map(group => group.map(position => region[position]))
 }
 
 // Wraps each knot in one statement, which no rule looks into, and pins the gotos in it and into it.

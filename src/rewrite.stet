@@ -3,6 +3,7 @@ import ./branches
 import ./context { Context }
 import ./detours
 import ./exits
+import ./flow_order
 import ./knots
 import ./loop_headers
 import ./loops
@@ -24,19 +25,34 @@ pub fn rewrite(original: Arm) -> Rewritten {
   claim if result.body is some(body) { body.goto_count() < original.goto_count() }
 
   if original.goto_count() == 0 { return Rewritten { body: none } }
-  (body, work) = restructure(original)
+  (body, work) = best_attempt(original)
   is_better = body.goto_count() < original.goto_count()
   Rewritten { body: if is_better { body } else { none }, obstacles: work.obstacles }
 }
 
-fn restructure(take body: Arm) -> (Arm, Work) {
+// Reordering frees the loops whose parts are scattered, but it takes gotos of its own. So if any
+// remain, the source's order gets a try too.
+fn best_attempt(take body: Arm) -> (Arm, Work) {
   var work = Work.new(body)
   knots.pin(edit body)
+  while tidy(edit body, whole_function) {}
+
+  var reordered = copy body, reordered_work = copy work
+  if not flow_order.reorder(edit reordered, edit reordered_work) { return restructure(body, work) }
+  first = restructure(reordered, reordered_work)
+  if first.0.goto_count() == 0 { return first }
+  second = restructure(body, work)
+  if first.0.goto_count() < second.0.goto_count() { first } else { second }
+}
+
+fn restructure(take body: Arm, take work: Work) -> (Arm, Work) {
   for phase in Phase.all { simplify(edit body, phase, edit work) }
   knots.unwrap(edit body)
   exits.add_labels(edit body, edit work)
   (body, work)
 }
+
+const whole_function = Context { is_function: true }
 
 type Phase =
   | structure  // Gotos become loops and branches, or come to have the effect of an exit.
@@ -94,12 +110,15 @@ fn Rule.apply(self, edit arm: Arm, site: Site, edit work: Work) -> Bool {
 }
 
 fn simplify(edit body: Arm, phase: Phase, edit work: Work) {
-  context = Context { is_function: true }
   loop {
-    while tidy(edit body, context) {}
+    while tidy(edit body, whole_function) {}
     is_changed = Rule.all.any(rule => {
       rule.phase == phase
-        and sweep(edit body, context, (edit arm, site) => rule.apply(edit arm, site, edit work))
+        and sweep(
+          edit body,
+          whole_function,
+          (edit arm, site) => rule.apply(edit arm, site, edit work),
+        )
     })
 
     if not is_changed { return }

@@ -28,3 +28,8 @@ compare() {
 
 compare spaghetti 1 600 12
 compare spaghetti 2 100 40
+compare shuffled 3 150 12
+
+# A structured function that was only spelled with gotos has to lose them all.
+compare flattened 4 150 20
+grep -q 'before, 0 after' report

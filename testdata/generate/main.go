@@ -78,6 +78,19 @@ func (g *generator) test() string {
 		fmt.Sprintf("n(%d) %s v%%3", id, operator), fmt.Sprintf("x(%d) %s 1", id, operator))
 }
 
+// lines joins strings and lists of strings.
+func lines(parts ...any) []string {
+	var all []string
+	for _, part := range parts {
+		if line, ok := part.(string); ok {
+			all = append(all, line)
+		} else {
+			all = append(all, part.([]string)...)
+		}
+	}
+	return all
+}
+
 // withoutUnusedLabels joins the lines, but leaves out the labels that Go would refuse.
 func withoutUnusedLabels(lines []string) string {
 	used := map[string]bool{}
@@ -108,6 +121,8 @@ func main() {
 	g := &generator{Rand: rand.New(rand.NewSource(int64(number(2))))}
 	body := map[string]func(size int) []string{
 		"spaghetti": g.spaghetti,
+		"flattened": g.flattened,
+		"shuffled":  g.shuffled,
 	}[os.Args[1]]
 
 	fmt.Print(harness)

@@ -88,17 +88,6 @@ func (g *generator) strand(size int, here reach) []string {
 	}
 	condition := g.pick(g.test(), g.test(), g.test()+" && "+g.test(), "!("+g.test()+" || "+g.test()+")")
 	setup := g.pick("", "", "", "", "v := w; v >= 0 && ")
-	lines := func(parts ...any) []string {
-		var all []string
-		for _, part := range parts {
-			if line, ok := part.(string); ok {
-				all = append(all, line)
-			} else {
-				all = append(all, part.([]string)...)
-			}
-		}
-		return all
-	}
 
 	switch choice := g.Intn(40); {
 	case choice < 12:
