@@ -6,7 +6,7 @@ import ./sweep { Site }
 import ./syntax { Arm, Statement, size_of }
 import ./work { Work }
 
-// If a statement's gotos skip the code after it, and only one of its arms runs on into that code,
+// If a statement's gotos skip the code after it, and only one of its arms leads into that code,
 // the code belongs in that arm. Tidying then drops the gotos.
 //
 //     if c { A; goto L }; B; L:   becomes   if c { A; goto L } else { B }; L:
@@ -14,9 +14,16 @@ pub fn absorb_skipped_code(edit arm: Arm, site: Site, edit work: Work) -> Bool {
   statement = arm.statements[site.position]
   if statement.kind is not :branch(_) | :choice(_) | :block { return false }
   (end, label) = skipped_code(arm, site) else return false
-  index = only_open_arm(statement) else return false
-
   start = site.position + 1
+  labels = arm.statements[start..end].flat_map(skipped => skipped.labels())
+  index = only_open_arm(statement, labels) else return false
+
+  // Go doesn't let a goto jump over a declaration, as it would if its label joined this arm.
+  if labels.any(inner => statement.leads_to(inner))
+      and scopes.declared_by(statement.arms[index].statements).first() is some(name) {
+    return work.give_up(label, name)
+  }
+
   obstacle = scopes.obstacle_to_block(arm, start, end)
     else scopes.obstacle_to_move(arm.statements[start..end], scopes.declared_in(statement, index))
   if obstacle is some(name) { return work.give_up(label, name) }
@@ -29,7 +36,7 @@ pub fn absorb_skipped_code(edit arm: Arm, site: Site, edit work: Work) -> Bool {
 }
 
 // Finds the nearest position that a goto in the statement leads to, and that goto's label. It's
-// none if the code up to there can be reached in any way but through its top.
+// none if the code up to there can be reached in any way but through the statement.
 pub fn skipped_code(arm: Arm, site: Site) -> (Size, Text)? {
   statement = arm.statements[site.position]
   targets = statement.targets()
@@ -37,7 +44,7 @@ pub fn skipped_code(arm: Arm, site: Site) -> (Size, Text)? {
 
   start = site.position + 1
   for end in start + 1..=arm.statements.size {
-    if site.outline.is_entered_before(end - 1, start) { return none }
+    if site.outline.is_entered_before(end - 1, site.position) { return none }
     if arm.statements[end - 1].kind is :fall_through { return none }
     label = site.context.labels_at(arm, end).first_where(label => targets.has(label)) else continue
     if site.context.exit_to(label) is not none
@@ -45,7 +52,7 @@ pub fn skipped_code(arm: Arm, site: Site) -> (Size, Text)? {
       continue
     }
 
-    if site.outline.is_closed(start, end) { return (end, label) }
+    if site.outline.is_closed(site.position, end) { return (end, label) }
   }
 
   none
@@ -64,11 +71,17 @@ fn is_better_as_exit(statement: Statement, label: Text, arm: Arm, start: Int, en
     or (is_lone and size_of(arm.statements[start..end]) > max_guarded)
 }
 
-// The arm that runs on to the next statement, if there's no other way to get there.
-fn only_open_arm(statement: Statement) -> Size? {
+// The arm that runs on to the next statement or leads to these labels, if there's no other way
+// there.
+fn only_open_arm(statement: Statement, labels: [Text]) -> Size? {
   if can_match_nothing(statement) or has_exit(statement, continues: false) { return none }
-  if statement.arms.count(arm => runs_on(arm)) != 1 { return none }
-  statement.arms.find_where(arm => runs_on(arm))
+  is_open = statement.arms.map(arm => {
+    runs_on(arm) or labels.any(label => arm.statements.any(inner => inner.leads_to(label)))
+  })
+
+  index = try is_open.find(true)
+  falls_through = statement.arms[index].statements.last()?.kind is some(:fall_through)
+  if falls_through or is_open[index + 1..].has(true) { none } else { index }
 }
 
 // The other rules expect a conditional goto to have no else.

@@ -54,3 +54,13 @@ test "the code around a knot is rebuilt, and the knot isn't" {
   knot = `if a { goto B }; A: if c { goto S }; i++; S: j++; B: if b { goto A }`
   expect untangled("if d \{ goto L }; k++; L: m++; {knot}") == "if !d \{ k++ }; m++; {knot}"
 }
+
+test "an arm that ends in a loop takes the code that the loop breaks to" {
+  before = `if a { i++; goto E } else { L: j++; if b { goto D }; k++; goto L }; D: m++; E: do()`
+  expect untangled(before) == `if a { i++ } else { for { j++; if b { break }; k++ }; m++ }; do()`
+}
+
+test "nothing is put after a fallthrough" {
+  before = `switch { case a: if b { goto L }; fallthrough; default: goto E }; L: i++; E: j++`
+  expect not explained(before).contains("the rewritten one")
+}

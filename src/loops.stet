@@ -81,6 +81,7 @@ pub fn spell_out_condition(edit arm: Arm, site: Site, edit work: Work) -> Bool {
     copy arm.statements[site.position].kind else return false
   (end, label) = skipped_code(arm, site) else return false
   if not far_targets(arm, site).has(label)
+      or not site.outline.is_closed(start, end)
       or has_exit(arm.statements[site.position], continues: false)
       or not 0 < size_of(arm.statements[start..end]) <= max_skipped {
     return false
