@@ -6,7 +6,7 @@ import ./syntax { Arm, Statement }
 
 // Returns whether it changed anything.
 pub fn tidy(edit arm: Arm, context: Context) -> Bool {
-  var is_changed = shorten_chains(edit arm)
+  var is_changed = shorten_chains(edit arm, context)
   for position in reverse 0..arm.statements.size {
     if is_needless_goto(arm, position, context) {
       arm.remove(position)
@@ -48,8 +48,8 @@ fn is_needless_goto(arm: Arm, position: Int, context: Context) -> Bool {
   not goes_on(previous) and not (previous.can_look_into() and previous.targets().has(label))
 }
 
-// Sends a goto straight on, if its label only leads to another label or goto.
-fn shorten_chains(edit arm: Arm) -> Bool {
+// Sends a goto straight on, if its label only leads to another label or goto, or to an exit.
+fn shorten_chains(edit arm: Arm, context: Context) -> Bool {
   var onward = Map<Text, Text>()
   for position in 1..arm.statements.size {
     first = arm.statements[position - 1]
@@ -60,6 +60,11 @@ fn shorten_chains(edit arm: Arm) -> Bool {
       // A label from the source means more to its reader than a new one.
       if second.id == 0 and first.id != 0 { onward[other] = name } else { onward[name] = other }
     }
+  }
+
+  if arm.statements.last()?.kind is some(:label(name))
+      and context.after.first_where(label => context.exit_to(label) is not none) is some(exit) {
+    onward[name] = exit
   }
 
   // Only the last link of a chain is taken each time, so a ring of gotos is left alone.

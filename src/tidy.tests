@@ -30,3 +30,8 @@ test "the comments of a goto and a label stay" {
   expect untangled("i++\ngoto L // one\n// two\nL: // three\nj++")
     == `i++; // one; // two; // three; j++`
 }
+
+test "a label at the end of an arm leads on to the loop's next turn" {
+  expect untangled(`L: k++; if a { if b { i++; if c { goto M } }; j++; M: }; goto L`)
+    == `for { k++; if a { if b { i++; if c { continue } }; j++ } }`
+}
