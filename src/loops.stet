@@ -53,12 +53,22 @@ fn can_restart(statement: Statement) -> Bool {
   statement.kind is :for_loop(Loop { setup: none, step: none, .. })
 }
 
-// Where the loop that starts at a label ends. It grows until every goto into it comes from inside.
+// Where the loop that starts at a label ends. A goto back that the loop never reaches isn't in it.
 fn loop_end(arm: Arm, site: Site, label: Text) -> Size? {
-  start = site.position + 1
-  last = try site.outline.users_of(site.position)
-    .last_where(user => { user >= start and arm.statements[user].targets().has(label) })
+  for user in reverse site.outline.users_of(site.position) {
+    if user > site.position
+        and arm.statements[user].targets().has(label)
+        and loop_through(arm, site, user) is some(end) {
+      return end
+    }
+  }
 
+  none
+}
+
+// The loop grows from its last goto back until every goto into it comes from inside.
+fn loop_through(arm: Arm, site: Site, last: Size) -> Size? {
+  start = site.position + 1
   var end = last + 1, position = start
   while position < end {
     if site.outline.is_entered_before(position, start) { return none }

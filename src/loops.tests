@@ -51,3 +51,7 @@ test "a variable may be declared in a loop, unless it's needed afterward" {
   expect explained(`L: i := j; if i < n { goto L }; do(i)`).contains("what the name i refers to")
   expect explained(`p := 0; L: p, q := p+1, 1; if p < q { goto L }`).contains("the name p")
 }
+
+test "a goto back that can't run doesn't hide the loop" {
+  expect untangled(`L: i++; goto L; if a { goto L }`) == `L: for { i++ }; if a { goto L }`
+}

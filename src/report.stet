@@ -60,12 +60,12 @@ type Survey {
   labels: Map<Text, (Size, Size)> = Map(),  // Each label's id and line.
   in_knot: Set<Size> = Set(),
   leaves_loop: Set<Size> = Set(),
-  can_run: Set<Size>,
+  can_run: List<Size>,  // The ids of the statements that can, in order.
 }
 
 fn Survey.of(body: Arm) -> Survey {
   flow = Flow.of(body)
-  var survey = Survey { can_run: Set.of(flow.reached().map(node => flow.nodes[node].statement)) }
+  var survey = Survey { can_run: flow.reached().map(node => flow.nodes[node].statement).sorted() }
   body.visit(statement => match statement.kind {
     :label(name) => survey.labels[name] = (statement.id, statement.line)
     :knot => statement.visit(inner => survey.in_knot.add(inner.id))
@@ -94,7 +94,12 @@ fn Survey.reason(self, jump: Goto, statement: Statement, known: Text?) -> Text {
   }
 
   if known is some(reason) { return reason }
-  if not @can_run.has(statement.id) { return "it can never run" }
+
+  after = @can_run.partition_point(id => id <= statement.id)
+  if @can_run.get(after - 1) != statement.id { return "it can never run" }
+  if @can_run.get(after) == label_id {
+    return "it only skips code that can never run, which isn't deleted for you"
+  }
 
   cost = "Removing it may take a flag or a copy of some code"
   if label_id < statement.id {

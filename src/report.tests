@@ -18,6 +18,7 @@ test "any other goto gets a reason, even in a function literal" {
     (`if a { i++; if b { goto L } } | j++ | L: k++`, "its path to line 6 crosses another"),
     (`do(func() { for range n { goto L } | j++ | L: })`, "it leaves a loop for line 6"),
     (`if a { i++; if b { goto M } } | L: return | M: goto L`, "it goes back to line 5"),
+    (`goto L | i++ | L: j++`, "it only skips code that can never run"),
     (`return | goto L | L:`, "it can never run"),
   )
 
