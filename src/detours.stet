@@ -28,18 +28,24 @@ pub fn move_detour_into_loop(edit arm: Arm, site: Site, edit work: Work) -> Bool
   moves.retain(move => {
     uncovers_far = site.context.labels_at(arm, move.to).any(label => far.has(label))
     is_short = size_of(arm.statements[move.from..move.to]) <= max_skipped
-    far.has(move.label) or (uncovers_far and (has_choice or is_short))
+    is_worth_it = has_choice or (is_short and not is_shared(arm, site, move.to))
+    far.has(move.label) or (uncovers_far and is_worth_it)
   })
 
   moves.sort_by(move => size_of(arm.statements[move.from..move.to]) + move.gap.reluctance())
   moves.any(move => apply(edit arm, site, move, edit work))
 }
 
+// Whether an earlier statement leads there too, so that a goto would remain all the same.
+fn is_shared(arm: Arm, site: Site, position: Size) -> Bool {
+  position < arm.statements.size and site.outline.is_entered_before(position, site.position)
+}
+
 // The labels of a statement's gotos that no break or continue would reach.
 pub fn far_targets(arm: Arm, site: Site) -> List<Text> {
   near = site.context.labels_at(arm, site.position + 1)
   arm.statements[site.position].targets()
-    .filter(label => { not near.has(label) and site.context.exit_to(label) is none })
+    .filter(label => not near.has(label) and site.context.exit_to(label) is none)
 }
 
 // A loop's first test can only become its condition if its exit stays bare.

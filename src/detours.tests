@@ -46,3 +46,16 @@ test "a long way to the cleanup isn't moved into a loop" {
   before = `for b { if a { goto C } }; ` + "i++; ".repeat(9) + `C: do(i)`
   expect untangled(before) == before and explained(before).contains("it leaves a loop")
 }
+
+test "the end of a counted loop moves into it, if that keeps a long path outside" {
+  long = "i++; ".repeat(8) + "return"
+  expect untangled(`for b { if a { goto S } }; j++; return; S: ` + long)
+    == `for { if !b { j++; return }; if a { break } }; ` + long
+}
+
+test "a loop isn't turned inside out for a label that has to stay" {
+  before = `for b { if a { goto S } }; `
+    + "k++; ".repeat(8)
+    + `for c { if d { goto S } }; j++; return; S: i++`
+  expect untangled(before) == before
+}

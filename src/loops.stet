@@ -17,8 +17,14 @@ import ./work { Work }
 pub fn wrap_loop(edit arm: Arm, site: Site, edit work: Work) -> Bool {
   :label(label) = copy arm.statements[site.position].kind else return false
   start = site.position + 1
-  end = loop_end(arm, site, label) else return false
-  if scopes.obstacle_to_block(arm, start, end) is some(name) { return work.give_up(label, name) }
+  var end = loop_end(arm, site, label) else return false
+
+  // A variable that's declared in the loop can't be seen after it, so its last use comes inside.
+  while scopes.obstacle_to_block(arm, start, end) is some(name) {
+    offset = arm.statements[end..].find_last_where(later => scopes.used_by([later]).has(name))
+      else return work.give_up(label, name)
+    end = closed_end(site, end + offset) else return work.give_up(label, name)
+  }
 
   var body = Arm { statements: arm.cut(start, end) }
   again = work.new_label("again")
@@ -55,19 +61,21 @@ fn can_restart(statement: Statement) -> Bool {
 
 // Where the loop that starts at a label ends. A goto back that the loop never reaches isn't in it.
 fn loop_end(arm: Arm, site: Site, label: Text) -> Size? {
+  start = site.position + 1
   for user in reverse site.outline.users_of(site.position) {
-    if user > site.position
+    if user >= start
         and arm.statements[user].targets().has(label)
-        and loop_through(arm, site, user) is some(end) {
-      return end
+        and closed_end(site, user) is some(end) {
+      // allow(slow-guard): It only tests the one start.
+      if steps_between(arm, site.outline, start, end).reached([0])[user - start] { return end }
     }
   }
 
   none
 }
 
-// The loop grows from its last goto back until every goto into it comes from inside.
-fn loop_through(arm: Arm, site: Site, last: Size) -> Size? {
+// A loop that includes the statement at `last` grows until every goto into it comes from inside.
+fn closed_end(site: Site, last: Size) -> Size? {
   start = site.position + 1
   var end = last + 1, position = start
   while position < end {
@@ -76,8 +84,6 @@ fn loop_through(arm: Arm, site: Site, last: Size) -> Size? {
     position += 1
   }
 
-  // allow(slow-guard): It only tests the one start.
-  if not steps_between(arm, site.outline, start, end).reached([0])[last - start] { return none }
   end
 }
 

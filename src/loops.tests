@@ -46,9 +46,10 @@ test "a function with results still ends in a terminating statement" {
     == `for { i++; if a { return i } }`
 }
 
-test "a variable may be declared in a loop, unless it's needed afterward" {
+test "a variable that's declared in a loop keeps its meaning" {
   expect untangled(`L: p := i; if p < n { goto L }`) == `for { p := i; if p >= n { break } }`
-  expect explained(`L: i := j; if i < n { goto L }; do(i)`).contains("what the name i refers to")
+  expect untangled(`L: i := j; if i < n { goto L }; do(i); j++`)
+    == `for { i := j; if i >= n { do(i); break } }; j++`
   expect explained(`p := 0; L: p, q := p+1, 1; if p < q { goto L }`).contains("the name p")
 }
 

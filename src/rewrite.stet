@@ -72,8 +72,8 @@ table Rule              | phase: Phase {
   gather_cases          | :structure
   take_target_as_step   | :structure
   return_early          | :structure
-  move_detour_into_loop | :structure
   spell_out_condition   | :structure
+  move_detour_into_loop | :structure
   make_exit             | :exits
   drop_else             | :polish
   shorten_guard         | :polish
