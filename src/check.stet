@@ -1,7 +1,7 @@
 // Decides whether a rewritten file may be printed. It reads the finished text afresh, so it takes
 // nothing on trust from the rewriting or the printer.
 import ./flow { Flow }
-import ./golang { Golang, InvalidGo, SourceFile }
+import ./golang { InvalidGo, SourceFile }
 import ./lockstep { State, act_alike, performed }
 import ./syntax { Code, File }
 
@@ -21,8 +21,8 @@ pub fn approve(original: File, draft: SourceFile, others: [SourceFile]) -> Appro
   claim if succeeds { result.original == original }
 
   (source, file) = {
-    formatted = Golang.format(draft.text)
-    (formatted, Golang.read(SourceFile { name: draft.name, text: formatted }, others).file)
+    formatted = golang.format(draft.text)
+    (formatted, golang.read(SourceFile { name: draft.name, text: formatted }, others).file)
   } catch InvalidGo(invalid) {
     fail Fault.invalid_go(invalid.problems.join("; "))
   }

@@ -21,18 +21,19 @@ func Format(source string) (string, error) {
 	return string(formatted), nil
 }
 
-func Read(file SourceFile, others []SourceFile) (Parsed, error) {
+func Read(file SourceFile, others []SourceFile) (FlatFile, error) {
 	sources := []load.Source{load.Source(file)}
 	for _, other := range others {
 		sources = append(sources, load.Source(other))
 	}
 	checked, problems := load.Check(sources)
 	if problems != nil {
-		return Parsed{}, InvalidGo{Problems: problems}
+		return FlatFile{}, InvalidGo{Problems: problems}
 	}
 
 	r := &reader{Index: excerpt.New(checked, file.Text)}
-	tree := File{Code: r.codeWithComments(excerpt.Span{From: checked.Syntax.FileStart, To: checked.Syntax.FileEnd})}
+	tree := FlatFile{MissingImports: checked.MissingImports}
+	tree.Code = r.codeWithComments(excerpt.Span{From: checked.Syntax.FileStart, To: checked.Syntax.FileEnd})
 	for _, group := range checked.Syntax.Comments {
 		for _, comment := range group.List {
 			tree.Comments = append(tree.Comments, comment.Text)
@@ -40,13 +41,26 @@ func Read(file SourceFile, others []SourceFile) (Parsed, error) {
 	}
 	for _, function := range r.Functions {
 		r.results = function.Type.Results
-		tree.Functions = append(tree.Functions, Function{
-			Name: function.Name,
-			Text: r.Text(function.Span),
-			Body: r.block(function.Body),
+		body := Statement{Kind: KindBlock{}, Arms: []Arm{r.block(function.Body)}}
+		tree.Functions = append(tree.Functions, FlatFunction{
+			Name:       function.Name,
+			Text:       r.Text(function.Span),
+			Statements: flatten(nil, body),
 		})
 	}
-	return Parsed{File: tree, MissingImports: checked.MissingImports}, nil
+	return tree, nil
+}
+
+func flatten(list []FlatStatement, statement Statement) []FlatStatement {
+	var sizes []int
+	for i, arm := range statement.Arms {
+		for _, inner := range arm.Statements {
+			list = flatten(list, inner)
+		}
+		sizes = append(sizes, len(arm.Statements))
+		statement.Arms[i].Statements = nil
+	}
+	return append(list, FlatStatement{Statement: statement, ArmSizes: sizes})
 }
 
 // reader turns Go's syntax tree into the one in syntax.stet.
@@ -345,33 +359,56 @@ func (r *reader) condition(node ast.Expr) *Condition {
 		return nil
 	}
 	written := r.TextWithoutComments(excerpt.Of(node))
-	return &Condition{Logic: r.logic(node), Written: &written}
+	return &Condition{Logic: r.logic(node, 0), Written: &written}
 }
 
-func (r *reader) logic(node ast.Expr) Logic {
+// maxLogicDepth keeps a condition shallow enough for the port. A deeper part counts as one test.
+const maxLogicDepth = 40
+
+func (r *reader) logic(node ast.Expr, depth int) Logic {
 	node = ast.Unparen(node)
-	test := Test{Code: r.code(excerpt.Of(node))}
-	switch n := node.(type) {
-	case *ast.UnaryExpr:
-		if n.Op == token.NOT {
-			return LogicNegation{r.logic(n.X)}
-		}
-	case *ast.BinaryExpr:
-		switch n.Op {
-		case token.LAND:
-			return LogicBoth{r.logic(n.X), r.logic(n.Y)}
-		case token.LOR:
-			return LogicEither{r.logic(n.X), r.logic(n.Y)}
-		}
-		return r.comparison(n, test)
+	unary, _ := node.(*ast.UnaryExpr)
+	binary, _ := node.(*ast.BinaryExpr)
+	isCompound := binary != nil && (binary.Op == token.LAND || binary.Op == token.LOR)
+	switch {
+	case unary != nil && unary.Op == token.NOT && depth < maxLogicDepth:
+		return LogicNegation{r.logic(unary.X, depth+1)}
+	case isCompound && depth < maxLogicDepth:
+		return r.balanced(operands(nil, node, binary.Op), binary.Op, depth)
+	case binary != nil && !isCompound:
+		return r.comparison(binary)
 	}
+
+	test := Test{Code: r.code(excerpt.Of(node))}
 	if known := r.Info.TypeOf(node); known != nil {
 		name := types.Default(types.Unalias(known)).String()
 		test.TypeName = &name
 	}
-	test.Code.Text = protect(node, test.Code.Text)
+	if isCompound || hasBraces(node) {
+		test.Code.Text = "(" + test.Code.Text + ")"
+	}
 	test.Opposite = "!" + test.Code.Text
 	return LogicTest{test}
+}
+
+// operands lists the parts of a chain such as a && b && c.
+func operands(list []ast.Expr, node ast.Expr, operator token.Token) []ast.Expr {
+	if binary, ok := ast.Unparen(node).(*ast.BinaryExpr); ok && binary.Op == operator {
+		return operands(operands(list, binary.X, operator), binary.Y, operator)
+	}
+	return append(list, node)
+}
+
+func (r *reader) balanced(chain []ast.Expr, operator token.Token, depth int) Logic {
+	if len(chain) == 1 {
+		return r.logic(chain[0], depth)
+	}
+	left := r.balanced(chain[:len(chain)/2], operator, depth+1)
+	right := r.balanced(chain[len(chain)/2:], operator, depth+1)
+	if operator == token.LAND {
+		return LogicBoth{left, right}
+	}
+	return LogicEither{left, right}
 }
 
 var oppositeOperators = map[token.Token]token.Token{
@@ -380,7 +417,8 @@ var oppositeOperators = map[token.Token]token.Token{
 	token.GTR: token.LEQ, token.LEQ: token.GTR,
 }
 
-func (r *reader) comparison(node *ast.BinaryExpr, test Test) Logic {
+func (r *reader) comparison(node *ast.BinaryExpr) Logic {
+	test := Test{Code: r.code(excerpt.Of(node))}
 	left, right := excerpt.Of(node.X), excerpt.Of(node.Y)
 	spell := func(operator token.Token) string {
 		return protect(node, fmt.Sprint(r.TextWithoutComments(left), " ", operator, " ", r.TextWithoutComments(right)))

@@ -1,5 +1,5 @@
 // Go's own parser, type checker and formatter. golang.go answers the port.
-import ./syntax { File }
+import ./syntax { Arm, Code, File, Function, Statement }
 
 pub data SourceFile { name: Text, text: Text }
 
@@ -11,9 +11,48 @@ pub data Parsed {
   missing_imports: List<Text>,  // These couldn't be loaded, so their uses weren't checked.
 }
 
-pub port Golang {
-  // Parses and type-checks a file. `others` has the rest of its package.
-  read(file: SourceFile, others: [SourceFile]) readonly -> Parsed fails InvalidGo
+// Parses and type-checks a file. `others` has the rest of its package.
+pub fn read(source: SourceFile, others: [SourceFile]) -> Parsed {
+  FlatFile { code, functions: flat_functions, comments, missing_imports } =
+    take Golang.read(source, others)
+  var functions = List<Function>()
+  for flat in take flat_functions { functions.push(assemble(flat)) }
+  Parsed { file: File { code, functions, comments }, missing_imports }
+}
 
+pub fn format(source: Str) -> Text { Golang.format(source) }
+
+pub port Golang {
+  read(file: SourceFile, others: [SourceFile]) readonly -> FlatFile fails InvalidGo
   format(source: Str) readonly -> Text fails InvalidGo
+}
+
+pub data FlatFile {
+  code: Code,
+  functions: List<FlatFunction>,
+  comments: List<Text>,
+  missing_imports: List<Text>,
+}
+
+// A port refuses a value that's deeply nested, as a long else-if chain is. So the arms come empty,
+// and each statement comes just after those that belong in it. The last is the body, as a block.
+pub data FlatFunction { name: Text, text: Text, statements: List<FlatStatement> }
+pub data FlatStatement { statement: Statement, arm_sizes: List<Size> }
+
+fn assemble(take flat: FlatFunction) -> Function {
+  var stack = List<Statement>()
+  for item in take flat.statements {
+    var statement = take item.statement
+    for index, size in reverse item.arm_sizes {
+      statement.arms[index].statements = stack.split_off(stack.size - size)
+    }
+
+    stack.push(statement)
+  }
+
+  Function {
+    name: take flat.name,
+    text: take flat.text,
+    body: replace(edit stack[0].arms[0], Arm {}),
+  }
 }

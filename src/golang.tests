@@ -58,3 +58,9 @@ test "only the built-in panic stops a function" {
   expect statements_of(`panic(1)`)[0].kind is :stop(_)
   expect statements_of(`panic := do; panic(1)`)[1].kind is :action(_)
 }
+
+test "long chains and deep conditions can be read" {
+  expect statements_of(`if a { i++ } else `.repeat(600) + `{ j++ }`).size == 1
+  expect read_condition("a || ".repeat(600) + "b").count("[") == 601
+  expect read_condition("a && (b || ".repeat(300) + "c" + ")".repeat(300)).contains("| !(")
+}

@@ -1,14 +1,14 @@
-import ./golang { Golang, SourceFile }
+import ./golang { SourceFile }
 import ./samples { source_with }
 
 const every_statement: [u8] = embed "../testdata/every_statement.go"
 
 // Prints each function from its tree, and not from its text.
 fn reprint(original: SourceFile) -> Text {
-  file = Golang.read(original, []).file
+  file = golang.read(original, []).file
   var bodies = Map<Size, Arm>()
   for index, function in file.functions { bodies[index] = function.body }
-  Golang.format(source(file, bodies))
+  golang.format(source(file, bodies))
 }
 
 test "a tree is printed as it was written" {
@@ -45,5 +45,5 @@ test "comments with no place in the tree are moved nearby" {
       do()
     }
     `
-  expect reprint(source_with(before)) == Golang.format(source_with(after).text)
+  expect reprint(source_with(before)) == golang.format(source_with(after).text)
 }

@@ -1,5 +1,5 @@
 // Helpers for tests that start from a few lines of Go.
-import ./golang { Golang, SourceFile }
+import ./golang { SourceFile }
 import ./syntax { File }
 import ./untangle { untangle }
 
@@ -21,7 +21,7 @@ pub fn source_with(body: Str, signature: Str = "()") -> SourceFile {
 }
 
 pub fn file_with(body: Str, signature: Str = "()") -> File {
-  Golang.read(source_with(body, signature), []).file
+  golang.read(source_with(body, signature), []).file
 }
 
 // A function's body on one line, with "; " between statements and no other layout.

@@ -1,6 +1,6 @@
 // The whole job, for one file.
 import ./check { Approved, Fault }
-import ./golang { Golang, Parsed, SourceFile }
+import ./golang { Parsed, SourceFile }
 import ./printer
 import ./report { Reasons }
 import ./rewrite { rewrite }
@@ -10,9 +10,9 @@ pub data Untangled { printed: Approved, report: List<Text> }
 
 pub fn untangle(input: SourceFile, others: [SourceFile]) -> Untangled {
   // Mistakes are reported at the lines of the input, before formatting moves them.
-  as_written = Golang.read(input, others)
-  formatted = SourceFile { name: input.name, text: Golang.format(input.text) }
-  original = if formatted == input { as_written } else { Golang.read(formatted, others) }
+  as_written = golang.read(input, others)
+  formatted = SourceFile { name: input.name, text: golang.format(input.text) }
+  original = if formatted == input { as_written } else { golang.read(formatted, others) }
 
   var job = Job { name: input.name, original: original.file, others }
   var proposals = List<Proposal>()

@@ -7,8 +7,8 @@ test "a function literal is rewritten along with the function that it's in" {
 }
 
 test "a wrong rewrite is refused and explained, and the others are kept" {
-  text = Golang.format(`package p; func f() { goto L; L: f() }; func g() { goto M; M: g() }`)
-  original = Golang.read(SourceFile { name: "a.go", text }, []).file
+  text = golang.format(`package p; func f() { goto L; L: f() }; func g() { goto M; M: g() }`)
+  original = golang.read(SourceFile { name: "a.go", text }, []).file
   right = rewrite(original.functions[1].body).body else panic("g has a needless goto")
 
   var job = Job { name: "a.go", original, others: [] }
