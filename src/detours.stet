@@ -9,8 +9,11 @@ import ./syntax { Arm, Name, Statement, size_of }
 import ./work { Work }
 
 pub fn move_detour(edit arm: Arm, site: Site, edit work: Work) -> Bool {
-  moves_for(arm, site)
-    .any(move => not move.gap.is_in_loop and apply(edit arm, site, move, edit work))
+  labels_in(arm.statements[site.position]).any(label => {
+    move_for(arm, site, label) is some(move)
+      and not move.gap.is_in_loop
+      and apply(edit arm, site, move, edit work)
+  })
 }
 
 // The most statements that are moved into a loop just to be skipped by its other exits. With any
@@ -20,7 +23,8 @@ pub const max_skipped = 8
 // A loop can only break to one place, so the code at each of its other exits goes inside it. The
 // shortest goes first, which leaves the main path outside.
 pub fn move_detour_into_loop(edit arm: Arm, site: Site, edit work: Work) -> Bool {
-  var moves = moves_for(arm, site)
+  var moves =
+    labels_in(arm.statements[site.position]).filter_map(label => move_for(arm, site, label))
   if moves.is_empty() { return false }
 
   far = far_targets(arm, site)
@@ -65,15 +69,14 @@ data Gap {
   declared: List<Name> = [],
 }
 
-fn moves_for(arm: Arm, site: Site) -> List<Move> {
-  statement = arm.statements[site.position]
-  if not statement.can_look_into() { return [] }
+fn labels_in(statement: Statement) -> Set<Text> {
+  if statement.can_look_into() { Set.of(statement.targets()) } else { Set() }
+}
 
-  Set.of(statement.targets()).filter_map(label => {
-    from = try site.outline.position_of(label)
-    to = try detour_end(arm, site, from)
-    Move { label, from, to, gap: try find_gap(statement, label) }
-  })
+fn move_for(arm: Arm, site: Site, label: Text) -> Move? {
+  from = try site.outline.position_of(label)
+  to = try detour_end(arm, site, from)
+  Move { label, from, to, gap: try find_gap(arm.statements[site.position], label) }
 }
 
 // Where the detour that starts at a label ends, if it is one.

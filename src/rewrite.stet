@@ -67,8 +67,7 @@ table Rule              | phase: Phase {
   join_with_or          | :structure
   join_with_and         | :structure
   return_from_guards    | :structure
-  absorb_skipped_code   | :structure
-  move_detour           | :structure
+  fill_arm              | :structure
   gather_cases          | :structure
   take_target_as_step   | :structure
   return_early          | :structure
@@ -91,8 +90,10 @@ fn Rule.apply(self, edit arm: Arm, site: Site, edit work: Work) -> Bool {
     :join_with_or => short_circuits.join_with_or(edit arm, site)
     :join_with_and => short_circuits.join_with_and(edit arm, site)
     :return_from_guards => returns.return_from_guards(edit arm, site, edit work)
-    :absorb_skipped_code => branches.absorb_skipped_code(edit arm, site, edit work)
-    :move_detour => detours.move_detour(edit arm, site, edit work)
+    // These share a sweep. Otherwise a long run of tests would nest first, and then each of their
+    // detours would sink through it one level at a time.
+    :fill_arm => branches.absorb_skipped_code(edit arm, site, edit work)
+      or detours.move_detour(edit arm, site, edit work)
     :return_early => returns.return_early(edit arm, site, edit work)
     :move_detour_into_loop => detours.move_detour_into_loop(edit arm, site, edit work)
     :spell_out_condition => loops.spell_out_condition(edit arm, site, edit work)
