@@ -24,7 +24,7 @@ pub fn approve(original: File, draft: SourceFile, others: [SourceFile]) -> Appro
     formatted = golang.format(draft.text)
     (formatted, golang.read(SourceFile { name: draft.name, text: formatted }, others).file)
   } catch InvalidGo(invalid) {
-    fail Fault.invalid_go(invalid.problems.join("; "))
+    fail Fault.invalid_go(without_place(invalid.problems[0]))
   }
 
   if not act_alike(states_of(original), states_of(file)) { fail Fault.acts_differently }
@@ -34,6 +34,9 @@ pub fn approve(original: File, draft: SourceFile, others: [SourceFile]) -> Appro
 
   Approved { source, file, original }
 }
+
+// The place is in a draft that nobody will see.
+fn without_place(problem: Str) -> Text { problem.cut_text(": ").1 else problem }
 
 // The whole file as one program. Its first step is all that's outside the functions, and a step
 // that holds a function has one more outcome, which enters it.

@@ -56,7 +56,7 @@ test "a change inside a function literal is refused" {
 }
 
 test "code that doesn't compile, adds a goto or loses something is refused" {
-  expect fault_in(`i++`, `L: i++`) is some(:invalid_go(_))
+  expect fault_in(`i++`, `L: i++`) == :invalid_go("label L declared and not used")
   expect fault_in(`i++`, `i++ }`) is some(:invalid_go(_))
   expect fault_in(`i++`, `goto L; L: i++`) == :more_gotos
   expect fault_in(`return; i++`, `return`) == :lost_statement

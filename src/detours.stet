@@ -122,14 +122,18 @@ fn find_gap(statement: Statement, label: Text) -> Gap? {
 }
 
 fn find_gap_in(arm: Arm, label: Text) -> Gap? {
+  first = try arm.statements.find_where(statement => statement.leads_to(label))
   last = try arm.statements.find_last_where(statement => statement.leads_to(label))
-  is_only = not arm.statements[..last].any(statement => statement.leads_to(label))
-  if is_only and not is_gap(arm, last + 1) and find_gap(arm.statements[last], label) is some(gap) {
+  if first == last
+      and not is_gap(arm, last + 1)
+      and find_gap(arm.statements[last], label) is some(gap) {
     return Gap { ..gap, path: [(0, last)] + gap.path }
   }
 
   for position in last + 1..=arm.statements.size {
     if is_gap(arm, position) {
+      // Go doesn't let a goto jump over a declaration in its label's block.
+      if not scopes.declared_by(arm.statements[first..position]).is_empty() { return none }
       return Gap { path: [(0, position)], is_at_end: position == arm.statements.size }
     }
   }

@@ -59,3 +59,8 @@ test "a loop isn't turned inside out for a label that has to stay" {
     + `for c { if d { goto S } }; j++; return; S: i++`
   expect untangled(before) == before
 }
+
+test "a detour isn't put where its goto would jump over a declaration" {
+  before = `if a { if b { goto D }; p := 1; do(p); if c { goto D }; return }; j++; return; D: k++`
+  expect not explained(before).contains("the rewritten one")
+}
