@@ -1,3 +1,4 @@
+import ./knots
 import ./samples { source_with }
 
 test "a function literal is rewritten along with the function that it's in" {
@@ -17,4 +18,106 @@ test "a wrong rewrite is refused and explained, and the others are kept" {
   expect report.notes(printed.file, job.reasons).map(note => note.text) == [
     "goto L remains: its function was left as it was, because the rewritten one couldn't be shown to act like the original",
   ]
+}
+
+// A program of up to 8 lines, each of which may jump to another. The rest of the jumps return.
+type Target = Int where 0 <= it <= 8
+type Line = act | branch(Target) | jump(Target)
+type Lines = List<Line> where 2 <= it.size <= 8
+
+fn spell(lines: Lines) -> List<Text> {
+  List.filled_by(lines.size, at => {
+    is_target = lines.has(:branch(at)) or lines.has(:jump(at))
+    leave = match lines[at] {
+      :branch(target) | :jump(target) if target < lines.size => "goto L{target}"
+      else => "return"
+    }
+
+    code = match lines[at] {
+      :act => "do({at})"
+      :branch(_) => "if i == {at} \{ {leave} }"
+      :jump(_) => "do({at}); {leave}"
+    }
+
+    if is_target { "L{at}: {code}" } else { code }
+  })
+}
+
+fn successors(lines: Lines, at: Int) -> List<Int> {
+  next: List<Int> = match lines[at] {
+    :act => [at + 1]
+    :branch(target) => [target, at + 1]
+    :jump(target) => [target]
+  }
+
+  next.filter(line => line < lines.size)
+}
+
+// The textbook test: fold each line into the only other line that leads to it, for as long as that
+// works. If more than the first line is left, some loop has several entrances.
+fn has_knot(lines: Lines) -> Bool {
+  var live: List<Int> = [0], edges = List<(Int, Int)>()
+  for _ in 0..lines.size {
+    for from in copy live {
+      for to in successors(lines, from) {
+        live.push_unique(to)
+        edges.push_unique((from, to))
+      }
+    }
+  }
+
+  for _ in 0..lines.size {
+    for line in copy live {
+      sources =
+        Set.of(edges.filter(((from, to)) => to == line and from != line).map(edge => edge.0))
+      if line == 0 or sources.size != 1 { continue }
+      edges = edges.map(((from, to)) => {
+        (
+          if from == line { sources.keys()[0] } else { from },
+          if to == line { sources.keys()[0] } else { to },
+        )
+      })
+
+      live.retain(other => other != line)
+    }
+  }
+
+  live.size > 1
+}
+
+fn squeezed(text: Str) -> Text { text.words().list().join("").replace(";", "") }
+
+fn expect_rules_hold(lines: Lines) {
+  source = spell(lines)
+  input = source_with(source.join("\n"))
+  Untangled { printed, report: notes } = untangle(input, [])
+
+  remaining = printed.source.count("goto ")
+  expect remaining <= input.text.count("goto ")
+  expect notes.count(note => note.contains(" remains: ")) == remaining
+  expect not notes.any(note => note.contains("the rewritten one"))
+  expect notes.any(note => note.contains("entrances, at lines")) == has_knot(lines)
+
+  for knot in knots.find(golang.read(input, []).file.functions[0].body) {
+    expect squeezed(printed.source).contains(squeezed(input.text[knot.first..knot.last]))
+  }
+}
+
+test "any small program keeps its knots, and has each other goto explained or removed" (
+  lines: Lines,
+) {
+  expect_rules_hold(lines)
+}
+
+// Generated programs seldom have a knot, so this tries every one of four lines.
+test "so does every program of four lines that branch" {
+  set_time_limit(120s)
+  var knot_count = 0
+  for code in 0..625 {
+    lines = List.filled_by(4, at => Line.branch(code / 5.pow(at) % 5))
+    expect_rules_hold(lines)
+    if has_knot(lines) { knot_count += 1 }
+  }
+
+  expect knot_count > 50
 }
