@@ -43,7 +43,10 @@ fn Printer.line(edit self, text: Str, depth: Int) {
 }
 
 fn Printer.comments(edit self, lines: [Text], depth: Int) {
-  for line in lines { @line(line, depth) }
+  // A //line directive only works in the first column.
+  for line in lines {
+    @line(line, if line.starts_with("//line ") { 0 } else { depth })
+  }
 }
 
 // Blank lines are left out at both ends of an arm.

@@ -8,6 +8,8 @@ func everyStatement(values []float64, item any, in, out chan int) (total float64
 
 	/* after a blank line */
 	var i int
+//line motion.f:12
+	i = 0
 start: // beside a label
 	i++
 	if i < limit {
