@@ -12,3 +12,16 @@
 5. A loop with several entrances is reported and left as it was.
 6. Every goto that remains is explained.
 7. No statement or comment is lost, and my files are never changed.
+
+## Other rules that a user would notice
+- A function is only rewritten if that leaves it with fewer gotos. Otherwise it's just formatted. Function literals count as functions.
+- A loop that's entered only by a goto to its middle has one entrance, and is rebuilt to start there. Code that can never run isn't an entrance.
+- A comparison of floats is negated as `!(x < y)`, and never as `x >= y`, which differs for NaN.
+- Code that can never run is kept, so a goto over it may remain. Gotos that can never run, and labels that are no longer used, are dropped.
+- A declaration is never hoisted or renamed. If that stands in the way, the goto remains and the report names the variable.
+- Code may change places. If a goto remains after that, it may be a new one, with a label such as `next` or `rest`.
+- If a goto out of a loop skips the code after the loop, up to 8 statements of that code move inside it. With more, the goto remains.
+- A run of guards that all go to the same cleanup code becomes nested ifs, however deep.
+- The cases of a switch may be merged or reordered, but only reordered if they're all constants.
+- A comment stays with its statement. One on a goto or a label that's dropped stays in that place, and one in the header of an if, a for or a switch moves to a line of its own.
+- A labeled break or continue uses the loop's old label if it had one, and otherwise `outer`.

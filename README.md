@@ -1,3 +1,48 @@
 # Jump Untangler
 
-Rebuilds loops and branches from the gotos in mechanically translated Go. See SPEC.md.
+Rebuilds loops, ifs, switches and early exits from the gotos in mechanically translated Go, and explains each goto that it leaves. It adds no variables, and copies nothing but a simple `return`, `break` or `continue`.
+
+```go
+	i = 1                     //  for i = 1; i <= n; i++ {
+L10:                          //      sum += x[i]
+	if i > n { goto L20 }     //  }
+	sum += x[i]
+	i++
+	goto L10
+L20:
+```
+
+## Running it
+Building takes Stet, Go 1.23 or later and a C compiler. Keep the folder untangle.foreign beside the program.
+
+    stet release -o out/untangle
+    out/untangle examples/ground_motion.go > /tmp/ground_motion.go
+
+The new source goes to standard output, and the report to standard error. Its line numbers are those of the new source.
+
+    examples/ground_motion.go: 12 gotos before, 2 after
+    output line 43: goto L20 remains: it enters a loop that has several entrances, at line 47
+    output line 45: this loop has 2 entrances, at lines 46 and 48, so it was left as it was
+    output line 50: goto L10 remains: it's within a loop that has several entrances
+
+If the file needs the rest of its package, name those files after it, as in `untangle site.go *.go`. Only the first is printed. The exit code is 0 if it printed the file, even with gotos left, 1 if the input isn't valid Go, and 2 for a wrong argument or a file that can't be read or printed.
+
+Imports are loaded from the source of Go's standard library, which has to be installed under /usr. Set GOROOT if it isn't found. Any other import is reported, and its uses aren't type-checked.
+
+## How it works
+src/golang.go has go/parser and go/types read the file. src/flow.stet builds the graph of which statement can follow which, and src/knots.stet finds the loops with several entrances in it. src/rewrite.stet lists the rules, and applies them from the inside out. src/check.stet then reads the formatted result afresh, and compares it with the original.
+
+## What's proved, and what isn't
+**Checked on every run.** A function whose rewrite fails any of these is printed as it was, and the report says why.
+- go/types accepts the new file.
+- Whichever way each test goes, it performs the same statements in the same order, on the same variables.
+- It has no more gotos than before, and no statement or comment is missing.
+
+**Proved.** If the check approves a file, the old and new graphs perform the same steps for every sequence of outcomes, however long, and the new file has no more gotos. The rewriting rules aren't proved, and don't have to be trusted.
+
+**Only tested.**
+- That the graphs mean what the Go source means, and count its gotos rightly. A script untangles 1,000 random functions, compiles both versions with Go and compares what they do.
+- That a loop with several entrances is reported and left as it was, and that each remaining goto gets a reason.
+- That the rules remove gotos at all. They remove every one from random structured functions that were flattened into gotos, but on other code they may leave some that a person could remove.
+
+The program is allowed to read only the files that you name and the system's libraries, and to write none.

@@ -31,3 +31,16 @@ expect_text err 'no such file or folder'
 
 expect_exit 0 "$PROGRAM" --help
 expect_text out usage
+
+# The example in README.md.
+examples=$(dirname "$0")/../examples
+cp "$examples/ground_motion.go" .
+expect_exit 0 "$PROGRAM" ground_motion.go
+diff "$examples/ground_motion.expected" out
+cmp "$examples/ground_motion.go" ground_motion.go
+diff - err <<'END'
+ground_motion.go: 12 gotos before, 2 after
+output line 43: goto L20 remains: it enters a loop that has several entrances, at line 47
+output line 45: this loop has 2 entrances, at lines 46 and 48, so it was left as it was
+output line 50: goto L10 remains: it's within a loop that has several entrances
+END
