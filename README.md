@@ -3,20 +3,28 @@
 Rebuilds loops, ifs, switches and early exits from the gotos in mechanically translated Go, and explains each goto that it leaves. It adds no variables, and copies nothing but a simple `return`, `break` or `continue`.
 
 ```go
-	i = 1                     //  for i = 1; i <= n; i++ {
-L10:                          //      sum += x[i]
-	if i > n { goto L20 }     //  }
+	i = 1
+L10:
+	if i > n {
+		goto L20
+	}
 	sum += x[i]
 	i++
 	goto L10
 L20:
+```
+becomes
+```go
+	for i = 1; i <= n; i++ {
+		sum += x[i]
+	}
 ```
 
 ## Running it
 Building takes Stet, Go 1.23 or later and a C compiler. Keep the folder untangle.foreign beside the program.
 
     stet release -o out/untangle
-    out/untangle examples/ground_motion.go > /tmp/ground_motion.go
+    out/untangle examples/ground_motion.go > out/ground_motion.go
 
 The new source goes to standard output, and the report to standard error. Its line numbers are those of the new source.
 

@@ -94,8 +94,6 @@ proof fn stay_in_step(
   claim performed(first, start.left, outcomes) == performed(second, start.right, outcomes)
   decreases outcomes.size
 
-  prove is_in_step(first, second, pairs, start)
-
   if outcomes.first() is some(outcome) and first[start.left].next.get(outcome) is some(left) {
     next = Pair { left, right: second[start.right].next[outcome] }
     stay_in_step(first, second, pairs, next, outcomes[1..])
