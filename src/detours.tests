@@ -61,6 +61,10 @@ test "a loop isn't turned inside out for a label that has to stay" {
 }
 
 test "a detour isn't put where its goto would jump over a declaration" {
-  before = `if a { if b { goto D }; p := 1; do(p); if c { goto D }; return }; j++; return; D: k++`
+  before = each(
+    `if a { if b { goto D }; p := 1; do(p); if c { goto D }; return }; j++; return; D: k++`,
+    `{ goto D; p := 1; do(p) }; L: if a { goto L }; D: if b { goto D }; i++`,
+  )
+
   expect not explained(before).contains("the rewritten one")
 }

@@ -18,4 +18,8 @@ test "a goto back to shared code isn't taken for a loop" {
 test "nothing is moved past a declaration" {
   before = `if a { i++; if b { goto L } }; j++; L: do(k); if c { return }; k := 1; do(k); goto L`
   expect untangled(before).ends_with(`for { do(k); if c { return }; k := 1; do(k) }`)
+
+  // The exit isn't part of the loop, but it would see the inner k if it were moved after it.
+  exit_first = `L: if a { goto M }; do(k); return; M: k := 1; do(k); goto L`
+  expect untangled(exit_first) == `for { if !a { do(k); return }; k := 1; do(k) }`
 }
