@@ -35,8 +35,11 @@ func n(id int) int {
 	return int(random >> 62)
 }
 
-func t(id int) bool    { return n(id) < 2 }
-func x(id int) float64 { return []float64{0, 1, 2, math.NaN()}[n(id)] }
+type Real float32
+
+func t(id int) bool                     { return n(id) < 2 }
+func x[T ~float32 | ~float64](id int) T { return []T{0, 1, 2, T(math.NaN())}[n(id)] }
+func word(id int) string                { return "abcd"[n(id):] }
 
 func run(f func() int) {
 	defer func() { recover() }()
@@ -74,8 +77,10 @@ func (g *generator) action() string {
 func (g *generator) test() string {
 	id := g.id()
 	operator := g.pick("<", "<=", "==", "!=", ">=", ">")
+	float := fmt.Sprintf("x[%s](%d)", g.pick("float32", "float64", "Real", "F"), id)
 	return g.pick(fmt.Sprintf("t(%d)", id), fmt.Sprintf("!t(%d)", id),
-		fmt.Sprintf("n(%d) %s v%%3", id, operator), fmt.Sprintf("x(%d) %s 1", id, operator))
+		fmt.Sprintf("n(%d) %s v%%3", id, operator), fmt.Sprintf(`word(%d) %s "bcd"`, id, operator),
+		float+" "+operator+" 1", "1 "+operator+" "+float)
 }
 
 // lines joins strings and lists of strings.
@@ -128,8 +133,8 @@ func main() {
 	fmt.Print(harness)
 	var names []string
 	for i := range number(3) {
-		names = append(names, fmt.Sprint("f", i))
-		fmt.Printf("\nfunc f%d() int {\n%s}\n", i, withoutUnusedLabels(body(number(4))))
+		names = append(names, fmt.Sprintf("f%d[float32]", i))
+		fmt.Printf("\nfunc f%d[F ~float32 | ~float64]() int {\n%s}\n", i, withoutUnusedLabels(body(number(4))))
 	}
 	fmt.Printf("\nvar functions = []func() int{%s}\n", strings.Join(names, ", "))
 }
