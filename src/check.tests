@@ -51,6 +51,41 @@ test "only constant cases may change places" {
     == :acts_differently
 }
 
+test "cases keep their order wherever two could match, or testing one has an effect" {
+  (header, first, second) = each(
+    ("switch any(i).(type)", "int", "any"),
+    ("switch p := any(i).(type)", "int", "any"),
+    ("select", "<-make(chan int)", "make(chan int) <- i"),
+    ("switch", "true", "1 < 2"),
+    ("switch a", "true", "1 < 2"),
+    ("switch complex(x, y)", "1", "1 + 0i"),
+    ("switch i", "1, n", "2"),
+  )
+
+  use = if header.contains("p :=") { "do(p)" } else { "do()" }
+  cases = ["case {first}: {use}", "case {second}: k++"]
+  before = "{header} \{ {cases[0]}; {cases[1]} }"
+  expect fault_in(before, before) is none
+  expect fault_in(before, "{header} \{ {cases[1]}; {cases[0]} }") == :acts_differently
+}
+
+test "a select waits unless it has a default, even an empty one" {
+  expect fault_in(`select { case <-make(chan int): default: }`, `select { case <-make(chan int): }`)
+    == :acts_differently
+  expect fault_in(
+    `switch any(i).(type) { case int: default: }`,
+    `switch any(i).(type) { case int: }`,
+  ) is none
+}
+
+// Under one type, p is that type. Under several, it's an interface.
+test "the cases of a type switch can't be merged" {
+  expect fault_in(
+    `switch p := any(nil).(type) { case *int: do(p == nil); case []int: do(p == nil) }`,
+    `switch p := any(nil).(type) { case *int, []int: do(p == nil) }`,
+  ) == :acts_differently
+}
+
 test "a change inside a function literal is refused" {
   expect fault_in(`do(func() { i++; j++ })`, `do(func() { j++; i++ })`) == :acts_differently
 }

@@ -175,13 +175,15 @@ fn Builder.choice(edit self, choice: Choice, statement: Statement, after: Size) 
     body = @arm(arm, after, next_case)
     next_case = body
     if arm.values.is_empty() { start = body }
-    for value in reverse arm.values { last_first.push((value, body)) }
+
+    // The variable of a type switch only has a case's type if that case has no other.
+    word = if choice.kind is :types and arm.values.size > 1 { "shared case" } else { "case" }
+    for value in reverse arm.values {
+      last_first.push((Code { ..value, tokens: "{word} {value.tokens}" }, body))
+    }
   }
 
   if choice.kind is :constants { last_first.sort_by(((value, _)) => value.tokens[..]) }
-  for (value, body) in last_first {
-    start = @add(Code { ..value, tokens: "case {value.tokens}" }, [body, start], statement)
-  }
-
+  for (value, body) in last_first { start = @add(value, [body, start], statement) }
   @add(choice.header, [start], statement)
 }

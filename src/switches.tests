@@ -1,4 +1,4 @@
-import ./samples { untangled }
+import ./samples { explained, untangled }
 
 test "a computed goto gets its code back" {
   before = `switch i { case 1: goto A; case 2: goto B }; do(); goto E; A: j++; goto E; B: k++; E:`
@@ -25,4 +25,13 @@ test "cases that aren't constants keep their order" {
     `switch { case a: goto A; case b: goto E; case c: goto A; default: goto E }; A: j++; E: m++`
   expect untangled(before)
     == `switch { case a: case b: goto E; case c: default: goto E }; j++; E: m++`
+}
+
+test "a type switch and a select keep their cases, even idle ones" {
+  before = each(
+    `switch any(i).(type) { case int: case any: goto E; case string: }; j++; E: m++`,
+    `select { case <-make(chan int): case <-make(chan bool): goto E; default: }; j++; E: m++`,
+  )
+
+  expect untangled(before) == before and not explained(before).contains("the rewritten one")
 }

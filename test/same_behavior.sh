@@ -9,11 +9,11 @@ go build -o generate "$(dirname "$0")"/../testdata/generate/*.go
 # Takes the generator's arguments.
 compare() {
   ./generate "$@" > old.go
-  "$PROGRAM" old.go > new.go 2> report
+  "$PROGRAM" old.go > new.go 2> report || { head report; exit 1; }
   go build -gcflags='-N -l' -o old old.go
   go build -gcflags='-N -l' -o new new.go
-  ./old 2> old.trace
-  ./new 2> new.trace
+  timeout 60 ./old 2> old.trace
+  timeout 60 ./new 2> new.trace
   test "$(wc -l < old.trace)" = "$3"
   diff old.trace new.trace
 

@@ -41,6 +41,19 @@ func t(id int) bool                     { return n(id) < 2 }
 func x[T ~float32 | ~float64](id int) T { return []T{0, 1, 2, T(math.NaN())}[n(id)] }
 func word(id int) string                { return "abcd"[n(id):] }
 
+func item(id int) any { return []any{1, "a", true, nil}[n(id)] }
+
+// ready can be received from if the last outcome was in a range, so a select has just one choice.
+func ready(id, from, to int) chan int {
+	s(id, 0)
+	if outcome := int(random >> 62); outcome < from || outcome >= to {
+		return nil
+	}
+	channel := make(chan int, 1)
+	channel <- id
+	return channel
+}
+
 func run(f func() int) {
 	defer func() { recover() }()
 	result := f()

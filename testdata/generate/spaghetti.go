@@ -89,7 +89,7 @@ func (g *generator) strand(size int, here reach) []string {
 	condition := g.pick(g.test(), g.test(), g.test()+" && "+g.test(), "!("+g.test()+" || "+g.test()+")")
 	setup := g.pick("", "", "", "", "v := w; v >= 0 && ")
 
-	switch choice := g.Intn(40); {
+	switch choice := g.Intn(44); {
 	case choice < 12:
 		return lines("if "+condition+" {"+g.comment(), g.jump(here, true), "}")
 	case choice < 15:
@@ -117,6 +117,46 @@ func (g *generator) strand(size int, here reach) []string {
 		return lines("{", g.tangle(g.Intn(min(size, 5)+1), here), "}")
 	case choice < 28 && size > 1:
 		return lines("w += func() int {", g.spaghetti(min(size, 5)), "}()")
+	case choice < 30:
+		return g.typeSwitch(inner)
+	case choice < 32:
+		return g.selection(inner)
 	}
 	return lines(g.action())
+}
+
+// typeSwitch has a case that overlaps the others, so their order matters.
+func (g *generator) typeSwitch(inner func(exits ...string) []string) []string {
+	if g.Intn(4) == 0 {
+		return lines("switch w := item(0).(type) {", "case int:", "_ = w", fenced(inner("break")), "}")
+	}
+	cases := lines("switch item(0).(type) {")
+	values := []string{"case int:", "case string, nil:", "case any:", "default:"}
+	for _, value := range g.Perm(4)[:1+g.Intn(4)] {
+		cases = lines(cases, g.comment(), values[value], inner("break"))
+	}
+	return lines(cases, "}")
+}
+
+// selection is a select whose cases share out the four outcomes, so it never waits.
+func (g *generator) selection(inner func(exits ...string) []string) []string {
+	cases := lines("n(0)", "select {")
+	for from, to := 0, 0; from < 4; from = to {
+		to = from + 1 + g.Intn(4-from)
+		receive := fmt.Sprintf("<-ready(%d, %d, %d):", g.id(), from, to)
+		heading := g.pick("case "+receive, "case v = "+receive, "case w := "+receive+"\n_ = w")
+		if to == 4 {
+			heading = g.pick(heading, "default:")
+		}
+		cases = lines(cases, g.comment(), heading, fenced(inner("break")))
+	}
+	return lines(cases, "}")
+}
+
+// fenced gives a body a block of its own if it declares w, since its case may have done that too.
+func fenced(body []string) []string {
+	if slices.Contains(body, "_ = w") {
+		return lines("{", body, "}")
+	}
+	return body
 }
