@@ -21,6 +21,7 @@
 - A declaration is never hoisted or renamed. If that stands in the way, the goto remains and the report names the variable.
 - Code may change places. If a goto remains after that, it may be a new one, with a label such as `next` or `rest`.
 - If a goto out of a loop skips the code after the loop, up to 8 statements of that code move inside it. With more, the goto remains.
+- No code moves into a loop that ranges over a function, or over a type that couldn't be loaded, since it would run before the iterator has ended. A goto out of one can still become a break, a continue or a bare return.
 - A run of guards that all go to the same cleanup code becomes nested ifs, however deep.
 - The cases of a switch may be merged or reordered, but only reordered if they're all constants.
 - A comment stays with its statement. One on a goto or a label that's dropped stays in that place, and one in the header of an if, a for or a switch moves to a line of its own.

@@ -44,6 +44,18 @@ test "a step isn't the same as the end of the body, if the loop declares its var
     == :acts_differently
 }
 
+test "code can move into a range's body, unless an iterator has to end first" {
+  (over, fault) = each(("n", none), ("iterator", some(Fault.acts_differently)))
+  expect fault_in(
+    "for range {over} \{ goto L }; return; L: j++",
+    "for range {over} \{ j++; return }; return",
+  ) == fault
+  expect fault_in(
+    "for range iterator \{ for range {over} \{ goto L }; return; L: j++ }",
+    "for range iterator \{ for range {over} \{ j++; goto L }; return; L: }",
+  ) == fault
+}
+
 test "only constant cases may change places" {
   expect fault_in(`switch i { case 1: j++; case 2: k++ }`, `switch i { case 2: k++; case 1: j++ }`)
     is none

@@ -108,7 +108,7 @@ fn detour_end(arm: Arm, site: Site, from: Size) -> Size? {
 
 // The outermost gap that comes right after all of a statement's gotos to a label.
 fn find_gap(statement: Statement, label: Text) -> Gap? {
-  if not statement.can_look_into() { return none }
+  if not statement.can_look_into() or statement.has_iterator() { return none }
   index = try statement.arms.find_where(arm => arm.statements.any(inner => inner.leads_to(label)))
   if statement.arms[index + 1..].any(arm => arm.statements.any(inner => inner.leads_to(label))) {
     return none

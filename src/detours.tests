@@ -68,3 +68,8 @@ test "a detour isn't put where its goto would jump over a declaration" {
 
   expect not explained(before).contains("the rewritten one")
 }
+
+test "a detour stays after an iterator's loop, so that it runs once the iterator has ended" {
+  before = `for range iterator { if a { goto D } }; i++; return; D: do(j); return`
+  expect untangled(before) == before and explained(before).contains("it leaves a loop")
+}

@@ -1,7 +1,7 @@
 // The graph of which statement can follow which. This is the one place that says what Go's control
 // flow means to the check, so it shares no code with the rewriting.
 import graph { Graph }
-import ./syntax { Arm, Choice, Code, Logic, Loop, Statement }
+import ./syntax { Arm, Choice, Code, Logic, Loop, RangeLoop, Statement }
 
 pub data Node {
   step: Code?,       // What's performed here. A label or a jump performs nothing.
@@ -53,9 +53,16 @@ type Builder {
   labels: Map<Text, Size> = Map(),
   break_targets: Map<Size, Size> = Map(),  // These two are by the id of the loop or switch.
   continue_targets: Map<Size, Size> = Map(),
+  iterators: Int = 0,  // How many loops with an iterator are around the current statement.
 }
 
 fn Builder.add(edit self, take step: Code?, take next: List<Size>, statement: Statement) -> Size {
+  // A step in an iterator's loop runs before the iterator ends, so it differs from one after it.
+  // A bare return works nothing out, and so is the same in both places.
+  if @iterators > 0 and edit step is some(code) and code.tokens != "return" {
+    code.tokens.add(" in iterator {@iterators}")
+  }
+
   @nodes.push(Node { step, next, statement: statement.id, line: statement.line })
   @nodes.size - 1
 }
@@ -110,12 +117,7 @@ fn Builder.statement(edit self, statement: Statement, after: Size, next_case: Si
       @perform(branch.setup, first_test, statement)
     }
     :for_loop(header) => @for_loop(header, statement, after)
-    :range_loop(header) => {
-      top = @add(header, [], statement)
-      body = @loop_body(statement, top, after)
-      @nodes[top].next = [body, after]
-      @add(header, [top], statement)  // Starting a range again differs from going on with it.
-    }
+    :range_loop(range) => @range_loop(range, statement, after)
     :choice(choice) => @choice(choice, statement, after)
     :block | :knot => @arm(statement.arms[0], after, none)
   }
@@ -157,6 +159,15 @@ fn Builder.for_loop(edit self, header: Loop, statement: Statement, after: Size) 
 
   @nodes[top].next = [start]
   @perform(header.setup, top, statement)
+}
+
+fn Builder.range_loop(edit self, range: RangeLoop, statement: Statement, after: Size) -> Size {
+  top = @add(range.header, [], statement)
+  @iterators += Int(range.has_iterator)
+  body = @loop_body(statement, top, after)
+  @iterators -= Int(range.has_iterator)
+  @nodes[top].next = [body, after]
+  @add(range.header, [top], statement)  // Starting a range again differs from going on with it.
 }
 
 fn Builder.loop_body(edit self, statement: Statement, again: Size, after: Size) -> Size {

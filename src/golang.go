@@ -168,7 +168,8 @@ func (r *reader) statement(node ast.Stmt, name *string) Statement {
 		s.Kind = KindForLoop{Loop{Setup: r.optionalCode(n.Init), Condition: r.condition(n.Cond), Step: r.optionalCode(n.Post)}}
 		s.Arms = []Arm{r.block(n.Body)}
 	case *ast.RangeStmt:
-		s.Kind, s.Arms = KindRangeLoop{r.code(header(n))}, []Arm{r.block(n.Body)}
+		s.Kind = KindRangeLoop{RangeLoop{Header: r.code(header(n)), HasIterator: !isPlainRange(r.Info.TypeOf(n.X))}}
+		s.Arms = []Arm{r.block(n.Body)}
 	case *ast.SwitchStmt:
 		r.choice(&s, r.switchKind(n), n, n.Body)
 	case *ast.TypeSwitchStmt:
@@ -210,6 +211,24 @@ func (r *reader) isPanic(node ast.Stmt) bool {
 			name, ok := ast.Unparen(call.Fun).(*ast.Ident)
 			return ok && r.Info.Uses[name] == types.Universe.Lookup("panic")
 		}
+	}
+	return false
+}
+
+// isPlainRange says whether a range over this type is known to call no function.
+func isPlainRange(known types.Type) bool {
+	if known == nil {
+		return false
+	}
+	switch t := known.Underlying().(type) {
+	case *types.Basic:
+		return t.Kind() != types.Invalid
+	case *types.Array, *types.Pointer, *types.Slice, *types.Map, *types.Chan:
+		return true
+	case *types.Union: // Go only ranges over a type parameter if all its types are of one kind.
+		return isPlainRange(t.Term(0).Type())
+	case *types.Interface:
+		return t.NumEmbeddeds() == 1 && isPlainRange(t.EmbeddedType(0))
 	}
 	return false
 }

@@ -64,3 +64,26 @@ test "long chains and deep conditions can be read" {
   expect read_condition("a || ".repeat(600) + "b").count("[") == 601
   expect read_condition("a && (b || ".repeat(300) + "c" + ")".repeat(300)).contains("| !(")
 }
+
+fn has_iterator(signature: Str) -> Bool {
+  text = `package p; import "example.org/fortran"; var _ fortran.Real; type Items func(func() bool)`
+    + "\nfunc f{signature} \{ for range p \{} }"
+  file = read(SourceFile { name: "a.go", text }, []).file
+  file.functions[0].body.statements[0].has_iterator()
+}
+
+test has_iterator {
+  "(p int)"                                    => false
+  "(p string)"                                 => false
+  "(p []float32)"                              => false
+  "(p *[3]float32)"                            => false
+  "(p map[int]int)"                            => false
+  "(p chan int)"                               => false
+  "[T ~[]float32](p T)"                        => false
+  "(p func(func(int) bool))"                   => true
+  "(p Items)"                                  => true
+  "[T ~func(func() bool)](p T)"                => true
+  "[T interface \{ int | Items; Items }](p T)" => true
+  "[T interface \{ ~int | Items; Items } | Items](p T)" => true
+  "(p fortran.Values)"                         => true
+}

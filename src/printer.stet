@@ -79,7 +79,7 @@ fn Printer.statement(edit self, statement: Statement, depth: Int) {
     :fall_through => @text.add("fallthrough")
     :branch(branch) => @branch(branch, statement.arms, [], depth)
     :for_loop(header) => @block("for {loop_header(header)}", statement.arms[0], depth)
-    :range_loop(header) => @block(header.text, statement.arms[0], depth)
+    :range_loop(range) => @block(range.header.text, statement.arms[0], depth)
     :choice(choice) => @cases(choice.header, statement.arms, depth)
     :block => @block("", statement.arms[0], depth)
     :knot => panic("knots are unwrapped before they're printed")

@@ -54,6 +54,11 @@ fn landing_at(arm: Arm, site: Site, edit work: Work) -> (Text, Kind)? {
     return none
   }
 
+  // An iterator may change a result as it ends, which is after a return in its loop has read it.
+  if next.kind is :stop(code) and code.tokens != "return" and leaves_iterator(arm, site, label) {
+    return none
+  }
+
   if obstacle(arm, site, next) is some(name) {
     _ = work.give_up(label, name)
     return none
@@ -65,6 +70,18 @@ fn landing_at(arm: Arm, site: Site, edit work: Work) -> (Text, Kind)? {
 // It has no call, function literal or composite literal.
 fn is_simple_return(code: Code) -> Bool {
   code.tokens.starts_with("return") and not code.tokens.has('(') and not code.tokens.has('{')
+}
+
+// Whether one of the label's gotos leaves a loop that has an iterator.
+fn leaves_iterator(arm: Arm, site: Site, label: Text) -> Bool {
+  var is_found = false
+  for user in site.outline.users_of(site.position) {
+    arm.statements[user].visit(statement => {
+      if statement.has_iterator() and statement.leads_to(label) { is_found = true }
+    })
+  }
+
+  is_found
 }
 
 // A name that may mean something else at one of the gotos.

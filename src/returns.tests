@@ -35,3 +35,10 @@ test "a return isn't copied to where its result is hidden" {
 test "a call isn't copied" {
   expect explained(`for range n { if a { goto R } }; i++; R: panic(i)`).contains("goto R remains")
 }
+
+test "only a bare return is copied into an iterator's loop" {
+  before = `for range iterator { if a { goto R } }; i++; R: return i`
+  expect untangled(before, "() int") == before
+  expect untangled(`for range iterator { if a { goto R } }; i++; R: return`, "() (i int)")
+    == `for range iterator { if a { return } }; i++; return`
+}

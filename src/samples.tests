@@ -9,6 +9,7 @@ const declarations = `
     i, j, k, m, n int
     x, y          float64
     do            func(...any)
+    iterator      func(func() bool)
   )
   `
 

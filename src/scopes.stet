@@ -81,7 +81,7 @@ fn each_header(statement: Statement, visitor: fn(Code)) {
 
       if header.step is some(code) { visitor(code) }
     }
-    :range_loop(code) => visitor(code)
+    :range_loop(range) => visitor(range.header)
     :choice(choice) => {
       visitor(choice.header)
       for arm in statement.arms {

@@ -38,6 +38,10 @@ pub data Exit { continues: Bool, owner: Size, has_label: Bool = false }
 pub data Branch { setup: Code?, condition: Condition }
 pub data Loop { setup: Code? = none, condition: Condition? = none, step: Code? = none }
 
+// An iterator is a function that calls the loop's body, and may do more once the loop is left. So
+// code can't be moved into that body. A type that isn't known counts as one.
+pub data RangeLoop { header: Code, has_iterator: Bool }
+
 pub type ChoiceKind =
   | values
   | constants  // They're distinct integers or strings, so the order of the cases doesn't matter.
@@ -55,7 +59,7 @@ pub type Kind =
   | fall_through
   | branch(Branch)  // This always has two arms, though the second may be empty.
   | for_loop(Loop)
-  | range_loop(Code)
+  | range_loop(RangeLoop)
   | choice(Choice)  // This has an arm for each case.
   | block
   // A loop with several entrances. It has no braces, so its labels can be seen from outside.
@@ -114,6 +118,8 @@ pub fn Statement.label(name: Str) -> Statement { Statement { kind: :label(name) 
 pub fn Statement.goto(label: Str) -> Statement { Statement { kind: :goto(Goto { label }) } }
 
 pub fn Statement.is_loop(self) -> Bool { @kind is :for_loop(_) | :range_loop(_) }
+
+pub fn Statement.has_iterator(self) -> Bool { @kind is :range_loop(range) and range.has_iterator }
 
 pub fn Statement.can_look_into(self) -> Bool { not @arms.is_empty() and @kind is not :knot }
 

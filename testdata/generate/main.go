@@ -41,6 +41,14 @@ func t(id int) bool                     { return n(id) < 2 }
 func x[T ~float32 | ~float64](id int) T { return []T{0, 1, 2, T(math.NaN())}[n(id)] }
 func word(id int) string                { return "abcd"[n(id):] }
 
+// turns is an iterator that does more once its loop has ended.
+func turns(yield func() bool) {
+	for left := n(0); left > 0 && yield(); left-- {
+	}
+	v++
+	s(0, v)
+}
+
 func item(id int) any { return []any{1, "a", true, nil}[n(id)] }
 
 // ready can be received from if the last outcome was in a range, so a select has just one choice.

@@ -100,7 +100,7 @@ func (g *generator) strand(size int, here reach) []string {
 		return lines("if "+setup+condition+" {", inner(), "} else {", inner(), "}")
 	case choice < 23:
 		name := g.label()
-		header := g.pick(condition, "v = 0; "+condition+"; v++", "w := v; "+condition+"; w++", "range n(0)", "")
+		header := g.pick(condition, "v = 0; "+condition+"; v++", "w := v; "+condition+"; w++", "range n(0)", "range turns", "")
 		return lines(name+":", "for "+header+" {", "s(0, w)", inner("break", "continue", "break "+name, "continue "+name), "}")
 	case choice < 26:
 		cases := lines(g.pick("switch n(0) {", "switch w := n(0); w {"))
