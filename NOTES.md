@@ -25,4 +25,5 @@
 - A run of guards that all go to the same cleanup code becomes nested ifs, however deep.
 - The cases of a switch may be merged or reordered, but only reordered if they're all constants.
 - A comment stays with its statement. One on a goto or a label that's dropped stays in that place, and one in the header of an if, a for or a switch moves to a line of its own.
+- A goto around a loop with several entrances remains if removing it would give a break or a continue in that loop a new label.
 - A labeled break or continue uses the loop's old label if it had one, and otherwise `outer`.

@@ -1,6 +1,7 @@
 // Rebuilds two-way choices.
 import ./conditions
 import ./context { can_match_nothing, has_exit, runs_on }
+import ./knots
 import ./scopes
 import ./sweep { Site }
 import ./syntax { Arm, Statement, size_of }
@@ -27,6 +28,10 @@ pub fn absorb_skipped_code(edit arm: Arm, site: Site, edit work: Work) -> Bool {
   obstacle = scopes.obstacle_to_block(arm, start, end)
     else scopes.obstacle_to_move(arm.statements[start..end], scopes.declared_in(statement, index))
   if obstacle is some(name) { return work.give_up(label, name) }
+  if statement.kind is :choice(_)
+      and knots.would_catch_exit(arm.statements[start..end], is_loop: false) {
+    return work.give_up_for_knot(label)
+  }
 
   skipped = arm.cut(start, end)
   edit grown = arm.statements[site.position]

@@ -3,6 +3,7 @@
 //
 //     if c { goto L }; A; return; L: B; return   becomes   if c { goto L; L: B; return }; A; return
 import ./context { goes_on }
+import ./knots
 import ./scopes
 import ./sweep { Site }
 import ./syntax { Arm, Name, Statement, size_of }
@@ -66,6 +67,7 @@ data Gap {
   path: List<(Size, Size)>,
   is_at_end: Bool,
   is_in_loop: Bool = false,
+  is_in_switch: Bool = false,
   declared: List<Name> = [],
 }
 
@@ -117,6 +119,7 @@ fn find_gap(statement: Statement, label: Text) -> Gap? {
   var gap = try find_gap_in(statement.arms[index], label)
   gap.path[0].0 = index
   gap.is_in_loop = gap.is_in_loop or statement.is_loop()
+  gap.is_in_switch = gap.is_in_switch or statement.kind is :choice(_)
   gap.declared.append(scopes.declared_in(statement, index))
   gap
 }
@@ -152,6 +155,10 @@ fn is_gap(arm: Arm, position: Int) -> Bool {
 
 fn apply(edit arm: Arm, site: Site, move: Move, edit work: Work) -> Bool {
   if obstacle(arm, site, move) is some(name) { return work.give_up(move.label, name) }
+  if (move.gap.is_in_loop or move.gap.is_in_switch)
+      and knots.would_catch_exit(arm.statements[move.from..move.to], move.gap.is_in_loop) {
+    return work.give_up_for_knot(move.label)
+  }
 
   // The detour has to get back to whatever came after it.
   last = arm.statements[move.to - 1]

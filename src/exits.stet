@@ -48,18 +48,17 @@ fn label_owners(edit arm: Arm, owners: Set<Size>, edit in_use: Set<Text>, edit w
     }
 
     if not owners.has(arm.statements[position].id) { continue }
-    if arm.statements.get(position - 1)?.kind is some(:label(name)) {
+
+    // Its old label comes first, since a knot inside it may use that.
+    old_name = copy arm.statements[position].name
+    is_free = old_name is some(name) and not in_use.has(name)
+    if not is_free and arm.statements.get(position - 1)?.kind is some(:label(name)) {
       arm.statements[position].name = copy name
       continue
     }
 
     edit owner = arm.statements[position]
-    name = if owner.name is some(old_name) and not in_use.has(old_name) {
-      copy old_name
-    } else {
-      work.new_label("outer")
-    }
-
+    name = if is_free and old_name is some(free) { free } else { work.new_label("outer") }
     in_use.add(name)
     owner.name = name
     above = owner.above.take()

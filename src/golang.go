@@ -268,7 +268,9 @@ func (r *reader) elseArm(node *ast.IfStmt) Arm {
 	span := excerpt.Span{From: node.Body.End(), To: node.End()}
 	switch other := node.Else.(type) {
 	case *ast.BlockStmt:
-		return r.arm(other.List, span)
+		arm := r.arm(other.List, span)
+		arm.KeepsBraces = true
+		return arm
 	case *ast.IfStmt:
 		return r.arm([]ast.Stmt{other}, span)
 	}

@@ -1,7 +1,7 @@
 // Finds the loops that have several entrances, and protects them from being rewritten.
 import ./flow { Flow }
 import ./graphs { components_within }
-import ./syntax { Arm, Statement }
+import ./syntax { Arm, Exit, Statement }
 
 pub data Knot {
   first: Size,  // These are the ids of its first and last statements.
@@ -51,7 +51,7 @@ pub fn pin(edit body: Arm) {
 
   var labels = Set<Text>()
   body.visit(statement => labels.extend(pinned_labels(statement)))
-  pin_gotos(edit body, labels, is_inside: false)
+  pin_parts(edit body, labels, is_inside: false)
 }
 
 fn pinned_labels(statement: Statement) -> List<Text> {
@@ -80,12 +80,42 @@ fn position_of(arm: Arm, id: Size) -> Size {
   arm.statements.find_last_where(statement => statement.id <= id) else panic("it's in this arm")
 }
 
-fn pin_gotos(edit arm: Arm, labels: Set<Text>, is_inside: Bool) {
+fn pin_parts(edit arm: Arm, labels: Set<Text>, is_inside: Bool) {
+  if not is_inside { arm.keeps_braces = false }
   for edit statement in arm.statements {
     if edit statement.kind is :goto(jump) { jump.is_pinned = is_inside or labels.has(jump.label) }
     is_knot = statement.kind is :knot
-    for edit inner in statement.arms { pin_gotos(edit inner, labels, is_inside or is_knot) }
+    for edit inner in statement.arms { pin_parts(edit inner, labels, is_inside or is_knot) }
   }
+}
+
+// Whether a break or a continue in a knot would need a label if this run were put in a loop, or
+// else in a switch.
+pub fn would_catch_exit(run: [Statement], is_loop: Bool) -> Bool {
+  exits = exits_in_knots(run).filter(exit => not exit.has_label and (is_loop or not exit.continues))
+  if exits.is_empty() { return false }
+
+  var ids = Set<Size>()
+  for outer in run { outer.visit(statement => ids.add(statement.id)) }
+  exits.any(exit => not ids.has(exit.owner))
+}
+
+// Whether a knot in this loop or switch leaves it by its label.
+pub fn uses_label_of(owner: Statement) -> Bool {
+  exits_in_knots([owner]).any(exit => exit.has_label and exit.owner == owner.id)
+}
+
+fn exits_in_knots(run: [Statement]) -> List<Exit> {
+  var exits = List<Exit>()
+  for outer in run {
+    outer.visit(statement => {
+      if statement.kind is :knot {
+        statement.visit(inner => if inner.kind is :exit(exit) { exits.push(exit) })
+      }
+    })
+  }
+
+  exits
 }
 
 // Puts the statements of each knot back among their neighbors.

@@ -1,4 +1,4 @@
-import ./samples { file_with }
+import ./samples { explained, file_with, untangled }
 
 fn body_of(lines: Str) -> Arm { file_with(lines.replace(" | ", "\n")).functions[0].body }
 
@@ -38,4 +38,48 @@ test "pinning marks the gotos in a knot and into it, and can be undone" {
 
   unwrap(edit body)
   expect body.statements.size == 8
+}
+
+// A knot around some code.
+fn knot(inside: Str) -> Text { "if a \{ goto B }; A: {inside}; B: if b \{ goto A }" }
+
+test "an else keeps its braces in a knot, though not outside one" {
+  (code, elsewhere) = each(
+    (`if c { i++ } else { if d { j++ } }`, `if c { i++ } else if d { j++ }`),
+    (`if c { i++ } else { }`, `if c { i++ }`),
+  )
+
+  expect untangled("goto S; S: {code}; {knot(code)}") == "{elsewhere}; {knot(code)}"
+}
+
+test "a knot isn't put in a loop or a switch that would catch its break" {
+  before = each(
+    "for c \{ H: i++; {knot("if d \{ break }")}; if d \{ goto H }; do() }",
+    "for c \{ H: i++; {knot("if d \{ continue }")}; if d \{ goto H }; do() }",
+    "for c \{ switch i \{ case 1: goto H; default: }; {knot("if d \{ break }")}; H: do() }",
+    "for c \{ for range n \{ if d \{ goto H } }; return; H: {knot("if d \{ break }")} }",
+  )
+
+  expect untangled(before) == before
+  expect explained(before).contains("goto H remains: removing it would change a break or")
+}
+
+test "it is, if nothing in it has to change" {
+  continues = knot("if d \{ continue }")
+  expect untangled("for c \{ switch i \{ case 1: goto H; default: }; {continues}; H: do() }")
+    == "for c \{ switch i \{ case 1: default: {continues} }; do() }"
+
+  breaks = knot("for d \{ break }")
+  expect untangled("H: i++; {breaks}; if d \{ goto H }")
+    == "for \{ i++; {breaks}; if !d \{ break } }"
+}
+
+test "a loop keeps the label that a knot leaves it by" {
+  inside = knot("if d \{ break L }")
+  before = each(
+    "if c \{ i++; if d \{ goto M } }; j++; M: L: for range n \{ {inside} }",
+    "if c \{ i++; if d \{ goto L } }; j++; L: for range n \{ {inside} }; if d \{ goto L }",
+  )
+
+  expect untangled("goto S; S: k++; {before}").contains("L: for range n \{ {inside} }")
 }

@@ -4,6 +4,7 @@ import ./branches { skipped_code }
 import ./conditions
 import ./context { goes_on, has_exit, runs_on }
 import ./detours { far_targets, max_skipped }
+import ./knots
 import ./outline { Outline }
 import ./scopes
 import ./sweep { Site }
@@ -24,6 +25,12 @@ pub fn wrap_loop(edit arm: Arm, site: Site, edit work: Work) -> Bool {
     offset = arm.statements[end..].find_last_where(later => scopes.used_by([later]).has(name))
       else return work.give_up(label, name)
     end = closed_end(site, end + offset) else return work.give_up(label, name)
+  }
+
+  // The new loop would come between a knot and what it leaves, or between that and its label.
+  if knots.would_catch_exit(arm.statements[start..end], is_loop: true)
+      or knots.uses_label_of(arm.statements[start]) {
+    return work.give_up_for_knot(label)
   }
 
   var body = Arm { statements: arm.cut(start, end) }

@@ -109,7 +109,9 @@ fn Printer.branch(edit self, branch: Branch, arms: [Arm], comments: [Text], dept
   @line("}", depth)
 
   other = arms[1]
-  if other.statements is [only] and only.kind is :branch(next) {
+  if other.keeps_braces {
+    @block(" else", other, depth)
+  } else if other.statements is [only] and only.kind is :branch(next) {
     @text.add(" else ")
     @branch(next, only.arms, only.above + only.beside + other.closing, depth)
   } else if not other.statements.is_empty() or other.closing.any(line => not line.is_empty()) {

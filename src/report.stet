@@ -3,14 +3,19 @@ import ./check { Fault }
 import ./flow { Flow }
 import ./knots { Knot }
 import ./syntax { Arm, File, Function, Goto, Statement }
+import ./work { Obstacle }
 
 pub data Note { line: Size, text: Text }
 
 // Reasons that only the rewriting knows, by the names of a function and of a label in it.
 pub type Reasons = Map<(Text, Text), Text>
 
-pub fn scope_obstacle(name: Str) -> Text {
-  "moving the code around it would change what the name {name} refers to. Try renaming {name}, or declaring it at the top of the function"
+pub fn obstacle_text(obstacle: Obstacle) -> Text {
+  match obstacle {
+    :name(name) => "moving the code around it would change what the name {name} refers to. Try renaming {name}, or declaring it at the top of the function"
+    :knot_exit =>
+      "removing it would change a break or a continue within a loop that has several entrances"
+  }
 }
 
 pub fn refusal(fault: Fault) -> Text {

@@ -14,11 +14,11 @@ import ./sweep { Site, sweep }
 import ./switches
 import ./syntax { Arm }
 import ./tidy { tidy }
-import ./work { Work }
+import ./work { Obstacle, Work }
 
 pub data Rewritten {
-  body: Arm?,                          // This is none unless it has fewer gotos.
-  obstacles: Map<Text, Text> = Map(),  // For a label, a name that a rewrite would harm.
+  body: Arm?,                              // This is none unless it has fewer gotos.
+  obstacles: Map<Text, Obstacle> = Map(),  // By label.
 }
 
 pub fn rewrite(original: Arm) -> Rewritten {

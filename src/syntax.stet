@@ -82,6 +82,8 @@ pub data Arm {
   values: List<Code> = [],   // What a case matches. The default case has none.
   heading: List<Text> = [],  // The comments above a case.
   closing: List<Text> = [],  // The comments below the last statement.
+  // It's an else that has braces of its own, even if it's empty or holds just an if.
+  keeps_braces: Bool = false,
 }
 
 pub data Function {

@@ -19,8 +19,8 @@ pub fn untangle(input: SourceFile, others: [SourceFile]) -> Untangled {
   for index, function in original.file.functions {
     rewritten = rewrite(function.body)
     if rewritten.body is some(body) { proposals.push(Proposal { index, body }) }
-    for label, name in rewritten.obstacles {
-      job.reasons[(function.name, label)] = report.scope_obstacle(name)
+    for label, obstacle in rewritten.obstacles {
+      job.reasons[(function.name, label)] = report.obstacle_text(obstacle)
     }
   }
 

@@ -1,12 +1,16 @@
 // What the rules share while they rewrite one function.
 import ./syntax { Arm, Name }
 
+// Why a goto couldn't be rewritten.
+pub type Obstacle =
+  | name(Text)  // It would come to mean something else.
+  | knot_exit   // A break or a continue in a knot would need a new label.
+
 pub type Work {
   labels: Set<Text>,
   last_id: Size,
   next_numbers: Map<Text, Int> = Map(),
-  // For a label, a name that a rewrite would harm.
-  pub readonly obstacles: Map<Text, Text> = Map(),
+  pub readonly obstacles: Map<Text, Obstacle> = Map(),  // By label.
 }
 
 pub fn Work.new(body: Arm) -> Work {
@@ -40,6 +44,11 @@ pub fn Work.new_label(edit self, stem: Str) -> Text {
 
 // Notes why a rule didn't apply, for the report. It returns false, for the rule to return.
 pub fn Work.give_up(edit self, label: Str, name: Name) -> Bool {
-  @obstacles[label] = name.text
+  @obstacles[label] = :name(name.text)
+  false
+}
+
+pub fn Work.give_up_for_knot(edit self, label: Str) -> Bool {
+  @obstacles[label] = :knot_exit
   false
 }
