@@ -2,6 +2,7 @@
 // nothing on trust from the rewriting or the printer.
 import ./flow { Flow }
 import ./golang { InvalidGo, SourceFile }
+import ./knot_parts { knot_parts }
 import ./lockstep { State, act_alike, performed }
 import ./syntax { Code, File }
 
@@ -14,7 +15,20 @@ pub type Approved { pub readonly source: Text, pub readonly file: File, original
 
   claim @file.goto_count() <= @original.goto_count()
 
-pub type Fault = invalid_go(Text) | acts_differently | more_gotos | lost_statement | lost_comment
+  // Each loop with several entrances is as it was, and the same gotos still lead into it.
+  claim includes(knots_of(@file), knots_of(@original))
+
+  // No statement or comment is missing.
+  claim includes(steps_of(@file), steps_of(@original))
+  claim includes(comments_of(@file), comments_of(@original))
+
+pub type Fault =
+  | invalid_go(Text)
+  | acts_differently
+  | more_gotos
+  | changed_knot
+  | lost_statement
+  | lost_comment
 
 // `original` has to be read from formatted source too, since formatting respells some numbers.
 pub fn approve(original: File, draft: SourceFile, others: [SourceFile]) -> Approved {
@@ -29,6 +43,7 @@ pub fn approve(original: File, draft: SourceFile, others: [SourceFile]) -> Appro
 
   if not act_alike(states_of(original), states_of(file)) { fail Fault.acts_differently }
   if file.goto_count() > original.goto_count() { fail Fault.more_gotos }
+  if not has_all(knots_of(file), knots_of(original)) { fail Fault.changed_knot }
   if not has_all(steps_of(file), steps_of(original)) { fail Fault.lost_statement }
   if not has_all(comments_of(file), comments_of(original)) { fail Fault.lost_comment }
 
@@ -96,8 +111,20 @@ fn Walk.state_number(edit self, start: Place) -> Size {
 // How many times each text occurs.
 type Tally = Map<Text, Int>
 
+spec fn includes(tally: Tally, wanted: Tally) -> Bool {
+  every text, count in wanted { tally.has(text) and tally[text] >= count }
+}
+
 fn has_all(tally: Tally, wanted: Tally) -> Bool {
+  claim result == includes(tally, wanted)
+
   wanted.all((text, count) => tally.get(text) is some(found) and found >= count)
+}
+
+fn knots_of(file: File) -> Tally {
+  var tally = Tally()
+  for part in knot_parts(file) { tally.increment(part) }
+  tally
 }
 
 // Unlike the states, this includes code that can never run.

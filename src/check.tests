@@ -109,3 +109,51 @@ test "code that doesn't compile, adds a goto or loses something is refused" {
   expect fault_in(`return; i++`, `return`) == :lost_statement
   expect fault_in(`i++ // in seconds`, `i++`) == :lost_comment
 }
+
+test "a change to a knot is refused, though it acts the same" {
+  (before, after) = each(
+    (`if c { goto M }; i++; M:`, `if !c { i++ }`),
+    (`M: i++; if c { goto M }`, `for { i++; if !c { break } }`),
+    (`if c { goto M }; i++; M: j++`, `if c { goto N }; i++; N: j++`),
+    (`if i >= n { j++ }`, `if !(i < n) { j++ }`),
+    (`for i >= n { j++ }`, `for !(i < n) { j++ }`),
+    (`i = 0; for c { j++ }`, `for i = 0; c; { j++ }`),
+    (`if c { i++ } else { if d { j++ } }`, `if c { i++ } else if d { j++ }`),
+    (`switch i { case 1: case 2: }`, `switch i { case 2: case 1: }`),
+    (`M: for range n { break M }`, `for range n { break }`),
+    (`if c { break L }`, `if c { break }`),
+  )
+
+  around = "L: for d \{ if a \{ goto B }; A: k++; #; B: if b \{ goto A }; continue L }"
+  original = around.replace("#", before)
+  expect fault_in(original, original) is none
+  expect fault_in(original, around.replace("#", after)) == :changed_knot
+  expect fault_in(before_knot(around, before), before_knot(around, after)) is none
+}
+
+fn before_knot(around: Str, code: Str) -> Text {
+  around.replace("#", "m++").replace("if a", "{code}; if a")
+}
+
+test "a knot reaches to the end of its last statement" {
+  knot = "if a \{ goto B }; A: k++; B: if b \{ goto A } else "
+  expect fault_in(knot + `{ goto M; M: i++ }`, knot + `{ i++ }`) == :changed_knot
+}
+
+test "a knot can't be untied, or lose a goto that leads into it" {
+  expect fault_in(
+    `if a { goto B }; A: i++; B: j++; if b { goto A }`,
+    `if !a { i++ }; for { j++; if !b { break }; i++ }`,
+  ) == :changed_knot
+
+  knot = "A: i++; B: j++; if b \{ goto A }"
+  entry = each(`goto A; `, `goto M; M: `)
+  expect fault_in("if a \{ goto B }; {entry}{knot}", "if a \{ goto B }; {knot}") == :changed_knot
+}
+
+test "a function literal in a knot may be rewritten" {
+  expect fault_in(
+    `if a { goto B }; A: do(func() { goto M; M: i++ }); B: if b { goto A }`,
+    `if a { goto B }; A: do(func() { i++ }); B: if b { goto A }`,
+  ) is none
+}

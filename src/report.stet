@@ -23,6 +23,7 @@ pub fn refusal(fault: Fault) -> Text {
     :invalid_go(problems) => "isn't valid Go ({problems})"
     :acts_differently => "couldn't be shown to act like the original"
     :more_gotos => "has more gotos"
+    :changed_knot => "changes a loop that has several entrances"
     :lost_statement => "lacks a statement"
     :lost_comment => "lacks a comment"
   }
