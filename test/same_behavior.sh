@@ -1,10 +1,12 @@
 #!/bin/sh
 # Untangles random programs, and has Go's own compiler confirm that they do what they did before.
+# A judge that shares no code with the program then looks at the gotos, the knots and the report.
 # This is the test of the parts that the program's own check relies on.
 set -eu
 
 export GOCACHE="$PWD/cache" CGO_ENABLED=0
 go build -o generate "$(dirname "$0")"/../testdata/generate/*.go
+go build -o judge "$(dirname "$0")"/../testdata/judge/*.go
 
 # Takes the generator's arguments.
 compare() {
@@ -17,6 +19,7 @@ compare() {
   test "$(wc -l < old.trace)" = "$3"
   diff old.trace new.trace
 
+  ./judge old.go new.go report > knots
   test -z "$(gofmt -l new.go)"
   test "$(grep -c '^[[:space:]]*goto ' new.go)" = "$(grep -c ' remains: ' report)"
   test "$(grep -o 'note [0-9]*' old.go | sort)" = "$(grep -o 'note [0-9]*' new.go | sort)"
@@ -29,6 +32,8 @@ compare() {
 compare spaghetti 1 600 12
 compare spaghetti 2 100 40
 compare shuffled 3 150 12
+compare knotted 5 400 10
+test "$(cat knots)" -gt 200
 
 # A structured function that was only spelled with gotos has to lose them all.
 compare flattened 4 150 20

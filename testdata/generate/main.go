@@ -82,7 +82,8 @@ func main() {
 
 type generator struct {
 	*rand.Rand
-	last int
+	last      int
+	tiesKnots bool
 }
 
 func (g *generator) id() int { g.last++; return g.last }
@@ -147,6 +148,7 @@ func main() {
 	g := &generator{Rand: rand.New(rand.NewSource(int64(number(2))))}
 	body := map[string]func(size int) []string{
 		"spaghetti": g.spaghetti,
+		"knotted":   g.knotted,
 		"flattened": g.flattened,
 		"shuffled":  g.shuffled,
 	}[os.Args[1]]

@@ -16,6 +16,18 @@ func (g *generator) spaghetti(size int) []string {
 	return append(g.tangle(2+g.Intn(size), reach{}), "return v")
 }
 
+// knotted is spaghetti with many small knots in it, which seldom arise by chance.
+func (g *generator) knotted(size int) []string {
+	g.tiesKnots = true
+	return g.spaghetti(size)
+}
+
+func (g *generator) knot(size int, here reach) []string {
+	first, second := g.label(), g.label()
+	return lines("if "+g.test()+" {", "goto "+second, "}", first+":", g.action(), g.strand(size/2, here),
+		second+":", g.strand(size/2, here), "if "+g.test()+" {", "goto "+first, "}")
+}
+
 func (g *generator) tangle(size int, outer reach) []string {
 	// Go refuses a goto over a declaration, so there are none ahead until this one.
 	declaration := -1
@@ -80,6 +92,9 @@ func (g *generator) jump(here reach, isAfterTest bool) []string {
 }
 
 func (g *generator) strand(size int, here reach) []string {
+	if g.tiesKnots && g.Intn(10) == 0 {
+		return g.knot(size, here)
+	}
 	inner := func(exits ...string) []string {
 		if g.Intn(3) == 0 {
 			return g.jump(here, true)

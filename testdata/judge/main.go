@@ -1,0 +1,190 @@
+// Judges a run of the untangler by the rules about gotos and knots, for the scripts in test/.
+//
+//	judge OLD NEW REPORT
+//
+// It shares no code with the untangler, and mustn't, since a slip would then be in both. It prints
+// the number of knots, or else what's wrong.
+package main
+
+import (
+	"fmt"
+	"go/ast"
+	"go/parser"
+	"go/scanner"
+	"go/token"
+	"log"
+	"os"
+	"regexp"
+	"slices"
+	"strings"
+)
+
+// survey is what's in a declaration, including its function literals.
+type survey struct {
+	line    int
+	gotos   map[string]int // By label.
+	knots   []string       // The tokens of each.
+	guarded []string       // The labels that lead into a knot.
+	notes   []string       // What the report has to say, without its reasons.
+}
+
+type file struct {
+	*token.File
+	source []byte
+}
+
+func must[T any](value T, err error) T {
+	if err != nil {
+		log.Fatal(err)
+	}
+	return value
+}
+
+func surveyFile(path string) []survey {
+	source, files := must(os.ReadFile(path)), token.NewFileSet()
+	tree := must(parser.ParseFile(files, path, source, parser.SkipObjectResolution))
+	var surveys []survey
+	for _, declaration := range tree.Decls {
+		surveys = append(surveys, file{files.File(tree.Pos()), source}.survey(declaration))
+	}
+	return surveys
+}
+
+func (f file) line(at token.Pos) int { return f.PositionFor(at, false).Line }
+
+func (f file) survey(declaration ast.Decl) survey {
+	s := survey{line: f.line(declaration.Pos()), gotos: map[string]int{}}
+	for inner := range ast.Preorder(declaration) {
+		switch n := inner.(type) {
+		case *ast.BranchStmt:
+			if n.Tok == token.GOTO {
+				s.gotos[n.Label.Name]++
+				s.notes = append(s.notes, fmt.Sprintf("%d: goto %s remains", f.line(n.Pos()), n.Label.Name))
+			}
+		case *ast.FuncDecl:
+			if n.Body != nil {
+				f.addKnots(&s, n.Body)
+			}
+		case *ast.FuncLit:
+			f.addKnots(&s, n.Body)
+		}
+	}
+	slices.Sort(s.knots)
+	return s
+}
+
+func (f file) addKnots(s *survey, body *ast.BlockStmt) {
+	for _, knot := range knotsOf(body) {
+		s.knots = append(s.knots, f.tokens(body, knot.from, knot.to))
+		var lines []string
+		for _, entrance := range knot.entrances {
+			lines = append(lines, fmt.Sprint(f.line(entrance)))
+		}
+		s.notes = append(s.notes, fmt.Sprintf("%d: this loop has %d entrances, at lines %s and %s",
+			f.line(knot.from), len(lines), strings.Join(lines[:len(lines)-1], ", "), lines[len(lines)-1]))
+
+		ast.Inspect(body, func(inner ast.Node) bool {
+			label, ok := inner.(*ast.LabeledStmt)
+			if ok && label.Pos() < knot.to && f.tokens(body, min(label.Colon+1, knot.from), knot.from) == "" {
+				s.guarded = append(s.guarded, label.Label.Name)
+			}
+			_, isLiteral := inner.(*ast.FuncLit)
+			return !isLiteral
+		})
+	}
+}
+
+// tokens leaves out semicolons, and the bodies of function literals, which are judged separately.
+func (f file) tokens(body *ast.BlockStmt, from, to token.Pos) string {
+	source := slices.Clone(f.source[f.Offset(from):f.Offset(to)])
+	for inner := range ast.Preorder(body) {
+		if literal, ok := inner.(*ast.FuncLit); ok && from <= literal.Pos() && literal.End() <= to {
+			for at := literal.Body.Pos(); at < literal.End(); at++ {
+				source[at-from] = ' '
+			}
+		}
+	}
+
+	var input scanner.Scanner
+	input.Init(token.NewFileSet().AddFile("", -1, len(source)), source, nil, 0)
+	var words []string
+	for _, kind, text := input.Scan(); kind != token.EOF; _, kind, text = input.Scan() {
+		if !kind.IsLiteral() {
+			text = kind.String()
+		}
+		if kind != token.SEMICOLON {
+			words = append(words, text)
+		}
+	}
+	return strings.Join(words, " ")
+}
+
+func (s survey) gotoCount() (count int) {
+	for _, some := range s.gotos {
+		count += some
+	}
+	return count
+}
+
+func compare(before, after survey) {
+	if after.gotoCount() > before.gotoCount() {
+		log.Fatalf("the function at line %d gained gotos", before.line)
+	}
+	if !slices.Equal(before.knots, after.knots) {
+		log.Fatalf("a knot in the function at line %d was changed:\n%q\n%q", before.line, before.knots, after.knots)
+	}
+	for _, label := range before.guarded {
+		if after.gotos[label] < before.gotos[label] {
+			log.Fatalf("the function at line %d lost a goto into a knot, at %s", before.line, label)
+		}
+	}
+}
+
+var (
+	thousands = regexp.MustCompile(`,(\d{3})`)
+	note      = regexp.MustCompile(`(?m)^output line (?:(\d+: goto \w+ remains): \w.+|(.+), so it was left as it was)$`)
+)
+
+// checkReport wants one note for each goto and each knot, and no others.
+func checkReport(report string, before, after int, wanted []string) {
+	summary, _, _ := strings.Cut(report, "\n")
+	summary = strings.Replace(thousands.ReplaceAllString(summary, "$1"), " goto ", " gotos ", 1)
+	if counts := fmt.Sprintf(": %d gotos before, %d after", before, after); !strings.HasSuffix(summary, counts) {
+		log.Fatalf("the report starts with %q, and not %q", summary, counts)
+	}
+
+	missing := map[string]int{}
+	for _, text := range wanted {
+		missing[text]++
+	}
+	for _, match := range note.FindAllStringSubmatch(report, -1) {
+		missing[match[1]+match[2]]--
+	}
+	for text, count := range missing {
+		if count > 0 {
+			log.Fatal("the report lacks a note for output line ", text)
+		} else if count < 0 {
+			log.Fatal("the report has a wrong note for output line ", text)
+		}
+	}
+}
+
+func main() {
+	log.SetFlags(0)
+	before, after := surveyFile(os.Args[1]), surveyFile(os.Args[2])
+	if len(before) != len(after) {
+		log.Fatal("the files have different declarations")
+	}
+
+	var gotosBefore, gotosAfter, knots int
+	var notes []string
+	for i := range before {
+		compare(before[i], after[i])
+		gotosBefore += before[i].gotoCount()
+		gotosAfter += after[i].gotoCount()
+		knots += len(before[i].knots)
+		notes = append(notes, after[i].notes...)
+	}
+	checkReport(string(must(os.ReadFile(os.Args[3]))), gotosBefore, gotosAfter, notes)
+	fmt.Println(knots)
+}
