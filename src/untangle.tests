@@ -1,4 +1,3 @@
-import ./knots
 import ./samples { source_with }
 
 test "a function literal is rewritten along with the function that it's in" {
@@ -85,6 +84,36 @@ fn has_knot(lines: Lines) -> Bool {
   live.size > 1
 }
 
+// The lines that a path from `start` can get to, if it avoids some.
+fn reached(lines: Lines, start: Int, avoided: [Int]) -> List<Int> {
+  var found = List<Int>(), waiting: List<Int> = [start]
+  while waiting.pop() is some(line) {
+    if found.has(line) or avoided.has(line) { continue }
+    found.push(line)
+    waiting.append(successors(lines, line))
+  }
+
+  found
+}
+
+// Two lines are in one knot if each leads to the other, even without the lines that every path to
+// both has to pass. In a loop with one entrance, that entrance is such a line.
+fn knotted_pairs(lines: Lines) -> List<(Int, Int)> {
+  live = reached(lines, 0, [])
+  without = List.filled_by(lines.size, line => reached(lines, 0, [line]))
+  var pairs = List<(Int, Int)>()
+  for first in live {
+    for last in live.filter(line => line > first) {
+      gates = live.filter(line => not without[line].has(first) and not without[line].has(last))
+      if reached(lines, first, gates).has(last) and reached(lines, last, gates).has(first) {
+        pairs.push((first, last))
+      }
+    }
+  }
+
+  pairs
+}
+
 fn squeezed(text: Str) -> Text { text.words().list().join("").replace(";", "") }
 
 fn expect_rules_hold(lines: Lines) {
@@ -98,8 +127,10 @@ fn expect_rules_hold(lines: Lines) {
   expect not notes.any(note => note.contains("the rewritten one"))
   expect notes.any(note => note.contains("entrances, at lines")) == has_knot(lines)
 
-  for knot in knots.find(golang.read(input, []).file.functions[0].body) {
-    expect squeezed(printed.source).contains(squeezed(input.text[knot.first..knot.last]))
+  pairs = knotted_pairs(lines)
+  expect pairs.is_empty() != has_knot(lines)
+  for (first, last) in pairs {
+    expect squeezed(printed.source).contains(squeezed(source[first..last + 1].join("")))
   }
 }
 
