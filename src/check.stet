@@ -7,7 +7,11 @@ import ./lockstep { State, act_alike, performed }
 import ./syntax { Code, File }
 
 // Formatted source that go/types accepts. `file` is what was read from it.
-pub type Approved { pub readonly source: Text, pub readonly file: File, original: File }
+pub type Approved {
+  pub readonly source: Text,
+  pub readonly file: File,
+  pub readonly original: File,
+}
   // Whichever way each test goes, it performs the original's statements in the same order.
   claim every outcomes: List<Int> {
     performed(states_of(@original), 0, outcomes) == performed(states_of(@file), 0, outcomes)
@@ -33,6 +37,8 @@ pub type Fault =
 // `original` has to be read from formatted source too, since formatting respells some numbers.
 pub fn approve(original: File, draft: SourceFile, others: [SourceFile]) -> Approved {
   claim if succeeds { result.original == original }
+  claim if succeeds { golang.was_formatted(result.source) }
+  claim if succeeds { golang.was_read(result.source, result.file) }
 
   (source, file) = {
     formatted = golang.format(draft.text)

@@ -22,6 +22,15 @@ pub fn read(source: SourceFile, others: [SourceFile]) -> Parsed {
 
 pub fn format(source: Str) -> Text { Golang.format(source) }
 
+// These two are for claims, and ask about the calls that have been made.
+pub spec fn was_read(text: Str, file: File) -> Bool {
+  any read(source, _) returned parsed { source.text == text and parsed.file == file }
+}
+
+pub spec fn was_formatted(text: Str) -> Bool {
+  any format(_) returned formatted { formatted == text }
+}
+
 pub port Golang {
   read(file: SourceFile, others: [SourceFile]) readonly -> FlatFile fails InvalidGo
   format(source: Str) readonly -> Text fails InvalidGo

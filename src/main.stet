@@ -19,6 +19,10 @@ fn read_source(file: cli.File) -> SourceFile {
   SourceFile { name: "{file}", text: io.read_text(file.path()) }
 }
 
+spec fn was_loaded(file: cli.File, text: Str) -> Bool {
+  any io.read_text(path, _) returned contents { path == file.path() and contents == text }
+}
+
 // FILE may be listed again, so that `untangle a.go *.go` works.
 fn read_others(options: Options) -> List<SourceFile> {
   var others = List<SourceFile>()
@@ -33,7 +37,21 @@ fn print_messages(lines: [Text]) {
   for line in lines { Log.line(system.unquoted_line(line)) }
 }
 
+// Only `run` writes to standard output, apart from the answer to --help.
+claim never uses Stdout except [run, cli.read, cli.report]
+
 fn run(options: Options) {
+  // All that it prints is the approved source, for the text that it read from FILE.
+  claim never uses Stdout except [io.write_stdout]
+  claim before io.write_stdout(data) {
+    any untangle(input, _) returned untangled {
+      data == untangled.printed.source.bytes and was_loaded(options.file, input.text)
+    }
+  }
+
+  claim io.write_stdout.calls.size <= 1
+  claim if succeeds { io.write_stdout returned _ }
+
   untangled = untangle(read_source(options.file), read_others(options))
   io.write_stdout(untangled.printed.source)
   print_messages(untangled.report)

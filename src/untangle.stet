@@ -9,6 +9,16 @@ import ./syntax { Arm, File }
 pub data Untangled { printed: Approved, report: List<Text> }
 
 pub fn untangle(input: SourceFile, others: [SourceFile]) -> Untangled {
+  // The two trees that the check compared are those of the formatted input, and of the result.
+  claim if succeeds {
+    any golang.format(text) returned formatted {
+      text == input.text and golang.was_read(formatted, result.printed.original)
+    }
+  }
+
+  claim if succeeds { golang.was_read(result.printed.source, result.printed.file) }
+  claim if succeeds { golang.was_formatted(result.printed.source) }
+
   // Mistakes are reported at the lines of the input, before formatting moves them.
   as_written = golang.read(input, others)
   formatted = SourceFile { name: input.name, text: golang.format(input.text) }
@@ -38,6 +48,7 @@ type Job {
   latest: Approved? = none,
   reasons: Reasons = Map(),
 }
+  claim if @latest is some(latest) { latest.original == @original }
 
 fn Job.finish(edit self, proposals: [Proposal]) -> Approved {
   if not proposals.is_empty() { @accept(proposals) }
@@ -52,6 +63,12 @@ fn Job.approve(self) -> Approved {
 
 // Tries the proposals together, and halves them after a failure, so one bad one spoils no other.
 fn Job.accept(edit self, proposals: [Proposal]) {
+  claim @original == old @original
+  claim if @latest is some(latest) {
+    @latest == old @latest
+      or (golang.was_formatted(latest.source) and golang.was_read(latest.source, latest.file))
+  }
+
   for proposal in proposals { @accepted[proposal.index] = proposal.body }
   @latest = @approve() catch fault {
     for proposal in proposals { _ = @accepted.swap_remove(proposal.index) }
