@@ -43,9 +43,9 @@ func Read(file SourceFile, others []SourceFile) (FlatFile, error) {
 		r.results = function.Type.Results
 		body := Statement{Kind: KindBlock{}, Arms: []Arm{r.block(function.Body)}}
 		tree.Functions = append(tree.Functions, FlatFunction{
-			Name:       function.Name,
-			Text:       r.Text(function.Span),
-			Statements: flatten(nil, body),
+			Declaration: function.Declaration,
+			Text:        r.Text(function.Span),
+			Statements:  flatten(nil, body),
 		})
 	}
 	return tree, nil

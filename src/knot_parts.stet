@@ -6,7 +6,7 @@ import ./syntax { Arm, Code, File, Statement }
 // A text for each knot, and one for each goto that leads into one.
 pub fn knot_parts(file: File) -> List<Text> {
   file.functions.flat_map(function => {
-    parts_of(function.body).map(part => "{function.name}: {part}")
+    parts_of(function.body).map(part => "{function.declaration}: {part}")
   })
 }
 

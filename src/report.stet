@@ -7,8 +7,8 @@ import ./work { Obstacle }
 
 pub data Note { line: Size, text: Text }
 
-// Reasons that only the rewriting knows, by the names of a function and of a label in it.
-pub type Reasons = Map<(Text, Text), Text>
+// Reasons that only the rewriting knows, by a function's declaration and a label in it.
+pub type Reasons = Map<(Size, Text), Text>
 
 pub fn obstacle_text(obstacle: Obstacle) -> Text {
   match obstacle {
@@ -44,7 +44,7 @@ fn notes_on(function: Function, reasons: Reasons) -> List<Note> {
   survey = Survey.of(body)
   body.visit(statement => {
     if statement.kind is :goto(jump) {
-      reason = survey.reason(jump, statement, reasons.get((function.name, jump.label)))
+      reason = survey.reason(jump, statement, reasons.get((function.declaration, jump.label)))
       notes.push(Note { line: statement.line, text: "goto {jump.label} remains: {reason}" })
     }
   })

@@ -87,8 +87,8 @@ pub data Arm {
 }
 
 pub data Function {
-  name: Text,  // For a literal, this is the name of the function that it's in.
-  text: Text,  // The body and its braces, as in a Code.
+  declaration: Size,  // Which of the file's declarations it is, or is in. Names needn't differ.
+  text: Text,         // The body and its braces, as in a Code.
   body: Arm,
 }
 

@@ -30,7 +30,7 @@ pub fn untangle(input: SourceFile, others: [SourceFile]) -> Untangled {
     rewritten = rewrite(function.body)
     if rewritten.body is some(body) { proposals.push(Proposal { index, body }) }
     for label, obstacle in rewritten.obstacles {
-      job.reasons[(function.name, label)] = report.obstacle_text(obstacle)
+      job.reasons[(function.declaration, label)] = report.obstacle_text(obstacle)
     }
   }
 
@@ -81,7 +81,9 @@ fn Job.accept(edit self, proposals: [Proposal]) {
 fn Job.refuse(edit self, index: Size, fault: Fault) {
   function = @original.functions[index]
   function.body.visit(statement => {
-    if statement.kind is :label(label) { @reasons[(function.name, label)] = report.refusal(fault) }
+    if statement.kind is :label(label) {
+      @reasons[(function.declaration, label)] = report.refusal(fault)
+    }
   })
 }
 

@@ -19,6 +19,18 @@ test "a wrong rewrite is refused and explained, and the others are kept" {
   ]
 }
 
+test "a goto doesn't get the reason for one in another function of the same name" {
+  (first, second) = each(("(T) m", "(U) m"), ("init", "init"))
+  hidden = `if a { k := 1; if k > 0 { goto L } }; k++; return; L: k--`
+  crossing = `if a { k++; if a { goto L } }; k--; L: k++`
+  text = "package p; type T int; type U int; var a bool; var k int\n"
+    + "func {first}() \{ {hidden} }\nfunc {second}() \{ {crossing} }"
+  notes = untangle(SourceFile { name: "a.go", text }, []).report
+  expect notes.size == 3
+    and notes[1].contains("the name k")
+    and notes[2].contains("crosses another")
+}
+
 // A program of up to 8 lines, each of which may jump to another. The rest of the jumps return.
 type Target = Int where 0 <= it <= 8
 type Line = act | branch(Target) | jump(Target)

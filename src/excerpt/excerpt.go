@@ -24,10 +24,10 @@ func (s Span) start() token.Pos { return s.From }
 // Function is a declared function or a literal. Its span is its body.
 type Function struct {
 	Span
-	Index int
-	Name  string
-	Type  *ast.FuncType
-	Body  *ast.BlockStmt
+	Index       int
+	Declaration int // The index of the file's declaration that it is, or is in.
+	Type        *ast.FuncType
+	Body        *ast.BlockStmt
 }
 
 // Role says what an identifier does to the scope of its statement.
@@ -66,8 +66,8 @@ func New(file *load.File, source string) *Index {
 	x := &Index{File: file, source: source}
 	x.findWords()
 	x.findComments()
-	for _, declaration := range file.Syntax.Decls {
-		x.findFunctionsAndNames(declaration)
+	for index, declaration := range file.Syntax.Decls {
+		x.findFunctionsAndNames(declaration, index)
 	}
 	slices.SortFunc(x.names, func(a, b Name) int { return cmp.Compare(a.From, b.From) })
 	slices.SortFunc(x.Functions, func(a, b Function) int { return cmp.Compare(a.From, b.From) })
@@ -90,18 +90,16 @@ func (x *Index) findWords() {
 	}
 }
 
-func (x *Index) findFunctionsAndNames(declaration ast.Decl) {
-	owner := "a function literal"
+func (x *Index) findFunctionsAndNames(declaration ast.Decl, index int) {
 	isDeclared, isSelected := map[ast.Expr]bool{}, map[ast.Expr]bool{}
 	ast.Inspect(declaration, func(node ast.Node) bool {
 		switch n := node.(type) {
 		case *ast.FuncDecl:
-			owner = n.Name.Name
 			if n.Body != nil {
-				x.Functions = append(x.Functions, Function{Span: Of(n.Body), Name: owner, Type: n.Type, Body: n.Body})
+				x.Functions = append(x.Functions, Function{Span: Of(n.Body), Declaration: index, Type: n.Type, Body: n.Body})
 			}
 		case *ast.FuncLit:
-			x.Functions = append(x.Functions, Function{Span: Of(n.Body), Name: owner, Type: n.Type, Body: n.Body})
+			x.Functions = append(x.Functions, Function{Span: Of(n.Body), Declaration: index, Type: n.Type, Body: n.Body})
 		case *ast.AssignStmt:
 			for _, target := range n.Lhs {
 				isDeclared[target] = n.Tok == token.DEFINE
