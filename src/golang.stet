@@ -22,6 +22,24 @@ pub fn read(source: SourceFile, others: [SourceFile]) -> Parsed {
 
 pub fn format(source: Str) -> Text { Golang.format(source) }
 
+// Two passes are the most that any file has been seen to need.
+const max_format_passes = 5
+
+// Formats until nothing changes, which takes more than one pass for some doc comments.
+pub fn format_fully(source: Str) -> Text {
+  claim before format(text) { text == source or was_formatted(text) }
+  claim if succeeds { was_formatted(result) }
+
+  var previous: Text = source, latest = format(source)
+  for _ in 1..max_format_passes {
+    if latest == previous { break }
+    previous = latest
+    latest = format(previous)
+  }
+
+  latest
+}
+
 // These two are for claims, and ask about the calls that have been made.
 pub spec fn was_read(text: Str, file: File) -> Bool {
   any read(source, _) returned parsed { source.text == text and parsed.file == file }

@@ -11,7 +11,7 @@ pub data Untangled { printed: Approved, report: List<Text> }
 pub fn untangle(input: SourceFile, others: [SourceFile]) -> Untangled {
   // The two trees that the check compared are those of the formatted input, and of the result.
   claim if succeeds {
-    any golang.format(text) returned formatted {
+    any golang.format_fully(text) returned formatted {
       text == input.text and golang.was_read(formatted, result.printed.original)
     }
   }
@@ -21,7 +21,7 @@ pub fn untangle(input: SourceFile, others: [SourceFile]) -> Untangled {
 
   // Mistakes are reported at the lines of the input, before formatting moves them.
   as_written = golang.read(input, others)
-  formatted = SourceFile { name: input.name, text: golang.format(input.text) }
+  formatted = SourceFile { name: input.name, text: golang.format_fully(input.text) }
   original = if formatted == input { as_written } else { golang.read(formatted, others) }
 
   var job = Job { name: input.name, original: original.file, others }

@@ -31,6 +31,16 @@ test "a goto doesn't get the reason for one in another function of the same name
     and notes[2].contains("crosses another")
 }
 
+// The first pass takes these lines for code, and the second for prose, whose quotes it respells.
+test "a comment that go/format changes twice doesn't fail the check" {
+  text = "package p\n\n//\tSLIP\n//  \n//\tin ``cm''\nfunc f() \{ goto L; L: f() }\n"
+  expect golang.format(golang.format(text)) != golang.format(text)
+
+  result = untangle(SourceFile { name: "a.go", text }, [])
+  expect result.report == ["a.go: 1 goto before, 0 after"]
+  expect golang.format(result.printed.source) == result.printed.source
+}
+
 // A program of up to 8 lines, each of which may jump to another. The rest of the jumps return.
 type Target = Int where 0 <= it <= 8
 type Line = act | branch(Target) | jump(Target)
