@@ -145,12 +145,14 @@ fn steps_of(file: File) -> Tally {
   tally
 }
 
-// Only the words count, because go/format may change a comment's spaces and bullets.
+// Only the words count, because go/format may change a comment's spaces and bullets. If there are
+// none, as in a rule of dashes, the marks count instead.
 fn comments_of(file: File) -> Tally {
   var tally = Tally()
   for comment in file.comments {
     words = comment.bytes.filter(byte => byte.is_letter() or byte.is_digit() or byte > 127)
-    if not words.is_empty() { tally.increment(words.utf8_lossy()) }
+    text = if words.is_empty() { comment.words().list().join("") } else { words.utf8_lossy() }
+    if text != "//" { tally.increment(text) }
   }
 
   tally

@@ -108,6 +108,9 @@ test "code that doesn't compile, adds a goto or loses something is refused" {
   expect fault_in(`i++`, `goto L; L: i++`) == :more_gotos
   expect fault_in(`return; i++`, `return`) == :lost_statement
   expect fault_in(`i++ // in seconds`, `i++`) == :lost_comment
+  expect fault_in(`i++ // ------`, `i++`) == :lost_comment
+  expect fault_in(`i++ /* again */ /* again */`, `i++ /* again */`) == :lost_comment
+  expect fault_in(`i++; return; i++`, `i++; return`) == :lost_statement
 }
 
 test "a change to a knot is refused, though it acts the same" {
