@@ -38,6 +38,43 @@ test "a name that comes to mean another variable is refused" {
     == :acts_differently
 }
 
+test "so is one that comes to mean another local name, however that's declared" {
+  opening = each(
+    `{ var p = 2`,
+    `{ const p = 2`,
+    `{ type p = int`,
+    `if p := 2; a {`,
+    `for p := range n { _ = p`,
+    `switch p := 2; { default:`,
+    `switch p := any(i).(type) { default:`,
+    `select { case p := <-make(chan int):`,
+  )
+
+  (outer, use) = if opening.contains("type p") {
+    (`type p = uint`, `do(p(0))`)
+  } else {
+    (`const p = 1`, `do(p)`)
+  }
+
+  start = "q := 0; do(q); {outer}; {use}; {opening}\n{use}"
+  expect fault_in("{start}; goto L }; return; L: {use}", "{start}; {use}; return }; return")
+    == :acts_differently
+
+  // It's the name that makes the difference.
+  expect fault_in("{start}; goto L }; return; L: do(q)", "{start}; do(q); return }; return") is none
+}
+
+test "a changed literal is refused" {
+  (before, after) =
+    each(("1", "2"), ("1.5", "2.5"), ("1i", "2i"), ("'a'", "'b'"), (`"a b"`, `"a  b"`))
+  expect fault_in("do({before})", "do({after})") == :acts_differently
+}
+
+test "a change outside the functions is refused" {
+  draft = SourceFile { name: "a.go", text: source_with(`do(x)`).text.replace("float64", "float32") }
+  expect approve(file_with(`do(x)`), draft, []) fails :acts_differently
+}
+
 test "a step isn't the same as the end of the body, if the loop declares its variable" {
   expect fault_in(`for i = 0; a; { do(&i); i++ }`, `for i = 0; a; i++ { do(&i) }`) is none
   expect fault_in(`for i := 0; a; { do(&i); i++ }`, `for i := 0; a; i++ { do(&i) }`)
@@ -100,6 +137,8 @@ test "the cases of a type switch can't be merged" {
 
 test "a change inside a function literal is refused" {
   expect fault_in(`do(func() { i++; j++ })`, `do(func() { j++; i++ })`) == :acts_differently
+  expect fault_in(`do(func() {}, func() { i++; j++ })`, `do(func() {}, func() { j++; i++ })`)
+    == :acts_differently
 }
 
 test "code that doesn't compile, adds a goto or loses something is refused" {

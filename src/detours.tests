@@ -73,3 +73,18 @@ test "a detour stays after an iterator's loop, so that it runs once the iterator
   before = `for range iterator { if a { goto D } }; i++; return; D: do(j); return`
   expect untangled(before) == before and explained(before).contains("it leaves a loop")
 }
+
+test "every kind of declaration hides a name from a detour" {
+  opening = each(
+    `if a { var k = 1; do(k)`,
+    `if a { const k = 1`,
+    `if a { type k int`,
+    `for k := range n { do(k)`,
+    `for _, k := range "ab" { do(k)`,
+    `switch k := any(i).(type) { case int: do(k)`,
+    `select { default: m++; case k := <-make(chan int): do(k)`,
+  )
+
+  notes = explained("{opening}; if b \{ goto D } }; j++; return; D: k++; return")
+  expect notes.contains("the name k")
+}

@@ -27,6 +27,8 @@ test run {
   `L: for range n { for { continue L } }`, "TF"      => "forrangen forrangen forrangen return"
   `switch i { default: j++; fallthrough; case k, m: k++ }`, "FF" => "switchi casek casem j++ k++ return"
   `for { switch { case a: break }; panic(1) }`, "T"  => "switch casea panic(1)"
+  `for range iterator { i++; break }; j++`, "T"      => "forrangeiterator forrangeiterator i++initerator1 j++ return"
+  `i++; for range iterator { }`, "F"                 => "i++ forrangeiterator forrangeiterator return"
   `select {}`, ""                                    => "select stuck"
   `i++; L: goto M; M: goto L`, ""                    => "i++ stuck"
 }

@@ -29,6 +29,10 @@ test "a condition is split into its tests" {
   expect read_condition("x != y") == "not [x == y | x != y]"
 }
 
+test "a test that has braces gets parentheses" {
+  expect read_condition(`([]bool{a}[0])`) == `[([]bool{a}[0]) | !([]bool{a}[0])]`
+}
+
 test "a comparison of floats isn't reversed, because of NaN" {
   expect read_condition("x >= y") == "[x >= y | !(x >= y)]"
   expect read_condition("1 < x") == "[1 < x | !(1 < x)]"
@@ -52,6 +56,19 @@ test "names are resolved, even inside a function literal" {
   expect second.names.reuses == [p] and second.names.declares.map(name => name.text) == ["q"]
   expect second.names.uses.map(name => name.text) == ["p", "int", "p", "n"]
   expect second.tokens == "p , q := func ( ) int \0 ( ) , 2" and second.bodies == [1]
+}
+
+test "names are resolved even where a missing package stops the type checker" {
+  text = `package p; import "example.org/fortran"; func f(q int) { do(fortran.Table{q: q}) }; func do(any) { }`
+  file = read(SourceFile { name: "a.go", text }, []).file
+  uses = code_of(file.functions[0].body.statements[0]).names.uses
+  expect uses.count(name => name.text == "q" and name.declared_at > 0) == 2
+}
+
+test "a type switch declares the variable that its cases use" {
+  statement = statements_of(`switch p := any(i).(type) { case int: do(p) }`)[0]
+  :choice(choice) = statement.kind else panic("it's a switch")
+  expect choice.header.names.declares == [code_of(statement.arms[0].statements[0]).names.uses[1]]
 }
 
 test "only the built-in panic stops a function" {

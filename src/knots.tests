@@ -83,3 +83,9 @@ test "a loop keeps the label that a knot leaves it by" {
 
   expect untangled("goto S; S: k++; {before}").contains("L: for range n \{ {inside} }")
 }
+
+test "a goto to a label just before a knot leads into it" {
+  before = `if c { goto M }; if a { goto B }; M: A: i++; B: if b { goto A }`
+  expect untangled("goto S; S: k++; {before}") == "k++; {before}"
+  expect explained(before).contains("goto M remains: it enters a loop that has several entrances")
+}

@@ -25,3 +25,8 @@ test "any other goto gets a reason, even in a function literal" {
   expect explain(body).size == file_with(body.replace(" | ", "\n")).goto_count()
   expect explain(body).any(note => note.contains(reason))
 }
+
+test "a //line directive doesn't change the lines that are reported" {
+  expect explain(`return | //line motion.f:90 | goto L | L:`)
+    == ["6: goto L remains: it can never run"]
+}
