@@ -13,6 +13,8 @@ pub data Parsed {
 
 // Parses and type-checks a file. `others` has the rest of its package.
 pub fn read(source: SourceFile, others: [SourceFile]) -> Parsed {
+  claim before Golang.read(given, _) { given == source }
+
   FlatFile { code, functions: flat_functions, comments, missing_imports } =
     take Golang.read(source, others)
   var functions = List<Function>()
@@ -20,7 +22,13 @@ pub fn read(source: SourceFile, others: [SourceFile]) -> Parsed {
   Parsed { file: File { code, functions, comments }, missing_imports }
 }
 
-pub fn format(source: Str) -> Text { Golang.format(source) }
+pub fn format(source: Str) -> Text {
+  claim if succeeds {
+    any Golang.format(given) returned text { given == source and text == result }
+  }
+
+  Golang.format(source)
+}
 
 // Two passes are the most that any file has been seen to need.
 const max_format_passes = 5
