@@ -2,7 +2,7 @@
 
 ## Open questions
 - **What counts as a jump?** SPEC.md says that their number never rises, and that those that remain are explained. Here a jump is a `goto`. `break`, `continue` and `return` are the early exits that replace them, and aren't counted, so one `goto` may become two `break`s.
-- **How much is "left as it was"?** Here it's everything from the first statement of a loop with several entrances to its last, including any well-behaved loop inside it, and every `goto` that leads into it.
+- **How much is "left as it was"?** Here it's everything from the first statement of a loop with several entrances to its last, including any well-behaved loop inside it, and every `goto` that leads into it. Its layout may change, and its comments may move as they do elsewhere. A function literal in it is another function, and may be rewritten.
 
 ## Rules that must always hold
 1. Whichever way each test goes, the new function performs the same statements as the old one, in the same order.
@@ -16,7 +16,7 @@
 ## Other rules that a user would notice
 - A function is only rewritten if that leaves it with fewer gotos. Otherwise it's just formatted. Function literals count as functions.
 - A loop that's entered only by a goto to its middle has one entrance, and is rebuilt to start there. Code that can never run isn't an entrance.
-- A comparison of floats is negated as `!(x < y)`, and never as `x >= y`, which differs for NaN.
+- A comparison of floats, of a type parameter or of a type that couldn't be loaded is negated as `!(x < y)`, and never as `x >= y`, which differs for NaN.
 - Code that can never run is kept, so a goto in it or over it may remain. Labels that are no longer used are dropped.
 - A declaration is never hoisted or renamed. If that stands in the way, the goto remains and the report names the variable.
 - Code may change places. If a goto remains after that, it may be a new one, with a label such as `next` or `rest`.

@@ -43,14 +43,20 @@ src/golang.go has go/parser and go/types read the file. src/flow.stet builds the
 ## What's proved, and what isn't
 **Checked on every run.** A function whose rewrite fails any of these is printed as it was, and the report says why.
 - go/types accepts the new file.
-- Whichever way each test goes, it performs the same statements in the same order, on the same variables.
-- It has no more gotos than before, and no statement or comment is missing.
+- Whichever way each test goes, it performs the same statements in the same order, on the same variables. Nothing but a jump or a bare return has moved into an iterator's loop.
+- Each loop with several entrances is as it was, apart from its layout, comments and function literals. It has as many gotos to its labels as before, or more.
+- It has no more gotos than before, and no statement or comment is missing. Comments are compared by their words, or by their marks if they have none, and an empty `//` isn't counted.
 
-**Proved.** If the check approves a file, the old and new graphs perform the same steps for every sequence of outcomes, however long, and the new file has no more gotos. The rewriting rules aren't proved, and don't have to be trusted.
+**Proved.** The rewriting rules aren't proved, and don't have to be trusted.
+- The check can't be bypassed. Apart from the help, all that's written to standard output is one text, which passed it. The trees that it compared were read from that very text, and from FILE after formatting.
+- If it passes a file, the old and new graphs perform the same steps for every sequence of outcomes, however long. The new tree has no more gotos, and has every knot, statement and comment that was found in the old one.
+
+The proofs stop at the trees. They say nothing of Go's libraries, or of the code that builds trees and graphs and finds things in them. The check uses that code on both versions, so it wouldn't notice a slip there. Nor do they say that any rewrite passes.
 
 **Only tested.**
-- That the graphs mean what the Go source means, and count its gotos rightly. A script untangles 1,000 random functions, compiles both versions with Go and compares what they do.
-- That a loop with several entrances is reported and left as it was, and that each remaining goto gets a reason.
+- That the graphs mean what the Go source means. A script untangles 1,400 random functions, compiles both versions with Go and compares what they do. They have type switches, selects, iterators, and NaNs of each kind of float.
+- Finding the loops with several entrances and the gotos, and reporting each at its line. A judge that shares no code with the program finds them again in those functions, and compares them with the output and the report.
+- That a remaining goto's reason is the right one, which only examples test. A function and the literals in it can get each other's reasons if they use the same label.
 - That the rules remove gotos at all. They remove every one from random structured functions that were flattened into gotos, but on other code they may leave some that a person could remove.
 
 The program is allowed to read only the files that you name and the system's libraries, and to write none.
