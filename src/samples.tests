@@ -37,5 +37,12 @@ pub fn untangled(body: Str, signature: Str = "()") -> Text {
   one_line(untangle(source_with(body, signature), []).printed.source)
 }
 
+// The same, in a file that imports a package `fortran`, which can't be loaded.
+pub fn untangled_with_import(body: Str) -> Text {
+  text = source_with(body).text.replace("p\n\nfunc", "p\nimport \"example.org/fortran\"\nfunc")
+  printed = untangle(SourceFile { name: "a.go", text }, []).printed.source
+  one_line(printed.replace("import \"example.org/fortran\"\n\n", ""))
+}
+
 // The report's notes, without its first line.
 pub fn explained(body: Str) -> Text { untangle(source_with(body), []).report[1..].join("\n") }

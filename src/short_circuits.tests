@@ -1,4 +1,4 @@
-import ./samples { untangled }
+import ./samples { untangled, untangled_with_import }
 
 test "tests with a shared else are joined, in their order" {
   expect untangled(`if !a { goto F }; if !b { goto F }; i++; goto E; F: j++; E:`)
@@ -18,4 +18,12 @@ test "bools of different types aren't joined" {
     == declarations + `; if !p { if !a { i++ } }`
   expect untangled(declarations + `; if p { goto L }; if i < n { goto L }; i++; L:`)
     == declarations + `; if !p && i >= n { i++ }`
+}
+
+test "a bool whose type couldn't be loaded is only joined with a comparison" {
+  other = each("a", "fortran.IsNaN(x)")
+  expect untangled_with_import("if fortran.Done \{ goto L }; if {other} \{ goto L }; i++; L:")
+    == "if !fortran.Done \{ if !{other} \{ i++ } }"
+  expect untangled_with_import(`if fortran.Done { goto L }; if i < n { goto L }; i++; L:`)
+    == `if !fortran.Done && i >= n { i++ }`
 }
