@@ -8,6 +8,12 @@ export GOCACHE="$PWD/cache" CGO_ENABLED=0
 go build -o generate "$(dirname "$0")"/../testdata/generate/*.go
 go build -o judge "$(dirname "$0")"/../testdata/judge/*.go
 
+# Go ignores a go.mod at the top of the temporary folder.
+mkdir motion
+cp -R generate judge "$(dirname "$0")"/../testdata/fortran motion
+cd motion
+printf 'module motion\ngo 1.23\n' > go.mod
+
 # Takes the generator's arguments.
 compare() {
   ./generate "$@" > old.go
@@ -34,6 +40,10 @@ compare spaghetti 2 100 40
 compare shuffled 3 150 12
 compare knotted 5 400 10
 test "$(cat knots)" -gt 200
+
+# Go compiles these with a package that the program's own check can't see.
+compare imported 6 300 12
+grep -q "motion/fortran couldn't be loaded" report
 
 # A structured function that was only spelled with gotos has to lose them all.
 compare flattened 4 150 20

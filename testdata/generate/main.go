@@ -13,8 +13,7 @@ import (
 	"strings"
 )
 
-const harness = `package main
-
+const harness = `
 import "math"
 
 var (
@@ -84,6 +83,7 @@ type generator struct {
 	*rand.Rand
 	last      int
 	tiesKnots bool
+	imports   bool
 }
 
 func (g *generator) id() int { g.last++; return g.last }
@@ -149,10 +149,15 @@ func main() {
 	body := map[string]func(size int) []string{
 		"spaghetti": g.spaghetti,
 		"knotted":   g.knotted,
+		"imported":  g.imported,
 		"flattened": g.flattened,
 		"shuffled":  g.shuffled,
 	}[os.Args[1]]
 
+	fmt.Println("package main")
+	if os.Args[1] == "imported" {
+		fmt.Println(`import "motion/fortran"`)
+	}
 	fmt.Print(harness)
 	var names []string
 	for i := range number(3) {

@@ -22,6 +22,18 @@ func (g *generator) knotted(size int) []string {
 	return g.spaghetti(size)
 }
 
+// imported is spaghetti that uses the types of ../fortran, which the untangler can't load.
+func (g *generator) imported(size int) []string {
+	g.imports = true
+	return g.spaghetti(size)
+}
+
+// importedTest may be any of several kinds of bool, so it has to stand alone.
+func (g *generator) importedTest() string {
+	return fmt.Sprintf(g.pick("fortran.Logical(t(%d))", "!fortran.Logical(t(%d))", "fortran.Not(t(%d))", "t(%d)",
+		"fortran.Real(x[F](%d)) < 1", "fortran.Integer(n(%d)) >= 1"), g.id())
+}
+
 func (g *generator) knot(size int, here reach) []string {
 	first, second := g.label(), g.label()
 	return lines("if "+g.test()+" {", "goto "+second, "}", first+":", g.action(), g.strand(size/2, here),
@@ -103,6 +115,10 @@ func (g *generator) strand(size int, here reach) []string {
 	}
 	condition := g.pick(g.test(), g.test(), g.test()+" && "+g.test(), "!("+g.test()+" || "+g.test()+")")
 	setup := g.pick("", "", "", "", "v := w; v >= 0 && ")
+	iterator := "turns"
+	if g.imports {
+		condition, iterator = g.importedTest(), "fortran.Turns(turns)"
+	}
 
 	switch choice := g.Intn(44); {
 	case choice < 12:
@@ -115,7 +131,7 @@ func (g *generator) strand(size int, here reach) []string {
 		return lines("if "+setup+condition+" {", inner(), "} else {", inner(), "}")
 	case choice < 23:
 		name := g.label()
-		header := g.pick(condition, "v = 0; "+condition+"; v++", "w := v; "+condition+"; w++", "range n(0)", "range turns", "")
+		header := g.pick(condition, "v = 0; "+condition+"; v++", "w := v; "+condition+"; w++", "range n(0)", "range "+iterator, "")
 		return lines(name+":", "for "+header+" {", "s(0, w)", inner("break", "continue", "break "+name, "continue "+name), "}")
 	case choice < 26:
 		cases := lines(g.pick("switch n(0) {", "switch w := n(0); w {"))

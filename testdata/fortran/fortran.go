@@ -1,0 +1,11 @@
+// Package fortran stands for a team's own package, which Go can compile but the untangler can't load.
+package fortran
+
+type (
+	Logical bool
+	Real    float64
+	Integer int
+	Turns   func(func() bool)
+)
+
+func Not(value bool) bool { return !value }
