@@ -8,6 +8,7 @@ import (
 	"go/token"
 	"go/types"
 	"slices"
+	"strings"
 
 	"untangle/src/excerpt"
 	"untangle/src/load"
@@ -400,16 +401,22 @@ func (r *reader) logic(node ast.Expr, depth int) Logic {
 		return r.comparison(binary)
 	}
 
-	test := Test{Code: r.code(excerpt.Of(node))}
-	if known := r.Info.TypeOf(node); known != nil {
-		name := types.Default(types.Unalias(known)).String()
-		test.TypeName = &name
-	}
+	test := Test{Code: r.code(excerpt.Of(node)), BoolType: r.boolType(node)}
 	if isCompound || hasBraces(node) {
 		test.Code.Text = "(" + test.Code.Text + ")"
 	}
 	test.Opposite = "!" + test.Code.Text
 	return LogicTest{test}
+}
+
+func (r *reader) boolType(node ast.Expr) BoolType {
+	if known := r.Info.TypeOf(node); known != nil {
+		// This is how go/types spells a type that it couldn't load, even as part of another.
+		if name := types.Default(types.Unalias(known)).String(); !strings.Contains(name, "invalid type") {
+			return BoolTypeNamed{name}
+		}
+	}
+	return BoolTypeUnknown{}
 }
 
 // operands lists the parts of a chain such as a && b && c.
@@ -439,7 +446,7 @@ var oppositeOperators = map[token.Token]token.Token{
 }
 
 func (r *reader) comparison(node *ast.BinaryExpr) Logic {
-	test := Test{Code: r.code(excerpt.Of(node))}
+	test := Test{Code: r.code(excerpt.Of(node)), BoolType: BoolTypeUntyped{}}
 	left, right := excerpt.Of(node.X), excerpt.Of(node.Y)
 	spell := func(operator token.Token) string {
 		return protect(node, fmt.Sprint(r.TextWithoutComments(left), " ", operator, " ", r.TextWithoutComments(right)))

@@ -3,7 +3,7 @@ import ./branches { only_target }
 import ./context { runs_on }
 import ./scopes
 import ./sweep { Site }
-import ./syntax { Arm, Condition, Logic, Statement }
+import ./syntax { Arm, BoolType, Condition, Logic, Statement }
 
 //     if a { goto L }; if b { goto L }   becomes   if a || b { goto L }
 pub fn join_with_or(edit arm: Arm, site: Site) -> Bool {
@@ -58,8 +58,15 @@ fn set_test(edit statement: Statement, take logic: Logic) {
 
 // Go won't join a bool with a value of a type such as `type logical bool`.
 fn can_join(left: Logic, right: Logic) -> Bool {
-  var types = Set<Text>()
-  scopes.each_test(left, test => if test.type_name is some(name) { types.add(name) })
-  scopes.each_test(right, test => if test.type_name is some(name) { types.add(name) })
-  types.size <= 1
+  (first, second) = (types_in(left), types_in(right))
+  first.all(one => second.all(other => one == other and one is not :unknown))
+}
+
+fn types_in(logic: Logic) -> List<BoolType> {
+  var types = List<BoolType>()
+  scopes.each_test(logic, test => if test.bool_type is not :untyped {
+    types.push_unique(test.bool_type)
+  })
+
+  types
 }

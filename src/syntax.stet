@@ -21,8 +21,12 @@ pub data Code {
 }
 
 // `i >= n` is read as the negation of `i < n`, so a test has one form however it's spelled.
-// A comparison has no `type_name`, because it suits any kind of bool.
-pub data Test { code: Code, opposite: Text, type_name: Text? }
+pub data Test { code: Code, opposite: Text, bool_type: BoolType }
+
+pub type BoolType =
+  | untyped  // A comparison suits any kind of bool.
+  | named(Text)
+  | unknown  // It depends on a package that couldn't be loaded.
 
 pub type Logic = test(Test) | negation(Logic) | both(Logic, Logic) | either(Logic, Logic)
 
