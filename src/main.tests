@@ -49,3 +49,20 @@ test "a missing file is reported" {
   Env.arguments = ["a.go"]
   expect main() == 2 and has_message("no such file")
 }
+
+test "valid Go isn't refused for what a package that can't be loaded declares" {
+  (imported, code) = each(
+    (`. "example.org/fortran"`, `var x Real = Pi`),
+    (`"example.org/fortran/v2"`, `var x = fortran.Pi`),
+    (`"example.org/fortran"`, `type Site struct{ fortran.Common }; var x = Site{}.Depth`),
+    (`"example.org/fortran"`, `type Row fortran.Array; var x = Row{}[0]`),
+    (`"example.org/fortran"`, `var x = fortran.Matrix{{1, 0}, {0, 1}}`),
+    (`"example.org/fortran"`, `func g() any { n := 3; return make(fortran.Vector, n) }`),
+    (`"example.org/fortran"`, `func g() int { panic(fortran.Stop) }`),
+    (`"C"`, `func g() int { panic(C.stop) }`),
+  )
+
+  expect run_on([("a.go", "package p; import {imported}; {code}; func f() \{ goto L; L: f() }")])
+    == 0
+  expect has_message("1 goto before, 0 after") and has_message("couldn't be loaded")
+}
