@@ -7,7 +7,7 @@
 ## Rules that must always hold
 1. Whichever way each test goes, the new function performs the same statements as the old one, in the same order.
 2. Every name still means the variable that it meant before.
-3. What's printed is formatted Go that go/types accepts.
+3. What's printed is formatted Go that go/types accepts, apart from complaints that the input had too, and that an import which couldn't be loaded may explain.
 4. The number of gotos never rises.
 5. A loop with several entrances is reported and left as it was.
 6. Every goto that remains is explained.
@@ -28,3 +28,4 @@
 - A comment stays with its statement. One on a goto or a label that's dropped stays in that place, and one in the header of an if, a for or a switch moves to a line of its own.
 - A goto around a loop with several entrances remains if removing it would give a break or a continue in that loop a new label.
 - A labeled break or continue uses the loop's old label if it had one, and otherwise `outer`.
+- A file is refused if it has a goto, a break or a continue in a function literal that go/types skips, as in `make(pkg.Row, func() int { … }())` where pkg couldn't be loaded.

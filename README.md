@@ -35,14 +35,14 @@ The new source goes to standard output, and the report to standard error. Its li
 
 If the file needs the rest of its package, name those files after it, as in `untangle site.go *.go`. Only the first is printed. The exit code is 0 if it printed the file, even with gotos left, 1 if the input isn't valid Go, and 2 for a wrong argument or a file that can't be read or printed.
 
-Imports are loaded from the source of Go's standard library, which has to be installed under /usr. Set GOROOT if it isn't found. Any other import is reported, and its uses aren't type-checked.
+Imports are loaded from the source of Go's standard library, which has to be installed under /usr. Set GOROOT if it isn't found. Any other import is reported, and its uses aren't type-checked. go/types then complains of much that's valid, so the report counts its complaints and the file is still untangled, unless one is about a label, a jump or a name that no import could declare.
 
 ## How it works
 src/golang.go has go/parser and go/types read the file. src/flow.stet builds the graph of which statement can follow which, and src/knots.stet finds the loops with several entrances in it. src/rewrite.stet lists the rules, and applies them from the inside out. src/check.stet then reads the formatted result afresh, and compares it with the original.
 
 ## What's proved, and what isn't
 **Checked on every run.** A function whose rewrite fails any of these is printed as it was, and the report says why.
-- go/types accepts the new file.
+- go/types accepts the new file. If an import couldn't be loaded, it has no complaint that it didn't have before.
 - Whichever way each test goes, it performs the same statements in the same order, on the same variables. Nothing but a jump or a bare return has moved into an iterator's loop.
 - Each loop with several entrances is as it was, apart from its layout, comments and function literals. It has as many gotos to its labels as before, or more.
 - It has no more gotos than before, and no statement or comment is missing. Comments are compared by their words, or by their marks if they have none, and an empty `//` isn't counted.

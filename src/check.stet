@@ -6,7 +6,7 @@ import ./knot_parts { knot_parts }
 import ./lockstep { State, act_alike, performed }
 import ./syntax { Code, File }
 
-// Formatted source that go/types accepts. `file` is what was read from it.
+// Formatted source that go/types accepts, apart from any doubts. `file` is what was read from it.
 pub type Approved {
   pub readonly source: Text,
   pub readonly file: File,
@@ -26,8 +26,12 @@ pub type Approved {
   claim includes(steps_of(@file), steps_of(@original))
   claim includes(comments_of(@file), comments_of(@original))
 
+  // go/types has no doubt about it that it didn't have about the original.
+  claim includes(doubts_of(@original), doubts_of(@file))
+
 pub type Fault =
   | invalid_go(Text)
+  | new_doubt
   | acts_differently
   | more_gotos
   | changed_knot
@@ -47,6 +51,7 @@ pub fn approve(original: File, draft: SourceFile, others: [SourceFile]) -> Appro
     fail Fault.invalid_go(without_place(invalid.problems[0]))
   }
 
+  if not has_all(doubts_of(original), doubts_of(file)) { fail Fault.new_doubt }
   if not act_alike(states_of(original), states_of(file)) { fail Fault.acts_differently }
   if file.goto_count() > original.goto_count() { fail Fault.more_gotos }
   if not has_all(knots_of(file), knots_of(original)) { fail Fault.changed_knot }
@@ -125,6 +130,12 @@ fn has_all(tally: Tally, wanted: Tally) -> Bool {
   claim result == includes(tally, wanted)
 
   wanted.all((text, count) => tally.get(text) is some(found) and found >= count)
+}
+
+fn doubts_of(file: File) -> Tally {
+  var tally = Tally()
+  for doubt in file.doubts { tally.increment(doubt.message) }
+  tally
 }
 
 fn knots_of(file: File) -> Tally {

@@ -152,6 +152,16 @@ test "code that doesn't compile, adds a goto or loses something is refused" {
   expect fault_in(`i++; return; i++`, `i++; return`) == :lost_statement
 }
 
+test "a complaint that a missing package may explain is only let pass if the original had it" {
+  text = `package p; import . "example.org/fortran"; func f(a bool) Real { if a { return Pi }; for # { } }`
+  before = SourceFile { name: "a.go", text: golang.format(text.replace("#", "")) }
+  original = golang.read(before, []).file
+  expect approve(original, before, []).file.doubts.size == 2
+
+  after = SourceFile { name: "a.go", text: text.replace("#", "true") }
+  expect approve(original, after, []) fails :new_doubt
+}
+
 test "a change to a knot is refused, though it acts the same" {
   (before, after) = each(
     (`if c { goto M }; i++; M:`, `if !c { i++ }`),

@@ -35,6 +35,9 @@ func Read(file SourceFile, others []SourceFile) (FlatFile, error) {
 	r := &reader{Index: excerpt.New(checked, file.Text)}
 	tree := FlatFile{MissingImports: checked.MissingImports}
 	tree.Code = r.codeWithComments(excerpt.Span{From: checked.Syntax.FileStart, To: checked.Syntax.FileEnd})
+	for _, doubt := range checked.Doubts {
+		tree.Doubts = append(tree.Doubts, Doubt(doubt))
+	}
 	for _, group := range checked.Syntax.Comments {
 		for _, comment := range group.List {
 			tree.Comments = append(tree.Comments, comment.Text)

@@ -1,5 +1,5 @@
 // Go's own parser, type checker and formatter. golang.go answers the port.
-import ./syntax { Arm, Code, File, Function, Statement }
+import ./syntax { Arm, Code, Doubt, File, Function, Statement }
 
 pub data SourceFile { name: Text, text: Text }
 
@@ -15,11 +15,11 @@ pub data Parsed {
 pub fn read(source: SourceFile, others: [SourceFile]) -> Parsed {
   claim before Golang.read(given, _) { given == source }
 
-  FlatFile { code, functions: flat_functions, comments, missing_imports } =
+  FlatFile { code, functions: flat_functions, comments, doubts, missing_imports } =
     take Golang.read(source, others)
   var functions = List<Function>()
   for flat in take flat_functions { functions.push(assemble(flat)) }
-  Parsed { file: File { code, functions, comments }, missing_imports }
+  Parsed { file: File { code, functions, comments, doubts }, missing_imports }
 }
 
 pub fn format(source: Str) -> Text {
@@ -66,6 +66,7 @@ pub data FlatFile {
   code: Code,
   functions: List<FlatFunction>,
   comments: List<Text>,
+  doubts: List<Doubt>,
   missing_imports: List<Text>,
 }
 

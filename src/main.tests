@@ -66,3 +66,35 @@ test "valid Go isn't refused for what a package that can't be loaded declares" {
     == 0
   expect has_message("1 goto before, 0 after") and has_message("couldn't be loaded")
 }
+
+test "a complaint that's put down to a missing package is reported, at its line in the input" {
+  expect run_on([("a.go", `package p; import . "example.org/fortran"; var x Real = Pi`)]) == 0
+  expect has_message(
+    "that may explain 2 complaints from go/types, such as a.go:1:50: undefined: Real"
+  )
+}
+
+test "a mistake that no package could explain is still refused" {
+  (body, problem) = each(
+    (`goto L`, "label L not declared"),
+    (`L: f()`, "label L declared and not used"),
+    (`goto L; { L: f() }`, "jumps into block"),
+    (`goto L; var _ int; L: f()`, "jumps over variable declaration"),
+    (`break`, "break"),
+    (`for { continue L }`, "L"),
+    (`fallthrough`, "fallthrough"),
+    (`helper()`, "undefined: helper"),
+    (`Helper()`, "undefined: Helper"),
+  )
+
+  text = "package p; import \"example.org/fortran\"; var _ fortran.Real; func f() \{ {body} }"
+  expect run_on([("a.go", text)]) == 1
+  expect Stdout.out == "" and has_message(problem)
+}
+
+test "a function isn't rewritten without knowing its variables" {
+  literal = `func() int { L: n := 1; if n > 1 { goto L }; return n }`
+  text = `package p; import "example.org/fortran"; var x = make(fortran.Row, #())`
+  expect run_on([("a.go", text.replace("#", literal))]) == 1
+  expect has_message("a.go:1:68: go/types skips this function")
+}

@@ -21,6 +21,7 @@ pub fn obstacle_text(obstacle: Obstacle) -> Text {
 pub fn refusal(fault: Fault) -> Text {
   why = match fault {
     :invalid_go(problems) => "isn't valid Go ({problems})"
+    :new_doubt => "draws a new complaint from go/types"
     :acts_differently => "couldn't be shown to act like the original"
     :more_gotos => "has more gotos"
     :changed_knot => "changes a loop that has several entrances"

@@ -96,8 +96,11 @@ pub data Function {
   body: Arm,
 }
 
+// A complaint from go/types that may only be due to a package that couldn't be loaded.
+pub data Doubt { place: Text, message: Text }
+
 // `code` is the whole file, without the bodies of its functions.
-pub data File { code: Code, functions: List<Function>, comments: List<Text> }
+pub data File { code: Code, functions: List<Function>, comments: List<Text>, doubts: List<Doubt> }
 
 // Visits this statement and then all that are inside it, in the order of the source.
 pub fn Statement.visit(self, visitor: fn(Statement)) {

@@ -21,6 +21,7 @@ pub fn untangle(input: SourceFile, others: [SourceFile]) -> Untangled {
 
   // Mistakes are reported at the lines of the input, before formatting moves them.
   as_written = golang.read(input, others)
+  warnings = warnings_on(as_written)
   formatted = SourceFile { name: input.name, text: golang.format_fully(input.text) }
   original = if formatted == input { as_written } else { golang.read(formatted, others) }
 
@@ -35,7 +36,7 @@ pub fn untangle(input: SourceFile, others: [SourceFile]) -> Untangled {
   }
 
   printed = job.finish(proposals)
-  Untangled { report: report_on(input.name, original, printed.file, job.reasons), printed }
+  Untangled { report: report_on(input.name, printed, warnings, job.reasons), printed }
 }
 
 data Proposal { index: Size, body: Arm }
@@ -87,13 +88,27 @@ fn Job.refuse(edit self, index: Size, fault: Fault) {
   })
 }
 
-fn report_on(name: Str, original: Parsed, printed: File, reasons: Reasons) -> List<Text> {
-  before = original.file.goto_count().with_noun("goto", "gotos")
-  var lines: List<Text> = ["{name}: {before} before, {printed.goto_count().with_commas()} after"]
-  for path in original.missing_imports {
-    lines.push("package {path} couldn't be loaded, so its uses weren't type-checked")
+fn warnings_on(input: Parsed) -> List<Text> {
+  var lines = input.missing_imports.map(
+    path => "package {path} couldn't be loaded, so its uses weren't type-checked"
+  )
+  if input.file.doubts is [first, ..] {
+    count = input.file.doubts.size.with_noun("complaint", "complaints")
+    lines.push("that may explain {count} from go/types, such as {first.place}: {first.message}")
   }
 
-  for note in report.notes(printed, reasons) { lines.push("output line {note.line}: {note.text}") }
+  lines
+}
+
+fn report_on(name: Str, printed: Approved, warnings: [Text], reasons: Reasons) -> List<Text> {
+  before = printed.original.goto_count().with_noun("goto", "gotos")
+  var lines: List<Text> = [
+    "{name}: {before} before, {printed.file.goto_count().with_commas()} after",
+  ]
+  lines.extend(warnings)
+  for note in report.notes(printed.file, reasons) {
+    lines.push("output line {note.line}: {note.text}")
+  }
+
   lines
 }

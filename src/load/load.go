@@ -27,6 +27,7 @@ type File struct {
 	Package        *types.Package
 	Info           *types.Info
 	MissingImports []string
+	Doubts         []Doubt
 }
 
 // Check returns the first of the sources, or else all that's wrong with any of them.
@@ -44,25 +45,36 @@ func Check(sources []Source) (*File, []string) {
 	}
 
 	imports := &standardImporter{}
+	var complaints []types.Error
 	config := types.Config{
-		Importer:    imports,
-		FakeImportC: true,
+		Importer: imports,
 		Error: func(err error) {
-			if !strings.HasPrefix(err.(types.Error).Msg, "could not import ") {
-				problems = append(problems, err.Error())
+			if complaint := err.(types.Error); !strings.HasPrefix(complaint.Msg, "could not import ") {
+				complaints = append(complaints, complaint)
 			}
 		},
 	}
 	info := &types.Info{
-		Types: map[ast.Expr]types.TypeAndValue{},
-		Defs:  map[*ast.Ident]types.Object{},
-		Uses:  map[*ast.Ident]types.Object{},
+		Types:  map[ast.Expr]types.TypeAndValue{},
+		Defs:   map[*ast.Ident]types.Object{},
+		Uses:   map[*ast.Ident]types.Object{},
+		Scopes: map[ast.Node]*types.Scope{},
 	}
 	pkg, _ := config.Check(files[0].Name.Name, fset, files, info) // config.Error gets every error.
+
+	var doubts []Doubt
+	if imports.missing == nil {
+		for _, complaint := range complaints {
+			problems = append(problems, complaint.Error())
+		}
+	} else {
+		problems, doubts = sortOut(complaints, files)
+		problems = append(problems, uncheckedJumps(fset, files[0], info)...)
+	}
 	if problems != nil {
 		return nil, problems
 	}
-	return &File{files[0], fset.File(files[0].Pos()), pkg, info, imports.missing}, nil
+	return &File{files[0], fset.File(files[0].Pos()), pkg, info, imports.missing, doubts}, nil
 }
 
 // Problems returns a line for each problem in an error from the parser.

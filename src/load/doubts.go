@@ -1,0 +1,73 @@
+package load
+
+import (
+	"go/ast"
+	"go/token"
+	"go/types"
+	"slices"
+	"strings"
+)
+
+// Doubt is a complaint from the type checker that may only be due to a missing import. Valid code
+// can draw almost any complaint then, from a missing field to a missing return.
+type Doubt struct{ Place, Message string }
+
+// sortOut tells doubts from the problems that no import could explain, which are those with a label
+// or a jump, and undefined names that can't be an import's.
+func sortOut(complaints []types.Error, files []*ast.File) (problems []string, doubts []Doubt) {
+	isJump, mayBeImported := map[token.Pos]bool{}, map[token.Pos]bool{}
+	for _, file := range files {
+		hasDotImport := slices.ContainsFunc(file.Imports, func(spec *ast.ImportSpec) bool {
+			return spec.Name != nil && spec.Name.Name == "."
+		})
+		for node := range ast.Preorder(file) {
+			switch n := node.(type) {
+			case *ast.LabeledStmt:
+				isJump[n.Pos()] = true
+			case *ast.BranchStmt:
+				isJump[n.Pos()] = true
+				if n.Label != nil {
+					isJump[n.Label.Pos()] = true
+				}
+			case *ast.SelectorExpr: // A package's name needn't be the end of its path.
+				if name, ok := n.X.(*ast.Ident); ok {
+					mayBeImported[name.Pos()] = true
+				}
+			case *ast.Ident:
+				if hasDotImport && n.IsExported() {
+					mayBeImported[n.Pos()] = true
+				}
+			}
+		}
+	}
+
+	for _, complaint := range complaints {
+		isUndefined := strings.HasPrefix(complaint.Msg, "undefined: ") && !mayBeImported[complaint.Pos]
+		if isJump[complaint.Pos] || isUndefined {
+			problems = append(problems, complaint.Error())
+		} else {
+			doubts = append(doubts, Doubt{complaint.Fset.Position(complaint.Pos).String(), complaint.Msg})
+		}
+	}
+	return problems, doubts
+}
+
+// uncheckedJumps has a problem for each function literal with a jump that the checker skipped, as it
+// does in parts of an expression of unknown type. Nothing is known of such a literal's variables.
+func uncheckedJumps(fset *token.FileSet, file *ast.File, info *types.Info) (problems []string) {
+	ast.Inspect(file, func(node ast.Node) bool {
+		literal, ok := node.(*ast.FuncLit)
+		if !ok || info.Scopes[literal.Type] != nil {
+			return true
+		}
+		for inner := range ast.Preorder(literal) {
+			if _, isJump := inner.(*ast.BranchStmt); isJump {
+				problems = append(problems, fset.Position(literal.Pos()).String()+
+					": go/types skips this function, as it's inside a value of unknown type. Try assigning it to a variable first")
+				break
+			}
+		}
+		return false
+	})
+	return problems
+}
