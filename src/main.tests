@@ -98,3 +98,16 @@ test "a function isn't rewritten without knowing its variables" {
   expect run_on([("a.go", text.replace("#", literal))]) == 1
   expect has_message("a.go:1:68: go/types skips this function")
 }
+
+// This is README.md's `untangle site.go *.go`.
+test "a file that Go wouldn't build with FILE is no obstacle" {
+  stray = each(
+    ("site_test.go", "package p_test"),
+    ("gen.go", "//go:build ignore\n\npackage main"),
+    ("b_plan9.go", "package p; var y = 2"),
+  )
+
+  file = ("site.go", "package p\n\nvar x = y\n")
+  expect run_on([file, ("b.go", "//go:build !plan9\n\npackage p; var y = 1"), stray]) == 0
+  expect Stdout.out == file.1
+}
