@@ -33,7 +33,7 @@ The new source goes to standard output, and the report to standard error. Its li
     output line 45: this loop has 2 entrances, at lines 46 and 48, so it was left as it was
     output line 50: goto L10 remains: it's within a loop that has several entrances
 
-If the file needs the rest of its package, name those files after it, as in `untangle site.go *.go`. Only the first is printed. The exit code is 0 if it printed the file, even with gotos left, 1 if the input isn't valid Go, and 2 for a wrong argument or a file that can't be read or printed.
+If the file needs the rest of its package, name those files after it, as in `untangle site.go *.go`. Only the first is printed. Files of another package are passed over, and so are tests and files for other builds, unless they're needed. The exit code is 0 if it printed the file, even with gotos left, 1 if the input isn't valid Go, and 2 for a wrong argument or a file that can't be read or printed.
 
 Imports are loaded from the source of Go's standard library, which has to be installed under /usr. Set GOROOT if it isn't found. Any other import is reported, and its uses aren't type-checked. go/types then complains of much that's valid, so the report counts its complaints and the file is still untangled, unless one is about a label, a jump or a name that no import could declare.
 

@@ -23,11 +23,11 @@ func Format(source string) (string, error) {
 }
 
 func Read(file SourceFile, others []SourceFile) (FlatFile, error) {
-	sources := []load.Source{load.Source(file)}
+	var sources []load.Source
 	for _, other := range others {
 		sources = append(sources, load.Source(other))
 	}
-	checked, problems := load.Check(sources)
+	checked, problems := load.Check(load.Source(file), sources)
 	if problems != nil {
 		return FlatFile{}, InvalidGo{Problems: problems}
 	}

@@ -111,3 +111,23 @@ test "a file that Go wouldn't build with FILE is no obstacle" {
   expect run_on([file, ("b.go", "//go:build !plan9\n\npackage p; var y = 1"), stray]) == 0
   expect Stdout.out == file.1
 }
+
+test "such a file is still used if FILE needs it" {
+  double = ("real_double.go", "//go:build double\n\npackage p; type Real float64")
+  expect run_on([("site.go", "package p; var x Real"), double]) == 0
+}
+
+test "the types are those that Go would build with, even beside an import that can't be loaded" {
+  imported = each("", `import _ "example.org/fortran";`)
+  expect run_on([
+    ("site.go", "package p; {imported} func f() \{ if x < 1 \{ goto L }; f(); L: }"),
+    ("old.go", "//go:build ignore\n\npackage p; var x int"),
+    ("x.go", "package p; var x float64"),
+  ]) == 0
+  expect Stdout.out.contains("if !(x < 1) \{")
+}
+
+test "a mistake in a file that Go would build with FILE is refused" {
+  text = each("", "package p; func (", "package p; var x int = 0.5")
+  expect run_on([("a.go", "package p"), ("b.go", text)]) == 1 and has_message("b.go:1:")
+}

@@ -30,12 +30,12 @@ type File struct {
 	Doubts         []Doubt
 }
 
-// Check returns the first of the sources, or else all that's wrong with any of them.
-func Check(sources []Source) (*File, []string) {
+// checkTogether returns the first file, or else all that's wrong with any of them.
+func checkTogether(first Source, others []Source) (*File, []string) {
 	fset := token.NewFileSet()
 	var files []*ast.File
 	var problems []string
-	for _, source := range sources {
+	for _, source := range append([]Source{first}, others...) {
 		file, err := parser.ParseFile(fset, source.Name, source.Text, parser.ParseComments|parser.SkipObjectResolution)
 		problems = append(problems, Problems(err)...)
 		files = append(files, file)
