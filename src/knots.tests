@@ -89,3 +89,10 @@ test "a goto to a label just before a knot leads into it" {
   expect untangled("goto S; S: k++; {before}") == "k++; {before}"
   expect explained(before).contains("goto M remains: it enters a loop that has several entrances")
 }
+
+// Go allows any number of these, and no goto to one.
+test "the label _ doesn't make a loop" {
+  before = `if a { goto B }; _: i++; B: j++; _: k++`
+  expect entrances(before) == []
+  expect untangled(before) == `if !a { i++ }; j++; k++`
+}
