@@ -57,6 +57,8 @@ func (g *generator) tangle(size int, outer reach) []string {
 	for i, label := range labels {
 		if label != "" {
 			lines = append(lines, label+": ;"+g.comment())
+		} else if g.Intn(12) == 0 {
+			lines = append(lines, "_: ;")
 		}
 		if i == declaration {
 			name := g.pick("v", "w")

@@ -38,7 +38,7 @@ func entryOf(body *ast.BlockStmt) *node {
 }
 
 func (b builder) label(name string) *node {
-	if b.labels[name] == nil {
+	if b.labels[name] == nil || name == "_" { // Each blank label is a new one.
 		b.labels[name] = &node{}
 	}
 	return b.labels[name]
