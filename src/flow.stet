@@ -89,6 +89,7 @@ fn Builder.statement(edit self, statement: Statement, after: Size, next_case: Si
   match statement.kind {
     :action(code) => @add(code, [after], statement)
     :stop(code) => @add(code, [], statement)
+    :label("_") => @add(none, [after], statement)  // It may be repeated, and no goto can use it.
     :label(name) => {
       node = @label(name, statement)
       @nodes[node] = Node {

@@ -95,4 +95,5 @@ test "the label _ doesn't make a loop" {
   before = `if a { goto B }; _: i++; B: j++; _: k++`
   expect entrances(before) == []
   expect untangled(before) == `if !a { i++ }; j++; k++`
+  expect untangled("goto S; S: k++; {knot("_: i++; _: j++")}") == "k++; {knot("_: i++; _: j++")}"
 }

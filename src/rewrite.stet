@@ -13,7 +13,7 @@ import ./short_circuits
 import ./sweep { Site, sweep }
 import ./switches
 import ./syntax { Arm }
-import ./tidy { tidy }
+import ./tidy { remove_blank_labels, tidy }
 import ./work { Obstacle, Work }
 
 pub data Rewritten {
@@ -35,6 +35,7 @@ pub fn rewrite(original: Arm) -> Rewritten {
 fn best_attempt(take body: Arm) -> (Arm, Work) {
   var work = Work.new(body)
   knots.pin(edit body)
+  remove_blank_labels(edit body)
   while tidy(edit body, whole_function) {}
 
   var reordered = copy body, reordered_work = copy work

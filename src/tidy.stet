@@ -20,6 +20,17 @@ pub fn tidy(edit arm: Arm, context: Context) -> Bool {
   remove_unused_labels(edit arm) or is_changed
 }
 
+// This comes before any other change, or a goto might be sent on to one of them.
+pub fn remove_blank_labels(edit arm: Arm) {
+  for position in reverse 0..arm.statements.size {
+    if arm.statements[position].kind is :label("_") {
+      arm.remove(position)
+    } else if arm.statements[position].can_look_into() {
+      for edit inner in arm.statements[position].arms { remove_blank_labels(edit inner) }
+    }
+  }
+}
+
 fn tidy_inside(edit statement: Statement, context: Context) -> Bool {
   var is_changed = false
   for edit arm in statement.arms {

@@ -35,3 +35,9 @@ test "a label at the end of an arm leads on to the loop's next turn" {
   expect untangled(`L: k++; if a { if b { i++; if c { goto M } }; j++; M: }; goto L`)
     == `for { k++; if a { if b { i++; if c { continue } }; j++ } }`
 }
+
+test "no goto is sent on to a blank label" {
+  expect untangled(`L: _: i++; if a { goto L }`) == `for { i++; if !a { break } }`
+  expect untangled(`switch { default: if a { goto L }; _: i++; L: }; _:`)
+    == `switch { default: if !a { i++ } }`
+}
