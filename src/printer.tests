@@ -47,3 +47,11 @@ test "comments with no place in the tree are moved nearby" {
     `
   expect reprint(source_with(before)) == golang.format(source_with(after).text)
 }
+
+// Go only takes it for a directive if it's in the first column.
+test "a comment that starts with the word line stays what it was" {
+  comment =
+    each("\t//line search: halve the step", "\t//line 3 of table 2:14", "//line motion.f:90")
+  original = source_with("\ti++\n{comment}\n\tj++")
+  expect reprint(original) == golang.format(original.text)
+}
