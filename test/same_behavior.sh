@@ -29,6 +29,7 @@ compare() {
   test -z "$(gofmt -l new.go)"
   test "$(grep -c '^[[:space:]]*goto ' new.go)" = "$(grep -c ' remains: ' report)"
   test "$(grep -o 'note [0-9]*' old.go | sort)" = "$(grep -o 'note [0-9]*' new.go | sort)"
+  test "$(grep '^//line ' old.go | sort)" = "$(grep '^//line ' new.go | sort)"
 
   # The check refuses a wrong rewrite, but the rules should never propose one.
   if grep 'the rewritten one' report; then exit 1; fi

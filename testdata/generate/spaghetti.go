@@ -82,11 +82,12 @@ func (g *generator) tangle(size int, outer reach) []string {
 	return append(lines, g.comment())
 }
 
+// comment may be a //line directive, or only look like one because it isn't in the first column.
 func (g *generator) comment() string {
 	if g.Intn(6) > 0 {
 		return " "
 	}
-	return fmt.Sprintf(g.pick(" // note %d", " /* note %d */"), g.id())
+	return fmt.Sprintf(g.pick(" // note %d", " /* note %d */", " //line note %d:1", "\n//line note %d:1"), g.id())
 }
 
 // jump puts a step before a goto back, so that every loop uses fuel.
