@@ -2,7 +2,8 @@ package excerpt
 
 import "strings"
 
-// Comment is one // or /* comment.
+// Comment is one // or /* comment. Its text only starts with "//line " if it's in the first column,
+// where that makes it a directive. Anywhere else, it has a space before it.
 type Comment struct {
 	Span
 	Text string
@@ -18,7 +19,11 @@ func (x *Index) findComments() {
 				size = strings.Index(rest[2:], "*/") + 4
 			}
 			end := x.Lines.Pos(x.Lines.Offset(comment.Pos()) + size)
-			x.comments = append(x.comments, Comment{Span{comment.Pos(), end}, comment.Text})
+			text := comment.Text
+			if strings.HasPrefix(text, "//line ") && x.Lines.PositionFor(comment.Pos(), false).Column > 1 {
+				text = " " + text
+			}
+			x.comments = append(x.comments, Comment{Span{comment.Pos(), end}, text})
 		}
 	}
 }
