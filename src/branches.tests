@@ -64,3 +64,9 @@ test "nothing is put after a fallthrough" {
   before = `switch { case a: if b { goto L }; fallthrough; default: goto E }; L: i++; E: j++`
   expect not explained(before).contains("the rewritten one")
 }
+
+test "a declaration of _ isn't lifted to where a goto would jump over it" {
+  rest = `if a { var _ = k } else { goto B }; A: i++; if c { goto B }; j++; B: if b { goto A }`
+  before = "S: k++; if d \{ goto S }; if d \{ goto A }; {rest}"
+  expect untangled(before) == "for \{ k++; if !d \{ break } }; if d \{ goto A }; {rest}"
+}
