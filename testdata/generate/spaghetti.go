@@ -61,8 +61,7 @@ func (g *generator) tangle(size int, outer reach) []string {
 			lines = append(lines, "_: ;")
 		}
 		if i == declaration {
-			name := g.pick("v", "w")
-			lines = append(lines, name+" := v + w + 1", "_ = "+name)
+			lines = append(lines, g.declaration()...)
 		}
 		if i == size {
 			break
@@ -80,6 +79,15 @@ func (g *generator) tangle(size int, outer reach) []string {
 		lines[len(lines)-1] += g.comment()
 	}
 	return append(lines, g.comment())
+}
+
+// declaration may hide v or w, or declare no name at all.
+func (g *generator) declaration() []string {
+	name := g.pick("v", "w")
+	if g.Intn(3) == 0 {
+		return []string{g.pick("var _ = n(0)", "var _, _ = v, w", "const _ = 1", "type _ int")}
+	}
+	return []string{g.pick(name+" :=", "var "+name+" =") + " v + w + 1", "_ = " + name}
 }
 
 // comment may be a //line directive, or only look like one because it isn't in the first column.
