@@ -183,6 +183,9 @@ func (r *reader) statement(node ast.Stmt, name *string) Statement {
 	default:
 		code := r.codeWithComments(excerpt.Of(n))
 		code.Assigns = r.assigned(n)
+		if isVar(n) && code.Names.Declares == nil { // No goto may jump over it, even so.
+			code.Names.Declares = []Name{{"_", s.ID}}
+		}
 		s.Kind = KindAction{code}
 		if r.isPanic(n) {
 			s.Kind = KindStop{code}
@@ -207,6 +210,11 @@ func (r *reader) jump(node *ast.BranchStmt) Kind {
 		}
 	}
 	panic("go/types accepted a break or continue that belongs to nothing")
+}
+
+func isVar(node ast.Stmt) bool {
+	statement, ok := node.(*ast.DeclStmt)
+	return ok && statement.Decl.(*ast.GenDecl).Tok == token.VAR
 }
 
 func (r *reader) isPanic(node ast.Stmt) bool {

@@ -47,7 +47,7 @@ pub fn obstacle_to_move(run: [Statement], passed: [Name]) -> Name? {
     if not inner.has(name) { spellings.add(name.text) }
   }
 
-  passed.first_where(name => spellings.has(name.text))
+  passed.first_where(name => name.text != "_" and spellings.has(name.text))
 }
 
 // Visits the simple statements that aren't in an inner block.

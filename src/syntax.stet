@@ -5,9 +5,9 @@ pub data Name { text: Text, declared_at: Size }
 
 // What some code has to do with scopes.
 pub data Names {
-  uses: List<Name> = [],  // This includes what's used inside its function literals.
-  declares: List<Name> = [],
-  reuses: List<Name> = [],  // `:=` only assigns to these, because its block already has them.
+  uses: List<Name> = [],      // This includes what's used inside its function literals.
+  declares: List<Name> = [],  // A var that has no other name declares `_`.
+  reuses: List<Name> = [],    // `:=` only assigns to these, because its block already has them.
 }
 
 // A statement, a test or a header, which is moved and printed whole.
