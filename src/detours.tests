@@ -88,3 +88,11 @@ test "every kind of declaration hides a name from a detour" {
   notes = explained("{opening}; if b \{ goto D } }; j++; return; D: k++; return")
   expect notes.contains("the name k")
 }
+
+test "the report tells a declaration that would be jumped over from a name that would be hidden" {
+  (declaration, name) = each((`p := k; do(p)`, "p"), (`var _ = k`, "_"))
+  before = `if a { #; for range n { if b { goto M } }; i++ } else { goto L }; j++; M: k++; L: k--`
+  notes = explained(before.replace("#", declaration))
+  expect notes.contains("would make a goto jump over the declaration of {name}.")
+  expect not notes.contains("renaming")
+}
