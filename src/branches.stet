@@ -22,7 +22,7 @@ pub fn absorb_skipped_code(edit arm: Arm, site: Site, edit work: Work) -> Bool {
   // Go doesn't let a goto jump over a declaration, as it would if its label joined this arm.
   if labels.any(inner => statement.leads_to(inner))
       and scopes.declared_by(statement.arms[index].statements).first() is some(name) {
-    return work.give_up(label, name)
+    return work.give_up_for_declaration(label, name)
   }
 
   obstacle = scopes.obstacle_to_block(arm, start, end)

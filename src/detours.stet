@@ -154,6 +154,12 @@ fn is_gap(arm: Arm, position: Int) -> Bool {
 }
 
 fn apply(edit arm: Arm, site: Site, move: Move, edit work: Work) -> Bool {
+  // Go doesn't let a goto jump over a declaration, as one that's before the gap might.
+  if not move.gap.is_at_end
+      and scopes.declared_by(arm.statements[move.from..move.to]).first() is some(name) {
+    return work.give_up_for_declaration(move.label, name)
+  }
+
   if obstacle(arm, site, move) is some(name) { return work.give_up(move.label, name) }
   if (move.gap.is_in_loop or move.gap.is_in_switch)
       and knots.would_catch_exit(arm.statements[move.from..move.to], move.gap.is_in_loop) {
@@ -179,10 +185,6 @@ fn apply(edit arm: Arm, site: Site, move: Move, edit work: Work) -> Bool {
 
 fn obstacle(arm: Arm, site: Site, move: Move) -> Name? {
   detour = arm.statements[move.from..move.to]
-
-  // Go doesn't let a goto jump over a declaration, as one that's before the gap might.
-  if not move.gap.is_at_end and scopes.declared_by(detour).first() is some(name) { return name }
-
   between = if site.position < move.from {
     arm.statements[site.position..move.from]
   } else {

@@ -13,6 +13,7 @@ pub type Reasons = Map<(Size, Text), Text>
 pub fn obstacle_text(obstacle: Obstacle) -> Text {
   match obstacle {
     :name(name) => "moving the code around it would change what the name {name} refers to. Try renaming {name}, or declaring it at the top of the function"
+    :declaration(name) => "moving the code around it would make a goto jump over the declaration of {name}. Try declaring it at the top of the function"
     :knot_exit =>
       "removing it would change a break or a continue within a loop that has several entrances"
   }

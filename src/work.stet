@@ -3,8 +3,9 @@ import ./syntax { Arm, Name }
 
 // Why a goto couldn't be rewritten.
 pub type Obstacle =
-  | name(Text)  // It would come to mean something else.
-  | knot_exit   // A break or a continue in a knot would need a new label.
+  | name(Text)         // It would come to mean something else.
+  | declaration(Text)  // A goto would jump over it, which Go doesn't allow.
+  | knot_exit          // A break or a continue in a knot would need a new label.
 
 pub type Work {
   labels: Set<Text>,
@@ -45,6 +46,11 @@ pub fn Work.new_label(edit self, stem: Str) -> Text {
 // Notes why a rule didn't apply, for the report. It returns false, for the rule to return.
 pub fn Work.give_up(edit self, label: Str, name: Name) -> Bool {
   @obstacles[label] = :name(name.text)
+  false
+}
+
+pub fn Work.give_up_for_declaration(edit self, label: Str, name: Name) -> Bool {
+  @obstacles[label] = :declaration(name.text)
   false
 }
 
