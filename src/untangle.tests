@@ -31,6 +31,15 @@ test "a goto doesn't get the reason for one in another function of the same name
     and notes[2].contains("crosses another")
 }
 
+test "nor the reason for one in a function literal that uses the same label" {
+  hidden = `if a { k := 1; if k > 0 { goto L } }; k++; return; L: k--`
+  crossing = `if a { k++; if a { goto L } }; k--; L: k++`
+  notes = untangle(source_with("do(func() \{ {hidden} }); {crossing}"), []).report
+  expect notes.size == 3
+    and notes[1].contains("the name k")
+    and notes[2].contains("crosses another")
+}
+
 // The first pass takes these lines for code, and the second for prose, whose quotes it respells.
 test "a comment that go/format changes twice doesn't fail the check" {
   text = "package p\n\n//\tSLIP\n//  \n//\tin ``cm''\nfunc f() \{ goto L; L: f() }\n"
