@@ -40,6 +40,38 @@ test "nor the reason for one in a function literal that uses the same label" {
     and notes[2].contains("crosses another")
 }
 
+// Each of these keeps one goto to L, for a different reason.
+const stubborn: List<Text> = [
+  `if a { k := 1; if k > 0 { goto L } }; k++; return; L: k--`,
+  `if a { m := 1; if m > 0 { goto L } }; m++; return; L: m--`,
+  `if a { k++; if a { goto L } }; k--; L: k++`,
+]
+
+// Its reason, without any line numbers.
+fn reason_in(note: Str) -> Text {
+  reason = note.cut_text(" remains: ").1 else panic("it's about a goto")
+  reason.bytes.filter(byte => not byte.is_digit()).utf8_lossy()
+}
+
+test "a goto has the reason that it would have alone, wherever its function is or moves to" {
+  (first, second) = (stubborn[each(0..3)], stubborn[each(0..3)])
+  (layout, is_swapped) = each(
+    (`do(func() { #1 }); #2`, false),
+    (`do(func() { #1 }, func() { #2 })`, false),
+    (`do(func() { do(func() { #1 }); #2 })`, false),
+    (`goto S; T: do(func() { #1 }); return; S: do(func() { #2 }); goto T`, true),
+    (
+      `goto S; T: if func() bool { func() { #1 }(); return a }() { i++ }; return; S: do(func() { #2 }); goto T`,
+      true,
+    ),
+  )
+
+  var alone = [first, second].map(body => reason_in(untangle(source_with(body), []).report[1]))
+  if is_swapped { alone.reverse() }
+  together = untangle(source_with(layout.replace("#1", first).replace("#2", second)), [])
+  expect together.report[1..].map(note => reason_in(note)) == alone
+}
+
 // The first pass takes these lines for code, and the second for prose, whose quotes it respells.
 test "a comment that go/format changes twice doesn't fail the check" {
   text = "package p\n\n//\tSLIP\n//  \n//\tin ``cm''\nfunc f() \{ goto L; L: f() }\n"
