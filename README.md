@@ -56,7 +56,7 @@ The proofs stop at the trees. They say nothing of Go's libraries, or of the code
 **Only tested.**
 - That the graphs mean what the Go source means. A script untangles 1,400 random functions, compiles both versions with Go and compares what they do. They have type switches, selects, iterators, and NaNs of each kind of float.
 - Finding the loops with several entrances and the gotos, and reporting each at its line. A judge that shares no code with the program finds them again in those functions, and compares them with the output and the report.
-- That a remaining goto's reason is the right one, which only examples test. A function and the literals in it can get each other's reasons if they use the same label.
+- That a remaining goto's reason is the right one, which only examples test.
 - That the rules remove gotos at all. They remove every one from random structured functions that were flattened into gotos, but on other code they may leave some that a person could remove.
 
 The program is allowed to read only the files that you name and the system's libraries, and to write none.

@@ -2,12 +2,17 @@
 import ./conditions
 import ./syntax { Arm, Branch, Code, Exit, File, Loop, Statement }
 
-// Returns the file's source. A function that isn't in `new_bodies` is copied as it was written.
-pub fn source(file: File, new_bodies: Map<Size, Arm>) -> Text {
-  with_bodies(file.code.text, file, new_bodies)
+// `order` has the index of each function as it comes in the text, since a literal may have moved.
+pub data Printed { text: Text, order: List<Size> }
+
+// A function that isn't in `new_bodies` is copied as it was written.
+pub fn source(file: File, new_bodies: Map<Size, Arm>) -> Printed {
+  var order = List<Size>()
+  text = with_bodies(file.code.text, file, new_bodies, edit order)
+  Printed { text, order }
 }
 
-fn with_bodies(text: Str, file: File, new_bodies: Map<Size, Arm>) -> Text {
+fn with_bodies(text: Str, file: File, new_bodies: Map<Size, Arm>, edit order: List<Size>) -> Text {
   var filled = ""
   for position, part in text.split('\0').list() {
     if position % 2 == 0 {
@@ -17,7 +22,8 @@ fn with_bodies(text: Str, file: File, new_bodies: Map<Size, Arm>) -> Text {
 
     index = Size(part.to_int() else panic("only an index stands between two zero bytes"))
     body = if new_bodies.get(index) is some(arm) { braced(arm) } else { file.functions[index].text }
-    filled.add(with_bodies(body, file, new_bodies))
+    order.push(index)
+    filled.add(with_bodies(body, file, new_bodies, edit order))
   }
 
   filled

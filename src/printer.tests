@@ -8,7 +8,7 @@ fn reprint(original: SourceFile) -> Text {
   file = golang.read(original, []).file
   var bodies = Map<Size, Arm>()
   for index, function in file.functions { bodies[index] = function.body }
-  golang.format(source(file, bodies))
+  golang.format(source(file, bodies).text)
 }
 
 test "a tree is printed as it was written" {

@@ -7,7 +7,7 @@ import ./work { Obstacle }
 
 pub data Note { line: Size, text: Text }
 
-// Reasons that only the rewriting knows, by a function's declaration and a label in it.
+// Reasons that only the rewriting knows, by a function's index and a label in it.
 pub type Reasons = Map<(Size, Text), Text>
 
 pub fn obstacle_text(obstacle: Obstacle) -> Text {
@@ -34,10 +34,12 @@ pub fn refusal(fault: Fault) -> Text {
 }
 
 pub fn notes(printed: File, reasons: Reasons) -> List<Note> {
-  printed.functions.flat_map(function => notes_on(function, reasons)).sorted_by(note => note.line)
+  var all = List<Note>()
+  for index, function in printed.functions { all.append(notes_on(function, index, reasons)) }
+  all.sorted_by(note => note.line)
 }
 
-fn notes_on(function: Function, reasons: Reasons) -> List<Note> {
+fn notes_on(function: Function, index: Size, reasons: Reasons) -> List<Note> {
   if function.body.goto_count() == 0 { return [] }
 
   var notes = knots.find(function.body).map(knot => knot_note(knot))
@@ -46,7 +48,7 @@ fn notes_on(function: Function, reasons: Reasons) -> List<Note> {
   survey = Survey.of(body)
   body.visit(statement => {
     if statement.kind is :goto(jump) {
-      reason = survey.reason(jump, statement, reasons.get((function.declaration, jump.label)))
+      reason = survey.reason(jump, statement, reasons.get((index, jump.label)))
       notes.push(Note { line: statement.line, text: "goto {jump.label} remains: {reason}" })
     }
   })

@@ -31,12 +31,12 @@ pub fn untangle(input: SourceFile, others: [SourceFile]) -> Untangled {
     rewritten = rewrite(function.body)
     if rewritten.body is some(body) { proposals.push(Proposal { index, body }) }
     for label, obstacle in rewritten.obstacles {
-      job.reasons[(function.declaration, label)] = report.obstacle_text(obstacle)
+      job.reasons[(index, label)] = report.obstacle_text(obstacle)
     }
   }
 
   printed = job.finish(proposals)
-  Untangled { report: report_on(input.name, printed, warnings, job.reasons), printed }
+  Untangled { report: report_on(input.name, printed, warnings, job.reasons_as_printed()), printed }
 }
 
 data Proposal { index: Size, body: Arm }
@@ -58,7 +58,7 @@ fn Job.finish(edit self, proposals: [Proposal]) -> Approved {
 }
 
 fn Job.approve(self) -> Approved {
-  draft = SourceFile { name: @name, text: printer.source(@original, @accepted) }
+  draft = SourceFile { name: @name, text: printer.source(@original, @accepted).text }
   check.approve(@original, draft, @others)
 }
 
@@ -80,12 +80,17 @@ fn Job.accept(edit self, proposals: [Proposal]) {
 }
 
 fn Job.refuse(edit self, index: Size, fault: Fault) {
-  function = @original.functions[index]
-  function.body.visit(statement => {
-    if statement.kind is :label(label) {
-      @reasons[(function.declaration, label)] = report.refusal(fault)
-    }
+  @original.functions[index].body.visit(statement => {
+    if statement.kind is :label(label) { @reasons[(index, label)] = report.refusal(fault) }
   })
+}
+
+// The reasons, by each function's index in the printed file and not in the original.
+fn Job.reasons_as_printed(self) -> Reasons {
+  var positions = Map<Size, Size>(), reasons = Reasons()
+  for position, index in printer.source(@original, @accepted).order { positions[index] = position }
+  for (index, label), reason in @reasons { reasons[(positions[index], label)] = reason }
+  reasons
 }
 
 fn warnings_on(input: Parsed) -> List<Text> {
