@@ -215,3 +215,10 @@ test "so does every program of four lines that branch" {
 
   expect knot_count > 50
 }
+
+// go/format takes these for a doc comment, once its first pass has moved the label to the margin.
+test "a rewritten function is fully formatted, even with a //line directive above a label" {
+  body = "i++\n//line motion.f:90\n\tgoto S\n\t// Search.\nS: for range n \{ for range m \{ goto L } }; L:"
+  source = untangle(source_with(body), []).printed.source
+  expect source.contains("break S") and golang.format(source) == source
+}
