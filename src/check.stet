@@ -45,7 +45,7 @@ pub fn approve(original: File, draft: SourceFile, others: [SourceFile]) -> Appro
   claim if succeeds { golang.was_read(result.source, result.file) }
 
   (source, file) = {
-    formatted = golang.format(draft.text)
+    formatted = golang.format_fully(draft.text)
     (formatted, golang.read(SourceFile { name: draft.name, text: formatted }, others).file)
   } catch InvalidGo(invalid) {
     fail Fault.invalid_go(without_place(invalid.problems[0]))
