@@ -1,8 +1,10 @@
 # Notes
 
 ## Open questions
-- **What counts as a jump?** SPEC.md says that their number never rises, and that those that remain are explained. Here a jump is a `goto`. `break`, `continue` and `return` are the early exits that replace them, and aren't counted, so one `goto` may become two `break`s.
+- **What counts as a jump?** SPEC.md says that their number never rises, and that those that remain are explained. Here a jump is a `goto`. `break`, `continue` and `return` are the early exits that replace them, and aren't counted, so there may be more of them than there were gotos. `L: for range n { goto L }` gets both a `continue` and a `break`.
 - **How much is "left as it was"?** Here it's everything from the first statement of a loop with several entrances to its last, including any well-behaved loop inside it, and every `goto` that leads into it. Its layout may change, and its comments may move as they do elsewhere. A function literal in it is another function, and may be rewritten.
+- **Should the team's own packages be loaded?** Only Go's standard library is. Beside any other import, a real type error can't be told from a false one, so it's reported and the exit code is still 0. Fewer tests are joined there too, and a function that would come to end in `panic(pkg.Stop)` is left as it was. Loading them would mean reading files that you didn't name.
+- **Should nesting have a limit?** A run of guards that all go to the same cleanup code becomes nested ifs, however deep. At 600 guards the output still compiles, but `go vet` refuses it. With a limit, such gotos would remain.
 
 ## Rules that must always hold
 1. Whichever way each test goes, the new function performs the same statements as the old one, in the same order.
@@ -23,7 +25,6 @@
 - Code may change places. If a goto remains after that, it may be a new one, with a label such as `next` or `rest`.
 - If a goto out of a loop skips the code after the loop, up to 8 statements of that code move inside it. With more, the goto remains.
 - No code moves into a loop that ranges over a function, or over a type that couldn't be loaded, since it would run before the iterator has ended. A goto out of one can still become a break, a continue or a bare return.
-- A run of guards that all go to the same cleanup code becomes nested ifs, however deep.
 - The cases of a switch may be merged or reordered, but only reordered if they're all constants.
 - A comment stays with its statement. One on a goto or a label that's dropped stays in that place, and one in the header of an if, a for or a switch moves to a line of its own.
 - A goto around a loop with several entrances remains if removing it would give a break or a continue in that loop a new label.

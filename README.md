@@ -35,7 +35,7 @@ The new source goes to standard output, and the report to standard error. Its li
 
 If the file needs the rest of its package, name those files after it, as in `untangle site.go *.go`. Only the first is printed. Files of another package are passed over, and so are tests and files for other builds, unless they're needed. The exit code is 0 if it printed the file, even with gotos left, 1 if the input isn't valid Go, and 2 for a wrong argument or a file that can't be read or printed.
 
-Imports are loaded from the source of Go's standard library, which has to be installed under /usr. Set GOROOT if it isn't found. Any other import is reported, and its uses aren't type-checked. go/types then complains of much that's valid, so the report counts its complaints and the file is still untangled, unless one is about a label, a jump or a name that no import could declare.
+Imports are loaded from the source of Go's standard library, which has to be installed under /usr. Set GOROOT if it isn't found. Any other import is reported, and its uses aren't type-checked. go/types may then complain of code that's valid, so the file is still untangled, and the report counts the complaints. Only a wrong label or jump, or an undefined name that no import could declare, is refused.
 
 ## How it works
 src/golang.go has go/parser and go/types read the file. src/flow.stet builds the graph of which statement can follow which, and src/knots.stet finds the loops with several entrances in it. src/rewrite.stet lists the rules, and applies them from the inside out. src/check.stet then reads the formatted result afresh, and compares it with the original.
@@ -49,12 +49,13 @@ src/golang.go has go/parser and go/types read the file. src/flow.stet builds the
 
 **Proved.** The rewriting rules aren't proved, and don't have to be trusted.
 - The check can't be bypassed. Apart from the help, all that's written to standard output is one text, which passed it. The trees that it compared were read from that very text, and from FILE after formatting.
-- If it passes a file, the old and new graphs perform the same steps for every sequence of outcomes, however long. The new tree has no more gotos, and has every knot, statement and comment that was found in the old one.
+- If it passes a file, the old and new graphs perform the same steps for every sequence of outcomes, however long. The new tree has no more gotos and no new complaint from go/types, and has every knot, statement and comment that was found in the old one.
 
-The proofs stop at the trees. They say nothing of Go's libraries, or of the code that builds trees and graphs and finds things in them. The check uses that code on both versions, so it wouldn't notice a slip there. Nor do they say that any rewrite passes.
+The proofs stop at the trees. They say nothing of Go's libraries, or of the code that builds trees and graphs and finds things in them. The check uses that code on both versions, so it wouldn't notice a slip there. Nor do they say that any rewrite passes, or that the report is right.
 
 **Only tested.**
-- That the graphs mean what the Go source means. A script untangles 1,400 random functions, compiles both versions with Go and compares what they do. They have type switches, selects, iterators, and NaNs of each kind of float.
+- That the graphs mean what the Go source means. A script untangles 1,700 random functions, compiles both versions with Go and compares what they do. They have type switches, selects, iterators, NaNs of each kind of float, and types from a package that can't be loaded.
+- That valid Go is accepted, and that the output compiles, when an import can't be loaded. Packages of Go's own library are tried with their imports hidden, and as whole folders.
 - Finding the loops with several entrances and the gotos, and reporting each at its line. A judge that shares no code with the program finds them again in those functions, and compares them with the output and the report.
 - That a remaining goto's reason is the right one, which only examples test.
 - That the rules remove gotos at all. They remove every one from random structured functions that were flattened into gotos, but on other code they may leave some that a person could remove.
