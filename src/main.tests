@@ -1,5 +1,6 @@
 // These tests run the real main, with the real Go libraries, on a fake disk.
 import system { FakeDisk, FakeEnv, FakeLog, FakeStdout }
+import ./samples { on_one_line }
 
 with Env = FakeEnv.new(),
   Fs, Disk, FileInfo = FakeDisk.new(),
@@ -130,4 +131,49 @@ test "the types are those that Go would build with, even beside an import that c
 test "a mistake in a file that Go would build with FILE is refused" {
   text = each("", "package p; func (", "package p; var x int = 0.5")
   expect run_on([("a.go", "package p"), ("b.go", text)]) == 1 and has_message("b.go:1:")
+}
+
+// Runs the command on these declarations, beside an import that can't be loaded.
+fn run_beside(imported: Str, declarations: Str) -> u8 {
+  run_on([("a.go", "package p\n\nimport {imported}\n\n{declarations}\n")])
+}
+
+// What was printed below the import, on one line.
+fn printed_declarations() -> Text { on_one_line(Stdout.out.utf8_lossy().lines()[4..]) }
+
+test "a routine that can STOP loses its gotos" {
+  (imported, before, after) = each(
+    (
+      `"example.com/fortran"`,
+      `func Kind(mech int) int { switch mech { case 1: goto L10; case 2: goto L20 }; panic(fortran.Stop); L10: return 5; L20: return 7 }`,
+      `func Kind(mech int) int { switch mech { case 1: return 5; case 2: return 7 }; panic(fortran.Stop) }`,
+    ),
+    (
+      `"example.com/fortran"`,
+      `func Find(period []int, t int) int { var i int; L10: if period[i] == t { goto L20 }; i++; if i < len(period) { goto L10 }; panic(fortran.Errorf("no period %d", t)); L20: return i }`,
+      `func Find(period []int, t int) int { var i int; for { if period[i] == t { return i }; i++; if i >= len(period) { break } }; panic(fortran.Errorf("no period %d", t)) }`,
+    ),
+    (
+      `"example.com/fortran"`,
+      `func Bin(m, n int) int { if n > 0 { goto L20 }; L10: println("magnitude is out of range"); panic(fortran.Stop); L20: m = m - 4; if m > n { goto L10 }; return m }`,
+      `func Bin(m, n int) int { if n > 0 { m = m - 4; if m <= n { return m } }; println("magnitude is out of range"); panic(fortran.Stop) }`,
+    ),
+    (
+      `"example.com/fortran/v2"`,
+      `func Bin(m, n int) int { if n > 0 { goto L20 }; L10: panic(fortran.Stop); L20: m = m - 4; if m > n { goto L10 }; return m }`,
+      `func Bin(m, n int) int { if n > 0 { m = m - 4; if m <= n { return m } }; panic(fortran.Stop) }`,
+    ),
+  )
+
+  expect run_beside(imported, before) == 0
+  expect printed_declarations() == after and has_message("0 after")
+}
+
+test "a function of our own that's named panic is an ordinary call" {
+  own = `func panic(why any) { println("warning") }`
+  level = `func Level(n int) int { if n > 0 { goto L20 }; panic(fortran.Stop); L20: println(n); return n }`
+  expect run_beside(`"example.com/fortran"`, "{own}\n{level}") == 0
+  expect printed_declarations()
+    == own + `; func Level(n int) int { if n <= 0 { panic(fortran.Stop) }; println(n); return n }`
+  expect has_message("0 after")
 }

@@ -25,12 +25,17 @@ pub fn file_with(body: Str, signature: Str = "()") -> File {
   golang.read(source_with(body, signature), []).file
 }
 
-// A function's body on one line, with "; " between statements and no other layout.
+// Formatted code, with "; " between statements and no other layout.
+pub fn on_one_line(lines: [Str]) -> Text {
+  joined = lines.map(line => line.trim()).filter(line => not line.is_empty()).join("; ")
+  joined.replace("\{; ", "\{ ").replace("; }", " }").replace(":; ", ": ")
+}
+
+// The first function's body, on one line.
 fn one_line(source: Str) -> Text {
   lines = source.lines()
   end = lines.find("}") else panic("the function has a closing brace")
-  joined = lines[3..end].map(line => line.trim()).filter(line => not line.is_empty()).join("; ")
-  joined.replace("\{; ", "\{ ").replace("; }", " }").replace(":; ", ": ")
+  on_one_line(lines[3..end])
 }
 
 pub fn untangled(body: Str, signature: Str = "()") -> Text {
