@@ -1,5 +1,5 @@
 #!/bin/sh
-# Untangles functions far longer than any real routine, in the shapes that are slowest.
+# Untangles functions and files far longer than any real one, in the shapes that are slowest.
 set -eu
 
 # Prints a line 1,000 times, with each # replaced by a number.
@@ -22,3 +22,25 @@ repeat 'if i != # { goto L# }; j = #; goto E; L#:' | expect_no_gotos
 { repeat 'i = 0; L#: if i > 9 { goto M# }; j += i; i++; goto L#; M#:'; echo 'goto E'; } | expect_no_gotos
 { repeat 'if i == # { goto B# }; A#: i++; B#: if j > # { goto A# }'; echo 'goto E'; } | expect_gotos 2,000
 test "$(grep -c 'has 2 entrances' report)" = 1000
+
+# 2,000 routines, of which one in seven can stop. Takes what their panics are given.
+routines() {
+  echo 'package p; import "example.org/fortran"; var _ fortran.Real'
+  awk -v why="$1" 'BEGIN {
+    for (n = 0; n < 2000; n++) {
+      print "func f" n "(i, j int) int {"
+      for (k = 0; k < 5; k++) print "i = 0; L" k ": if i > 9 { goto M" k " }; j += i; i++; goto L" k "; M" k ":"
+      print "switch j { case 1: goto A; case 2: goto B }"
+      print (n % 7 ? "return 0" : "panic(" why ")") "; A: return 5; B: return 7 }"
+    }
+  }'
+}
+
+# It takes about as long whatever they're given. A few seconds are allowed for the other scripts.
+routines '"stop"' > plain.go
+routines fortran.Stop > own.go
+start=$(date +%s)
+timeout 60 "$PROGRAM" plain.go > plain.out 2> report
+timeout $((3 * ($(date +%s) - start) + 10)) "$PROGRAM" own.go > own.out 2> report
+grep '24,000 gotos before, 0 after' report
+sed 's/panic(fortran.Stop)/panic("stop")/' own.out | cmp - plain.out
