@@ -46,6 +46,14 @@ test "$(cat knots)" -gt 200
 compare imported 6 300 12
 grep -q "motion/fortran couldn't be loaded" report
 
+# What their panics are given makes no difference, apart from the column of a comment.
+plainly() { sed 's/panic(fortran\.[A-Za-z]*\((true)\)\?)/panic(0)/' "$1" | gofmt; }
+mkdir plain
+plainly old.go > plain/old.go
+(cd plain && "$PROGRAM" old.go > new.go 2> report)
+plainly new.go | diff - plain/new.go
+diff report plain/report
+
 # A structured function that was only spelled with gotos has to lose them all.
 compare flattened 4 150 20
 grep -q 'before, 0 after' report

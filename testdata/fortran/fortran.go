@@ -8,4 +8,6 @@ type (
 	Turns   func(func() bool)
 )
 
+const Stop = "stop"
+
 func Not(value bool) bool { return !value }

@@ -111,7 +111,14 @@ func (g *generator) jump(here reach, isAfterTest bool) []string {
 	case choice < 9 && here.exits != nil:
 		return []string{g.pick(here.exits...)}
 	}
-	return []string{g.pick("return v", "return w", "panic(0)")}
+	return []string{g.pick("return v", "return w", g.stop())}
+}
+
+func (g *generator) stop() string {
+	if g.imports {
+		return g.pick("panic(fortran.Stop)", "panic(fortran.Not(true))")
+	}
+	return "panic(0)"
 }
 
 func (g *generator) strand(size int, here reach) []string {
