@@ -132,9 +132,10 @@ fn has_all(tally: Tally, wanted: Tally) -> Bool {
   wanted.all((text, count) => tally.get(text) is some(found) and found >= count)
 }
 
+// A message may end with the place of a declaration, which moves when the code above it is rebuilt.
 fn doubts_of(file: File) -> Tally {
   var tally = Tally()
-  for doubt in file.doubts { tally.increment(doubt.message) }
+  for doubt in file.doubts { tally.increment(doubt.message.cut_text(" (declared at ").0) }
   tally
 }
 

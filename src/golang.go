@@ -187,7 +187,7 @@ func (r *reader) statement(node ast.Stmt, name *string) Statement {
 			code.Names.Declares = []Name{{"_", s.ID}}
 		}
 		s.Kind = KindAction{code}
-		if r.isPanic(n) {
+		if load.IsPanic(r.Info, n) {
 			s.Kind = KindStop{code}
 		}
 	}
@@ -215,16 +215,6 @@ func (r *reader) jump(node *ast.BranchStmt) Kind {
 func isVar(node ast.Stmt) bool {
 	statement, ok := node.(*ast.DeclStmt)
 	return ok && statement.Decl.(*ast.GenDecl).Tok == token.VAR
-}
-
-func (r *reader) isPanic(node ast.Stmt) bool {
-	if statement, ok := node.(*ast.ExprStmt); ok {
-		if call, ok := ast.Unparen(statement.X).(*ast.CallExpr); ok {
-			name, ok := ast.Unparen(call.Fun).(*ast.Ident)
-			return ok && r.Info.Uses[name] == types.Universe.Lookup("panic")
-		}
-	}
-	return false
 }
 
 // isPlainRange says whether a range over this type is known to call no function.

@@ -9,7 +9,7 @@ import (
 )
 
 // Doubt is a complaint from the type checker that may only be due to a missing import. Valid code
-// can draw almost any complaint then, from a missing field to a missing return.
+// can draw almost any complaint then, from a missing field to an unused variable.
 type Doubt struct{ Place, Message string }
 
 // sortOut tells doubts from the problems that no import could explain, which are those with a label

@@ -68,7 +68,7 @@ func checkTogether(first Source, others []Source) (*File, []string) {
 			problems = append(problems, complaint.Error())
 		}
 	} else {
-		problems, doubts = sortOut(complaints, files)
+		problems, doubts = sortOut(withoutFalseMissingReturns(complaints, files, info), files)
 		problems = append(problems, uncheckedJumps(fset, files[0], info)...)
 	}
 	if problems != nil {
