@@ -177,3 +177,28 @@ test "a function of our own that's named panic is an ordinary call" {
     == own + `; func Level(n int) int { if n <= 0 { panic(fortran.Stop) }; println(n); return n }`
   expect has_message("0 after")
 }
+
+const abs = `func Abs(n int) int { if n >= 0 { goto L10 }; n = -n; L10: return n }`
+const show = `func Show(n int) { fortran.Write(n) }`
+
+test "a type error that has nothing to do with a missing package is refused" {
+  name = `func Name() string { var s string = 3; return s }`
+  expect run_beside(`"example.com/fortran"`, "{abs}\n{show}\n{name}") == 1
+  expect Stdout.out == "" and has_message("a.go:7:37: cannot use 3")
+}
+
+test "so is one in a function that only calls another that uses the package" {
+  sign = `func Sign(n int) int { Show(n); if n >= 0 { goto L10 }; return -1; L10: println(n) }`
+  expect run_beside(`"example.com/fortran"`, "{show}\n{sign}") == 1
+  expect Stdout.out == "" and has_message("a.go:6:84: missing return")
+}
+
+test "a function may depend on a missing package without naming it" {
+  site = "type site struct\{ fortran.Common }\nfunc here() site \{ return site\{} }"
+  depth = `func Depth(n int) int { if n >= 0 { goto L10 }; n = here().Depth; L10: return n }`
+  expect run_beside(`"example.com/fortran"`, "{site}\n{depth}") == 0
+  expect printed_declarations()
+    == site.replace("\n", "; ")
+      + `; func Depth(n int) int { if n < 0 { n = here().Depth }; return n }`
+  expect has_message("couldn't be loaded")
+}
