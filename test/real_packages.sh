@@ -26,4 +26,9 @@ for package in bufio database/sql encoding/json go/printer go/types net/http reg
 
   expect_accepted ./*.go
   grep -q "couldn't be loaded" report
+
+  # A mistake that has nothing to do with them is the one thing that's refused.
+  { grep -h -m1 '^package ' "$(basename "$file")"; echo 'var _ string = 3'; } > mistake.go
+  if "$PROGRAM" mistake.go ./*.go > out 2> report; then echo "$package: a mistake was let pass"; exit 1; fi
+  test "$(grep -o '^[^ ]*\.go:[0-9]*' report)" = mistake.go:2
 done

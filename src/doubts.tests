@@ -1,0 +1,154 @@
+// Beside an import that can't be loaded, a mistake is refused unless its declaration depends on
+// one.
+import ./golang { InvalidGo, SourceFile }
+
+// The files are named 0.go, 1.go and so on.
+fn problems_in(texts: [Text]) -> List<Text> {
+  files = List.filled_by(texts.size, at => {
+    SourceFile { name: "{at}.go", text: "package p; {texts[at]}" }
+  })
+
+  _ = golang.read(files[0], files[1..]) catch InvalidGo(invalid) { return invalid.problems }
+  []
+}
+
+// Each declares $. It uses another declaration at its @, and may have a mistake at its #. If that
+// other depends on the import, the columns say whether the mistake's declaration does, and whether
+// those that use $ do.
+table Form     | text: Str                                  | is_type: Bool            | depends: Bool | passes_on: Bool {
+  variable     | `var $ = @ + #`                            | false                    | true          | true
+  typed        | `var $ [@ + #]int`                         | false                    | true          | true
+  constant     | `const $ = @ + #`                          | false                    | true          | true
+  repeated     | `const ( _ = iota + @; $ ); var _ = $ + #` | false                    | true          | true
+  grouped      | `const ( _ = @; $ = 1 / iota + # )`        | false                    | false         | false
+  named_type   | `type $ [@ + #]int`                        | true                     | true          | true
+  alias        | `type $ = [@ + #]int`                      | true                     | true          | true
+  parameter    | `func $([@]int) { _ = # }`                 | false                    | true          | true
+  answer       | `func $() (_ [@]int) { _ = #; return }`    | false                    | true          | true
+  body         | `func $() { _ = @ + # }`                   | false                    | true          | false
+  literal      | `var $ = func() { _ = @ + # }`             | false                    | true          | false
+  method       | `type $ [#]int; func (*$) m([@]int) {}`    | true                     | true          | true
+  method_body  | `type $ [#]int; func ($) m() { _ = @ }`    | true                     | false         | false
+  other_method | `type $ [0]int; func ($) m([@]int) {}; func ($) n() { _ = # }` | true | true          | true
+}
+
+table Import | line: Str                         | value: Str {
+  plain      | `import "example.org/fortran"`    | `fortran.Pi`
+  renamed    | `import f "example.org/fortran"`  | `f.Pi`
+  versioned  | `import "example.org/fortran/v2"` | `fortran.Pi`
+  dot        | `import . "example.org/fortran"`  | `Pi`
+  cgo        | `import "C"`                      | `C.pi`
+}
+
+// Each link uses the one before it. The first uses the import, and the last has the mistake.
+type Link { form: Form, is_in_other_file: Bool, is_on_top: Bool }
+type Chain = List<Link> where 1 <= it.size <= 4
+
+fn spell(chain: Chain, imported: Import, mistake: Str) -> List<Text> {
+  var files: List<Text> = ["", ""], used: Text = imported.value
+  for at, link in chain {
+    declaration = link.form.text
+      .replace("$", "d{at}")
+      .replace("@", "len([1]any\{{used}})")
+      .replace("#", if at == chain.size - 1 { mistake } else { "0" })
+    edit file = files[if link.is_in_other_file { 1 } else { 0 }]
+    file = if link.is_on_top { "{declaration}\n{file}" } else { "{file}{declaration}\n" }
+    used = if link.form.is_type { "d{at}\{}" } else { "d{at}" }
+  }
+
+  files.map(file => "{imported.line}\n{file}")
+}
+
+fn expect_rule_holds(chain: Chain, imported: Import) {
+  expect problems_in(spell(chain, imported, "0")) == []
+
+  last = chain.size - 1
+  depends = chain[last].form.depends and chain[..last].all(link => link.form.passes_on)
+  problems = problems_in(spell(chain, imported, `len([1]int{"a"})`))
+  expect problems.size == (if depends { 0 } else { 1 })
+  expect problems.all(problem => problem.contains(`cannot use "a"`))
+}
+
+test "a mistake is let pass just if a chain of uses leads from it to the import" (
+  chain: Chain,
+  imported: Import,
+) {
+  expect_rule_holds(chain, imported)
+}
+
+test "that holds for every pair of declarations" {
+  forms = [each(Form.all), each(Form.all)]
+  expect_rule_holds(
+    forms.map(form => Link { form, is_in_other_file: false, is_on_top: true }),
+    :plain,
+  )
+}
+
+const plain = `import "example.org/fortran"; `
+const dot = `import . "example.org/fortran"; `
+
+test "a name that can't be the import's excuses nothing" {
+  (text, problem) = each(
+    (plain + `func f(fortran struct{ N int }) string { return fortran.N }`, "cannot use"),
+    (plain + `var v fortran.Real; func f(v int) string { return v }`, "cannot use"),
+    (plain + `var v fortran.Real; type T struct{ v int }; var _ string = T{v: 1}.v`, "cannot use"),
+    (plain + `var v fortran.Real; var _ = []*struct{}{{v: 1}}`, "unknown field v"),
+    (plain + `var v fortran.Real; var _ = struct{}{}.v`, "undefined"),
+    (plain + `var _ = site.depth`, "undefined: site"),
+    (`import "math"; ` + plain + `var _ string = math.Pi`, "cannot use"),
+    (`import f "example.org/fortran"; var _ = fortran.Pi`, "undefined: fortran"),
+    (`import _ "example.org/fortran"; var _ = fortran.Pi`, "undefined: fortran"),
+    (`import "C"; var _ = fortran.Pi`, "undefined: fortran"),
+    (`import . "math"; ` + plain + `var _ = Pi + Tau`, "undefined: Tau"),
+    (`import "math"; ` + dot + `var _ = math.Tau`, "undefined: math.Tau"),
+    (dot + `type T struct{ N int }; var _ = T{M: 1}`, "unknown field M"),
+    (dot + `func F(N int) string { L: goto L; return N }`, "cannot use"),
+  )
+
+  expect problems_in([text]).any(line => line.contains(problem))
+}
+
+test "nor does an import in another file" {
+  (other, value) = each((plain, "fortran.Pi"), (dot, "Pi"))
+  expect problems_in(["var _ = {value}", other]).size == 1
+}
+
+test "each problem is given, and nothing that the import may explain" {
+  expect problems_in([dot + "var a int = `a`\nvar b Real\nvar c int = 0.5", "var d, d int"])
+      .map(line => line.cut(' ').0)
+      .sorted()
+    == ["0.go:1:56:", "0.go:3:13:", "1.go:1:16:", "1.go:1:19:"]
+}
+
+test "a mistake that spans declarations is refused if one of them doesn't depend on the import" {
+  (text, problem) = each(
+    (`func f() {}; func f() { fortran.Write() }`, "f redeclared"),
+    (`func f() { fortran.Write() }; func f() {}`, "f redeclared"),
+    (`var v = f(); func f() int { fortran.Write(); return v }`, "initialization cycle"),
+  )
+
+  expect problems_in([plain + text]).any(line => line.contains(problem))
+}
+
+test "valid Go is accepted, wherever go/types puts its complaint" {
+  expect problems_in([
+    each(
+      `import "example.org/fortran/v2"; var v2 float64; func f() { v2 = fortran.Pi }; func g() { v2++ }`,
+      `import ("example.org/fortran/v2"; "example.org/units/v2"); var _ = fortran.Pi * units.G`,
+      `import "example.org/complex/v2"; var _ = complex.Abs(1)`,
+      `import "math"; ` + plain + `var _ = make(fortran.Row, math.MaxInt8)`,
+      plain + `type A interface{ M(int) }; type B interface{ A; M(fortran.Integer) }`,
+      plain
+        + `type T[E any] struct{}; func (T[E]) M(fortran.Integer) {}; var _ interface{ M(int) } = T[int]{}`,
+      plain
+        + `type T int; type A = T; func (A) M(fortran.Integer) {}; var _ interface{ M(int) } = T(0)`,
+      plain + `type A struct{ *B }; type B struct{ *A; fortran.Common }; var _ = A{}.Depth`,
+      plain + `var a, b = fortran.Pair(); func f() any { n := 1; return b.(map[int]int)[n] }`,
+      plain + `func f[T fortran.Number](x T) T { return x + 1 }; var _ = f(1) + 1`,
+    ),
+  ]) == []
+}
+
+test "a real mistake is let pass where go/types never gets as far as the import's name" {
+  expect problems_in([plain + `func f(n int) { _ = n.(fortran.Real) }`]) == []
+}
