@@ -15,20 +15,20 @@ fn problems_in(texts: [Text]) -> List<Text> {
 // Each declares $. It uses another declaration at its @, and may have a mistake at its #. If that
 // other depends on the import, the columns say whether the mistake's declaration does, and whether
 // those that use $ do.
-table Form     | text: Str                                  | is_type: Bool            | depends: Bool | passes_on: Bool {
-  variable     | `var $ = @ + #`                            | false                    | true          | true
-  typed        | `var $ [@ + #]int`                         | false                    | true          | true
-  constant     | `const $ = @ + #`                          | false                    | true          | true
-  repeated     | `const ( _ = iota + @; $ ); var _ = $ + #` | false                    | true          | true
-  grouped      | `const ( _ = @; $ = 1 / iota + # )`        | false                    | false         | false
-  named_type   | `type $ [@ + #]int`                        | true                     | true          | true
-  alias        | `type $ = [@ + #]int`                      | true                     | true          | true
-  parameter    | `func $([@]int) { _ = # }`                 | false                    | true          | true
-  answer       | `func $() (_ [@]int) { _ = #; return }`    | false                    | true          | true
-  body         | `func $() { _ = @ + # }`                   | false                    | true          | false
-  literal      | `var $ = func() { _ = @ + # }`             | false                    | true          | false
-  method       | `type $ [#]int; func (*$) m([@]int) {}`    | true                     | true          | true
-  method_body  | `type $ [#]int; func ($) m() { _ = @ }`    | true                     | false         | false
+table Form     | text: Str                               | is_type: Bool               | depends: Bool | passes_on: Bool {
+  variable     | `var $ = @ + #`                         | false                       | true          | true
+  typed        | `var $ [@ + #]int`                      | false                       | true          | true
+  constant     | `const $ = @ + #`                       | false                       | true          | true
+  repeated     | `const $0 = @; const ( _ = iota + $0; $ ); var _ = $ + #` | false     | true          | true
+  grouped      | `const ( _ = @; $ = 1 / iota + # )`     | false                       | false         | false
+  named_type   | `type $ [@ + #]int`                     | true                        | true          | true
+  alias        | `type $ = [@ + #]int`                   | true                        | true          | true
+  parameter    | `func $([@]int) { _ = # }`              | false                       | true          | true
+  answer       | `func $() (_ [@]int) { _ = #; return }` | false                       | true          | true
+  body         | `func $() { _ = @ + # }`                | false                       | true          | false
+  literal      | `var $ = func() { _ = @ + # }`          | false                       | true          | false
+  method       | `type $ [#]int; func (*$) m([@]int) {}` | true                        | true          | true
+  method_body  | `type $ [#]int; func ($) m() { _ = @ }` | true                        | false         | false
   other_method | `type $ [0]int; func ($) m([@]int) {}; func ($) n() { _ = # }` | true | true          | true
 }
 
@@ -151,4 +151,10 @@ test "valid Go is accepted, wherever go/types puts its complaint" {
 
 test "a real mistake is let pass where go/types never gets as far as the import's name" {
   expect problems_in([plain + `func f(n int) { _ = n.(fortran.Real) }`]) == []
+}
+
+// This is valid Go, but go/types calls the name undefined at b. NOTES.md asks the owner about it.
+test "a constant can't repeat a name that only may be the import's" {
+  expect problems_in([dot + `const ( a = Pi + iota; b )`]) == ["0.go:1:67: undefined: Pi"]
+  expect problems_in([plain + `const ( a = fortran.Pi + iota; b )`]) == []
 }

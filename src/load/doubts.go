@@ -12,9 +12,9 @@ import (
 // can draw almost any complaint then, from a missing field to an unused variable.
 type Doubt struct{ Place, Message string }
 
-// sortOut tells doubts from the problems that no import could explain, which are those with a label
-// or a jump, and undefined names that can't be an import's.
-func sortOut(complaints []types.Error, files []*ast.File) (problems []string, doubts []Doubt) {
+// sortOut tells doubts from the problems that no import could explain. Those are all that's outside
+// the declarations that depend on one, and any wrong label or jump or plainly undefined name.
+func sortOut(complaints []types.Error, files []*ast.File, d *dependence) (problems []string, doubts []Doubt) {
 	isJump, mayBeImported := map[token.Pos]bool{}, map[token.Pos]bool{}
 	for _, file := range files {
 		hasDotImport := slices.ContainsFunc(file.Imports, func(spec *ast.ImportSpec) bool {
@@ -41,15 +41,32 @@ func sortOut(complaints []types.Error, files []*ast.File) (problems []string, do
 		}
 	}
 
-	for _, complaint := range complaints {
+	isProblem := func(complaint types.Error) bool {
 		isUndefined := strings.HasPrefix(complaint.Msg, "undefined: ") && !mayBeImported[complaint.Pos]
-		if isJump[complaint.Pos] || isUndefined {
-			problems = append(problems, complaint.Error())
-		} else {
-			doubts = append(doubts, Doubt{complaint.Fset.Position(complaint.Pos).String(), complaint.Msg})
+		return isJump[complaint.Pos] || isUndefined || !d.mayExplain(complaint)
+	}
+	for _, lines := range grouped(complaints) {
+		isRefused := slices.ContainsFunc(lines, isProblem)
+		for _, line := range lines {
+			if isRefused {
+				problems = append(problems, line.Error())
+			} else {
+				doubts = append(doubts, Doubt{line.Fset.Position(line.Pos).String(), line.Msg})
+			}
 		}
 	}
 	return problems, doubts
+}
+
+// grouped keeps each complaint with the indented ones that go on from it, such as "other declaration".
+func grouped(complaints []types.Error) (groups [][]types.Error) {
+	for _, complaint := range complaints {
+		if groups == nil || !strings.HasPrefix(complaint.Msg, "\t") {
+			groups = append(groups, nil)
+		}
+		groups[len(groups)-1] = append(groups[len(groups)-1], complaint)
+	}
+	return groups
 }
 
 // uncheckedJumps has a problem for each function literal with a jump that the checker skipped, as it

@@ -55,10 +55,11 @@ func checkTogether(first Source, others []Source) (*File, []string) {
 		},
 	}
 	info := &types.Info{
-		Types:  map[ast.Expr]types.TypeAndValue{},
-		Defs:   map[*ast.Ident]types.Object{},
-		Uses:   map[*ast.Ident]types.Object{},
-		Scopes: map[ast.Node]*types.Scope{},
+		Types:     map[ast.Expr]types.TypeAndValue{},
+		Defs:      map[*ast.Ident]types.Object{},
+		Uses:      map[*ast.Ident]types.Object{},
+		Implicits: map[ast.Node]types.Object{},
+		Scopes:    map[ast.Node]*types.Scope{},
 	}
 	pkg, _ := config.Check(files[0].Name.Name, fset, files, info) // config.Error gets every error.
 
@@ -68,7 +69,8 @@ func checkTogether(first Source, others []Source) (*File, []string) {
 			problems = append(problems, complaint.Error())
 		}
 	} else {
-		problems, doubts = sortOut(withoutFalseMissingReturns(complaints, files, info), files)
+		dependence := findDependence(files, pkg, info, imports.missing)
+		problems, doubts = sortOut(withoutFalseMissingReturns(complaints, files, info), files, dependence)
 		problems = append(problems, uncheckedJumps(fset, files[0], info)...)
 	}
 	if problems != nil {

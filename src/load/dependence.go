@@ -1,0 +1,193 @@
+package load
+
+import (
+	"go/ast"
+	"go/token"
+	"go/types"
+	"slices"
+	"sort"
+	"strconv"
+	"strings"
+)
+
+// declaration is a function, a method, or one entry of an import, const, var or type at the top level.
+type declaration struct {
+	ast.Node
+	file *ast.File
+
+	// What others can see of it is its outside, which is all but the bodies of its functions.
+	outside, bodies part
+}
+
+type part struct {
+	depends bool    // It depends on an import that couldn't be loaded.
+	users   []*part // These depend on one if this does.
+}
+
+func (p *part) markDependent() {
+	if !p.depends {
+		p.depends = true
+		for _, user := range p.users {
+			user.markDependent()
+		}
+	}
+}
+
+func (p *part) use(other *part) {
+	other.users = append(other.users, p)
+	if other.depends {
+		p.markDependent()
+	}
+}
+
+// dependence says which declarations depend on an import that couldn't be loaded.
+type dependence struct {
+	pkg          *types.Package
+	info         *types.Info
+	missing      []string
+	declarations []*declaration // In the order of their positions.
+
+	// These are about the missing imports. A package's name needn't be the end of its path.
+	hasDotImport, hasUnknownName map[*ast.File]bool
+	nameClashes                  map[token.Pos]bool // Our own names that go/types took for one's.
+}
+
+func findDependence(files []*ast.File, pkg *types.Package, info *types.Info, missing []string) *dependence {
+	d := &dependence{pkg, info, missing, nil, map[*ast.File]bool{}, map[*ast.File]bool{}, map[token.Pos]bool{}}
+	for _, file := range files {
+		d.addImports(file)
+		d.addDeclarations(file)
+	}
+	for _, user := range d.declarations {
+		d.addUses(user, user.Node, &user.outside)
+		if spec, ok := user.Node.(*ast.TypeSpec); ok {
+			d.addMethods(user, spec)
+		}
+	}
+	return d
+}
+
+// mayExplain says whether a complaint is in an import, or in a declaration that depends on one.
+func (d *dependence) mayExplain(complaint types.Error) bool {
+	found := d.at(complaint.Pos)
+	if found == nil {
+		return false
+	}
+	_, isImport := found.Node.(*ast.ImportSpec)
+	return isImport || found.outside.depends || found.bodies.depends ||
+		d.nameClashes[complaint.Pos] && strings.Contains(complaint.Msg, " already declared through import ")
+}
+
+// at returns the declaration that holds a position, or nil.
+func (d *dependence) at(pos token.Pos) *declaration {
+	i := sort.Search(len(d.declarations), func(i int) bool { return d.declarations[i].End() > pos })
+	if i == len(d.declarations) || d.declarations[i].Pos() > pos {
+		return nil
+	}
+	return d.declarations[i]
+}
+
+func (d *dependence) addImports(file *ast.File) {
+	for _, spec := range file.Imports {
+		path, _ := strconv.Unquote(spec.Path.Value)
+		switch {
+		case !slices.Contains(d.missing, path) || path == "C":
+		case spec.Name == nil:
+			d.hasUnknownName[file] = true
+			if guess := d.info.PkgNameOf(spec); guess != nil && d.pkg.Scope().Lookup(guess.Name()) != nil {
+				d.nameClashes[d.pkg.Scope().Lookup(guess.Name()).Pos()] = true
+			}
+		case spec.Name.Name == ".":
+			d.hasDotImport[file] = true
+		}
+	}
+}
+
+func (d *dependence) addDeclarations(file *ast.File) {
+	for _, node := range file.Decls {
+		group, ok := node.(*ast.GenDecl)
+		if !ok {
+			d.declarations = append(d.declarations, &declaration{Node: node, file: file})
+			continue
+		}
+		for i, spec := range group.Specs {
+			entry := &declaration{Node: spec, file: file}
+			if group.Tok == token.CONST && i > 0 && spec.(*ast.ValueSpec).Values == nil { // It repeats the last.
+				entry.outside.use(&d.declarations[len(d.declarations)-1].outside)
+			}
+			d.declarations = append(d.declarations, entry)
+		}
+	}
+}
+
+// addMethods has a type take in the signatures of its methods.
+func (d *dependence) addMethods(owner *declaration, spec *ast.TypeSpec) {
+	if name := d.info.Defs[spec.Name]; name != nil && !spec.Assign.IsValid() {
+		if named, ok := name.Type().(*types.Named); ok {
+			for i := range named.NumMethods() {
+				owner.outside.use(&d.at(named.Method(i).Pos()).outside)
+			}
+		}
+	}
+}
+
+// addUses notes each name that's looked up in a node, which is in this part of a declaration.
+func (d *dependence) addUses(owner *declaration, root ast.Node, user *part) {
+	isMember, isQualifier := map[ast.Expr]bool{}, map[ast.Expr]bool{}
+	ast.Inspect(root, func(node ast.Node) bool {
+		switch n := node.(type) {
+		case *ast.BlockStmt:
+			if user == &owner.outside {
+				d.addUses(owner, n, &owner.bodies)
+				return false
+			}
+		case *ast.SelectorExpr:
+			isMember[n.Sel], isQualifier[n.X] = true, n.Sel.IsExported()
+		case *ast.CompositeLit:
+			for _, element := range n.Elts {
+				if pair, ok := element.(*ast.KeyValueExpr); ok && isStruct(d.info.TypeOf(n)) {
+					isMember[pair.Key] = true
+				}
+			}
+		case *ast.Ident:
+			if !isMember[n] && !user.depends {
+				d.addUse(owner.file, n, isQualifier[n], user)
+			}
+		}
+		return true
+	})
+}
+
+func (d *dependence) addUse(file *ast.File, name *ast.Ident, isQualifier bool, user *part) {
+	object, isUsed := d.info.Uses[name]
+	if _, isNew := d.info.Defs[name]; isNew && !isUsed || name.Name == "_" {
+		return
+	}
+	if !isUsed { // It's undefined, or the checker skipped it.
+		_, object = d.info.Scopes[file].Innermost(name.Pos()).LookupParent(name.Name, name.Pos())
+	}
+
+	imported, isPackage := object.(*types.PkgName)
+	switch {
+	case isPackage && slices.Contains(d.missing, imported.Imported().Path()):
+		user.markDependent()
+	case object == nil || object.Parent() == types.Universe:
+		if isQualifier && d.hasUnknownName[file] || name.IsExported() && d.hasDotImport[file] {
+			user.markDependent()
+		}
+	case object.Parent() == d.pkg.Scope():
+		user.use(&d.at(object.Pos()).outside)
+	}
+}
+
+// isStruct is for the type of a composite literal, which is a pointer if its & was left out.
+func isStruct(known types.Type) bool {
+	if known == nil {
+		return false
+	}
+	if pointer, ok := known.Underlying().(*types.Pointer); ok {
+		known = pointer.Elem()
+	}
+	_, ok := known.Underlying().(*types.Struct)
+	return ok
+}
