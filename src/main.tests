@@ -202,3 +202,9 @@ test "a function may depend on a missing package without naming it" {
       + `; func Depth(n int) int { if n < 0 { n = here().Depth }; return n }`
   expect has_message("couldn't be loaded")
 }
+
+test "a type error is refused even if go/types would keep quiet about it" {
+  fault = `func Fault() int { return "invalid type of fault" }`
+  expect run_beside(`"example.com/fortran"`, "{show}\n{fault}") == 1
+  expect Stdout.out == "" and has_message("a.go:6:27: cannot use")
+}
