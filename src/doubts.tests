@@ -59,14 +59,19 @@ fn spell(chain: Chain, imported: Import, mistake: Str) -> List<Text> {
   files.map(file => "{imported.line}\n{file}")
 }
 
+// go/types keeps quiet about the second, once it has had any other complaint.
+const wrong_items: List<Text> = [`"a"`, `"invalid type"`]
+
 fn expect_rule_holds(chain: Chain, imported: Import) {
   expect problems_in(spell(chain, imported, "0")) == []
 
   last = chain.size - 1
   depends = chain[last].form.depends and chain[..last].all(link => link.form.passes_on)
-  problems = problems_in(spell(chain, imported, `len([1]int{"a"})`))
-  expect problems.size == (if depends { 0 } else { 1 })
-  expect problems.all(problem => problem.contains(`cannot use "a"`))
+  for item in wrong_items {
+    problems = problems_in(spell(chain, imported, "len([1]int\{{item}})"))
+    expect problems.size == (if depends { 0 } else { 1 })
+    expect problems.all(problem => problem.contains("cannot use {item}"))
+  }
 }
 
 test "a mistake is let pass just if a chain of uses leads from it to the import" (
@@ -118,6 +123,22 @@ test "each problem is given, and nothing that the import may explain" {
       .map(line => line.cut(' ').0)
       .sorted()
     == ["0.go:1:56:", "0.go:3:13:", "1.go:1:16:", "1.go:1:19:"]
+}
+
+test "what doesn't depend on the import gets the problems that it would get alone" {
+  mistakes = each(
+    `var _ int = "invalid operand"`,
+    `const why = "invalid " + "type"; func f() { var _ int = why; var _ int = 0.5 }`,
+    `func f[T any]() { f[*T]() }`,
+    `func f[T any]() { f[*T]() }; var _ = math.Pi`,
+  )
+
+  // It's all the same to them which declarations use the loaded import.
+  others =
+    each(`var _ = math.Pi`, `var _ = math.Pi * fortran.G`, `func g() { fortran.Write(math.Pi) }`)
+  alone = problems_in(["import \"math\"\n{mistakes}\nvar _ = math.Pi"])
+  beside = problems_in(["import \"math\"; {plain}\n{mistakes}\n{others}"])
+  expect not alone.is_empty() and beside.sorted() == alone.sorted()
 }
 
 test "a mistake that spans declarations is refused if one of them doesn't depend on the import" {
