@@ -17,6 +17,7 @@ type declaration struct {
 
 	// What others can see of it is its outside, which is all but the bodies of its functions.
 	outside, bodies part
+	blocks          []*ast.BlockStmt // These are the outermost of those bodies.
 }
 
 type part struct {
@@ -138,6 +139,7 @@ func (d *dependence) addUses(owner *declaration, root ast.Node, user *part) {
 		switch n := node.(type) {
 		case *ast.BlockStmt:
 			if user == &owner.outside {
+				owner.blocks = append(owner.blocks, n)
 				d.addUses(owner, n, &owner.bodies)
 				return false
 			}

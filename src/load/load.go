@@ -45,6 +45,34 @@ func checkTogether(first Source, others []Source) (*File, []string) {
 	}
 
 	imports := &standardImporter{}
+	info := &types.Info{
+		Types:     map[ast.Expr]types.TypeAndValue{},
+		Defs:      map[*ast.Ident]types.Object{},
+		Uses:      map[*ast.Ident]types.Object{},
+		Implicits: map[ast.Node]types.Object{},
+		Scopes:    map[ast.Node]*types.Scope{},
+	}
+	pkg, complaints := typeCheck(fset, files, imports, info)
+
+	var doubts []Doubt
+	if imports.missing == nil {
+		for _, complaint := range complaints {
+			problems = append(problems, complaint.Error())
+		}
+	} else {
+		dependence := findDependence(files, pkg, info, imports.missing)
+		complaints = withoutFalseMissingReturns(complaints, files, info)
+		problems, doubts = sortOut(complaints, files, dependence)
+		problems = append(problems, hiddenProblems(fset, files, dependence, complaints)...)
+		problems = append(problems, uncheckedJumps(fset, files[0], info)...)
+	}
+	if problems != nil {
+		return nil, problems
+	}
+	return &File{files[0], fset.File(files[0].Pos()), pkg, info, imports.missing, doubts}, nil
+}
+
+func typeCheck(fset *token.FileSet, files []*ast.File, imports types.Importer, info *types.Info) (*types.Package, []types.Error) {
 	var complaints []types.Error
 	config := types.Config{
 		Importer: imports,
@@ -54,29 +82,8 @@ func checkTogether(first Source, others []Source) (*File, []string) {
 			}
 		},
 	}
-	info := &types.Info{
-		Types:     map[ast.Expr]types.TypeAndValue{},
-		Defs:      map[*ast.Ident]types.Object{},
-		Uses:      map[*ast.Ident]types.Object{},
-		Implicits: map[ast.Node]types.Object{},
-		Scopes:    map[ast.Node]*types.Scope{},
-	}
 	pkg, _ := config.Check(files[0].Name.Name, fset, files, info) // config.Error gets every error.
-
-	var doubts []Doubt
-	if imports.missing == nil {
-		for _, complaint := range complaints {
-			problems = append(problems, complaint.Error())
-		}
-	} else {
-		dependence := findDependence(files, pkg, info, imports.missing)
-		problems, doubts = sortOut(withoutFalseMissingReturns(complaints, files, info), files, dependence)
-		problems = append(problems, uncheckedJumps(fset, files[0], info)...)
-	}
-	if problems != nil {
-		return nil, problems
-	}
-	return &File{files[0], fset.File(files[0].Pos()), pkg, info, imports.missing, doubts}, nil
+	return pkg, complaints
 }
 
 // Problems returns a line for each problem in an error from the parser.
