@@ -1,10 +1,9 @@
 # Notes
 
 ## Open questions
-- **What counts as a jump?** SPEC.md says that their number never rises, and that those that remain are explained. Here a jump is a `goto`. `break`, `continue` and `return` are the early exits that replace them, and aren't counted, so there may be more of them than there were gotos. `L: for range n { goto L }` gets both a `continue` and a `break`.
-- **How much is "left as it was"?** Here it's everything from the first statement of a loop with several entrances to its last, including any well-behaved loop inside it, and every `goto` that leads into it. Its layout may change, and its comments may move as they do elsewhere. A function literal in it is another function, and may be rewritten.
-- **Should the team's own packages be loaded?** Only Go's standard library is. Beside any other import, a real type error can't be told from a false one, so it's reported and the exit code is still 0. Fewer tests are joined there too, and a function that would come to end in `panic(pkg.Stop)` is left as it was. Loading them would mean reading files that you didn't name.
-- **Should nesting have a limit?** A run of guards that all go to the same cleanup code becomes nested ifs, however deep. At 600 guards the output still compiles, but `go vet` refuses it. With a limit, such gotos would remain.
+- **Is a group one declaration?** Here each entry of `var (…)`, `const (…)` or `type (…)` is its own, so a mistake in one is refused even if its neighbor uses a missing import.
+- **Should `const ( a = Pi + iota; b )` be accepted, if Pi is from a dot import that can't be loaded?** It's valid, but go/types calls Pi undefined at b. It's refused, as is the same with a /v2 path, because whatever was refused has to stay so.
+- **Should a return be copied if it names something from such an import?** Each copy of `return Pi` draws one more "undefined: Pi", so its function is left as it was. Many of those make a large file slow. Allowing it would loosen rule 3.
 
 ## Rules that must always hold
 1. Whichever way each test goes, the new function performs the same statements as the old one, in the same order.
@@ -14,8 +13,14 @@
 5. A loop with several entrances is reported and left as it was.
 6. Every goto that remains is explained.
 7. No statement or comment is lost, and my files are never changed.
+8. Valid Go isn't refused for what a missing import may explain, apart from the constants above and the function literals at the end of this page. What's printed compiles with the real package.
+9. What a panic is given never costs a function its rewrite, unless moving it would break rule 2.
+10. A type error in a declaration that doesn't depend on a missing import is always refused.
 
 ## Other rules that a user would notice
+- A jump is a `goto`. Breaks, continues and returns don't count, so there may be more of them than there were gotos.
+- A loop with several entrances is "left as it was" from its first statement to its last, including any well-behaved loop inside it, and every `goto` that leads into it. Its layout may change, and its comments may move as they do elsewhere. A function literal in it is another function, and may be rewritten.
+- Nesting has no limit. A run of guards that all go to the same cleanup code becomes nested ifs, however deep.
 - A function is only rewritten if that leaves it with fewer gotos. Otherwise it's just formatted. Function literals count as functions.
 - A loop that's entered only by a goto to its middle has one entrance, and is rebuilt to start there. Code that can never run isn't an entrance.
 - A comparison of floats, of a type parameter or of a type that couldn't be loaded is negated as `!(x < y)`, and never as `x >= y`, which differs for NaN.
@@ -29,4 +34,7 @@
 - A comment stays with its statement. One on a goto or a label that's dropped stays in that place, and one in the header of an if, a for or a switch moves to a line of its own.
 - A goto around a loop with several entrances remains if removing it would give a break or a continue in that loop a new label.
 - A labeled break or continue uses the loop's old label if it had one, and otherwise `outer`.
+- A package's name needn't be the end of its path. So the undefined `x` in `x.Y` may be a missing import's, if Y is exported and that file gives the import no name. So may any undefined exported name, if that file has it as a dot import.
+- The body of a function literal is like any function's: using `var f = func() { … }` doesn't make a declaration depend on what's in it.
+- A mistake that's in several declarations, such as a name declared twice, is refused if any of them doesn't depend on a missing import.
 - A file is refused if it has a goto, a break or a continue in a function literal that go/types skips, as in `make(pkg.Row, func() int { … }())` where pkg couldn't be loaded.

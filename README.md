@@ -35,14 +35,18 @@ The new source goes to standard output, and the report to standard error. Its li
 
 If the file needs the rest of its package, name those files after it, as in `untangle site.go *.go`. Only the first is printed. Files of another package are passed over, and so are tests and files for other builds, unless they're needed. The exit code is 0 if it printed the file, even with gotos left, 1 if the input isn't valid Go, and 2 for a wrong argument or a file that can't be read or printed.
 
-Imports are loaded from the source of Go's standard library, which has to be installed under /usr. Set GOROOT if it isn't found. Any other import is reported, and its uses aren't type-checked. go/types may then complain of code that's valid, so the file is still untangled, and the report counts the complaints. Only a wrong label or jump, or an undefined name that no import could declare, is refused.
+Imports are loaded from the source of Go's standard library, which has to be installed under /usr. Set GOROOT if it isn't found. Any other import is reported, and its uses aren't type-checked. go/types may then complain of code that's valid. A complaint is let pass, and counted in the report, only if it's in an import or in a top-level declaration that depends on a missing one. Any other is refused as invalid Go.
+
+A declaration depends on an import if it uses a name that is or may be that import's. It also does if it uses a variable, constant, type or function signature that depends on one, however indirectly, and in whichever of the named files. A type takes in the signatures of its methods. Calling a function doesn't make the caller depend on what's in its body.
+
+**A real error in a declaration that depends on a missing import is only reported,** and the exit code is 0, so compile the output with the real package. There, only a wrong label or jump, or an undefined name that no import could declare, is refused.
 
 ## How it works
 src/golang.go has go/parser and go/types read the file. src/flow.stet builds the graph of which statement can follow which, and src/knots.stet finds the loops with several entrances in it. src/rewrite.stet lists the rules, and applies them from the inside out. src/check.stet then reads the formatted result afresh, and compares it with the original.
 
 ## What's proved, and what isn't
 **Checked on every run.** A function whose rewrite fails any of these is printed as it was, and the report says why.
-- go/types accepts the new file. If an import couldn't be loaded, it has no complaint that it didn't have before.
+- go/types accepts the new file. If an import couldn't be loaded, it has no complaint that it didn't have before, though one may point to another line.
 - Whichever way each test goes, it performs the same statements in the same order, on the same variables. Nothing but a jump or a bare return has moved into an iterator's loop.
 - Each loop with several entrances is as it was, apart from its layout, comments and function literals. It has as many gotos to its labels as before, or more.
 - It has no more gotos than before, and no statement or comment is missing. Comments are compared by their words, or by their marks if they have none, and an empty `//` isn't counted.
@@ -56,6 +60,8 @@ The proofs stop at the trees. They say nothing of Go's libraries, or of the code
 **Only tested.**
 - That the graphs mean what the Go source means. A script untangles 1,700 random functions, compiles both versions with Go and compares what they do. They have type switches, selects, iterators, NaNs of each kind of float, and types from a package that can't be loaded.
 - That valid Go is accepted, and that the output compiles, when an import can't be loaded. Packages of Go's own library are tried with their imports hidden, and as whole folders.
+- That a type error is refused unless its declaration depends on a missing import. Random chains of declarations are tried with and without a mistake, and so are those packages.
+- That what a panic is given makes no difference. Random functions are compared with the same ones with a plain value in each panic.
 - Finding the loops with several entrances and the gotos, and reporting each at its line. A judge that shares no code with the program finds them again in those functions, and compares them with the output and the report.
 - That a remaining goto's reason is the right one, which only examples test.
 - That the rules remove gotos at all. They remove every one from random structured functions that were flattened into gotos, but on other code they may leave some that a person could remove.
