@@ -4,6 +4,7 @@
 - **Is a group one declaration?** Here each entry of `var (…)`, `const (…)` or `type (…)` is its own, so a mistake in one is refused even if its neighbor uses a missing import.
 - **Should `const ( a = Pi + iota; b )` be accepted, if Pi is from a dot import that can't be loaded?** It's valid, but go/types calls Pi undefined at b. It's refused, as is the same with a /v2 path, because whatever was refused has to stay so.
 - **Should a return be copied if it names something from such an import?** Each copy of `return Pi` draws one more "undefined: Pi", so its function is left as it was. Many of those make a large file slow. Allowing it would loosen rule 3.
+- **Should FILE's own build tags choose the other files?** This system's tags do. So if FILE is for another build, as in `untangle real_double.go *.go`, it's refused for clashing with real_single.go, whether or not every import loads. Name only the files of its build.
 
 ## Rules that must always hold
 1. Whichever way each test goes, the new function performs the same statements as the old one, in the same order.
