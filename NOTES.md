@@ -1,22 +1,23 @@
 # Notes
 
 ## Open questions
-- **Is a group one declaration?** Here each entry of `var (…)`, `const (…)` or `type (…)` is its own, so a mistake in one is refused even if its neighbor uses a missing import.
-- **Should `const ( a = Pi + iota; b )` be accepted, if Pi is from a dot import that can't be loaded?** It's valid, but go/types calls Pi undefined at b. It's refused, as is the same with a /v2 path, because whatever was refused has to stay so.
-- **Should a return be copied if it names something from such an import?** Each copy of `return Pi` draws one more "undefined: Pi", so its function is left as it was. Many of those make a large file slow. Allowing it would loosen rule 3.
-- **Should FILE's own build tags choose the other files?** This system's tags do. So if FILE is for another build, as in `untangle real_double.go *.go`, it's refused for clashing with real_single.go, whether or not every import loads. Name only the files of its build.
+- **Should a long main path go under `if toL80`?** It does, if only the flag's gotos reached it, as the ticket says. Where the code that they skipped is a short error exit, `if !toL80 { …; return }` would nest less.
+- **Does a field or a label count as a use of a flag's name?** Here any identifier in the function's signature or body does, so `site.toL80` makes the flag `toL80_2`.
 
 ## Rules that must always hold
-1. Whichever way each test goes, the new function performs the same statements as the old one, in the same order.
+1. Whichever way each of my tests goes, the new function performs the same statements as the old one, in the same order, flags aside. Every run checks that.
 2. Every name still means the variable that it meant before.
 3. What's printed is formatted Go that go/types accepts, apart from complaints that the input had too, and that an import which couldn't be loaded may explain.
 4. The number of gotos never rises.
-5. A loop with several entrances is reported and left as it was.
-6. Every goto that remains is explained.
+5. A loop with several entrances is reported and left as it was. No flag is set or tested in it.
+6. Every goto that remains is explained. With `--flags`, that's never by saying that a flag may remove it.
 7. No statement or comment is lost, and my files are never changed.
-8. Valid Go isn't refused for what a missing import may explain, apart from the constants above and the function literals at the end of this page. What's printed compiles with the real package.
+8. Valid Go isn't refused for what a missing import may explain, apart from the constants and the function literals at the end of this page. What's printed compiles with the real package.
 9. What a panic is given never costs a function its rewrite, unless moving it would break rule 2.
 10. A type error in a declaration that doesn't depend on a missing import is always refused.
+11. With `--flags`, a function keeps no goto if it has no loop with several entrances, no code that can never run, and all of its declarations at its top.
+12. `--flags` never leaves a function more gotos than it has without the option.
+13. A label gets at most one flag, and only if that removes a goto. A variable of mine is never taken for a flag.
 
 ## Other rules that a user would notice
 - A jump is a `goto`. Breaks, continues and returns don't count, so there may be more of them than there were gotos.
@@ -35,7 +36,16 @@
 - A comment stays with its statement. One on a goto or a label that's dropped stays in that place, and one in the header of an if, a for or a switch moves to a line of its own.
 - A goto around a loop with several entrances remains if removing it would give a break or a continue in that loop a new label.
 - A labeled break or continue uses the loop's old label if it had one, and otherwise `outer`.
+- With `--flags`, the rules above say what's done first. The labels that get flags, and their order, are those of that rebuilt function, so a new label such as `next` gets `toNext`.
+- A goto out of a loop with several entrances remains, but the other gotos to its label may still get a flag.
+- No flag is set in code that can never run, or tested just to skip such code.
+- A goto out of a case that ends in `fallthrough` sets its flag and breaks out of the switch.
+- If `true`, `false` or `bool` has been given another meaning, a version with flags that relies on it fails the check.
+- This system's build tags choose the other files, and not FILE's. So if FILE is for another build, name only the files of that build.
+- Each entry of `var (…)`, `const (…)` or `type (…)` is its own declaration, so a mistake in one is refused even if its neighbor uses a missing import.
 - A package's name needn't be the end of its path. So the undefined `x` in `x.Y` may be a missing import's, if Y is exported and that file gives the import no name. So may any undefined exported name, if that file has it as a dot import.
 - The body of a function literal is like any function's: using `var f = func() { … }` doesn't make a declaration depend on what's in it.
 - A mistake that's in several declarations, such as a name declared twice, is refused if any of them doesn't depend on a missing import.
+- A function is left as it was if its rewrite would copy a return that names something from a dot or /v2 import that can't be loaded. Many of those make a large file slow.
+- `const ( a = Pi + iota; b )` is refused if Pi is from such an import, since go/types calls it undefined at b.
 - A file is refused if it has a goto, a break or a continue in a function literal that go/types skips, as in `make(pkg.Row, func() int { … }())` where pkg couldn't be loaded.
