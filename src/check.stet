@@ -1,9 +1,11 @@
 // Decides whether a rewritten file may be printed. It reads the finished text afresh, so it takes
 // nothing on trust from the rewriting or the printer.
+import ./flag_states { FlagState, performed_with_flags, steps_in_order, without_flags }
+import ./flag_uses { flag_uses }
 import ./flow { Flow }
 import ./golang { InvalidGo, SourceFile }
 import ./knot_parts { knot_parts }
-import ./lockstep { State, act_alike, performed }
+import ./lockstep { act_alike }
 import ./syntax { Code, File }
 
 // Formatted source that go/types accepts, apart from any doubts. `file` is what was read from it.
@@ -11,10 +13,13 @@ pub type Approved {
   pub readonly source: Text,
   pub readonly file: File,
   pub readonly original: File,
+  flag_counts: List<Size>,  // How many flags each function of `file` starts by declaring.
 }
   // Whichever way each test goes, it performs the original's statements in the same order.
+  // All that it does besides is to set and test its flags.
   claim every outcomes: List<Int> {
-    performed(states_of(@original), 0, outcomes) == performed(states_of(@file), 0, outcomes)
+    performed_with_flags(states_of(@original, []), outcomes)
+      == performed_with_flags(states_of(@file, @flag_counts), outcomes)
   }
 
   claim @file.goto_count() <= @original.goto_count()
@@ -23,7 +28,7 @@ pub type Approved {
   claim includes(knots_of(@file), knots_of(@original))
 
   // No statement or comment is missing.
-  claim includes(steps_of(@file), steps_of(@original))
+  claim includes(steps_of(@file, @flag_counts), steps_of(@original, []))
   claim includes(comments_of(@file), comments_of(@original))
 
   // go/types has no doubt about it that it didn't have about the original.
@@ -39,7 +44,12 @@ pub type Fault =
   | lost_comment
 
 // `original` has to be read from formatted source too, since formatting respells some numbers.
-pub fn approve(original: File, draft: SourceFile, others: [SourceFile]) -> Approved {
+pub fn approve(
+  original: File,
+  draft: SourceFile,
+  others: [SourceFile],
+  flag_counts: List<Size> = [],
+) -> Approved {
   claim if succeeds { result.original == original }
   claim if succeeds { golang.was_formatted(result.source) }
   claim if succeeds { golang.was_read(result.source, result.file) }
@@ -52,13 +62,15 @@ pub fn approve(original: File, draft: SourceFile, others: [SourceFile]) -> Appro
   }
 
   if not has_all(doubts_of(original), doubts_of(file)) { fail Fault.new_doubt }
-  if not act_alike(states_of(original), states_of(file)) { fail Fault.acts_differently }
+  before = without_flags(states_of(original, [])) else panic("the original has no flags")
+  after = without_flags(states_of(file, flag_counts)) else fail Fault.acts_differently
+  if not act_alike(before, after) { fail Fault.acts_differently }
   if file.goto_count() > original.goto_count() { fail Fault.more_gotos }
   if not has_all(knots_of(file), knots_of(original)) { fail Fault.changed_knot }
-  if not has_all(steps_of(file), steps_of(original)) { fail Fault.lost_statement }
+  if not has_all(steps_of(file, flag_counts), steps_of(original, [])) { fail Fault.lost_statement }
   if not has_all(comments_of(file), comments_of(original)) { fail Fault.lost_comment }
 
-  Approved { source, file, original }
+  Approved { source, file, original, flag_counts }
 }
 
 // The place is in a draft that nobody will see.
@@ -68,17 +80,36 @@ fn without_place(problem: Str) -> Text { problem.cut_text(": ").1 else problem }
 // that holds a function has one more outcome, which enters it.
 //
 // A step names its variables by number, in the order that a breadth-first search meets them. That
-// order doesn't depend on the layout, so equal steps use the same variables.
-fn states_of(file: File) -> List<State> {
+// order doesn't depend on the layout or the flags, so equal steps use the same variables.
+fn states_of(file: File, flag_counts: [Size]) -> List<FlagState> {
+  flags = flag_uses(file, flag_counts)
   var walk = Walk { flows: file.functions.map(function => Flow.of(function.body)) }
-  var states: List<State> = [walk.state(file.code, [])]
+  var states: List<FlagState> = [walk.state(file.code, [])]
+  var variables: List<List<Size>> = [file.code.variables]
   while walk.waiting.pop_front() is some(place) {
     node = walk.flows[place.function].nodes[place.node]
     step = node.step else panic("a landing performs something")
-    states.push(walk.state(step, node.next.map(next => Place { ..place, node: next })))
+    var state = walk.state(step, node.next.map(next => Place { ..place, node: next }))
+    if flags[place.function].operation(step) is some(operation) { state.operation = operation }
+    states.push(state)
+    variables.push(step.variables)
   }
 
+  number_variables(edit states, variables)
   states
+}
+
+fn number_variables(edit states: List<FlagState>, variables: [List<Size>]) {
+  var numbers = Map<Size, Size>()
+  for at in steps_in_order(states) {
+    :perform(step) = edit states[at].operation else panic("it's a step")
+    for variable in variables[at] {
+      unused = numbers.size
+      step.add(
+        if variable == 0 { "\nglobal" } else { "\n{numbers.get_or_insert(variable, unused)}" }
+      )
+    }
+  }
 }
 
 data Place { function: Size, node: Size }
@@ -87,27 +118,14 @@ type Walk {
   flows: List<Flow>,
   waiting: Deque<Place> = Deque(),
   state_numbers: Map<Place, Size> = Map(),
-  variable_numbers: Map<Size, Size> = Map(),
 }
 
-fn Walk.state(edit self, code: Code, take places: List<Place>) -> State {
-  var step = code.tokens
-  for variable in code.variables {
-    unused = @variable_numbers.size
-    step.add(
-      if variable == 0 {
-        "\nglobal"
-      } else {
-        "\n{@variable_numbers.get_or_insert(variable, unused)}"
-      }
-    )
-  }
-
+fn Walk.state(edit self, code: Code, take places: List<Place>) -> FlagState {
   for function in code.bodies {
     places.push(Place { function, node: @flows[function].entry })
   }
 
-  State { step, next: places.map(place => @state_number(place)) }
+  FlagState { operation: :perform(code.tokens), next: places.map(place => @state_number(place)) }
 }
 
 fn Walk.state_number(edit self, start: Place) -> Size {
@@ -146,11 +164,11 @@ fn knots_of(file: File) -> Tally {
 }
 
 // Unlike the states, this includes code that can never run.
-fn steps_of(file: File) -> Tally {
+fn steps_of(file: File, flag_counts: [Size]) -> Tally {
   var tally = Tally()
-  for function in file.functions {
-    for node in Flow.of(function.body).nodes {
-      if node.step is some(step) { tally.increment(step.tokens) }
+  for index, flags in flag_uses(file, flag_counts) {
+    for node in Flow.of(file.functions[index].body).nodes {
+      if node.step is some(step) and flags.operation(step) is none { tally.increment(step.tokens) }
     }
   }
 

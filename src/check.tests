@@ -209,3 +209,65 @@ test "a function literal in a knot may be rewritten" {
     `if a { goto B }; A: do(func() { i++ }); B: if b { goto A }`,
   ) is none
 }
+
+// The first statement of `after` is said to declare a flag.
+fn fault_with_flag(before: Str, after: Str, signature: Str = "()", more: Str = "") -> Fault? {
+  original = golang.read(formatted(source_with(before, signature).text + more), []).file
+  draft = formatted(source_with(after, signature).text + more)
+  _ = approve(original, draft, [], [1]) catch fault { return fault }
+  none
+}
+
+fn formatted(text: Str) -> SourceFile { SourceFile { name: "a.go", text: golang.format(text) } }
+
+const crossing = `if a { i++; if b { goto L } }; j++; L: k++`
+const flagged = `var toL bool; if a { i++; if b { toL = true } }; if !toL { j++ }; k++`
+
+test "a flag may stand in for a goto, if the check is told of it" {
+  expect fault_with_flag(crossing, flagged) is none
+  expect fault_in(crossing, flagged) == :acts_differently
+}
+
+test "a flag that's wrongly declared, set or tested is refused" {
+  (right, wrong) = each(
+    ("toL bool", "toL = true"),
+    ("toL bool", "toL bool = c"),
+    ("toL = true", "toL = false"),
+    ("toL = true", "toL = b"),
+    ("toL = true", "toL = true; do(&toL)"),
+    ("!toL", "toL"),
+    ("j++ }; k++", "j++; k++ }"),
+  )
+
+  expect fault_with_flag(crossing, flagged.replace(right, wrong)) == :acts_differently
+}
+
+test "a flag in a loop has to be cleared, even in an iterator's" {
+  header = each("c", "range iterator")
+  before = "for {header} \{ {crossing} }"
+  after = flagged.replace("bool;", "bool; for {header} \{") + " }"
+  expect fault_with_flag(before, after) == :acts_differently
+  expect fault_with_flag(before, after.replace("k++", "toL = false; k++")) is none
+}
+
+test "a variable of the original can't be passed off as a flag" {
+  expect fault_with_flag(flagged, flagged) == :acts_differently
+  expect fault_with_flag(
+    `toL = true; if toL { i++ }`,
+    `var toL bool; toL = true; if toL { i++ }`,
+    more: "var toL bool",
+  ) == :acts_differently
+}
+
+test "a flag can't be set to a `true` that isn't Go's" {
+  expect fault_with_flag(crossing, flagged, "(true bool)") == :acts_differently
+  expect fault_with_flag(crossing, flagged, more: "const true = 0 > 1") == :acts_differently
+  expect fault_with_flag(crossing, flagged, more: "const false = 0 < 1") is none
+}
+
+test "a flag doesn't upset which variable is which, though it makes a path longer" {
+  other = `else { m++; m++; m++; q := 2; do(q) }`
+  before = `if c { if a { if b { goto L } }; { p := 1; do(p) }; L: } ` + other
+  after = `var toL bool; if c { toL = false; toL = false; if a { if b { toL = true } }; if !toL { p := 1; do(p) } } `
+  expect fault_with_flag(before, after + other) is none
+}

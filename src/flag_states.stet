@@ -10,10 +10,14 @@ pub type Operation = perform(Text) | write(Write) | test(Size)
 
 pub data FlagState { operation: Operation, next: List<Size> }
 
-// The steps that a program performs from a state on, if they have these outcomes in turn. Each flag
-// starts out false, and decides its own tests. Nothing more is performed once `fuel` states in a
-// row have only used flags.
-pub spec fn performed_with_flags(
+// The steps that a program performs, if they have these outcomes in turn. Each flag starts out
+// false, and decides its own tests.
+pub spec fn performed_with_flags(program: [FlagState], outcomes: [Int]) -> [Text] {
+  performed_from(program, 0, [], program.size, outcomes)
+}
+
+// Nothing more is performed once `fuel` states in a row have only used flags.
+spec fn performed_from(
   program: [FlagState],
   at: Int,
   history: [Write],
@@ -28,15 +32,15 @@ pub spec fn performed_with_flags(
     :perform(step) => {
       outcome = outcomes.first() else return [step]
       next = state.next.get(outcome) else return [step]
-      [step] + performed_with_flags(program, next, history, program.size, outcomes[1..])
+      [step] + performed_from(program, next, history, program.size, outcomes[1..])
     }
     :write(write) => {
       next = state.next.first() else return []
-      performed_with_flags(program, next, history + [write], fuel - 1, outcomes)
+      performed_from(program, next, history + [write], fuel - 1, outcomes)
     }
     :test(flag) => {
       next = state.next.get(if latest(history, flag) == true { 0 } else { 1 }) else return []
-      performed_with_flags(program, next, history, fuel - 1, outcomes)
+      performed_from(program, next, history, fuel - 1, outcomes)
     }
   }
 }
@@ -52,7 +56,7 @@ spec fn latest(writes: [Write], flag: Size) -> Bool? {
 pub fn without_flags(program: [FlagState]) -> List<State>? {
   claim every outcomes: List<Int> {
     if result is some(plain) {
-      performed(plain, 0, outcomes) == performed_with_flags(program, 0, [], program.size, outcomes)
+      performed(plain, 0, outcomes) == performed_with_flags(program, outcomes)
     }
   }
 
@@ -60,12 +64,27 @@ pub fn without_flags(program: [FlagState]) -> List<State>? {
   (plain, needed) = try follow_all(program)
   if not are_faithful(program, plain, needed) { return none }
   prove every outcomes: List<Int> {
-    performed(plain, 0, outcomes) == performed_with_flags(program, 0, [], program.size, outcomes)
+    performed(plain, 0, outcomes) == performed_with_flags(program, outcomes)
   } by {
     steps_agree(program, plain, needed, 0, 0, 0, [], [], program.size, outcomes)
   }
 
   plain
+}
+
+// The states that are steps, as a breadth-first search would meet them if there were no flags.
+pub fn steps_in_order(program: [FlagState]) -> List<Size> {
+  var order = List<Size>(), is_met = List.filled(program.size, false)
+  var waiting = Deque<Size>()
+  waiting.push_back(0)
+  while waiting.pop_front() is some(start) {
+    at = follow(program, start)?.landing else continue
+    if replace(edit is_met[at], true) { continue }
+    order.push(at)
+    for next in program[at].next { waiting.push_back(next) }
+  }
+
+  order
 }
 
 // For each step, the flags that have to be false as it's performed.
@@ -249,7 +268,7 @@ proof fn steps_agree(
     if known(needed[from], writes, flag) is some(value) { value == (latest(history, flag) == true) }
   }
 
-  claim performed(plain, to, outcomes) == performed_with_flags(program, at, history, fuel, outcomes)
+  claim performed(plain, to, outcomes) == performed_from(program, at, history, fuel, outcomes)
   decreases (outcomes.size, fuel)
 
   next = program[at].next

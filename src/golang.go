@@ -38,6 +38,11 @@ func Read(file SourceFile, others []SourceFile) (FlatFile, error) {
 	for _, doubt := range checked.Doubts {
 		tree.Doubts = append(tree.Doubts, Doubt(doubt))
 	}
+	for _, name := range types.Universe.Names() {
+		if scope, _ := checked.Info.Scopes[checked.Syntax].LookupParent(name, token.NoPos); scope != types.Universe {
+			tree.Redeclared = append(tree.Redeclared, name)
+		}
+	}
 	for _, group := range checked.Syntax.Comments {
 		for _, comment := range group.List {
 			tree.Comments = append(tree.Comments, comment.Text)

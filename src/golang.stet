@@ -15,11 +15,11 @@ pub data Parsed {
 pub fn read(source: SourceFile, others: [SourceFile]) -> Parsed {
   claim before Golang.read(given, _) { given == source }
 
-  FlatFile { code, functions: flat_functions, comments, doubts, missing_imports } =
+  FlatFile { code, functions: flat_functions, comments, doubts, redeclared, missing_imports } =
     take Golang.read(source, others)
   var functions = List<Function>()
   for flat in take flat_functions { functions.push(assemble(flat)) }
-  Parsed { file: File { code, functions, comments, doubts }, missing_imports }
+  Parsed { file: File { code, functions, comments, doubts, redeclared }, missing_imports }
 }
 
 pub fn format(source: Str) -> Text {
@@ -67,6 +67,7 @@ pub data FlatFile {
   functions: List<FlatFunction>,
   comments: List<Text>,
   doubts: List<Doubt>,
+  redeclared: List<Text>,
   missing_imports: List<Text>,
 }
 

@@ -99,8 +99,13 @@ pub data Function {
 // A complaint from go/types that may only be due to a package that couldn't be loaded.
 pub data Doubt { place: Text, message: Text }
 
-// `code` is the whole file, without the bodies of its functions.
-pub data File { code: Code, functions: List<Function>, comments: List<Text>, doubts: List<Doubt> }
+pub data File {
+  code: Code,  // The whole file, without the bodies of its functions.
+  functions: List<Function>,
+  comments: List<Text>,
+  doubts: List<Doubt>,
+  redeclared: List<Text>,  // Go's own names, such as `true`, that mean something else here.
+}
 
 // Visits this statement and then all that are inside it, in the order of the source.
 pub fn Statement.visit(self, visitor: fn(Statement)) {
