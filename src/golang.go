@@ -55,6 +55,7 @@ func Read(file SourceFile, others []SourceFile) (FlatFile, error) {
 			Declaration: function.Declaration,
 			Text:        r.Text(function.Span),
 			Statements:  flatten(nil, body),
+			Identifiers: function.Identifiers(),
 		})
 	}
 	return tree, nil

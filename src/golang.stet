@@ -73,7 +73,13 @@ pub data FlatFile {
 
 // A port refuses a value that's deeply nested, as a long else-if chain is. So the arms come empty,
 // and each statement comes just after those that belong in it. The last is the body, as a block.
-pub data FlatFunction { declaration: Size, text: Text, statements: List<FlatStatement> }
+pub data FlatFunction {
+  declaration: Size,
+  text: Text,
+  statements: List<FlatStatement>,
+  identifiers: List<Text>,
+}
+
 pub data FlatStatement { statement: Statement, arm_sizes: List<Size> }
 
 fn assemble(take flat: FlatFunction) -> Function {
@@ -91,5 +97,6 @@ fn assemble(take flat: FlatFunction) -> Function {
     declaration: flat.declaration,
     text: take flat.text,
     body: replace(edit stack[0].arms[0], Arm {}),
+    identifiers: take flat.identifiers,
   }
 }

@@ -1,4 +1,4 @@
-// untangle FILE [OTHER...]
+// untangle [--flags] FILE [OTHER...]
 //
 // Prints a Go file with its gotos rebuilt as loops and branches, and reports on standard error.
 import cli
@@ -11,6 +11,7 @@ import ./untangle { untangle }
 data Options {
   file: cli.File,          // a Go source file
   others: List<cli.File>,  // the other files of its package, if it needs their declarations
+  flags: Bool,             // add bool variables to remove the gotos that would remain
 }
 
 Options is cli.Cli { file as "FILE", others as "OTHER" }
@@ -52,7 +53,7 @@ fn run(options: Options) {
   claim io.write_stdout.calls.size <= 1
   claim if succeeds { io.write_stdout returned _ }
 
-  untangled = untangle(read_source(options.file), read_others(options))
+  untangled = untangle(read_source(options.file), read_others(options), options.flags)
   io.write_stdout(untangled.printed.source)
   print_messages(untangled.report)
 }

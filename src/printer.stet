@@ -1,18 +1,23 @@
 // Turns trees back into Go source. Spacing is left to go/format.
 import ./conditions
-import ./syntax { Arm, Branch, Code, Exit, File, Loop, Statement }
+import ./syntax { Arm, Branch, Code, Exit, File, Loop, Statement, Version }
 
 // `order` has the index of each function as it comes in the text, since a literal may have moved.
 pub data Printed { text: Text, order: List<Size> }
 
-// A function that isn't in `new_bodies` is copied as it was written.
-pub fn source(file: File, new_bodies: Map<Size, Arm>) -> Printed {
+// A function that isn't in `versions` is copied as it was written.
+pub fn source(file: File, versions: Map<Size, Version>) -> Printed {
   var order = List<Size>()
-  text = with_bodies(file.code.text, file, new_bodies, edit order)
+  text = with_bodies(file.code.text, file, versions, edit order)
   Printed { text, order }
 }
 
-fn with_bodies(text: Str, file: File, new_bodies: Map<Size, Arm>, edit order: List<Size>) -> Text {
+fn with_bodies(
+  text: Str,
+  file: File,
+  versions: Map<Size, Version>,
+  edit order: List<Size>,
+) -> Text {
   var filled = ""
   for position, part in text.split('\0').list() {
     if position % 2 == 0 {
@@ -21,9 +26,14 @@ fn with_bodies(text: Str, file: File, new_bodies: Map<Size, Arm>, edit order: Li
     }
 
     index = Size(part.to_int() else panic("only an index stands between two zero bytes"))
-    body = if new_bodies.get(index) is some(arm) { braced(arm) } else { file.functions[index].text }
+    body = if versions.get(index) is some(new) {
+      braced(new.body)
+    } else {
+      file.functions[index].text
+    }
+
     order.push(index)
-    filled.add(with_bodies(body, file, new_bodies, edit order))
+    filled.add(with_bodies(body, file, versions, edit order))
   }
 
   filled

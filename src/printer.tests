@@ -6,8 +6,8 @@ const every_statement: [u8] = embed "../testdata/every_statement.go"
 // Prints each function from its tree, and not from its text.
 fn reprint(original: SourceFile) -> Text {
   file = golang.read(original, []).file
-  var bodies = Map<Size, Arm>()
-  for index, function in file.functions { bodies[index] = function.body }
+  var bodies = Map<Size, Version>()
+  for index, function in file.functions { bodies[index] = Version { body: function.body } }
   golang.format(source(file, bodies).text)
 }
 

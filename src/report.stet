@@ -2,7 +2,7 @@
 import ./check { Fault }
 import ./flow { Flow }
 import ./knots { Knot }
-import ./syntax { Arm, File, Function, Goto, Statement }
+import ./syntax { Arm, File, Flag, Function, Goto, Statement }
 import ./work { Obstacle }
 
 pub data Note { line: Size, text: Text }
@@ -19,7 +19,7 @@ pub fn obstacle_text(obstacle: Obstacle) -> Text {
   }
 }
 
-pub fn refusal(fault: Fault) -> Text {
+pub fn refusal(fault: Fault, has_flags: Bool) -> Text {
   why = match fault {
     :invalid_go(problems) => "isn't valid Go ({problems})"
     :new_doubt => "draws a new complaint from go/types"
@@ -30,13 +30,25 @@ pub fn refusal(fault: Fault) -> Text {
     :lost_comment => "lacks a comment"
   }
 
-  "its function was left as it was, because the rewritten one {why}"
+  left = if has_flags { "without flags" } else { "as it was" }
+  "its function was left {left}, because the rewritten one {why}"
 }
 
-pub fn notes(printed: File, reasons: Reasons) -> List<Note> {
+pub fn notes(printed: File, reasons: Reasons, flags: List<List<Flag>>? = none) -> List<Note> {
   var all = List<Note>()
-  for index, function in printed.functions { all.append(notes_on(function, index, reasons)) }
+  for index, function in printed.functions {
+    if flags is some(added) { all.append(flag_notes(function, added[index])) }
+    all.append(notes_on(function, index, reasons))
+  }
+
   all.sorted_by(note => note.line)
+}
+
+fn flag_notes(function: Function, flags: [Flag]) -> List<Note> {
+  List.filled_by(flags.size, position => Note {
+    line: function.body.statements[position].line,
+    text: "{flags[position].name} is a flag for the gotos to {flags[position].label}",
+  })
 }
 
 fn notes_on(function: Function, index: Size, reasons: Reasons) -> List<Note> {

@@ -3,6 +3,7 @@ import ./branches
 import ./context { Context }
 import ./detours
 import ./exits
+import ./flags { Flags }
 import ./flow_order
 import ./knots
 import ./loop_headers
@@ -12,22 +13,37 @@ import ./returns
 import ./short_circuits
 import ./sweep { Site, sweep }
 import ./switches
-import ./syntax { Arm }
+import ./syntax { Arm, Function, Version }
 import ./tidy { remove_blank_labels, tidy }
 import ./work { Obstacle, Work }
 
 pub data Rewritten {
   body: Arm?,                              // This is none unless it has fewer gotos.
+  flagged: Version? = none,                // And this is none unless it has fewer still.
   obstacles: Map<Text, Obstacle> = Map(),  // By label.
 }
 
-pub fn rewrite(original: Arm) -> Rewritten {
-  claim if result.body is some(body) { body.goto_count() < original.goto_count() }
+pub fn rewrite(original: Function, adds_flags: Bool = false) -> Rewritten {
+  claim if result.body is some(body) { body.goto_count() < original.body.goto_count() }
+  claim if result.flagged is some(flagged) {
+    adds_flags and flagged.body.goto_count() < (result.body else original.body).goto_count()
+  }
 
-  if original.goto_count() == 0 { return Rewritten { body: none } }
-  (body, work) = best_attempt(original)
-  is_better = body.goto_count() < original.goto_count()
-  Rewritten { body: if is_better { body } else { none }, obstacles: work.obstacles }
+  var fewest = original.body.goto_count()
+  if fewest == 0 { return Rewritten { body: none } }
+  (rebuilt, work) = best_attempt(original.body)
+  var rewritten = Rewritten { body: none, obstacles: work.obstacles }
+  var flagged: Version? = none
+  if adds_flags and rebuilt.goto_count() > 0 { flagged = with_flags(original, rebuilt, work) }
+
+  body = finished(rebuilt, work)
+  if body.goto_count() < fewest {
+    fewest = body.goto_count()
+    rewritten.body = body
+  }
+
+  if flagged is some(version) and version.body.goto_count() < fewest { rewritten.flagged = flagged }
+  rewritten
 }
 
 // Reordering frees the loops whose parts are scattered, but it takes gotos of its own. So if any
@@ -48,9 +64,26 @@ fn best_attempt(take body: Arm) -> (Arm, Work) {
 
 fn restructure(take body: Arm, take work: Work) -> (Arm, Work) {
   for phase in Phase.all { simplify(edit body, phase, edit work) }
+  (body, work)
+}
+
+// The rules get a turn after each flag, since it may let the gotos to later labels go without one.
+fn with_flags(original: Function, take body: Arm, take work: Work) -> Version {
+  var flags = Flags(original, body)
+  while flags.take_next_label(edit body) {
+    simplify(edit body, :structure, edit work)
+    simplify(edit body, :exits, edit work)
+  }
+
+  simplify(edit body, :polish, edit work)
+  declared = flags.declare(edit body)
+  Version { body: finished(body, work), flags: declared }
+}
+
+fn finished(take body: Arm, take work: Work) -> Arm {
   knots.unwrap(edit body)
   exits.add_labels(edit body, edit work)
-  (body, work)
+  body
 }
 
 const whole_function = Context { is_function: true }

@@ -51,3 +51,12 @@ pub fn untangled_with_import(body: Str) -> Text {
 
 // The report's notes, without its first line.
 pub fn explained(body: Str) -> Text { untangle(source_with(body), []).report[1..].join("\n") }
+
+// The same two, with --flags.
+pub fn flagged(body: Str, signature: Str = "()") -> Text {
+  one_line(untangle(source_with(body, signature), [], adds_flags: true).printed.source)
+}
+
+pub fn explained_with_flags(body: Str, signature: Str = "()") -> Text {
+  untangle(source_with(body, signature), [], adds_flags: true).report[1..].join("\n")
+}

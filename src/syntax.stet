@@ -21,7 +21,12 @@ pub data Code {
 }
 
 // `i >= n` is read as the negation of `i < n`, so a test has one form however it's spelled.
-pub data Test { code: Code, opposite: Text, bool_type: BoolType }
+pub data Test {
+  code: Code,
+  opposite: Text,
+  bool_type: BoolType,
+  is_flag: Bool = false,  // The rewriting added it. Nothing that's read from source is a flag.
+}
 
 pub type BoolType =
   | untyped  // A comparison suits any kind of bool.
@@ -94,7 +99,14 @@ pub data Function {
   declaration: Size,  // Which of the file's declarations it is, or is in. Names needn't differ.
   text: Text,         // The body and its braces, as in a Code.
   body: Arm,
+  identifiers: List<Text>,  // All that are in its signature and its body, even in a literal.
 }
+
+// A variable that stands in for the gotos to a label.
+pub data Flag { name: Text, label: Text }
+
+// A function's new body, which starts by declaring these flags.
+pub data Version { body: Arm, flags: List<Flag> = [] }
 
 // A complaint from go/types that may only be due to a package that couldn't be loaded.
 pub data Doubt { place: Text, message: Text }
@@ -124,6 +136,14 @@ pub fn Arm.goto_count(self) -> Int {
   @visit(statement => if statement.kind is :goto(_) { count += 1 })
   count
 }
+
+pub fn Arm.all_labels(self) -> List<Text> {
+  var labels = List<Text>()
+  @visit(statement => if statement.kind is :label(name) { labels.push(name) })
+  labels
+}
+
+pub fn Arm.falls_through(self) -> Bool { @statements.last()?.kind is some(:fall_through) }
 
 pub fn File.goto_count(self) -> Int { @functions.sum(function => function.body.goto_count()) }
 

@@ -1,14 +1,14 @@
 // The whole job, for one file.
 import ./check { Approved, Fault }
 import ./golang { Parsed, SourceFile }
-import ./printer
+import ./printer { Printed }
 import ./report { Reasons }
 import ./rewrite { rewrite }
-import ./syntax { Arm, File }
+import ./syntax { File, Flag, Version }
 
 pub data Untangled { printed: Approved, report: List<Text> }
 
-pub fn untangle(input: SourceFile, others: [SourceFile]) -> Untangled {
+pub fn untangle(input: SourceFile, others: [SourceFile], adds_flags: Bool = false) -> Untangled {
   // The two trees that the check compared are those of the formatted input, and of the result.
   claim if succeeds {
     any golang.format_fully(text) returned formatted {
@@ -26,41 +26,55 @@ pub fn untangle(input: SourceFile, others: [SourceFile]) -> Untangled {
   original = if formatted == input { as_written } else { golang.read(formatted, others) }
 
   var job = Job { name: input.name, original: original.file, others }
-  var proposals = List<Proposal>()
+  var proposals = List<Proposal>(), flagged = List<Proposal>()
   for index, function in original.file.functions {
-    rewritten = rewrite(function.body)
-    if rewritten.body is some(body) { proposals.push(Proposal { index, body }) }
+    rewritten = rewrite(function, adds_flags)
+    if rewritten.body is some(body) {
+      proposals.push(Proposal { index, version: Version { body } })
+    }
+
+    if rewritten.flagged is some(version) { flagged.push(Proposal { index, version }) }
     for label, obstacle in rewritten.obstacles {
       job.reasons[(index, label)] = report.obstacle_text(obstacle)
     }
   }
 
-  printed = job.finish(proposals)
-  Untangled { report: report_on(input.name, printed, warnings, job.reasons_as_printed()), printed }
+  printed = job.finish(proposals, flagged)
+  order = job.draft().order
+  flags = if adds_flags { some(job.flags_in(order)) } else { none }
+  Untangled {
+    report: report_on(input.name, printed, warnings, job.reasons_in(order), flags),
+    printed,
+  }
 }
 
-data Proposal { index: Size, body: Arm }
+data Proposal { index: Size, version: Version }
 
 type Job {
   name: Str,
   original: read File,
   others: [SourceFile],
-  accepted: Map<Size, Arm> = Map(),
+  accepted: Map<Size, Version> = Map(),
   latest: Approved? = none,
   reasons: Reasons = Map(),
 }
   claim if @latest is some(latest) { latest.original == @original }
 
-fn Job.finish(edit self, proposals: [Proposal]) -> Approved {
+// The versions with flags come second, so one that fails leaves what there would be without them.
+fn Job.finish(edit self, proposals: [Proposal], flagged: [Proposal]) -> Approved {
   if not proposals.is_empty() { @accept(proposals) }
+  if not flagged.is_empty() { @accept(flagged) }
   @latest.take()
     else (@approve() catch fault { panic("the unchanged file failed its check: {fault}") })
 }
 
 fn Job.approve(self) -> Approved {
-  draft = SourceFile { name: @name, text: printer.source(@original, @accepted).text }
-  check.approve(@original, draft, @others)
+  Printed { text, order } = @draft()
+  flag_counts = @flags_in(order).map(flags => Size(flags.size))
+  check.approve(@original, SourceFile { name: @name, text }, @others, flag_counts)
 }
+
+fn Job.draft(self) -> Printed { printer.source(@original, @accepted) }
 
 // Tries the proposals together, and halves them after a failure, so one bad one spoils no other.
 fn Job.accept(edit self, proposals: [Proposal]) {
@@ -70,25 +84,40 @@ fn Job.accept(edit self, proposals: [Proposal]) {
       or (golang.was_formatted(latest.source) and golang.was_read(latest.source, latest.file))
   }
 
-  for proposal in proposals { @accepted[proposal.index] = proposal.body }
+  var replaced = List<Version?>()
+  for proposal in proposals {
+    replaced.push(@accepted.put(proposal.index, proposal.version))
+  }
+
   @latest = @approve() catch fault {
-    for proposal in proposals { _ = @accepted.swap_remove(proposal.index) }
-    if proposals is [only] { return @refuse(only.index, fault) }
+    for position, proposal in proposals {
+      _ = @accepted.swap_remove(proposal.index)
+      if replaced[position].take() is some(version) { @accepted[proposal.index] = version }
+    }
+
+    if proposals is [only] { return @refuse(only, fault) }
     @accept(proposals[..proposals.size / 2])
     return @accept(proposals[proposals.size / 2..])
   }
 }
 
-fn Job.refuse(edit self, index: Size, fault: Fault) {
-  @original.functions[index].body.visit(statement => {
-    if statement.kind is :label(label) { @reasons[(index, label)] = report.refusal(fault) }
-  })
+fn Job.refuse(edit self, proposal: Proposal, fault: Fault) {
+  index = proposal.index
+  reason =
+    report.refusal(fault, has_flags: @accepted.has(index) or not proposal.version.flags.is_empty())
+  for label in (@accepted.get(index)?.body else @original.functions[index].body).all_labels() {
+    @reasons[(index, label)] = reason
+  }
 }
 
-// The reasons, by each function's index in the printed file and not in the original.
-fn Job.reasons_as_printed(self) -> Reasons {
+// These two go by each function's index in the printed file, and not in the original.
+fn Job.flags_in(self, order: [Size]) -> List<List<Flag>> {
+  order.map(index => @accepted.get(index)?.flags else [])
+}
+
+fn Job.reasons_in(self, order: [Size]) -> Reasons {
   var positions = Map<Size, Size>(), reasons = Reasons()
-  for position, index in printer.source(@original, @accepted).order { positions[index] = position }
+  for position, index in order { positions[index] = position }
   for (index, label), reason in @reasons { reasons[(positions[index], label)] = reason }
   reasons
 }
@@ -105,13 +134,24 @@ fn warnings_on(input: Parsed) -> List<Text> {
   lines
 }
 
-fn report_on(name: Str, printed: Approved, warnings: [Text], reasons: Reasons) -> List<Text> {
+// `flags` has those of each function, or is none if flags weren't asked for.
+fn report_on(
+  name: Str,
+  printed: Approved,
+  warnings: [Text],
+  reasons: Reasons,
+  flags: List<List<Flag>>?,
+) -> List<Text> {
   before = printed.original.goto_count().with_noun("goto", "gotos")
   var lines: List<Text> = [
     "{name}: {before} before, {printed.file.goto_count().with_commas()} after",
   ]
+  if flags is some(added) {
+    lines[0].add(", {added.sum(own => own.size).with_noun("flag", "flags")} added")
+  }
+
   lines.extend(warnings)
-  for note in report.notes(printed.file, reasons) {
+  for note in report.notes(printed.file, reasons, flags) {
     lines.push("output line {note.line}: {note.text}")
   }
 

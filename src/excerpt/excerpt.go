@@ -28,6 +28,20 @@ type Function struct {
 	Declaration int // The index of the file's declaration that it is, or is in.
 	Type        *ast.FuncType
 	Body        *ast.BlockStmt
+	whole       ast.Node
+}
+
+// Identifiers returns each one that's in the function, apart from its own name.
+func (f Function) Identifiers() []string {
+	declaration, _ := f.whole.(*ast.FuncDecl)
+	var names []string
+	for node := range ast.Preorder(f.whole) {
+		if ident, ok := node.(*ast.Ident); ok && (declaration == nil || ident != declaration.Name) {
+			names = append(names, ident.Name)
+		}
+	}
+	slices.Sort(names)
+	return slices.Compact(names)
 }
 
 // Role says what an identifier does to the scope of its statement.
@@ -96,10 +110,10 @@ func (x *Index) findFunctionsAndNames(declaration ast.Decl, index int) {
 		switch n := node.(type) {
 		case *ast.FuncDecl:
 			if n.Body != nil {
-				x.Functions = append(x.Functions, Function{Span: Of(n.Body), Declaration: index, Type: n.Type, Body: n.Body})
+				x.Functions = append(x.Functions, Function{Span: Of(n.Body), Declaration: index, Type: n.Type, Body: n.Body, whole: n})
 			}
 		case *ast.FuncLit:
-			x.Functions = append(x.Functions, Function{Span: Of(n.Body), Declaration: index, Type: n.Type, Body: n.Body})
+			x.Functions = append(x.Functions, Function{Span: Of(n.Body), Declaration: index, Type: n.Type, Body: n.Body, whole: n})
 		case *ast.AssignStmt:
 			for _, target := range n.Lhs {
 				isDeclared[target] = n.Tok == token.DEFINE

@@ -1,0 +1,91 @@
+// Gives flags to the labels of one function, from first to last.
+import ./flag_code
+import ./flow { Flow }
+import ./guards { Guards }
+import ./skipped { Liveness }
+import ./syntax { Arm, Flag, Function, Statement }
+
+pub type Flags {
+  liveness: Liveness,
+  taken: Set<Text>,  // The names that a flag can't have.
+  order: Set<Text>,  // The labels, as they come without flags.
+  tried: Set<Text> = Set(),
+  added: List<Flag> = [],
+}
+
+pub fn Flags.new(original: Function, rebuilt: Arm) -> Flags {
+  Flags {
+    liveness: Liveness.of(original.body),
+    taken: Set.of(original.identifiers),
+    order: Set.of(rebuilt.all_labels()),
+  }
+}
+
+// Removes the gotos to the first label for which it can, and returns false if there's none.
+pub fn Flags.take_next_label(edit self, edit body: Arm) -> Bool {
+  for label in body.all_labels() {
+    if @tried.add(label) and @take_label(edit body, label) { return true }
+  }
+
+  false
+}
+
+fn Flags.take_label(edit self, edit body: Arm, label: Text) -> Bool {
+  name = flag_code.name_for(label, @taken)
+  clearing = flag_code.assignment(name, false)
+  var guards = Guards(label, name, @liveness)
+  at_label(edit body, label, (edit arm, position) => {
+    following = arm.statements.size - position
+    if guards.lead_to(edit arm, position) and guards.is_tested {
+      arm.statements.insert(arm.statements.size - following, clearing)
+    }
+  })
+
+  if not guards.is_tested {
+    remove_all(edit body, flag_code.assignment(name, true))
+    return guards.is_set
+  }
+
+  if not can_run_again(body, clearing) { remove_all(edit body, clearing) }
+  @taken.add(name)
+  @order.add(label)
+  @added.push(Flag { name, label })
+  true
+}
+
+// Declares the flags at the top of the function, and returns them in that order.
+pub fn Flags.declare(self, edit body: Arm) -> List<Flag> {
+  flags = @added.sorted_by(flag => @order.position(flag.label) else panic("it was added"))
+  body.statements.replace_range(0, 0, flags.map(flag => flag_code.declaration(flag.name)))
+  flags
+}
+
+fn at_label(edit arm: Arm, label: Text, change: fn(edit Arm, Size)) {
+  if arm.statements.find_where(statement => statement.kind is :label(name) and name == label)
+      is some(position) {
+    return change(edit arm, position)
+  }
+
+  for edit statement in arm.statements {
+    if not statement.can_look_into() { continue }
+    for edit inner in statement.arms { at_label(edit inner, label, change) }
+  }
+}
+
+// The flag's name is its own, so no other statement has the same text.
+fn can_run_again(body: Arm, assignment: Statement) -> Bool {
+  :action(code) = assignment.kind else panic("it's an assignment")
+  flow = Flow.of(body)
+  place = flow.nodes.find_where(node => node.step is some(step) and step.text == code.text)
+    else panic("it's in the body")
+
+  // allow(slow-guard): It only tests the one start.
+  flow.graph().reached([flow.nodes[place].next[0]])[place]
+}
+
+fn remove_all(edit arm: Arm, unwanted: Statement) {
+  for position in reverse 0..arm.statements.size {
+    for edit inner in arm.statements[position].arms { remove_all(edit inner, unwanted) }
+    if arm.statements[position].kind == unwanted.kind { arm.remove(position) }
+  }
+}

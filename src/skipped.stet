@@ -1,0 +1,71 @@
+// Divides the code that a goto skips into runs that can each go in a block, or says why it can't.
+import ./flow { Flow }
+import ./outline { Outline }
+import ./scopes
+import ./syntax { Arm, Statement }
+
+// What keeps a flag from standing in for a goto.
+pub type Barrier =
+  | dead_code          // It would be put under a test, and so look as if it could run.
+  | declaration(Text)  // This name would mean something else.
+  | knot               // Another goto enters it, and no goto can enter a block.
+  | label(Text)        // A goto comes back to it, from outside the run.
+
+// Whether each of the original's statements can run, by its id.
+pub type Liveness { can_run: Map<Size, Bool> }
+
+pub fn Liveness.of(body: Arm) -> Liveness {
+  flow = Flow.of(body)
+  var can_run = Map.of(flow.nodes, node => (node.statement, false))
+  for node in flow.reached() { can_run[flow.nodes[node].statement] = true }
+  _ = can_run.swap_remove(0)  // That's the id of any new statement.
+  Liveness { can_run }
+}
+
+pub fn Liveness.is_dead(self, statement: Statement) -> Bool { @can_run.get(statement.id) == false }
+
+// Whether the first statement that it knows of can run.
+fn Liveness.can_start(self, statements: [Statement]) -> Bool? {
+  for statement in statements {
+    if @can_run.get(statement.id) is some(answer) { return answer }
+    for arm in statement.arms {
+      if @can_start(arm.statements) is some(answer) { return answer }
+    }
+  }
+
+  none
+}
+
+pub data Run { from: Size, to: Size }
+
+// A label that an earlier goto leads to stays between two runs. A run may be empty.
+pub fn runs(arm: Arm, from: Size, to: Size, liveness: Liveness) -> List<Run> {
+  var found: List<Run> = [Run { from, to }]
+  if from == to { return found }
+
+  outline = Outline.of(arm)
+  for position in from..to {
+    if arm.statements[position].kind is :label(_)
+        and outline.is_entered_before(position, found[found.size - 1].from) {
+      found[found.size - 1].to = position
+      found.push(Run { from: position + 1, to })
+    }
+  }
+
+  for run in found {
+    if barrier_in(arm, run, outline, liveness) is some(barrier) { fail barrier }
+  }
+
+  found
+}
+
+fn barrier_in(arm: Arm, run: Run, outline: Outline, liveness: Liveness) -> Barrier? {
+  if liveness.can_start(arm.statements[run.from..run.to]) == false { return :dead_code }
+  for position in run.from..run.to {
+    if outline.users_of(position).any(user => not run.from <= user < run.to) {
+      return if arm.statements[position].kind is :label(name) { :label(name) } else { :knot }
+    }
+  }
+
+  scopes.obstacle_to_block(arm, run.from, run.to).map(name => Barrier.declaration(name.text))
+}
