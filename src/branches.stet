@@ -78,15 +78,14 @@ fn is_better_as_exit(statement: Statement, label: Text, arm: Arm, start: Int, en
 
 // The arm that runs on to the next statement or leads to these labels, if there's no other way
 // there.
-fn only_open_arm(statement: Statement, labels: [Text]) -> Size? {
+pub fn only_open_arm(statement: Statement, labels: [Text]) -> Size? {
   if can_match_nothing(statement) or has_exit(statement, continues: false) { return none }
   is_open = statement.arms.map(arm => {
     runs_on(arm) or labels.any(label => arm.statements.any(inner => inner.leads_to(label)))
   })
 
   index = try is_open.find(true)
-  falls_through = statement.arms[index].statements.last()?.kind is some(:fall_through)
-  if falls_through or is_open[index + 1..].has(true) { none } else { index }
+  if statement.arms[index].falls_through() or is_open[index + 1..].has(true) { none } else { index }
 }
 
 // The other rules expect a conditional goto to have no else.

@@ -1,7 +1,10 @@
 // Replaces the gotos to one label with a flag, and guards the code that they skipped.
 //
-//     if c { A; goto L }; B; L:   becomes   if c { A; toL = true }; if !toL { B }; L:
+//     for c { goto L }; B; L:   becomes   for c { toL = true; break }; if !toL { B }; L:
+import ./branches { only_open_arm }
+import ./context { can_match_nothing }
 import ./flag_code
+import ./knots
 import ./scopes
 import ./skipped { Liveness, Run }
 import ./syntax { Arm, Exit, Statement }
@@ -28,15 +31,52 @@ pub fn Guards.lead_to(edit self, edit arm: Arm, end: Size) -> Bool {
       continue
     }
 
+    moved = @fill_else(edit arm, runs[0])
     if not @leave(edit arm.statements[position]) { continue }
-    for run in reverse runs { @guard(edit arm, run) }
+    for run in reverse runs[Int(moved > 0)..] {
+      @guard(edit arm, Run { from: run.from - moved, to: run.to - moved })
+    }
+
     is_changed = true
   }
 
   is_changed
 }
 
-// The same, for the end of one statement.
+// Moves a run into the statement before it, if it needs no test there. Returns how many moved.
+fn Guards.fill_else(self, edit arm: Arm, run: Run) -> Size {
+  if run.from == run.to { return 0 }
+
+  position = run.from - 1
+  needs_default = can_match_nothing(arm.statements[position])
+  if needs_default { arm.statements[position].arms.push(Arm {}) }
+  index = @else_for(arm.statements[position], arm.statements[run.from..run.to]) else {
+    if needs_default { _ = arm.statements[position].arms.pop() }
+    return 0
+  }
+
+  statements = arm.cut(run.from, run.to)
+  arm.statements[position].arms[index].add(statements)
+  arm.statements[position].is_rebuilt = true
+  run.to - run.from
+}
+
+// The one arm through which control comes to a run without passing a goto, if the run can go there.
+fn Guards.else_for(self, statement: Statement, run: [Statement]) -> Size? {
+  if statement.kind is not :branch(_) | :choice(_) | :block { return none }
+  index = try only_open_arm(statement, [])
+  if scopes.obstacle_to_move(run, scopes.declared_in(statement, index)) is not none
+      or (statement.kind is :choice(_) and knots.would_catch_exit(run, is_loop: false)) {
+    return none
+  }
+
+  is_enough = statement.arms[index].statements.all(
+    inner => not inner.leads_to(@label) or @else_for(inner, run) is not none
+  )
+  if is_enough { index } else { none }
+}
+
+// Has a statement's gotos set the flag and run on to its end. Returns whether any could.
 fn Guards.leave(edit self, edit statement: Statement) -> Bool {
   if not statement.can_look_into() { return @replace_goto(edit statement) }
 

@@ -35,3 +35,21 @@ test "a label that a knot leaves for stays, and is no bar to a flag" {
   expect flagged("{leaky}; for range iterator \{ goto K }; i++; K: j++")
     == "var toK bool; {leaky}; for range iterator \{ toK = true; break }; if !toK \{ i++ }; K: j++"
 }
+
+test "skipped code goes in an else, or a default case, where that's enough" {
+  (before, after) = each(
+    (`if b { i++; goto L }; m++`, `if b { i++; toL = true } else { m++ }`),
+    (
+      `switch i { case 1: i++; goto L; case 2: return }; m++`,
+      `switch i { case 1: i++; toL = true; case 2: return; default: m++ }`,
+    ),
+    (
+      `if b { i++; goto L } else if c { i--; goto L }; m++`,
+      `if b { i++; toL = true } else if c { i--; toL = true } else { m++ }`,
+    ),
+    (`if m := i; m > 0 { goto L }; m++`, `if m := i; m > 0 { toL = true }; if !toL { m++ }`),
+  )
+
+  expect flagged("if a \{ {before} }; j++; L: k++")
+    == "var toL bool; if a \{ {after} }; if !toL \{ j++ }; k++"
+}
