@@ -1,6 +1,7 @@
 // Rebuilds two-way choices.
 import ./conditions
 import ./context { can_match_nothing, has_exit, runs_on }
+import ./flag_code { holds_tail }
 import ./knots
 import ./scopes
 import ./sweep { Site }
@@ -100,6 +101,7 @@ pub fn lift_else(edit arm: Arm, site: Site) -> Bool {
     return false
   }
 
+  if guard == 1 and holds_tail(statement) { return false }
   make_guard(edit arm, site.position, guard)
   true
 }

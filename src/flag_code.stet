@@ -38,7 +38,7 @@ pub fn guard(flag: Str, take statements: List<Statement>) -> Statement {
 }
 
 // If this is an if that only tests a flag, that flag and the value that enters its first arm.
-pub fn tested_by(statement: Statement) -> (Text, Bool)? {
+fn tested_by(statement: Statement) -> (Text, Bool)? {
   :branch(branch) = statement.kind else return none
   match branch.condition.logic {
     :test(test) if test.is_flag => (test.code.text, true)
@@ -53,3 +53,6 @@ pub fn is_guard(statement: Statement, flag: Str) -> Bool {
     and name == flag
     and statement.arms[1].statements.is_empty()
 }
+
+// Whether it's `if flag`, for any flag.
+pub fn holds_tail(statement: Statement) -> Bool { tested_by(statement) is some((_, true)) }

@@ -4,6 +4,7 @@ import ./flow { Flow }
 import ./guards { Guards }
 import ./skipped { Liveness }
 import ./syntax { Arm, Flag, Function, Statement }
+import ./tails { Ending }
 
 pub type Flags {
   liveness: Liveness,
@@ -34,10 +35,12 @@ fn Flags.take_label(edit self, edit body: Arm, label: Text) -> Bool {
   name = flag_code.name_for(label, @taken)
   clearing = flag_code.assignment(name, false)
   var guards = Guards(label, name, @liveness)
-  at_label(edit body, label, (edit arm, position) => {
+  at_label(edit body, Ending { is_return: true }, label, (edit arm, position, ending) => {
     following = arm.statements.size - position
     if guards.lead_to(edit arm, position) and guards.is_tested {
-      arm.statements.insert(arm.statements.size - following, clearing)
+      place = arm.statements.size - following
+      arm.statements.insert(place, clearing)
+      tails.put_under_flag(edit arm, place, name, ending)
     }
   })
 
@@ -60,15 +63,18 @@ pub fn Flags.declare(self, edit body: Arm) -> List<Flag> {
   flags
 }
 
-fn at_label(edit arm: Arm, label: Text, change: fn(edit Arm, Size)) {
+fn at_label(edit arm: Arm, ending: Ending, label: Text, change: fn(edit Arm, Size, Ending)) {
   if arm.statements.find_where(statement => statement.kind is :label(name) and name == label)
       is some(position) {
-    return change(edit arm, position)
+    return change(edit arm, position, ending)
   }
 
-  for edit statement in arm.statements {
-    if not statement.can_look_into() { continue }
-    for edit inner in statement.arms { at_label(edit inner, label, change) }
+  for position in 0..arm.statements.size {
+    if not arm.statements[position].can_look_into() { continue }
+    inner_ending = ending.inside(arm, position)
+    for edit inner in arm.statements[position].arms {
+      at_label(edit inner, inner_ending, label, change)
+    }
   }
 }
 

@@ -141,4 +141,8 @@ fn Guards.guard(edit self, edit arm: Arm, run: Run) {
   @is_tested = true
 }
 
-fn Guards.is_skipped(self, statement: Statement) -> Bool { flag_code.is_guard(statement, @flag) }
+// Another flag's tail is skipped too, since a goto only sets one flag.
+fn Guards.is_skipped(self, statement: Statement) -> Bool {
+  flag_code.is_guard(statement, @flag)
+    or (flag_code.holds_tail(statement) and statement.arms[1].statements.is_empty())
+}

@@ -39,3 +39,8 @@ pub fn Outline.is_entered_before(self, position: Int, from: Int) -> Bool {
 pub fn Outline.is_closed(self, from: Int, to: Int) -> Bool {
   @users[from..to].all(users => users.all(user => from <= user < to))
 }
+
+// The first statement of a run that such a goto leads to.
+pub fn Outline.first_entered(self, from: Size, to: Size) -> Size? {
+  from + try @users[from..to].find_where(users => users.any(user => not from <= user < to))
+}

@@ -1,7 +1,9 @@
 // Arranges each rebuilt if as a person would. None of this changes the number of gotos.
+// Code that's under `if flag` stays there.
 import ./branches { make_guard }
 import ./conditions
 import ./context { runs_on }
+import ./flag_code { holds_tail }
 import ./scopes
 import ./short_circuits { plain_test }
 import ./sweep { Site }
@@ -19,7 +21,10 @@ pub fn drop_else(edit arm: Arm, site: Site) -> Bool {
     return false
   }
 
-  closed = [Size(0), 1].filter(index => not runs_on(statement.arms[index]))
+  closed = [Size(0), 1].filter(index => {
+    not runs_on(statement.arms[index]) and (index == 0 or not holds_tail(statement))
+  })
+
   guard = closed.min_by(index => size_of(statement.arms[index].statements)) else return false
   if not can_lift(statement.arms[1 - guard], arm, site.position + 1, site) { return false }
 
@@ -46,6 +51,7 @@ fn can_lift(inner: Arm, outer: Arm, next: Int, site: Site) -> Bool {
 pub fn shorten_guard(edit arm: Arm, site: Site) -> Bool {
   statement = arm.statements[site.position]
   if not statement.is_rebuilt
+      or holds_tail(statement)
       or plain_test(statement) is none
       or runs_on(statement.arms[0])
       or runs_on(arm) {
@@ -72,7 +78,9 @@ pub fn shorten_guard(edit arm: Arm, site: Site) -> Bool {
 pub fn order_arms(edit arm: Arm, site: Site) -> Bool {
   statement = arm.statements[site.position]
   :branch(branch) = statement.kind else return false
-  if not statement.is_rebuilt or statement.arms[1].statements.is_empty() { return false }
+  if not statement.is_rebuilt or holds_tail(statement) or statement.arms[1].statements.is_empty() {
+    return false
+  }
 
   swapped = awkwardness(conditions.negated(branch.condition), statement.arms[0])
   if swapped >= awkwardness(branch.condition, statement.arms[1]) { return false }

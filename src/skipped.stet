@@ -61,10 +61,8 @@ pub fn runs(arm: Arm, from: Size, to: Size, liveness: Liveness) -> List<Run> {
 
 fn barrier_in(arm: Arm, run: Run, outline: Outline, liveness: Liveness) -> Barrier? {
   if liveness.can_start(arm.statements[run.from..run.to]) == false { return :dead_code }
-  for position in run.from..run.to {
-    if outline.users_of(position).any(user => not run.from <= user < run.to) {
-      return if arm.statements[position].kind is :label(name) { :label(name) } else { :knot }
-    }
+  if outline.first_entered(run.from, run.to) is some(position) {
+    return if arm.statements[position].kind is :label(name) { :label(name) } else { :knot }
   }
 
   scopes.obstacle_to_block(arm, run.from, run.to).map(name => Barrier.declaration(name.text))
