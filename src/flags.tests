@@ -54,3 +54,8 @@ test "a version that fails the check leaves the function as it is without flags"
     "goto L remains: its function was left without flags, because the rewritten one {why}"
   )
 }
+
+test "a goto that goes back, but makes no loop, is turned to go forward first" {
+  before = `if a { goto S }; T: i++; return; S: for range iterator { if b { goto T } }; j++; return`
+  expect untangled(before).contains("goto") and not flagged(before).contains("goto")
+}

@@ -1,4 +1,4 @@
-import ./samples { flagged }
+import ./samples { explained_with_flags, flagged }
 
 test "guards follow each other, unless they share a declaration" {
   before = `for range iterator { goto L }; #; for range iterator { goto L }; do(i); L: k++`
@@ -52,4 +52,11 @@ test "skipped code goes in an else, or a default case, where that's enough" {
 
   expect flagged("if a \{ {before} }; j++; L: k++")
     == "var toL bool; if a \{ {after} }; if !toL \{ j++ }; k++"
+}
+
+test "a guard never makes a loop seem to have several entrances" {
+  before = `if a { goto K }; T: for range iterator { goto L }; K: return; goto L; L: if b { goto T }; if c { goto K }`
+  expect not explained_with_flags(
+    before.replace("K: return; goto L", "K: \{ panic(0); i++; goto L }")
+  ).contains("entrances")
 }

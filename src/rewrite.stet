@@ -67,17 +67,32 @@ fn restructure(take body: Arm, take work: Work) -> (Arm, Work) {
   (body, work)
 }
 
-// The rules get a turn after each flag, since it may let the gotos to later labels go without one.
-fn with_flags(original: Function, take body: Arm, take work: Work) -> Version {
-  var flags = Flags(original, body)
-  while flags.take_next_label(edit body) {
-    simplify(edit body, :structure, edit work)
-    simplify(edit body, :exits, edit work)
+// A flag only stands in for a goto that goes forward, so the rest may need another order first.
+fn with_flags(original: Function, rebuilt: Arm, take work: Work) -> Version {
+  flags = Flags(original, rebuilt)
+  var reordered = copy rebuilt, reordered_work = copy work
+  if not flow_order.reorder(edit reordered, edit reordered_work) {
+    return add_flags(rebuilt, flags, work)
   }
 
+  remove_gotos(edit reordered, edit reordered_work)
+  first = add_flags(reordered, flags, reordered_work)
+  if first.body.goto_count() == 0 { return first }
+  second = add_flags(rebuilt, flags, work)
+  if first.body.goto_count() < second.body.goto_count() { first } else { second }
+}
+
+// The rules get a turn after each flag, since it may let the gotos to later labels go without one.
+fn add_flags(take body: Arm, take flags: Flags, take work: Work) -> Version {
+  while flags.take_next_label(edit body) { remove_gotos(edit body, edit work) }
   simplify(edit body, :polish, edit work)
   declared = flags.declare(edit body)
   Version { body: finished(body, work), flags: declared }
+}
+
+fn remove_gotos(edit body: Arm, edit work: Work) {
+  simplify(edit body, :structure, edit work)
+  simplify(edit body, :exits, edit work)
 }
 
 fn finished(take body: Arm, take work: Work) -> Arm {

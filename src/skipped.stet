@@ -9,7 +9,7 @@ pub type Barrier =
   | dead_code          // It would be put under a test, and so look as if it could run.
   | declaration(Text)  // This name would mean something else.
   | knot               // Another goto enters it, and no goto can enter a block.
-  | label(Text)        // A goto comes back to it, from outside the run.
+  | label(Text)        // The same goes for this label, which a goto comes back to or past.
 
 // Whether each of the original's statements can run, by its id.
 pub type Liveness { can_run: Map<Size, Bool> }
@@ -45,8 +45,10 @@ pub fn runs(arm: Arm, from: Size, to: Size, liveness: Liveness) -> List<Run> {
 
   outline = Outline.of(arm)
   for position in from..to {
-    if arm.statements[position].kind is :label(_)
+    if arm.statements[position].kind is :label(label)
         and outline.is_entered_before(position, found[found.size - 1].from) {
+      // A way past its code would look like another entrance to a loop around it.
+      if outline.is_passed_going_back(position) { fail Barrier.label(label) }
       found[found.size - 1].to = position
       found.push(Run { from: position + 1, to })
     }
