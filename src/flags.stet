@@ -5,9 +5,9 @@ import ./guards { Guards }
 import ./skipped { Liveness }
 import ./syntax { Arm, Flag, Function, Statement }
 import ./tails { Ending }
+import ./work { Work }
 
 pub type Flags {
-  liveness: Liveness,
   taken: Set<Text>,  // The names that a flag can't have.
   order: Set<Text>,  // The labels, as they come without flags.
   tried: Set<Text> = Set(),
@@ -15,26 +15,39 @@ pub type Flags {
 }
 
 pub fn Flags.new(original: Function, rebuilt: Arm) -> Flags {
-  Flags {
-    liveness: Liveness.of(original.body),
-    taken: Set.of(original.identifiers),
-    order: Set.of(rebuilt.all_labels()),
-  }
+  Flags { taken: Set.of(original.identifiers), order: Set.of(rebuilt.all_labels()) }
 }
 
 // Removes the gotos to the first label for which it can, and returns false if there's none.
-pub fn Flags.take_next_label(edit self, edit body: Arm) -> Bool {
-  for label in body.all_labels() {
-    if @tried.add(label) and @take_label(edit body, label) { return true }
+pub fn Flags.take_next_label(edit self, edit body: Arm, edit work: Work) -> Bool {
+  give_ids(edit body, edit work)
+  liveness = Liveness.of(body)
+  labels = body.all_labels()
+  for label in labels {
+    if @tried.add(label) and @take_label(edit body, label, liveness) { return true }
+  }
+
+  // What stood in a label's way may have gone since its turn.
+  for label in labels {
+    has_flag = @added.any(flag => flag.label == label)
+    if not has_flag and @take_label(edit body, label, liveness) { return true }
   }
 
   false
 }
 
-fn Flags.take_label(edit self, edit body: Arm, label: Text) -> Bool {
+// Liveness knows a statement by its id. A new label has to stay known as new, and needs none.
+fn give_ids(edit arm: Arm, edit work: Work) {
+  for edit statement in arm.statements {
+    if statement.id == 0 and statement.kind is not :label(_) { statement.id = work.new_id() }
+    for edit inner in statement.arms { give_ids(edit inner, edit work) }
+  }
+}
+
+fn Flags.take_label(edit self, edit body: Arm, label: Text, liveness: Liveness) -> Bool {
   name = flag_code.name_for(label, @taken)
   clearing = flag_code.assignment(name, false)
-  var guards = Guards(label, name, @liveness)
+  var guards = Guards(label, name, liveness)
   at_label(edit body, Ending { is_return: true }, label, (edit arm, position, ending) => {
     following = arm.statements.size - position
     if guards.lead_to(edit arm, position) and guards.is_tested {

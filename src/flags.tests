@@ -59,3 +59,21 @@ test "a goto that goes back, but makes no loop, is turned to go forward first" {
   before = `if a { goto S }; T: i++; return; S: for range iterator { if b { goto T } }; j++; return`
   expect untangled(before).contains("goto") and not flagged(before).contains("goto")
 }
+
+test "a declaration doesn't stand in the way of a goto that's nowhere near it" {
+  back = `for range iterator { if c { goto S } }; T: i++; return; S: #for range iterator { if b { goto T } }`
+  stuck = back.replace("S", "U").replace("T", "V").replace("#", "p := 1; do(p); ")
+  after = flagged("{stuck}; {back.replace("#", "")}; j++")
+  expect after.contains("goto U") and after.contains("goto V") and after.count("goto") == 2
+}
+
+test "a statement that performs nothing doesn't give a loop a second entrance" {
+  idle = each(`{}`, `{ {} }; {}`, `{ goto B }`, `for { break }`, `for { { goto B } }`)
+  expect flagged("if a \{ goto B }; A: {idle}; B: i++; if b \{ goto A }")
+    == `if a { }; for { i++; if !b { break } }`
+}
+
+test "a goto that can only run once the function is rebuilt gets its flag" {
+  before = `for range iterator { i++; if a { goto L } else { j++; goto L }; goto L }; j++; L: k++`
+  expect not flagged(before).contains("goto")
+}

@@ -9,13 +9,14 @@ import ./scopes
 import ./syntax { Arm, Statement }
 import ./work { Work }
 
-// Returns whether it moved anything.
-pub fn reorder(edit arm: Arm, edit work: Work) -> Bool {
+// Returns whether it moved anything. A part that can't move keeps its whole arm as it is, unless
+// this goes `by_parts`.
+pub fn reorder(edit arm: Arm, edit work: Work, by_parts: Bool = false) -> Bool {
   var is_changed = false
   for edit statement in arm.statements {
     if not statement.can_look_into() { continue }
     for edit inner in statement.arms {
-      if reorder(edit inner, edit work) { is_changed = true }
+      if reorder(edit inner, edit work, by_parts) { is_changed = true }
     }
   }
 
@@ -27,8 +28,9 @@ pub fn reorder(edit arm: Arm, edit work: Work) -> Bool {
     if is_reached[from] { graph.add_all(steps.successors(from).map(to => Int(to))) }
   })
 
-  order = arrange(live, live.reversed(), List.filled_by(size, position => Size(position)))
-  if order.is_sorted() or not is_allowed(arm, order) { return is_changed }
+  wanted = arrange(live, live.reversed(), List.filled_by(size, position => Size(position)))
+  order = allowed_parts(arm, wanted)
+  if order.is_sorted() or (order != wanted and not by_parts) { return is_changed }
   rearrange(edit arm, order, edit work)
   true
 }
@@ -78,17 +80,23 @@ fn arrange_group(steps: Graph, sources: Graph, group: [Size]) -> List<Size> {
   [entrance] + arrange(steps, sources, group.filter(member => member != entrance))
 }
 
-// Nothing may be moved past a declaration or a fallthrough.
-fn is_allowed(arm: Arm, order: [Size]) -> Bool {
-  var farthest = 0
-  for position, old_position in order {
-    farthest = max(farthest, old_position)
-    is_fixed = arm.statements[old_position].kind is :fall_through
-      or not scopes.declared_by(arm.statements[old_position..old_position + 1]).is_empty()
-    if is_fixed and (old_position != position or farthest != position) { return false }
+// Nothing may be moved past a declaration or a fallthrough. So a run of statements that change
+// places among themselves keeps its old order if it has one.
+fn allowed_parts(arm: Arm, take order: List<Size>) -> List<Size> {
+  var start = 0, farthest = 0
+  for position in 0..order.size {
+    farthest = max(farthest, order[position])
+    if farthest > position { continue }
+    run = arm.statements[start..position + 1]
+    if run.any(statement => statement.kind is :fall_through)
+        or not scopes.declared_by(run).is_empty() {
+      order[start..position + 1].sort()
+    }
+
+    start = position + 1
   }
 
-  true
+  order
 }
 
 // A statement that's parted from the one that it ran on into gets a goto there.

@@ -14,7 +14,7 @@ import ./short_circuits
 import ./sweep { Site, sweep }
 import ./switches
 import ./syntax { Arm, Function, Version }
-import ./tidy { remove_blank_labels, tidy }
+import ./tidy { remove_blank_labels, tidy, unwrap_idle }
 import ./work { Obstacle, Work }
 
 pub data Rewritten {
@@ -71,7 +71,10 @@ fn restructure(take body: Arm, take work: Work) -> (Arm, Work) {
 fn with_flags(original: Function, rebuilt: Arm, take work: Work) -> Version {
   flags = Flags(original, rebuilt)
   var reordered = copy rebuilt, reordered_work = copy work
-  if not flow_order.reorder(edit reordered, edit reordered_work) {
+  is_unwrapped = unwrap_idle(edit reordered)
+  while tidy(edit reordered, whole_function) {}
+  if not flow_order.reorder(edit reordered, edit reordered_work, by_parts: true)
+      and not is_unwrapped {
     return add_flags(rebuilt, flags, work)
   }
 
@@ -84,7 +87,7 @@ fn with_flags(original: Function, rebuilt: Arm, take work: Work) -> Version {
 
 // The rules get a turn after each flag, since it may let the gotos to later labels go without one.
 fn add_flags(take body: Arm, take flags: Flags, take work: Work) -> Version {
-  while flags.take_next_label(edit body) { remove_gotos(edit body, edit work) }
+  while flags.take_next_label(edit body, edit work) { remove_gotos(edit body, edit work) }
   simplify(edit body, :polish, edit work)
   declared = flags.declare(edit body)
   Version { body: finished(body, work), flags: declared }

@@ -11,14 +11,14 @@ pub type Barrier =
   | knot               // Another goto enters it, and no goto can enter a block.
   | label(Text)        // The same goes for this label, which a goto comes back to or past.
 
-// Whether each of the original's statements can run, by its id.
+// Whether each statement can run, by its id.
 pub type Liveness { can_run: Map<Size, Bool> }
 
 pub fn Liveness.of(body: Arm) -> Liveness {
   flow = Flow.of(body)
   var can_run = Map.of(flow.nodes, node => (node.statement, false))
   for node in flow.reached() { can_run[flow.nodes[node].statement] = true }
-  _ = can_run.swap_remove(0)  // That's the id of any new statement.
+  _ = can_run.swap_remove(0)  // Many nodes share that id.
   Liveness { can_run }
 }
 

@@ -1,8 +1,8 @@
 // Clears away the gotos and labels that make no difference. The other rules rely on this to finish
 // their work, so it runs again after each of them.
 import ./conditions
-import ./context { Context, goes_on }
-import ./syntax { Arm, Statement }
+import ./context { Context, goes_on, has_exit, runs_on }
+import ./syntax { Arm, Loop, Statement }
 
 // Returns whether it changed anything.
 pub fn tidy(edit arm: Arm, context: Context) -> Bool {
@@ -28,6 +28,60 @@ pub fn remove_blank_labels(edit arm: Arm) {
     } else if arm.statements[position].can_look_into() {
       for edit inner in arm.statements[position].arms { remove_blank_labels(edit inner) }
     }
+  }
+}
+
+// Takes the braces from a labeled statement that performs nothing, since they can hide that two
+// labels are one entrance to a loop. Returns whether it changed anything.
+pub fn unwrap_idle(edit arm: Arm) -> Bool {
+  var is_changed = false
+  for position in reverse 0..arm.statements.size {
+    if arm.statements[position].can_look_into() {
+      for edit inner in arm.statements[position].arms {
+        if unwrap_idle(edit inner) { is_changed = true }
+      }
+    }
+
+    if arm.statements[position].kind is not :label(_) { continue }
+    while arm.statements.get(position + 1) is some(next) and is_idle(next) {
+      if has_exit(next, continues: false) {
+        remove_only_jump(edit arm.statements[position + 1].arms[0])
+      }
+
+      arm.splice(position + 1)
+      is_changed = true
+    }
+  }
+
+  is_changed
+}
+
+// Whether it's a block, or a loop that never goes round, with nothing in it but jumps.
+fn is_idle(statement: Statement) -> Bool {
+  if statement.kind is not :block | :for_loop(Loop { setup: none, condition: none, step: none }) {
+    return false
+  }
+
+  body = statement.arms[0]
+  if statement.is_loop() and (runs_on(body) or has_exit(statement, continues: true)) {
+    return false
+  }
+
+  if has_exit(statement, continues: false) { return has_only_jump(body) }
+
+  body.statements.all(inner => inner.kind is :goto(_) | :exit(_) or is_idle(inner))
+}
+
+fn has_only_jump(arm: Arm) -> Bool {
+  arm.statements is [only]
+    and (only.kind is :exit(_) or (is_idle(only) and has_only_jump(only.arms[0])))
+}
+
+fn remove_only_jump(edit arm: Arm) {
+  if arm.statements[0].can_look_into() {
+    remove_only_jump(edit arm.statements[0].arms[0])
+  } else {
+    arm.remove(0)
   }
 }
 
