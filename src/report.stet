@@ -1,14 +1,18 @@
 // Explains the gotos that remain. It works from the printed file, so it can't miss one.
+import ./barriers { barriers }
 import ./check { Fault }
 import ./flow { Flow }
 import ./knots { Knot }
+import ./skipped { Barrier }
 import ./syntax { Arm, File, Flag, Function, Goto, Statement }
 import ./work { Obstacle }
 
 pub data Note { line: Size, text: Text }
 
 // Reasons that only the rewriting knows, by a function's index and a label in it.
-pub type Reasons = Map<(Size, Text), Text>
+pub type Reasons = Map<(Size, Text), Reason>
+
+pub data Reason { text: Text, is_refusal: Bool = false }
 
 pub fn obstacle_text(obstacle: Obstacle) -> Text {
   match obstacle {
@@ -38,7 +42,7 @@ pub fn notes(printed: File, reasons: Reasons, flags: List<List<Flag>>? = none) -
   var all = List<Note>()
   for index, function in printed.functions {
     if flags is some(added) { all.append(flag_notes(function, added[index])) }
-    all.append(notes_on(function, index, reasons))
+    all.append(notes_on(function, index, reasons, has_flags: flags is not none))
   }
 
   all.sorted_by(note => note.line)
@@ -51,13 +55,14 @@ fn flag_notes(function: Function, flags: [Flag]) -> List<Note> {
   })
 }
 
-fn notes_on(function: Function, index: Size, reasons: Reasons) -> List<Note> {
+fn notes_on(function: Function, index: Size, reasons: Reasons, has_flags: Bool) -> List<Note> {
   if function.body.goto_count() == 0 { return [] }
 
   var notes = knots.find(function.body).map(knot => knot_note(knot))
   var body = copy function.body
   knots.pin(edit body)
-  survey = Survey.of(body)
+  var survey = Survey.of(body)
+  if has_flags { survey.barriers = barriers(body) }
   body.visit(statement => {
     if statement.kind is :goto(jump) {
       reason = survey.reason(jump, statement, reasons.get((index, jump.label)))
@@ -82,7 +87,8 @@ type Survey {
   labels: Map<Text, (Size, Size)> = Map(),  // Each label's id and line.
   in_knot: Set<Size> = Set(),
   leaves_loop: Set<Size> = Set(),
-  can_run: List<Size>,  // The ids of the statements that can, in order.
+  can_run: List<Size>,                   // The ids of the statements that can, in order.
+  barriers: Map<Size, Barrier>? = none,  // This is none unless flags were asked for.
 }
 
 fn Survey.of(body: Arm) -> Survey {
@@ -108,14 +114,18 @@ fn gotos_out_of(outer: Statement) -> List<Size> {
   ids
 }
 
-fn Survey.reason(self, jump: Goto, statement: Statement, known: Text?) -> Text {
+fn Survey.reason(self, jump: Goto, statement: Statement, known: Reason?) -> Text {
   (label_id, line) = @labels.get(jump.label) else panic("go/types found its label")
   if @in_knot.has(statement.id) { return "it's within a loop that has several entrances" }
   if jump.is_pinned {
     return "it enters a loop that has several entrances, at line {line}"
   }
 
-  if known is some(reason) { return reason }
+  // A flag moves no code, so what kept code from moving doesn't keep a goto that goes forward.
+  goes_back = label_id < statement.id
+  if known is some(reason) and (reason.is_refusal or goes_back or @barriers is none) {
+    return reason.text
+  }
 
   after = @can_run.partition_point(id => id <= statement.id)
   if @can_run.get(after - 1) != statement.id { return "it can never run" }
@@ -123,12 +133,27 @@ fn Survey.reason(self, jump: Goto, statement: Statement, known: Text?) -> Text {
     return "it only skips code that can never run, which isn't deleted for you"
   }
 
+  if @barriers is some(found) {
+    if found.get(statement.id) is some(barrier) { return @barrier_text(barrier, line) }
+    return "its path to line {line} is tangled with those of other gotos that remain"
+  }
+
   cost = "Removing it may take a flag or a copy of some code"
-  if label_id < statement.id {
+  if goes_back {
     "it goes back to line {line}, and the code in between doesn't form a loop of its own. {cost}"
   } else if @leaves_loop.has(statement.id) {
     "it leaves a loop for line {line}, skipping code that a break would run. {cost}"
   } else {
     "its path to line {line} crosses another, so the two don't nest as an if and an else. {cost}"
+  }
+}
+
+fn Survey.barrier_text(self, barrier: Barrier, line: Size) -> Text {
+  match barrier {
+    :dead_code =>
+      "code that can never run stands in its way to line {line}, and isn't deleted for you"
+    :declaration(name) => "the declaration of {name} stands in its way to line {line}. Try declaring it at the top of the function"
+    :knot => "its path to line {line} crosses a goto of a loop that has several entrances"
+    :label(name) => "its path to line {line} passes the label {name} at line {@labels[name].1}, where another goto that remains comes in"
   }
 }

@@ -2,7 +2,7 @@
 import ./check { Approved, Fault }
 import ./golang { Parsed, SourceFile }
 import ./printer { Printed }
-import ./report { Reasons }
+import ./report { Reason, Reasons }
 import ./rewrite { rewrite }
 import ./syntax { File, Flag, Version }
 
@@ -35,7 +35,7 @@ pub fn untangle(input: SourceFile, others: [SourceFile], adds_flags: Bool = fals
 
     if rewritten.flagged is some(version) { flagged.push(Proposal { index, version }) }
     for label, obstacle in rewritten.obstacles {
-      job.reasons[(index, label)] = report.obstacle_text(obstacle)
+      job.reasons[(index, label)] = Reason { text: report.obstacle_text(obstacle) }
     }
   }
 
@@ -106,7 +106,7 @@ fn Job.refuse(edit self, proposal: Proposal, fault: Fault) {
   reason =
     report.refusal(fault, has_flags: @accepted.has(index) or not proposal.version.flags.is_empty())
   for label in (@accepted.get(index)?.body else @original.functions[index].body).all_labels() {
-    @reasons[(index, label)] = reason
+    @reasons[(index, label)] = Reason { text: reason, is_refusal: true }
   }
 }
 
