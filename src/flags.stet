@@ -8,6 +8,7 @@ import ./tails { Ending }
 import ./work { Work }
 
 pub type Flags {
+  had_dead_code: Bool,
   taken: Set<Text>,  // The names that a flag can't have.
   order: Set<Text>,  // The labels, as they come without flags.
   tried: Set<Text> = Set(),
@@ -15,13 +16,19 @@ pub type Flags {
 }
 
 pub fn Flags.new(original: Function, rebuilt: Arm) -> Flags {
-  Flags { taken: Set.of(original.identifiers), order: Set.of(rebuilt.all_labels()) }
+  Flags {
+    had_dead_code: Liveness.of(original.body).has_dead_code(),
+    taken: Set.of(original.identifiers),
+    order: Set.of(rebuilt.all_labels()),
+  }
 }
 
 // Removes the gotos to the first label for which it can, and returns false if there's none.
 pub fn Flags.take_next_label(edit self, edit body: Arm, edit work: Work) -> Bool {
   give_ids(edit body, edit work)
   liveness = Liveness.of(body)
+  if not @had_dead_code and remove_leftovers(edit body, liveness) { return true }
+
   labels = body.all_labels()
   for label in labels {
     if @tried.add(label) and @take_label(edit body, label, liveness) { return true }
@@ -34,6 +41,25 @@ pub fn Flags.take_next_label(edit self, edit body: Arm, edit work: Work) -> Bool
   }
 
   false
+}
+
+// The rules may leave a jump, or a return that they copied, where it can never run. That mustn't
+// stand in a goto's way. Returns whether there was any.
+fn remove_leftovers(edit arm: Arm, liveness: Liveness) -> Bool {
+  var is_changed = false
+  for position in reverse 0..arm.statements.size {
+    statement = arm.statements[position]
+    if statement.kind is :goto(_) | :exit(_) | :stop(_) and liveness.is_dead(statement) {
+      arm.remove(position)
+      is_changed = true
+    } else if statement.can_look_into() {
+      for edit inner in arm.statements[position].arms {
+        if remove_leftovers(edit inner, liveness) { is_changed = true }
+      }
+    }
+  }
+
+  is_changed
 }
 
 // Liveness knows a statement by its id. A new label has to stay known as new, and needs none.

@@ -60,3 +60,8 @@ test "a guard never makes a loop seem to have several entrances" {
     before.replace("K: return; goto L", "K: \{ panic(0); i++; goto L }")
   ).contains("entrances")
 }
+
+test "nor does one at the top of the loop" {
+  before = `for range iterator { goto K }; if a { return; i++; goto L }; K: if b { goto L }; j++; return; L: k++; goto K`
+  expect not explained_with_flags(before).contains("entrances")
+}

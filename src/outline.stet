@@ -45,7 +45,7 @@ pub fn Outline.first_entered(self, from: Size, to: Size) -> Size? {
   from + try @users[from..to].find_where(users => users.any(user => not from <= user < to))
 }
 
-// Whether a goto after this position leads to a label before it.
+// Whether a goto after this position leads to it, or to a label before it.
 pub fn Outline.is_passed_going_back(self, position: Size) -> Bool {
-  @users[..position].any(users => users.last() is some(user) and user > position)
+  @users[..position + 1].any(users => users.last() is some(user) and user > position)
 }

@@ -24,6 +24,8 @@ pub fn Liveness.of(body: Arm) -> Liveness {
 
 pub fn Liveness.is_dead(self, statement: Statement) -> Bool { @can_run.get(statement.id) == false }
 
+pub fn Liveness.has_dead_code(self) -> Bool { @can_run.any((_, can_run) => not can_run) }
+
 // Whether the first statement that it knows of can run.
 fn Liveness.can_start(self, statements: [Statement]) -> Bool? {
   for statement in statements {
