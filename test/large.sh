@@ -44,3 +44,28 @@ timeout 60 "$PROGRAM" plain.go > plain.out 2> report
 timeout $((3 * ($(date +%s) - start) + 10)) "$PROGRAM" own.go > own.out 2> report
 grep '24,000 gotos before, 0 after' report
 sed 's/panic(fortran.Stop)/panic("stop")/' own.out | cmp - plain.out
+
+# Prints a line 200 times. Each # is its number, and each @ is the next.
+numbered() { seq 0 199 | awk -v line="$1" '{ s = line; gsub(/#/, $1, s); gsub(/@/, $1 + 1, s); print s }'; }
+
+expect_200_flags() {
+  { echo 'package p; var i, j int; var it func(func() bool); func f() {'; cat; echo 'println() }'; } > big.go
+  timeout 60 "$PROGRAM" --flags big.go > out 2> report
+  grep 'before, 0 after, 200 flags added' report
+}
+
+crossings() { numbered 'if i > # { j++; if j > # { goto L# } }; i++; L#: j--'; }
+crossings | expect_200_flags
+{ echo 'for i < 9 {'; crossings; echo 'println() }'; } | expect_200_flags
+{ echo 'if i == 0 { goto L0 }'; numbered 'j++; if i == # { goto L@ }; i++; L#: j--'; echo 'L200:'; } | expect_200_flags
+{ echo 'for range it {'; numbered 'if i == # { goto L# }'; echo '}'; numbered 'goto E; L#: j--'; echo 'E:'; } | expect_200_flags
+numbered 'for range it { if i == # { goto L# } }; j++; return; L#: i++' | expect_200_flags
+
+{
+  echo 'package p'
+  for file in 0 1 2 3 4 5 6 7 8 9; do
+    numbered "func f${file}_#(i, j int) { $(crossings | head -3 | tr '\n' ';') println() }"
+  done
+} > many.go
+timeout 60 "$PROGRAM" --flags many.go > out 2> report
+grep '6,000 gotos before, 0 after, 6,000 flags added' report

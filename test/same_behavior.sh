@@ -14,18 +14,29 @@ cp -R generate judge "$(dirname "$0")"/../testdata/fortran motion
 cd motion
 printf 'module motion\ngo 1.23\n' > go.mod
 
-# Takes the generator's arguments.
+# Takes the generator's arguments. What's printed without --flags is left in new.go and report.
 compare() {
   ./generate "$@" > old.go
-  "$PROGRAM" old.go > new.go 2> report || { head report; exit 1; }
   go build -gcflags='-N -l' -o old old.go
-  go build -gcflags='-N -l' -o new new.go
   timeout 60 ./old 2> old.trace
-  timeout 60 ./new 2> new.trace
   test "$(wc -l < old.trace)" = "$3"
+  "$PROGRAM" old.go > plain.go 2> plain.report || { head plain.report; exit 1; }
+
+  "$PROGRAM" --flags old.go > new.go 2> report || { head report; exit 1; }
+  judge_output plain.go
+  if grep ' remains: .*flag' report; then exit 1; fi
+
+  mv plain.go new.go
+  mv plain.report report
+  judge_output
+}
+
+judge_output() {
+  go build -gcflags='-N -l' -o new new.go
+  timeout 60 ./new 2> new.trace
   diff old.trace new.trace
 
-  ./judge old.go new.go report > knots
+  ./judge old.go new.go report "$@" > knots
   test -z "$(gofmt -l new.go)"
   test "$(grep -c '^[[:space:]]*goto ' new.go)" = "$(grep -c ' remains: ' report)"
   test "$(grep -o 'note [0-9]*' old.go | sort)" = "$(grep -o 'note [0-9]*' new.go | sort)"
@@ -57,3 +68,8 @@ diff report plain/report
 # A structured function that was only spelled with gotos has to lose them all.
 compare flattened 4 150 20
 grep -q 'before, 0 after' report
+
+# With flags, so does any function that has no knot, dead code or declaration.
+# In the 60th of these, the rules leave a return where it can never run.
+compare crossing 24 300 12
+"$PROGRAM" --flags old.go 2>&1 > new.go | grep 'before, 0 after'

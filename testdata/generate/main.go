@@ -152,6 +152,7 @@ func main() {
 		"imported":  g.imported,
 		"flattened": g.flattened,
 		"shuffled":  g.shuffled,
+		"crossing":  g.crossing,
 	}[os.Args[1]]
 
 	fmt.Println("package main")

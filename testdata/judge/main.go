@@ -1,6 +1,8 @@
 // Judges a run of the untangler by the rules about gotos and knots, for the scripts in test/.
 //
-//	judge OLD NEW REPORT
+//	judge OLD NEW REPORT [PLAIN]
+//
+// If the run had --flags, PLAIN is what's printed without that.
 //
 // It shares no code with the untangler, and mustn't, since a slip would then be in both. It prints
 // the number of knots, or else what's wrong.
@@ -26,6 +28,9 @@ type survey struct {
 	knots   []string       // The tokens of each.
 	guarded []string       // The labels that lead into a knot.
 	notes   []string       // What the report has to say, without its reasons.
+
+	flagged   []string // The labels that have flags.
+	hasExcuse bool
 }
 
 type file struct {
@@ -63,14 +68,20 @@ func (f file) survey(declaration ast.Decl) survey {
 			}
 		case *ast.FuncDecl:
 			if n.Body != nil {
-				f.addKnots(&s, n.Body)
+				f.addFunction(&s, n.Body)
 			}
 		case *ast.FuncLit:
-			f.addKnots(&s, n.Body)
+			f.addFunction(&s, n.Body)
 		}
 	}
 	slices.Sort(s.knots)
 	return s
+}
+
+func (f file) addFunction(s *survey, body *ast.BlockStmt) {
+	f.addKnots(s, body)
+	f.addFlags(s, body)
+	s.hasExcuse = s.hasExcuse || hasExcuse(body)
 }
 
 func (f file) addKnots(s *survey, body *ast.BlockStmt) {
@@ -142,14 +153,14 @@ func compare(before, after survey) {
 
 var (
 	thousands = regexp.MustCompile(`,(\d{3})`)
-	note      = regexp.MustCompile(`(?m)^output line (?:(\d+: goto \w+ remains): \w.+|(.+), so it was left as it was)$`)
+	note      = regexp.MustCompile(`(?m)^output line (?:(\d+: goto \w+ remains): \w.+|(.+), so it was left as it was|(.+ is a flag .+))$`)
 )
 
-// checkReport wants one note for each goto and each knot, and no others.
-func checkReport(report string, before, after int, wanted []string) {
+// checkReport wants one note for each goto, knot and flag, and no others.
+func checkReport(report string, before, after int, added string, wanted []string) {
 	summary, _, _ := strings.Cut(report, "\n")
 	summary = strings.Replace(thousands.ReplaceAllString(summary, "$1"), " goto ", " gotos ", 1)
-	if counts := fmt.Sprintf(": %d gotos before, %d after", before, after); !strings.HasSuffix(summary, counts) {
+	if counts := fmt.Sprintf(": %d gotos before, %d after%s", before, after, added); !strings.HasSuffix(summary, counts) {
 		log.Fatalf("the report starts with %q, and not %q", summary, counts)
 	}
 
@@ -158,7 +169,7 @@ func checkReport(report string, before, after int, wanted []string) {
 		missing[text]++
 	}
 	for _, match := range note.FindAllStringSubmatch(report, -1) {
-		missing[match[1]+match[2]]--
+		missing[match[1]+match[2]+match[3]]--
 	}
 	for text, count := range missing {
 		if count > 0 {
@@ -185,6 +196,16 @@ func main() {
 		knots += len(before[i].knots)
 		notes = append(notes, after[i].notes...)
 	}
-	checkReport(string(must(os.ReadFile(os.Args[3]))), gotosBefore, gotosAfter, notes)
+
+	added := ""
+	if len(os.Args) > 4 {
+		flags := 0
+		for i, plain := range surveyFile(os.Args[4]) {
+			compareFlags(before[i], plain, after[i])
+			flags += len(after[i].flagged)
+		}
+		added = strings.Replace(fmt.Sprintf(", %d flags added", flags), " 1 flags", " 1 flag", 1)
+	}
+	checkReport(string(must(os.ReadFile(os.Args[3]))), gotosBefore, gotosAfter, added, notes)
 	fmt.Println(knots)
 }
