@@ -1,6 +1,6 @@
 # Jump Untangler
 
-Rebuilds loops, ifs, switches and early exits from the gotos in mechanically translated Go, and explains each goto that it leaves. It adds no variables, and copies nothing but a simple `return`, `break` or `continue`.
+Rebuilds loops, ifs, switches and early exits from the gotos in mechanically translated Go, and explains each goto that it leaves. It adds no variables unless you ask for flags, and copies nothing but a simple `return`, `break` or `continue`.
 
 ```go
 	i = 1
@@ -41,28 +41,55 @@ A declaration depends on an import if it uses a name that is or may be that impo
 
 **A real error in a declaration that depends on a missing import is only reported,** and the exit code is 0, so compile the output with the real package. There, only a wrong label or jump, or an undefined name that no import could declare, is refused.
 
+## Flags
+Shared tails, error exits and Brent's method need a variable to lose their gotos. `untangle --flags a.go` rebuilds each function as above, and then takes its labels from first to last, giving each at most one flag.
+
+```go
+	var toL60 bool
+	if m != 0 {
+		s = m
+		if n < 3 {
+			toL60 = true // This was goto L60.
+		}
+	}
+	if !toL60 {
+		s = s + n
+	}
+```
+
+The report counts the flags, and has a line for each.
+
+    a.go: 2 gotos before, 0 after, 1 flag added
+    output line 4: toL60 is a flag for the gotos to L60
+
+A goto then only remains on account of a loop with several entrances, code that can never run, or a declaration that isn't at the top of its function.
+
+**Go 1.26.8 compiles some correct output wrongly.** For the function `Scaler` in src/main.tests, once it has its flags, `Scaler(3)(-3, -3)` gives -10, but the right answer, 5, with `-gcflags=-N`. This has only been seen where nested tests compare one integer with constants, as `if m >= 5 { …; if m > 7 { toL20 = true } }` does. The program doesn't work around it, so compare your results with those of a build that has `-gcflags=-N`.
+
 ## How it works
-src/golang.go has go/parser and go/types read the file. src/flow.stet builds the graph of which statement can follow which, and src/knots.stet finds the loops with several entrances in it. src/rewrite.stet lists the rules, and applies them from the inside out. src/check.stet then reads the formatted result afresh, and compares it with the original.
+src/golang.go has go/parser and go/types read the file. src/flow.stet builds the graph of which statement can follow which, and src/knots.stet finds the loops with several entrances in it. src/rewrite.stet lists the rules, and applies them from the inside out. src/flags.stet adds any flags. src/check.stet then reads the formatted result afresh, and compares it with the original.
 
 ## What's proved, and what isn't
-**Checked on every run.** A function whose rewrite fails any of these is printed as it was, and the report says why.
+**Checked on every run.** A function whose rewrite fails any of these is printed as it was, and the report says why. If its version with flags fails, it's printed as without `--flags`.
 - go/types accepts the new file. If an import couldn't be loaded, it has no complaint that it didn't have before, though one may point to another line.
-- Whichever way each test goes, it performs the same statements in the same order, on the same variables. Nothing but a jump or a bare return has moved into an iterator's loop.
+- Whichever way each test goes, it performs the same statements in the same order, on the same variables, apart from setting and testing flags. Nothing of yours but a jump or a bare return has moved into an iterator's loop.
 - Each loop with several entrances is as it was, apart from its layout, comments and function literals. It has as many gotos to its labels as before, or more.
 - It has no more gotos than before, and no statement or comment is missing. Comments are compared by their words, or by their marks if they have none, and an empty `//` isn't counted.
 
 **Proved.** The rewriting rules aren't proved, and don't have to be trusted.
 - The check can't be bypassed. Apart from the help, all that's written to standard output is one text, which passed it. The trees that it compared were read from that very text, and from FILE after formatting.
-- If it passes a file, the old and new graphs perform the same steps for every sequence of outcomes, however long. The new tree has no more gotos and no new complaint from go/types, and has every knot, statement and comment that was found in the old one.
+- If it passes a file, the old and new graphs perform the same steps for every sequence of outcomes, however long, with each flag deciding its own tests. The new tree has no more gotos and no new complaint from go/types, and has every knot, statement and comment that was found in the old one.
+- A version with flags is only proposed if you asked for flags, and if its tree has fewer gotos than the one without.
 
-The proofs stop at the trees. They say nothing of Go's libraries, or of the code that builds trees and graphs and finds things in them. The check uses that code on both versions, so it wouldn't notice a slip there. Nor do they say that any rewrite passes, or that the report is right.
+The proofs stop at the trees. They say nothing of Go's libraries, or of the code that builds trees and graphs and finds things in them, such as the steps that set or test a flag. The check uses that code on both versions, so it wouldn't notice a slip there. Nor do they say that any rewrite passes, or that the report is right.
 
 **Only tested.**
-- That the graphs mean what the Go source means. A script untangles 1,700 random functions, compiles both versions with Go and compares what they do. They have type switches, selects, iterators, NaNs of each kind of float, and types from a package that can't be loaded.
+- That the graphs mean what the Go source means. A script untangles 2,000 random functions, with and without flags, compiles each version with Go and compares what they do. They have type switches, selects, iterators, NaNs of each kind of float, and types from a package that can't be loaded.
 - That valid Go is accepted, and that the output compiles, when an import can't be loaded. Packages of Go's own library are tried with their imports hidden, and as whole folders.
 - That a type error is refused unless its declaration depends on a missing import. Random chains of declarations are tried with and without a mistake, and so are those packages.
 - That what a panic is given makes no difference. Random functions are compared with the same ones with a plain value in each panic.
 - Finding the loops with several entrances and the gotos, and reporting each at its line. A judge that shares no code with the program finds them again in those functions, and compares them with the output and the report.
+- That `--flags` leaves no goto in a function that has no loop with several entrances, no code that can never run and no declaration below its top. The judge checks that on the random functions too, along with the report's flags, and that the printed function never has more gotos than without the option. The names and places of flags are tested by examples.
 - That a remaining goto's reason is the right one, which only examples test.
 - That the rules remove gotos at all. They remove every one from random structured functions that were flattened into gotos, but on other code they may leave some that a person could remove.
 
