@@ -1,23 +1,25 @@
 # Notes
 
 ## Open questions
-- **Should a long main path go under `if toL80`?** It does, if only the flag's gotos reached it, as the ticket says. Where the code that they skipped is a short error exit, `if !toL80 { …; return }` would nest less.
-- **Does a field or a label count as a use of a flag's name?** Here any identifier in the function's signature or body does, so `site.toL80` makes the flag `toL80_2`.
+- **Should an empty if go even if its test does something?** It stays if its test calls a function, receives or may panic, as `if next() > 0 {}` and `if x[i] < 0 {}` do, since rule 1 outranks the ticket. `_ = next() > 0` would quiet the linter, but is a statement that you never wrote.
+- **Should it go if its test is the last use of a variable or an import?** It stays, since Go would refuse the file (rule 3). That takes in `if d := m - 5; d < 0 {}`. The other ways are to add `_ = d` or to delete the declaration.
 
 ## Rules that must always hold
-1. Whichever way each of my tests goes, the new function performs the same statements as the old one, in the same order, flags aside. Every run checks that.
+1. Whichever way each of my tests goes, the new function performs the same statements as the old one, in the same order, flags aside. Only a test that has no effect, can't panic and decides nothing may be left out. Every run checks that.
 2. Every name still means the variable that it meant before.
 3. What's printed is formatted Go that go/types accepts, apart from complaints that the input had too, and that an import which couldn't be loaded may explain.
 4. The number of gotos never rises.
 5. A loop with several entrances is reported and left as it was. No flag is set or tested in it.
 6. Every goto that remains is explained. With `--flags`, that's never by saying that a flag may remove it.
-7. No statement or comment is lost, and my files are never changed.
+7. No comment is lost, nor any statement but an empty if, and my files are never changed.
 8. Valid Go isn't refused for what a missing import may explain, apart from the constants and the function literals at the end of this page. What's printed compiles with the real package.
 9. What a panic is given never costs a function its rewrite, unless moving it would break rule 2.
 10. A type error in a declaration that doesn't depend on a missing import is always refused.
 11. With `--flags`, a function keeps no goto if it has no loop with several entrances, no code that can never run, and all of its declarations at its top.
 12. `--flags` never leaves a function more gotos than it has without the option.
 13. A label gets at most one flag, and only if that removes a goto. A variable of mine is never taken for a flag.
+14. The rebuilding leaves no empty if of its own making, unless dropping it would break rule 1 or rule 3. One that was empty in my source stays.
+15. Dropping empty ifs never leaves a function more gotos, and changes no function that has none to drop.
 
 ## Other rules that a user would notice
 - A jump is a `goto`. Breaks, continues and returns don't count, so there may be more of them than there were gotos.
@@ -36,7 +38,13 @@
 - A comment stays with its statement. One on a goto or a label that's dropped stays in that place, and one in the header of an if, a for or a switch moves to a line of its own.
 - A goto around a loop with several entrances remains if removing it would give a break or a continue in that loop a new label.
 - A labeled break or continue uses the loop's old label if it had one, and otherwise `outer`.
+- `if a {} else {}` isn't empty in my source, as it has an else, so it's dropped from a function that's rewritten. With a comment in that else, it stays.
+- The comments in a dropped if come after its setup. If an else goes with it, they come after the whole if.
+- If several empty ifs are the only uses of a variable, the first stays. For an import, it's the one in the last function.
+- If dropping an empty if lets more gotos go, they go, and a flag that's no longer tested goes too. Otherwise the code around it only closes up, and isn't rearranged.
 - With `--flags`, the rules above say what's done first. The labels that get flags, and their order, are those of that rebuilt function, so a new label such as `next` gets `toNext`.
+- Code that only a flag's gotos reached goes under `if toL80`, even if it's the long main path.
+- Any identifier in a function's signature or body counts as a use of a flag's name, even a field or a label. So `site.toL80` makes the flag `toL80_2`.
 - A goto out of a loop with several entrances remains, but the other gotos to its label may still get a flag.
 - No flag is set in code that can never run, or tested just to skip such code.
 - A goto out of a case that ends in `fallthrough` sets its flag and breaks out of the switch.
