@@ -10,6 +10,7 @@ import (
 	"slices"
 	"strings"
 
+	"untangle/src/effects"
 	"untangle/src/excerpt"
 	"untangle/src/load"
 )
@@ -33,6 +34,7 @@ func Read(file SourceFile, others []SourceFile) (FlatFile, error) {
 	}
 
 	r := &reader{Index: excerpt.New(checked, file.Text)}
+	r.tests = effects.New(r.Index)
 	tree := FlatFile{MissingImports: checked.MissingImports}
 	tree.Code = r.codeWithComments(excerpt.Span{From: checked.Syntax.FileStart, To: checked.Syntax.FileEnd})
 	for _, doubt := range checked.Doubts {
@@ -76,6 +78,7 @@ func flatten(list []FlatStatement, statement Statement) []FlatStatement {
 // reader turns Go's syntax tree into the one in syntax.stet.
 type reader struct {
 	*excerpt.Index
+	tests   *effects.Tests
 	results *ast.FieldList // These are the current function's.
 	owners  []owner        // The innermost is last.
 }
@@ -408,12 +411,20 @@ func (r *reader) logic(node ast.Expr, depth int) Logic {
 		return r.comparison(binary)
 	}
 
-	test := Test{Code: r.code(excerpt.Of(node)), BoolType: r.boolType(node)}
+	test := r.test(node, r.boolType(node))
 	if isCompound || hasBraces(node) {
 		test.Code.Text = "(" + test.Code.Text + ")"
 	}
 	test.Opposite = "!" + test.Code.Text
 	return LogicTest{test}
+}
+
+func (r *reader) test(node ast.Expr, boolType BoolType) Test {
+	return Test{
+		Code:       r.code(excerpt.Of(node)),
+		BoolType:   boolType,
+		IsHarmless: r.tests.IsHarmless(node),
+	}
 }
 
 func (r *reader) boolType(node ast.Expr) BoolType {
@@ -453,7 +464,7 @@ var oppositeOperators = map[token.Token]token.Token{
 }
 
 func (r *reader) comparison(node *ast.BinaryExpr) Logic {
-	test := Test{Code: r.code(excerpt.Of(node)), BoolType: BoolTypeUntyped{}}
+	test := r.test(node, BoolTypeUntyped{})
 	left, right := excerpt.Of(node.X), excerpt.Of(node.Y)
 	spell := func(operator token.Token) string {
 		return protect(node, fmt.Sprint(r.TextWithoutComments(left), " ", operator, " ", r.TextWithoutComments(right)))

@@ -1,4 +1,5 @@
 import ./samples { file_with }
+import ./scopes
 import ./syntax { Code, Exit, Logic, Statement }
 
 fn statements_of(body: Str) -> List<Statement> { file_with(body).functions[0].body.statements }
@@ -103,4 +104,101 @@ test has_iterator {
   "[T interface \{ int | Items; Items }](p T)" => true
   "[T interface \{ ~int | Items; Items } | Items](p T)" => true
   "(p fortran.Values)"                         => true
+}
+
+const operands = `
+  import ("math"; "example.org/fortran"; "example.org/seis/v2")
+  type Site struct { depth float64; next *Site }
+  type Nested struct { *Site; value any }
+  var (
+    a bool; i, j int; u uint; x, y float64; row []float64; three [3]int; table map[int]int
+    byAny map[any]int; site Site; nested Nested; p *Site; one, other any; ready chan bool
+    f func() int; r fortran.Real; _ = math.Pi
+  )
+  `
+
+// Whether the last test in this code is harmless.
+fn ends_harmless(body: Str) -> Bool {
+  text = "package p\n{operands}\nfunc g[F ~float32 | ~float64, N ~int | ~float64, C comparable](v F, n N, c C) \{ {body} }"
+  var is_harmless = false
+  read(SourceFile { name: "a.go", text }, []).file.functions[0].body.visit(statement => {
+    if statement.kind is :branch(branch) {
+      scopes.each_test(branch.condition.logic, test => is_harmless = test.is_harmless)
+    }
+  })
+
+  is_harmless
+}
+
+test "a test that only reads and reckons is harmless" {
+  condition = each(
+    `a`,
+    `-x*y+1 < float64(i)`,
+    `x/y == 0`,
+    `v/v == v`,
+    `i/2 == j%3`,
+    `i<<u > j>>1`,
+    `len(row) > min(i, j)`,
+    `math.Abs(x) < math.Pi`,
+    `three[2] == table[i]`,
+    `site.depth < 0`,
+    `site == (Site{depth: 1})`,
+    `p == site.next`,
+    `one == nil`,
+    `one == i`,
+    `r == 0`,
+    `r < fortran.Limit`,
+    `x < seis.Limit`,
+  )
+
+  expect ends_harmless("if {condition} \{}")
+}
+
+test "one that may act or panic isn't" {
+  condition = each(
+    `f() < 0`,
+    `math.Abs(float64(f())) < 1`,
+    `copy(row, row[1:]) > 0`,
+    `recover() == nil`,
+    `<-ready`,
+    `func() bool { return a }()`,
+    `fortran.Real(x) < 0`,
+    `row[0] < 0`,
+    `three[i] < 0`,
+    `byAny[one] < 0`,
+    `len(row[i:]) > 0`,
+    `[3]float64(row)[0] < 0`,
+    `i/j < 0`,
+    `i%j < 0`,
+    `n/n < 0`,
+    `r/r < 0`,
+    `i<<j < 0`,
+    `p.depth < 0`,
+    `(*p).depth < 0`,
+    `nested.depth < 0`,
+    `r.Depth < 0`,
+    `one.(bool)`,
+    `one == other`,
+    `nested == nested`,
+    `c == c`,
+    `r == r`,
+  )
+
+  expect not ends_harmless("if {condition} \{}")
+}
+
+test ends_harmless {
+  `if row[i] < 0 { i++ } else if row[i] == 0 {}`           => true
+  `if row[i] < 0 {} else if row[i] == 0 {} else if row[i] > 0 {}` => true
+  `L: if p.depth-row[i] < 0 { goto L }; if p.depth == row[i] {}` => true
+  `if row[i] < 0 {} else if row[j] == 0 {}`                => false
+  `if row[i] < 0 {} else if i++; row[i] == 0 {}`           => false
+  `if row[i] < float64(f()) {} else if row[i] == 0 {}`     => false
+  `if row[i] < 0 {} else if f() > 0 || row[i] == 0 {}`     => false
+  `if a && row[i] < 0 {} else if row[i] == 0 {}`           => false
+  `if row[i] < 0 { i++ }; if row[i] == 0 {}`               => false
+  `if row[i] < 0 { goto L }; L: if row[i] == 0 {}`         => false
+  `L: if i := 0; row[i] < 0 { goto L }; if row[i] == 0 {}` => false
+  `if len := func([]float64) int { return f() }; len(row) > 0 {}` => false
+  `if panic(1); a {}`                                      => false
 }

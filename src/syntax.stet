@@ -25,7 +25,8 @@ pub data Test {
   code: Code,
   opposite: Text,
   bool_type: BoolType,
-  is_flag: Bool = false,  // The rewriting added it. Nothing that's read from source is a flag.
+  is_flag: Bool = false,      // The rewriting added it. Nothing that's read from source is a flag.
+  is_harmless: Bool = false,  // It's sure to change nothing, and not to panic.
 }
 
 pub type BoolType =
