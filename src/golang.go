@@ -420,11 +420,14 @@ func (r *reader) logic(node ast.Expr, depth int) Logic {
 }
 
 func (r *reader) test(node ast.Expr, boolType BoolType) Test {
-	return Test{
-		Code:       r.code(excerpt.Of(node)),
-		BoolType:   boolType,
-		IsHarmless: r.tests.IsHarmless(node),
+	test := Test{Code: r.code(excerpt.Of(node)), BoolType: boolType, ID: r.Lines.Offset(node.Pos())}
+	if r.tests.IsHarmless(node) {
+		test.IsHarmless = true
+		for _, use := range r.tests.UsesIn(node) {
+			test.Uses = append(test.Uses, Use(use))
+		}
 	}
+	return test
 }
 
 func (r *reader) boolType(node ast.Expr) BoolType {

@@ -25,9 +25,14 @@ pub data Test {
   code: Code,
   opposite: Text,
   bool_type: BoolType,
+  id: Size = 0,               // Its offset in the source, or 0 if it's a flag.
   is_flag: Bool = false,      // The rewriting added it. Nothing that's read from source is a flag.
   is_harmless: Bool = false,  // It's sure to change nothing, and not to panic.
+  uses: List<Use> = [],       // Those in it, if it's harmless.
 }
+
+// One use of a local variable or an import, which has `total` in the file. Go needs at least one.
+pub data Use { of: Text, total: Size }
 
 pub type BoolType =
   | untyped  // A comparison suits any kind of bool.

@@ -23,11 +23,14 @@ const (
 // Tests answers for the tests of one file.
 type Tests struct {
 	*excerpt.Index
-	known map[ast.Node]effect // These depend on the code around them.
+	known  map[ast.Node]effect // These depend on the code around them.
+	used   map[ast.Node]string
+	totals map[string]int
 }
 
 func New(index *excerpt.Index) *Tests {
-	t := &Tests{Index: index, known: map[ast.Node]effect{}}
+	t := &Tests{Index: index, known: map[ast.Node]effect{}, used: map[ast.Node]string{}, totals: map[string]int{}}
+	t.countUses()
 	for node := range ast.Preorder(index.Syntax) {
 		switch n := node.(type) {
 		case *ast.IfStmt:
