@@ -14,12 +14,14 @@ pub type Approved {
   pub readonly file: File,
   pub readonly original: File,
   flag_counts: List<Size>,  // How many flags each function of `file` starts by declaring.
+  dropped: Dropped,
 }
   // Whichever way each test goes, it performs the original's statements in the same order.
-  // All that it does besides is to set and test its flags.
+  // All that it does besides is to set and test its flags, and all that it leaves out is tests
+  // that make no difference.
   claim every outcomes: List<Int> {
-    performed_with_flags(states_of(@original, []), outcomes)
-      == performed_with_flags(states_of(@file, @flag_counts), outcomes)
+    performed_with_flags(states_of(@original, [], @dropped), outcomes)
+      == performed_with_flags(states_of(@file, @flag_counts, []), outcomes)
   }
 
   claim @file.goto_count() <= @original.goto_count()
@@ -27,12 +29,17 @@ pub type Approved {
   // Each loop with several entrances is as it was, and the same gotos still lead into it.
   claim includes(knots_of(@file), knots_of(@original))
 
-  // No statement or comment is missing.
-  claim includes(steps_of(@file, @flag_counts), steps_of(@original, []))
+  // No statement or comment is missing, apart from those tests.
+  claim includes(steps_of(@file, @flag_counts, []), steps_of(@original, [], @dropped))
   claim includes(comments_of(@file), comments_of(@original))
 
   // go/types has no doubt about it that it didn't have about the original.
   claim includes(doubts_of(@original), doubts_of(@file))
+
+// For each function of the original, the ids of the tests that are said to have been dropped, in
+// the order that they were. It needn't be trusted, since a test that makes a difference stays in
+// its graph.
+pub type Dropped = List<List<Size>>
 
 pub type Fault =
   | invalid_go(Text)
@@ -49,6 +56,7 @@ pub fn approve(
   draft: SourceFile,
   others: [SourceFile],
   flag_counts: List<Size> = [],
+  dropped: Dropped = [],
 ) -> Approved {
   claim if succeeds { result.original == original }
   claim if succeeds { golang.was_formatted(result.source) }
@@ -62,28 +70,37 @@ pub fn approve(
   }
 
   if not has_all(doubts_of(original), doubts_of(file)) { fail Fault.new_doubt }
-  before = without_flags(states_of(original, [])) else panic("the original has no flags")
-  after = without_flags(states_of(file, flag_counts)) else fail Fault.acts_differently
+  before = without_flags(states_of(original, [], dropped)) else panic("the original has no flags")
+  after = without_flags(states_of(file, flag_counts, [])) else fail Fault.acts_differently
   if not act_alike(before, after) { fail Fault.acts_differently }
   if file.goto_count() > original.goto_count() { fail Fault.more_gotos }
   if not has_all(knots_of(file), knots_of(original)) { fail Fault.changed_knot }
-  if not has_all(steps_of(file, flag_counts), steps_of(original, [])) { fail Fault.lost_statement }
+  if not has_all(steps_of(file, flag_counts, []), steps_of(original, [], dropped)) {
+    fail Fault.lost_statement
+  }
+
   if not has_all(comments_of(file), comments_of(original)) { fail Fault.lost_comment }
 
-  Approved { source, file, original, flag_counts }
+  Approved { source, file, original, flag_counts, dropped }
 }
 
 // The place is in a draft that nobody will see.
 fn without_place(problem: Str) -> Text { problem.cut_text(": ").1 else problem }
+
+fn flows_of(file: File, dropped: Dropped) -> List<Flow> {
+  var flows = file.functions.map(function => Flow.of(function.body))
+  for index, ids in dropped { flows[index].drop_tests(ids) }
+  flows
+}
 
 // The whole file as one program. Its first step is all that's outside the functions, and a step
 // that holds a function has one more outcome, which enters it.
 //
 // A step names its variables by number, in the order that a breadth-first search meets them. That
 // order doesn't depend on the layout or the flags, so equal steps use the same variables.
-fn states_of(file: File, flag_counts: [Size]) -> List<FlagState> {
+fn states_of(file: File, flag_counts: [Size], dropped: Dropped) -> List<FlagState> {
   flags = flag_uses(file, flag_counts)
-  var walk = Walk { flows: file.functions.map(function => Flow.of(function.body)) }
+  var walk = Walk { flows: flows_of(file, dropped) }
   var states: List<FlagState> = [walk.state(file.code, [])]
   var variables: List<List<Size>> = [file.code.variables]
   while walk.waiting.pop_front() is some(place) {
@@ -164,10 +181,11 @@ fn knots_of(file: File) -> Tally {
 }
 
 // Unlike the states, this includes code that can never run.
-fn steps_of(file: File, flag_counts: [Size]) -> Tally {
+fn steps_of(file: File, flag_counts: [Size], dropped: Dropped) -> Tally {
+  flows = flows_of(file, dropped)
   var tally = Tally()
   for index, flags in flag_uses(file, flag_counts) {
-    for node in Flow.of(file.functions[index].body).nodes {
+    for node in flows[index].nodes {
       if node.step is some(step) and flags.operation(step) is none { tally.increment(step.tokens) }
     }
   }

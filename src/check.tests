@@ -1,4 +1,5 @@
 import ./samples { file_with, source_with }
+import ./scopes
 
 fn fault_in(before: Str, after: Str) -> Fault? {
   original = file_with(before)
@@ -270,4 +271,64 @@ test "a flag doesn't upset which variable is which, though it makes a path longe
   before = `if c { if a { if b { goto L } }; { p := 1; do(p) }; L: } ` + other
   after = `var toL bool; if c { toL = false; toL = false; if a { if b { toL = true } }; if !toL { p := 1; do(p) } } `
   expect fault_with_flag(before, after + other) is none
+}
+
+// Each test of `before` that's spelled like one of these is said to have been dropped.
+fn fault_without(spellings: [Str], before: Str, after: Str) -> Fault? {
+  original = file_with(before)
+  var ids = List<Size>()
+  for spelling in spellings {
+    original.functions[0].body.visit(statement => if statement.kind is :branch(branch) {
+      scopes.each_test(branch.condition.logic, test => if test.code.text == spelling {
+        ids.push(test.id)
+      })
+    })
+  }
+
+  _ = approve(original, source_with(after), [], dropped: [ids]) catch fault { return fault }
+  none
+}
+
+test "a test that makes no difference may be dropped, if the check is told of it" {
+  (before, after) = each(
+    (`if a { goto L }; L: j++`, `j++`),
+    (`if i++; a || b { goto L }; L: j++`, `i++; j++`),
+    (`if a { if b { goto L } }; L: j++`, `j++`),
+    (`if a { goto L }; return; L:`, `return`),
+    (`L: if a { goto L }; goto L`, `for {}`),
+  )
+
+  expect fault_without(["b", "a"], before, after) is none
+  expect fault_without([], before, after) == :acts_differently
+}
+
+test "so may one that can never run" {
+  expect fault_without(["a"], `return; if a { goto L }; L:`, `return`) is none
+  expect fault_without([], `return; if a { goto L }; L:`, `return`) == :lost_statement
+}
+
+test "a test that decides something can't be dropped, nor can a setup" {
+  (before, after) = each(
+    (`if a { i++ }; j++`, `j++`),
+    (`if a { i++ }; j++`, `i++; j++`),
+    (`if a { return }; j++`, `j++`),
+    (`L: if a { goto L }; j++`, `j++`),
+    (`L: if !a { goto L }; j++`, `j++`),
+    (`L: if a { goto M }; if !b { goto L }; M: j++`, `j++`),
+    (`if i++; a { goto L }; L: j++`, `j++`),
+  )
+
+  expect fault_without(["b", "a", "b", "a"], before, after) == :acts_differently
+}
+
+test "nor can one that may act or panic" {
+  condition = each(`recover() == nil`, `i/j < 0`)
+  expect fault_without([condition], "if {condition} \{ goto L }; L: j++", `j++`)
+    == :acts_differently
+}
+
+test "a dropped test doesn't upset which variable is which" {
+  before = `p, q := 1, 2; if c { if a { goto L }; if b { goto L }; L: r := p; do(r) } else { s := q; do(s) }`
+  after = `p, q := 1, 2; if c { r := p; do(r) } else { s := q; do(s) }`
+  expect fault_without(["b", "a"], before, after) is none
 }

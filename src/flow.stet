@@ -8,6 +8,7 @@ pub data Node {
   next: List<Size>,  // A node for each outcome. A test has true first.
   statement: Size,   // The id of the statement that it's a part of.
   line: Size,
+  harmless_test: Size? = none,  // Its id, if it's a test that changes nothing and can't panic.
 }
 
 pub type Flow { pub readonly nodes: List<Node>, pub readonly entry: Size }
@@ -44,6 +45,47 @@ pub fn Flow.landing(self, start: Size) -> Size {
   }
 
   stuck
+}
+
+// Takes out the tests with these ids, in turn, but only those that make no difference by then.
+pub fn Flow.drop_tests(edit self, ids: [Size]) {
+  // Nothing but a harmless test is ever taken out.
+  claim @entry == old @entry and @nodes.size == (old @nodes).size
+  claim every at, node in old @nodes { node.harmless_test is not none or @nodes[at] == node }
+
+  if ids.is_empty() { return }
+  var places = Map<Size, Size>()
+  for at, node in @nodes {
+    if node.harmless_test is some(id) { places[id] = at }
+  }
+
+  for id in ids {
+    if places.get(id) is some(at) { @drop_test(at) }
+  }
+}
+
+// The test becomes a jump to where both of its outcomes led.
+fn Flow.drop_test(edit self, at: Size) {
+  claim @entry == old @entry and @nodes.size == (old @nodes).size
+  claim every other, node in old @nodes {
+    @nodes[other] == node
+      or (other == at
+        and node.harmless_test is not none
+        and @nodes[at].next is [target]
+        and node.next.has(target)
+        and every next in node.next { (old self).outcome(next) == (old self).outcome(target) })
+  }
+
+  [if_true, if_false] = copy @nodes[at].next else return
+  if @nodes[at].harmless_test is none or @outcome(if_true) != @outcome(if_false) { return }
+  @nodes[at].step = none
+  @nodes[at].next = [if_true]
+}
+
+// Like a landing, but all bare returns count as one.
+fn Flow.outcome(self, start: Size) -> Size {
+  at = @landing(start)
+  if @nodes[at].step?.tokens == "return" { returned } else { at }
 }
 
 // Works from the last statement to the first. Each method is given the node that comes after its
@@ -132,7 +174,11 @@ fn Builder.tests(
   statement: Statement,
 ) -> Size {
   match logic {
-    :test(test) => @add(test.code, [if_true, if_false], statement)
+    :test(test) => {
+      node = @add(test.code, [if_true, if_false], statement)
+      if test.is_harmless { @nodes[node].harmless_test = test.id }
+      node
+    }
     :negation(inner) => @tests(inner, if_false, if_true, statement)
     :both(left, right) => {
       second = @tests(right, if_true, if_false, statement)
