@@ -95,11 +95,23 @@ fn Flags.take_label(edit self, edit body: Arm, label: Text, liveness: Liveness) 
   true
 }
 
-// Declares the flags at the top of the function, and returns them in that order.
-pub fn Flags.declare(self, edit body: Arm) -> List<Flag> {
-  flags = @added.sorted_by(flag => @order.position(flag.label) else panic("it was added"))
-  body.statements.replace_range(0, 0, flags.map(flag => flag_code.declaration(flag.name)))
-  flags
+// The flags, in the order that they're to be declared.
+pub fn Flags.in_order(self) -> List<Flag> {
+  @added.sorted_by(flag => @order.position(flag.label) else panic("it was added"))
+}
+
+// Removes each flag whose tests have all been dropped, since Go would call it unused.
+pub fn remove_untested(edit body: Arm, edit flags: List<Flag>) {
+  if flags.is_empty() { return }
+  steps = Set.of(Flow.of(body).nodes.filter_map(node => node.step?.text))
+  for flag in flags {
+    if steps.has(flag.name) { continue }
+    for value in [true, false] {
+      remove_all(edit body, flag_code.assignment(flag.name, value))
+    }
+  }
+
+  flags.retain(flag => steps.has(flag.name))
 }
 
 fn at_label(edit arm: Arm, ending: Ending, label: Text, change: fn(edit Arm, Size, Ending)) {

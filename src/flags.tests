@@ -70,7 +70,7 @@ test "a declaration doesn't stand in the way of a goto that's nowhere near it" {
 test "a statement that performs nothing doesn't give a loop a second entrance" {
   idle = each(`{}`, `{ {} }; {}`, `{ goto B }`, `for { break }`, `for { { goto B } }`)
   expect flagged("if a \{ goto B }; A: {idle}; B: i++; if b \{ goto A }")
-    == `if a { }; for { i++; if !b { break } }`
+    == `for { i++; if !b { break } }`
 }
 
 test "a goto that can only run once the function is rebuilt gets its flag" {

@@ -280,3 +280,60 @@ test "a variable of ours isn't taken for a flag" {
     "0 gotos before, 0 after, 0 flags added",
   )
 }
+
+// Runs the command on a function that's on one line, apart from its comments.
+fn expect_printed(before: Str, after: Str, message: Str) {
+  expect run_on([("a.go", "package p\n\n{before}\n")]) == 0
+  expect on_one_line(Stdout.out.utf8_lossy().lines()[2..]) == after and has_message(message)
+}
+
+test "no empty if is printed, with or without --flags" {
+  if each(false, true) { Env.arguments.push("--flags") }
+  (before, after, message) = each(
+    (
+      `func Sign(d float64) (t float64) { if d < 0 { goto L10 } else if d == 0 { goto L20 } else { goto L20 }; L10: t = -1; goto L30; L20: t = 1; L30: t = t * d; return }`,
+      `func Sign(d float64) (t float64) { if d < 0 { t = -1 } else { t = 1 }; t = t * d; return }`,
+      "4 gotos before, 0 after",
+    ),
+    (
+      `func Sum(n int) (t int) { var i int; i = 1; L10: if i > n { goto L40 }; if i-3 < 0 { goto L20 } else if i-3 == 0 { goto L30 } else { goto L30 }; L20: t = t + i; L30: i = i + 1; goto L10; L40: return }`,
+      `func Sum(n int) (t int) { var i int; for i = 1; i <= n; i = i + 1 { if i-3 < 0 { t = t + i } }; return }`,
+      "5 gotos before, 0 after",
+    ),
+    (
+      `func Same(d float64) (t float64) { t = 1; if d < 0 { goto L10 } else if d == 0 { goto L10 } else { goto L10 }; L10: t = t + d; return }`,
+      `func Same(d float64) (t float64) { t = 1; t = t + d; return }`,
+      "3 gotos before, 0 after",
+    ),
+    (
+      "func Step(m float64) (t float64) \{ var d float64\n// The correction for small events was withdrawn.\nif d = m - 5; d < 0 \{ goto L10 }\n// t = d * 0.9\nL10: t = t + d; return }",
+      `func Step(m float64) (t float64) { var d float64; // The correction for small events was withdrawn.; d = m - 5; // t = d * 0.9; t = t + d; return }`,
+      "1 goto before, 0 after",
+    ),
+    (
+      `func Far(d float64, r int) (t float64) { if d < 0 { goto L10 } else if d == 0 { goto L20 } else { goto L20 }; L10: t = -1; goto L30; L20: if r > 50 { goto L30 }; t = 1; L30: t = t * d; return }`,
+      `func Far(d float64, r int) (t float64) { if d < 0 { t = -1 } else if r <= 50 { t = 1 }; t = t * d; return }`,
+      "5 gotos before, 0 after",
+    ),
+    (
+      `func Site(m float64, n int) (t float64) { if n > 0 { if m < 5 { goto L10 } } else { t = 2 }; L10: t = t + m; return }`,
+      `func Site(m float64, n int) (t float64) { if n <= 0 { t = 2 }; t = t + m; return }`,
+      "1 goto before, 0 after",
+    ),
+    (
+      `func Mech(m float64, n int) (t float64) { if n == 7 { }; if m < 5 { goto L10 }; L10: switch n { case 1: goto L20; case 2: goto L20 }; L20: t = t + m; return }`,
+      `func Mech(m float64, n int) (t float64) { if n == 7 { }; switch n { case 1: case 2: }; t = t + m; return }`,
+      "3 gotos before, 0 after",
+    ),
+  )
+
+  expect_printed(before, after, message)
+}
+
+test "nor is one in a function that has a flag" {
+  expect_flagged(
+    `func Taper(m, r float64) (t float64) { if m < 5 { goto L40 }; if r < 0 { goto L10 } else if r == 0 { goto L20 } else { goto L20 }; L10: r = -r; L20: t = m * r; if t > 1 { goto L50 }; L40: t = 0; L50: t = t + r; return }`,
+    `func Taper(m, r float64) (t float64) { var toL50 bool; if !(m < 5) { if r < 0 { r = -r }; t = m * r; if t > 1 { toL50 = true } }; if !toL50 { t = 0 }; t = t + r; return }`,
+    "5 gotos before, 0 after, 1 flag added",
+  )
+}

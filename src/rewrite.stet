@@ -2,8 +2,10 @@
 import ./branches
 import ./context { Context }
 import ./detours
+import ./empty_ifs { EmptyIfs }
 import ./exits
-import ./flags { Flags }
+import ./flag_code
+import ./flags { Flags, remove_untested }
 import ./flow_order
 import ./knots
 import ./loop_headers
@@ -13,42 +15,58 @@ import ./returns
 import ./short_circuits
 import ./sweep { Site, sweep }
 import ./switches
-import ./syntax { Arm, Function, Version }
+import ./syntax { Arm, Flag, Function, Version }
 import ./tidy { remove_blank_labels, tidy, unwrap_idle }
+import ./uses { Uses }
 import ./work { Obstacle, Work }
 
 pub data Rewritten {
-  body: Arm?,                              // This is none unless it has fewer gotos.
+  plain: Version? = none,                  // This is none unless it has fewer gotos.
   flagged: Version? = none,                // And this is none unless it has fewer still.
   obstacles: Map<Text, Obstacle> = Map(),  // By label.
 }
 
-pub fn rewrite(original: Function, adds_flags: Bool = false) -> Rewritten {
-  claim if result.body is some(body) { body.goto_count() < original.body.goto_count() }
+// A body whose knots are still wrapped, and whose flags and exits' labels aren't yet declared.
+data Draft { body: Arm, work: Work, flags: List<Flag> = [] }
+
+// `uses` is shared by all the functions of a file.
+pub fn rewrite(original: Function, edit uses: Uses, adds_flags: Bool = false) -> Rewritten {
+  claim if result.plain is some(plain) { plain.body.goto_count() < original.body.goto_count() }
   claim if result.flagged is some(flagged) {
-    adds_flags and flagged.body.goto_count() < (result.body else original.body).goto_count()
+    adds_flags and flagged.body.goto_count() < (result.plain?.body else original.body).goto_count()
   }
 
-  var fewest = original.body.goto_count()
-  if fewest == 0 { return Rewritten { body: none } }
-  (rebuilt, work) = best_attempt(original.body)
-  var rewritten = Rewritten { body: none, obstacles: work.obstacles }
-  var flagged: Version? = none
-  if adds_flags and rebuilt.goto_count() > 0 { flagged = with_flags(original, rebuilt, work) }
-
-  body = finished(rebuilt, work)
-  if body.goto_count() < fewest {
-    fewest = body.goto_count()
-    rewritten.body = body
+  if original.body.goto_count() == 0 { return Rewritten {} }
+  rebuilt = best_attempt(original.body)
+  plain = version_with_fewer(original.body.goto_count(), original, rebuilt, edit uses)
+  var rewritten = Rewritten { plain, obstacles: rebuilt.work.obstacles }
+  fewest = (plain?.body else original.body).goto_count()
+  if adds_flags and fewest > 0 {
+    rewritten.flagged =
+      version_with_fewer(fewest, original, with_flags(original, rebuilt), edit uses)
   }
 
-  if flagged is some(version) and version.body.goto_count() < fewest { rewritten.flagged = flagged }
   rewritten
+}
+
+// Empty ifs go last, so that they make no difference to which functions are rewritten, or how.
+fn version_with_fewer(
+  gotos: Int,
+  original: Function,
+  take draft: Draft,
+  edit uses: Uses,
+) -> Version? {
+  claim if result is some(version) { version.body.goto_count() < gotos }
+
+  if draft.body.goto_count() >= gotos { return none }
+  drop_empty_ifs(edit draft, original, edit uses)
+  version = finished(draft)
+  if version.body.goto_count() < gotos { version } else { none }
 }
 
 // Reordering frees the loops whose parts are scattered, but it takes gotos of its own. So if any
 // remain, the source's order gets a try too.
-fn best_attempt(take body: Arm) -> (Arm, Work) {
+fn best_attempt(take body: Arm) -> Draft {
   var work = Work.new(body)
   knots.pin(edit body)
   remove_blank_labels(edit body)
@@ -57,40 +75,39 @@ fn best_attempt(take body: Arm) -> (Arm, Work) {
   var reordered = copy body, reordered_work = copy work
   if not flow_order.reorder(edit reordered, edit reordered_work) { return restructure(body, work) }
   first = restructure(reordered, reordered_work)
-  if first.0.goto_count() == 0 { return first }
+  if first.body.goto_count() == 0 { return first }
   second = restructure(body, work)
-  if first.0.goto_count() < second.0.goto_count() { first } else { second }
+  if first.body.goto_count() < second.body.goto_count() { first } else { second }
 }
 
-fn restructure(take body: Arm, take work: Work) -> (Arm, Work) {
+fn restructure(take body: Arm, take work: Work) -> Draft {
   for phase in Phase.all { simplify(edit body, phase, edit work) }
-  (body, work)
+  Draft { body, work }
 }
 
 // A flag only stands in for a goto that goes forward, so the rest may need another order first.
-fn with_flags(original: Function, rebuilt: Arm, take work: Work) -> Version {
-  flags = Flags(original, rebuilt)
-  var reordered = copy rebuilt, reordered_work = copy work
+fn with_flags(original: Function, rebuilt: Draft) -> Draft {
+  flags = Flags(original, rebuilt.body)
+  var reordered = copy rebuilt.body, reordered_work = copy rebuilt.work
   is_unwrapped = unwrap_idle(edit reordered)
   while tidy(edit reordered, whole_function) {}
   if not flow_order.reorder(edit reordered, edit reordered_work, by_parts: true)
       and not is_unwrapped {
-    return add_flags(rebuilt, flags, work)
+    return add_flags(rebuilt.body, flags, rebuilt.work)
   }
 
   remove_gotos(edit reordered, edit reordered_work)
   first = add_flags(reordered, flags, reordered_work)
   if first.body.goto_count() == 0 { return first }
-  second = add_flags(rebuilt, flags, work)
+  second = add_flags(rebuilt.body, flags, rebuilt.work)
   if first.body.goto_count() < second.body.goto_count() { first } else { second }
 }
 
 // The rules get a turn after each flag, since it may let the gotos to later labels go without one.
-fn add_flags(take body: Arm, take flags: Flags, take work: Work) -> Version {
+fn add_flags(take body: Arm, take flags: Flags, take work: Work) -> Draft {
   while flags.take_next_label(edit body, edit work) { remove_gotos(edit body, edit work) }
   simplify(edit body, :polish, edit work)
-  declared = flags.declare(edit body)
-  Version { body: finished(body, work), flags: declared }
+  Draft { body, work, flags: flags.in_order() }
 }
 
 fn remove_gotos(edit body: Arm, edit work: Work) {
@@ -98,10 +115,24 @@ fn remove_gotos(edit body: Arm, edit work: Work) {
   simplify(edit body, :exits, edit work)
 }
 
-fn finished(take body: Arm, take work: Work) -> Arm {
-  knots.unwrap(edit body)
-  exits.add_labels(edit body, edit work)
-  body
+// A goto or a flag that only skipped an empty if goes with it, which may empty another.
+fn drop_empty_ifs(edit draft: Draft, original: Function, edit uses: Uses) {
+  empty_ifs = EmptyIfs(original.body)
+  while empty_ifs.drop(edit draft.body, edit draft.work, edit uses) {
+    remove_untested(edit draft.body, edit draft.flags)
+    while tidy(edit draft.body, whole_function) {}
+  }
+}
+
+fn finished(take draft: Draft) -> Version {
+  draft.body.statements.replace_range(
+    0,
+    0,
+    draft.flags.map(flag => flag_code.declaration(flag.name)),
+  )
+  knots.unwrap(edit draft.body)
+  exits.add_labels(edit draft.body, edit draft.work)
+  Version { body: take draft.body, flags: take draft.flags, dropped: draft.work.dropped }
 }
 
 const whole_function = Context { is_function: true }

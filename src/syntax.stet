@@ -111,8 +111,9 @@ pub data Function {
 // A variable that stands in for the gotos to a label.
 pub data Flag { name: Text, label: Text }
 
-// A function's new body, which starts by declaring these flags.
-pub data Version { body: Arm, flags: List<Flag> = [] }
+// A function's new body, which starts by declaring these flags. `dropped` has the id of each test
+// that it lacks, in the order that they went.
+pub data Version { body: Arm, flags: List<Flag> = [], dropped: List<Size> = [] }
 
 // A complaint from go/types that may only be due to a package that couldn't be loaded.
 pub data Doubt { place: Text, message: Text }

@@ -5,8 +5,8 @@ test "a goto to the next statement is dropped" {
   expect untangled(`if a { i++; goto L }; L: j++`) == `if a { i++ }; j++`
 }
 
-test "a test is still made when its goto is dropped" {
-  expect untangled(`if a { goto L }; L: j++`) == `if a { }; j++`
+test "a test that may act is still made when its goto is dropped" {
+  expect untangled(`if recover() == nil { goto L }; L: j++`) == `if recover() == nil { }; j++`
 }
 
 test "an empty first arm is swapped with the second" {

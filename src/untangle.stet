@@ -5,6 +5,7 @@ import ./printer { Printed }
 import ./report { Reason, Reasons }
 import ./rewrite { rewrite }
 import ./syntax { File, Flag, Version }
+import ./uses { Uses }
 
 pub data Untangled { printed: Approved, report: List<Text> }
 
@@ -26,13 +27,10 @@ pub fn untangle(input: SourceFile, others: [SourceFile], adds_flags: Bool = fals
   original = if formatted == input { as_written } else { golang.read(formatted, others) }
 
   var job = Job { name: input.name, original: original.file, others }
-  var proposals = List<Proposal>(), flagged = List<Proposal>()
+  var proposals = List<Proposal>(), flagged = List<Proposal>(), uses = Uses()
   for index, function in original.file.functions {
-    rewritten = rewrite(function, adds_flags)
-    if rewritten.body is some(body) {
-      proposals.push(Proposal { index, version: Version { body } })
-    }
-
+    rewritten = rewrite(function, edit uses, adds_flags)
+    if rewritten.plain is some(version) { proposals.push(Proposal { index, version }) }
     if rewritten.flagged is some(version) { flagged.push(Proposal { index, version }) }
     for label, obstacle in rewritten.obstacles {
       job.reasons[(index, label)] = Reason { text: report.obstacle_text(obstacle) }
@@ -71,7 +69,9 @@ fn Job.finish(edit self, proposals: [Proposal], flagged: [Proposal]) -> Approved
 fn Job.approve(self) -> Approved {
   Printed { text, order } = @draft()
   flag_counts = @flags_in(order).map(flags => Size(flags.size))
-  check.approve(@original, SourceFile { name: @name, text }, @others, flag_counts)
+  var dropped = List.filled(@original.functions.size, List<Size>())
+  for index, version in @accepted { dropped[index] = version.dropped }
+  check.approve(@original, SourceFile { name: @name, text }, @others, flag_counts, dropped)
 }
 
 fn Job.draft(self) -> Printed { printer.source(@original, @accepted) }

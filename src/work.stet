@@ -12,6 +12,7 @@ pub type Work {
   last_id: Size,
   next_numbers: Map<Text, Int> = Map(),
   pub readonly obstacles: Map<Text, Obstacle> = Map(),  // By label.
+  pub dropped: List<Size> = [],  // The id of each test that went with an empty if, in that order.
 }
 
 pub fn Work.new(body: Arm) -> Work {

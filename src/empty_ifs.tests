@@ -1,0 +1,123 @@
+import ./golang { SourceFile }
+import ./samples { explained, explained_with_flags, flagged, untangled }
+import ./untangle { untangle }
+
+// What's printed for a function that needs no flag, which is the same with the option.
+fn printed(body: Str) -> Text {
+  expect flagged(body) == untangled(body) and explained(body) == ""
+  untangled(body)
+}
+
+test "an empty if goes, and the code around it closes up" {
+  (before, after) = each(
+    (`if a { goto L }; L: j++`, `j++`),
+    (`if a || b && x < y { goto L }; L:`, ""),
+    (`if a { i++ } else if b { goto L }; L: j++`, `if a { i++ }; j++`),
+    (`if a { i++ } else { if b { goto L }; L: if c { j++ } }`, `if a { i++ } else if c { j++ }`),
+    (`if x < y { if b { goto L }; L: } else { i++; j++ }`, `if !(x < y) { i++; j++ }`),
+    (`if a { if b { if c { goto L }; L: } } else if d { goto M }; M: j++`, `j++`),
+    (`if a { i++; if b { goto L } }; if c { goto M }; M: ; L: j++`, `if a { i++ }; j++`),
+    (`return; if a { goto L }; L:`, `return`),
+    (`do(func() { if a { goto L }; L: i++ })`, `do(func() { i++ })`),
+  )
+
+  expect printed(before) == after
+}
+
+test "its setup stays" {
+  (before, after) = each(
+    (`if do(i); i < 0 { goto L }; L: j++`, `do(i); j++`),
+    (`if a { i++ } else if i--; i < 0 { goto L }; L:`, `if a { i++ } else { i-- }`),
+    (`if do(func() { goto M; M: i++ }); a { goto L }; L:`, `do(func() { i++ })`),
+    (`if p := i; a { if j = p; p < 0 { goto L } }; L:`, `if p := i; a { j = p }`),
+  )
+
+  expect printed(before) == after
+}
+
+test "its comments stay in its place" {
+  (before, after) = each(
+    (
+      "// 1\nif a \{ // 2\n// 3\ngoto L // 4\n} // 5\n// 6\nL: j++",
+      `// 1; // 2; // 3; // 4; // 5; // 6; j++`,
+    ),
+    ("// 1\nif i++; a \{ // 2\ngoto L\n} // 3\nL: j++", `// 1; i++; // 2; // 3; j++`),
+    ("if a \{ // 1\ngoto L\n} else \{ // 2\ngoto L\n}\nL: j++", `// 1; // 2; j++`),
+    ("if a \{ i++ } else if b \{ // 1\ngoto L\n}\nL: j++", `if a { i++ }; // 1; j++`),
+    (
+      "if a \{ i++ } else if b \{ k++ } else if c \{ // 1\ngoto L\n}\nL: j++",
+      `if a { i++ } else if b { k++ }; // 1; j++`,
+    ),
+    ("for a \{ if b \{ // 1\ngoto L\n}\nL: }", `for a { // 1 }`),
+  )
+
+  expect printed(before) == after
+}
+
+test "an if that was empty in the source stays, and so does one that holds it" {
+  meant =
+    each(`if a { }`, `if a { i++ } else if b { }`, `if a { if b { } }`, `if a { } else { i++ }`)
+  expect printed("{meant}; if c \{ goto L }; L: j++") == "{meant}; j++"
+  expect printed("if a \{} else \{ // later\n}; goto L; L:") == `if a { } else { // later }`
+}
+
+test "one that had an else wasn't empty" {
+  expect printed(`if a {} else if b { goto L }; L: j++`) == `j++`
+  expect printed(`if a {} else {}; goto L; L: j++`) == `j++`
+}
+
+test "a function that isn't rewritten keeps its ifs" {
+  expect printed(`if a {} else {}; if b { _: }`) == `if a { } else { }; if b { _: }`
+}
+
+test "loops, switches, cases and blocks stay when they're left empty" {
+  around = each(
+    `for a { #}`,
+    `for { #}`,
+    `for range iterator { #}`,
+    `switch i { case 1: default: #}`,
+    `{ #}`,
+  )
+
+  expect printed(around.replace("#", "if b \{ goto L }; L: ")) == around.replace("#", "")
+}
+
+test "an if stays if its test may act or panic" {
+  condition = each(`recover() != nil`, `<-make(chan bool)`, `[]int{}[i] < 0`, `a && i/j < 0`)
+  expect printed("if i++; ({condition}) == c \{ goto L }; L: j++").contains(" == c \{ }; j++")
+}
+
+test "the second test of an arithmetic IF goes, even if the first may panic" {
+  arithmetic = `if i/j < 0 { goto K } else if i/j == 0 { goto L } else { goto L }; K: #; L: m++`
+  expect printed(arithmetic.replace("#", "k++")) == `if i/j < 0 { k++ }; m++`
+  expect printed(arithmetic.replace("#", "")) == `if i/j >= 0 { }; m++`
+}
+
+test "an if stays if it has the last use of a variable" {
+  (before, after) = each(
+    (`p := i; if p < 0 { goto L }; L: if p == 0 { goto M }; M:`, `p := i; if p < 0 { }`),
+    (`var p int; if p = i; p < 0 { goto L }; L:`, `var p int; if p = i; p < 0 { }`),
+    (`if p := i; p < 0 { goto L } else if p == 0 { goto L }; L:`, `if p := i; p >= 0 { }`),
+    (`p := i; do(func() { if p < 0 { goto L }; L: })`, `p := i; do(func() { if p < 0 { } })`),
+  )
+
+  expect printed(before) == after
+}
+
+test "or of an import, whichever functions it's in" {
+  (imported, name) = each((`"math"`, `math.Pi`), (`"example.org/fortran/v2"`, `fortran.Pi`))
+  body = "(x float64) \{ if x < {name} \{ goto L }; L: }"
+  text = "package p; import {imported}; func f{body}; func g{body}"
+  result = untangle(SourceFile { name: "a.go", text }, [])
+  expect result.printed.source.count("if x < ") == 1 and result.report[0].ends_with("0 after")
+}
+
+test "a knot stays as it was, beside an if that goes" {
+  knot = `if a { goto B }; A: if c { goto M }; M: i++; B: if b { goto A }`
+  expect untangled("if d \{ goto L }; L: {knot}") == knot
+}
+
+test "a flag that only skipped an empty if goes with it" {
+  before = `if a { i++; if b { goto L } }; if c { goto M }; M: if d { goto N }; N: ; L: k++`
+  expect flagged(before) == `if a { i++ }; k++` and explained_with_flags(before) == ""
+}
