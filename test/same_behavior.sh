@@ -1,6 +1,6 @@
 #!/bin/sh
 # Untangles random programs, and has Go's own compiler confirm that they do what they did before.
-# A judge that shares no code with the program then looks at the gotos, the knots and the report.
+# A judge that shares no code with the program then looks at the gotos, knots, empty ifs and report.
 # This is the test of the parts that the program's own check relies on.
 set -eu
 
@@ -64,6 +64,11 @@ plainly old.go > plain/old.go
 (cd plain && "$PROGRAM" old.go > new.go 2> report)
 plainly new.go | diff - plain/new.go
 diff report plain/report
+
+# Most of these tests do nothing, and many decide nothing, so their ifs go. The rest call or may panic.
+compare arithmetic 7 300 10
+test "$(grep -c 'if ' new.go)" -lt "$(($(grep -c 'if ' old.go) * 3 / 4))"
+compare quiet 8 150 8
 
 # A structured function that was only spelled with gotos has to lose them all.
 compare flattened 4 150 20

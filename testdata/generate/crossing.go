@@ -20,7 +20,11 @@ func (g *generator) crossing(size int) []string {
 			jumps = append(jumps, g.pick("return v", "return n(0)", g.stop()))
 		}
 		g.Shuffle(len(jumps), func(a, b int) { jumps[a], jumps[b] = jumps[b], jumps[a] })
-		pieces = append(pieces, lines(label+": ;"+g.comment(), "s(0, w)", g.maybe(jumps[1:]), jumps[0]+g.comment()))
+		start := lines("s(0, w)")
+		if g.isQuiet && !slices.ContainsFunc(targets[i:], func(later []int) bool { return slices.Contains(later, i) }) {
+			start = g.idle() // No loop starts here, so it needn't use fuel.
+		}
+		pieces = append(pieces, lines(label+": ;"+g.comment(), start, g.maybe(jumps[1:]), jumps[0]+g.comment()))
 	}
 	if g.Intn(2) == 0 {
 		g.Shuffle(len(pieces)-1, func(a, b int) { pieces[a+1], pieces[b+1] = pieces[b+1], pieces[a+1] })
@@ -63,7 +67,7 @@ func (g *generator) around(jumps []string) []string {
 	switch g.Intn(14) {
 	case 0, 1, 2:
 		header := g.pick(g.test(), "v = 0; "+g.test()+"; v++", "range n(0)", "range turns")
-		return lines("for "+header+" {", g.maybe(jumps), g.pick("", "", "break", "continue"), "}")
+		return lines("for "+header+" {", g.fuel(), g.maybe(jumps), g.pick("", "", "break", "continue"), "}")
 	case 3:
 		return lines("if "+g.test()+" {", g.maybe(first), "} else {", g.maybe(second), "}")
 	case 4:

@@ -84,6 +84,7 @@ type generator struct {
 	last      int
 	tiesKnots bool
 	imports   bool
+	isQuiet   bool
 }
 
 func (g *generator) id() int { g.last++; return g.last }
@@ -97,6 +98,9 @@ func (g *generator) action() string {
 }
 
 func (g *generator) test() string {
+	if g.isQuiet {
+		return g.operand() + g.pick(" < 0", " == 0", " >= 0")
+	}
 	id := g.id()
 	operator := g.pick("<", "<=", "==", "!=", ">=", ">")
 	float := fmt.Sprintf("x[%s](%d)", g.pick("float32", "float64", "Real", "F"), id)
@@ -147,12 +151,14 @@ func number(position int) int {
 func main() {
 	g := &generator{Rand: rand.New(rand.NewSource(int64(number(2))))}
 	body := map[string]func(size int) []string{
-		"spaghetti": g.spaghetti,
-		"knotted":   g.knotted,
-		"imported":  g.imported,
-		"flattened": g.flattened,
-		"shuffled":  g.shuffled,
-		"crossing":  g.crossing,
+		"spaghetti":  g.spaghetti,
+		"knotted":    g.knotted,
+		"imported":   g.imported,
+		"flattened":  g.flattened,
+		"shuffled":   g.shuffled,
+		"crossing":   g.crossing,
+		"arithmetic": g.arithmetic,
+		"quiet":      g.quietCrossing,
 	}[os.Args[1]]
 
 	fmt.Println("package main")

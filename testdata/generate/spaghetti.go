@@ -36,7 +36,7 @@ func (g *generator) importedTest() string {
 
 func (g *generator) knot(size int, here reach) []string {
 	first, second := g.label(), g.label()
-	return lines("if "+g.test()+" {", "goto "+second, "}", first+":", g.action(), g.strand(size/2, here),
+	return lines("if "+g.test()+" {", "goto "+second, "}", first+":", g.fuel(), g.action(), g.strand(size/2, here),
 		second+":", g.strand(size/2, here), "if "+g.test()+" {", "goto "+first, "}")
 }
 
@@ -104,7 +104,7 @@ func (g *generator) jump(here reach, isAfterTest bool) []string {
 	case choice < 6 && here.ahead != nil:
 		return []string{"goto " + g.pick(here.ahead...)}
 	case choice < 8 && here.behind != nil:
-		if isAfterTest {
+		if isAfterTest && !g.isQuiet {
 			return []string{"goto " + g.pick(here.behind...)}
 		}
 		return []string{fmt.Sprintf("s(%d, v)", g.id()), "goto " + g.pick(here.behind...)}
@@ -122,8 +122,11 @@ func (g *generator) stop() string {
 }
 
 func (g *generator) strand(size int, here reach) []string {
-	if g.tiesKnots && g.Intn(10) == 0 {
+	if g.tiesKnots && g.Intn(10) == 0 || g.isQuiet && g.Intn(40) == 0 {
 		return g.knot(size, here)
+	}
+	if g.isQuiet && g.Intn(4) == 0 {
+		return g.idle()
 	}
 	inner := func(exits ...string) []string {
 		if g.Intn(3) == 0 {

@@ -1,4 +1,4 @@
-// Judges a run of the untangler by the rules about gotos and knots, for the scripts in test/.
+// Judges a run of the untangler by the rules about gotos, knots and empty ifs, for the scripts in test/.
 //
 //	judge OLD NEW REPORT [PLAIN]
 //
@@ -31,6 +31,7 @@ type survey struct {
 
 	flagged   []string // The labels that have flags.
 	hasExcuse bool
+	emptyIfs  []emptyIf
 }
 
 type file struct {
@@ -74,6 +75,7 @@ func (f file) survey(declaration ast.Decl) survey {
 			f.addFunction(&s, n.Body)
 		}
 	}
+	s.addEmptyIfs(declaration)
 	slices.Sort(s.knots)
 	return s
 }
@@ -191,6 +193,7 @@ func main() {
 	var notes []string
 	for i := range before {
 		compare(before[i], after[i])
+		compareEmptyIfs(before[i], after[i])
 		gotosBefore += before[i].gotoCount()
 		gotosAfter += after[i].gotoCount()
 		knots += len(before[i].knots)
