@@ -121,3 +121,34 @@ test "a flag that only skipped an empty if goes with it" {
   before = `if a { i++; if b { goto L } }; if c { goto M }; M: if d { goto N }; N: ; L: k++`
   expect flagged(before) == `if a { i++ }; k++` and explained_with_flags(before) == ""
 }
+
+test "a goto that an empty if stood in the way of goes too, and gets no flag" {
+  (before, after) = each(
+    (
+      `for range iterator { if a { goto L } }; if b { goto M }; M: ; L: j++`,
+      `for range iterator { if a { break } }; j++`,
+    ),
+    (
+      `if a { i++; if b { goto L } }; j++; L: if c { goto M }; M: return`,
+      `if a { i++; if b { return } }; j++; return`,
+    ),
+  )
+
+  expect printed(before) == after
+}
+
+// Copying that return would draw one more complaint from go/types.
+test "if the check refuses that, the other gotos and the empty if still go" {
+  body = `if a { goto K }; K: if a { i++; if b { goto L } }; i--; L: if b { goto M }; M: return Pi`
+  text = "package p; import . \"example.org/fortran\"; func f(a, b bool, i int) float64 \{ {body} }"
+  result = untangle(SourceFile { name: "a.go", text }, [])
+  expect result.report[0] == "a.go: 3 gotos before, 1 after"
+    and result.printed.source.count("if ") == 2
+  expect not result.report.any(line => line.contains("the rewritten one"))
+}
+
+test "a flag goes if the code that it guarded has, though other flags stay" {
+  crossing = `if c { i--; if d { goto K } }; j--; K: k--`
+  expect flagged("if a \{ i++; if b \{ goto L } }; if c \{ goto M }; M: ; L: {crossing}")
+    == `var toK bool; if a { i++ }; if c { i--; if d { toK = true } }; if !toK { j-- }; k--`
+}

@@ -29,15 +29,37 @@ pub data Rewritten {
 // A body whose knots are still wrapped, and whose flags and exits' labels aren't yet declared.
 data Draft { body: Arm, work: Work, flags: List<Flag> = [] }
 
+// `retry` has no versions unless the rules could remove more gotos once the empty ifs had gone.
+pub data Rewrites { first: Rewritten = Rewritten {}, retry: Rewritten = Rewritten {} }
+
+spec fn removes_gotos(rewritten: Rewritten, original: Arm, adds_flags: Bool) -> Bool {
+  (if rewritten.plain is some(plain) { plain.body.goto_count() < original.goto_count() })
+    and if rewritten.flagged is some(flagged) {
+      adds_flags and flagged.body.goto_count() < (rewritten.plain?.body else original).goto_count()
+    }
+}
+
 // `uses` is shared by all the functions of a file.
-pub fn rewrite(original: Function, edit uses: Uses, adds_flags: Bool = false) -> Rewritten {
-  claim if result.plain is some(plain) { plain.body.goto_count() < original.body.goto_count() }
-  claim if result.flagged is some(flagged) {
-    adds_flags and flagged.body.goto_count() < (result.plain?.body else original.body).goto_count()
+pub fn rewrite(original: Function, edit uses: Uses, adds_flags: Bool = false) -> Rewrites {
+  claim removes_gotos(result.first, original.body, adds_flags)
+  claim removes_gotos(result.retry, original.body, adds_flags)
+
+  if original.body.goto_count() == 0 { return Rewrites {} }
+  rebuilt = best_attempt(original.body)
+  var rewrites = Rewrites { first: versions_of(original, rebuilt, edit uses, adds_flags) }
+  if rewrites.first.plain is some(plain)
+      and plain.body.goto_count() > 0
+      and not plain.dropped.is_empty()
+      and retried(original, rebuilt, edit uses) is some(draft) {
+    rewrites.retry = versions_of(original, draft, edit uses, adds_flags)
   }
 
-  if original.body.goto_count() == 0 { return Rewritten {} }
-  rebuilt = best_attempt(original.body)
+  rewrites
+}
+
+fn versions_of(original: Function, rebuilt: Draft, edit uses: Uses, adds_flags: Bool) -> Rewritten {
+  claim removes_gotos(result, original.body, adds_flags)
+
   plain = version_with_fewer(original.body.goto_count(), original, rebuilt, edit uses)
   var rewritten = Rewritten { plain, obstacles: rebuilt.work.obstacles }
   fewest = (plain?.body else original.body).goto_count()
@@ -122,6 +144,15 @@ fn drop_empty_ifs(edit draft: Draft, original: Function, edit uses: Uses) {
     remove_untested(edit draft.body, edit draft.flags)
     while tidy(edit draft.body, whole_function) {}
   }
+}
+
+// An empty if may have been all that kept a goto from becoming a break or a return, say.
+fn retried(original: Function, take draft: Draft, edit uses: Uses) -> Draft? {
+  drop_empty_ifs(edit draft, original, edit uses)
+  gotos = draft.body.goto_count()
+  again = restructure(take draft.body, take draft.work)
+  if again.body.goto_count() >= gotos { return none }
+  retried(original, again, edit uses) else again
 }
 
 fn finished(take draft: Draft) -> Version {

@@ -3,7 +3,7 @@ import ./check { Approved, Fault }
 import ./golang { Parsed, SourceFile }
 import ./printer { Printed }
 import ./report { Reason, Reasons }
-import ./rewrite { rewrite }
+import ./rewrite { Rewrites, rewrite }
 import ./syntax { File, Flag, Version }
 import ./uses { Uses }
 
@@ -27,17 +27,23 @@ pub fn untangle(input: SourceFile, others: [SourceFile], adds_flags: Bool = fals
   original = if formatted == input { as_written } else { golang.read(formatted, others) }
 
   var job = Job { name: input.name, original: original.file, others }
-  var proposals = List<Proposal>(), flagged = List<Proposal>(), uses = Uses()
+  var rounds = List.filled(4, List<Proposal>()), uses = Uses()
   for index, function in original.file.functions {
-    rewritten = rewrite(function, edit uses, adds_flags)
-    if rewritten.plain is some(version) { proposals.push(Proposal { index, version }) }
-    if rewritten.flagged is some(version) { flagged.push(Proposal { index, version }) }
-    for label, obstacle in rewritten.obstacles {
-      job.reasons[(index, label)] = Reason { text: report.obstacle_text(obstacle) }
+    Rewrites { first, retry } = rewrite(function, edit uses, adds_flags)
+    for round, proposed in [first.plain, first.flagged, retry.plain, retry.flagged] {
+      if proposed is some(version) {
+        rounds[round].push(Proposal { index, version, is_retry: round >= 2 })
+      }
+    }
+
+    for rewritten in [first, retry] {
+      for label, obstacle in rewritten.obstacles {
+        job.reasons[(index, label)] = Reason { text: report.obstacle_text(obstacle) }
+      }
     }
   }
 
-  printed = job.finish(proposals, flagged)
+  printed = job.finish(rounds)
   order = job.draft().order
   flags = if adds_flags { some(job.flags_in(order)) } else { none }
   Untangled {
@@ -46,7 +52,7 @@ pub fn untangle(input: SourceFile, others: [SourceFile], adds_flags: Bool = fals
   }
 }
 
-data Proposal { index: Size, version: Version }
+data Proposal { index: Size, version: Version, is_retry: Bool = false }
 
 type Job {
   name: Str,
@@ -58,12 +64,21 @@ type Job {
 }
   claim if @latest is some(latest) { latest.original == @original }
 
-// The versions with flags come second, so one that fails leaves what there would be without them.
-fn Job.finish(edit self, proposals: [Proposal], flagged: [Proposal]) -> Approved {
-  if not proposals.is_empty() { @accept(proposals) }
-  if not flagged.is_empty() { @accept(flagged) }
+// Flags and retries come in later rounds, so one that fails leaves what there would be without it.
+fn Job.finish(edit self, take rounds: List<List<Proposal>>) -> Approved {
+  for edit proposals in rounds {
+    proposals.retain(proposal => not proposal.is_retry or @is_no_worse(proposal))
+    if not proposals.is_empty() { @accept(proposals) }
+  }
+
   @latest.take()
     else (@approve() catch fault { panic("the unchanged file failed its check: {fault}") })
+}
+
+// A tie goes to a retry, which has fewer gotos for flags to stand in for.
+fn Job.is_no_worse(self, retry: Proposal) -> Bool {
+  @accepted.get(retry.index) is some(version)
+    and retry.version.body.goto_count() <= version.body.goto_count()
 }
 
 fn Job.approve(self) -> Approved {
@@ -102,6 +117,7 @@ fn Job.accept(edit self, proposals: [Proposal]) {
 }
 
 fn Job.refuse(edit self, proposal: Proposal, fault: Fault) {
+  if proposal.is_retry { return }
   index = proposal.index
   reason =
     report.refusal(fault, has_flags: @accepted.has(index) or not proposal.version.flags.is_empty())

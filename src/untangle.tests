@@ -11,11 +11,11 @@ test "a wrong rewrite is refused and explained, and the others are kept" {
   text = golang.format(`package p; func f() { goto L; L: f() }; func g() { goto M; M: g() }`)
   original = golang.read(SourceFile { name: "a.go", text }, []).file
   var uses = Uses()
-  right = rewrite(original.functions[1], edit uses).plain else panic("g has a needless goto")
+  right = rewrite(original.functions[1], edit uses).first.plain else panic("g has a needless goto")
 
   var job = Job { name: "a.go", original, others: [] }
   wrong = Proposal { index: 0, version: Version { body: Arm {} } }
-  printed = job.finish([wrong, Proposal { index: 1, version: right }], [])
+  printed = job.finish([[wrong, Proposal { index: 1, version: right }]])
   expect printed.source.contains("goto L") and not printed.source.contains("goto M")
   expect report.notes(printed.file, job.reasons).map(note => note.text) == [
     "goto L remains: its function was left as it was, because the rewritten one couldn't be shown to act like the original",
