@@ -23,6 +23,15 @@ repeat 'if i != # { goto L# }; j = #; goto E; L#:' | expect_no_gotos
 { repeat 'if i == # { goto B# }; A#: i++; B#: if j > # { goto A# }'; echo 'goto E'; } | expect_gotos 2,000
 test "$(grep -c 'has 2 entrances' report)" = 1000
 
+# Each of these leaves 1,000 empty ifs or more. Takes the number of ifs that should remain.
+expect_ifs() { expect_no_gotos; test "$(grep -c 'if ' out)" = "$1"; }
+
+{ repeat 'if j = #; i < j { goto L# }; L#:'; echo 'goto E'; } | expect_ifs 0
+{ repeat 'if i == # { goto E } else' | tr '\n' ' '; echo '{ goto E }'; } | expect_ifs 0
+{ repeat 'if i/j < # { goto K# } else if i/j == # { goto L# } else { goto L# }; K#: j++; L#:'; echo 'goto E'; } | expect_ifs 1000
+{ echo 'k := i'; repeat 'if k < # { goto L# }; L#:'; echo 'goto E'; } | expect_ifs 1
+{ repeat 'if i < # { j++; if j < # { goto L# } }; if i > # { goto M# }; M#: ; L#: i++'; echo 'goto E'; } | expect_ifs 1000
+
 # 2,000 routines, of which one in seven can stop. Takes what their panics are given.
 routines() {
   echo 'package p; import "example.org/fortran"; var _ fortran.Real'
