@@ -40,7 +40,8 @@
 - A labeled break or continue uses the loop's old label if it had one, and otherwise `outer`.
 - `if a {} else {}` isn't empty in my source, as it has an else, so it's dropped from a function that's rewritten. With a comment in that else, it stays.
 - The comments in a dropped if come after its setup. If an else goes with it, they come after the whole if.
-- If several empty ifs are the only uses of a variable, the first stays. For an import, it's the one in the last function.
+- If several empty ifs are the only uses of a variable or an import, the one that stays is the first in the last function that has any.
+- A dropped test may be a function's only mention of a package's variable. Go then needn't initialize that variable before one whose initializer calls the function.
 - If dropping an empty if lets more gotos go, they go, and a flag that's no longer tested goes too. Otherwise the code around it only closes up, and isn't rearranged.
 - With `--flags`, the rules above say what's done first. The labels that get flags, and their order, are those of that rebuilt function, so a new label such as `next` gets `toNext`.
 - Code that only a flag's gotos reached goes under `if toL80`, even if it's the long main path.

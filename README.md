@@ -41,6 +41,41 @@ A declaration depends on an import if it uses a name that is or may be that impo
 
 **A real error in a declaration that depends on a missing import is only reported,** and the exit code is 0, so compile the output with the real package. There, only a wrong label or jump, or an undefined name that no import could declare, is refused.
 
+## Empty ifs
+An if that the rebuilding leaves with no else and no statement isn't printed, with or without `--flags`. Its setup and its comments stay, and the code around it closes up.
+
+```go
+	if d < 0 {
+		goto L10
+	} else if d == 0 {
+		goto L20
+	} else {
+		goto L20
+	}
+L10:
+	d = -d
+L20:
+	if e = m - 5; e < 0 {
+		goto L30
+	}
+	// t = e * 0.9
+L30:
+	t = d + e
+```
+becomes
+```go
+	if d < 0 {
+		d = -d
+	}
+	e = m - 5
+	// t = e * 0.9
+	t = d + e
+```
+
+Empty loops, switches and cases stay, and so does an if that was empty in your source. **Two other kinds of empty if stay,** since deleting one could change or break your program.
+- Its test may do something: it calls a function, receives, or may panic, as `x[i]`, `p.depth` and an integer's `i / j` may. Conversions to numbers, `len`, `cap`, `min`, `max` and the functions of math do nothing. The second test of an arithmetic IF on `x[i]` does go, since the first would have panicked already.
+- Its test is the last use of a local variable or an import, as in `if d := m - 5; d < 0 {}`. Go would refuse the file without it.
+
 ## Flags
 Shared tails, error exits and Brent's method need a variable to lose their gotos. `untangle --flags a.go` rebuilds each function as above, and then takes its labels from first to last, giving each at most one flag.
 
@@ -67,21 +102,22 @@ A goto then only remains on account of a loop with several entrances, code that 
 **Go 1.26.8 compiles some correct output wrongly.** For the function `Scaler` in src/main.tests, once it has its flags, `Scaler(3)(-3, -3)` gives -10, but the right answer, 5, with `-gcflags=-N`. This has only been seen where nested tests compare one integer with constants, as `if m >= 5 { …; if m > 7 { toL20 = true } }` does. The program doesn't work around it, so compare your results with those of a build that has `-gcflags=-N`.
 
 ## How it works
-src/golang.go has go/parser and go/types read the file. src/flow.stet builds the graph of which statement can follow which, and src/knots.stet finds the loops with several entrances in it. src/rewrite.stet lists the rules, and applies them from the inside out. src/flags.stet adds any flags. src/check.stet then reads the formatted result afresh, and compares it with the original.
+src/golang.go has go/parser and go/types read the file. src/flow.stet builds the graph of which statement can follow which, and src/knots.stet finds the loops with several entrances in it. src/rewrite.stet lists the rules, and applies them from the inside out. src/flags.stet adds any flags, and src/empty_ifs.stet drops the empty ifs. src/check.stet then reads the formatted result afresh, and compares it with the original.
 
 ## What's proved, and what isn't
 **Checked on every run.** A function whose rewrite fails any of these is printed as it was, and the report says why. If its version with flags fails, it's printed as without `--flags`.
 - go/types accepts the new file. If an import couldn't be loaded, it has no complaint that it didn't have before, though one may point to another line.
-- Whichever way each test goes, it performs the same statements in the same order, on the same variables, apart from setting and testing flags. Nothing of yours but a jump or a bare return has moved into an iterator's loop.
+- Whichever way each test goes, it performs the same statements in the same order, on the same variables, apart from setting and testing flags. A test may only be missing if it can't act or panic, and both of its outcomes led to the same step. Nothing of yours but a jump or a bare return has moved into an iterator's loop.
 - Each loop with several entrances is as it was, apart from its layout, comments and function literals. It has as many gotos to its labels as before, or more.
-- It has no more gotos than before, and no statement or comment is missing. Comments are compared by their words, or by their marks if they have none, and an empty `//` isn't counted.
+- It has no more gotos than before, and no comment is missing, nor any statement but an if with such tests. Comments are compared by their words, or by their marks if they have none, and an empty `//` isn't counted.
 
 **Proved.** The rewriting rules aren't proved, and don't have to be trusted.
 - The check can't be bypassed. Apart from the help, all that's written to standard output is one text, which passed it. The trees that it compared were read from that very text, and from FILE after formatting.
-- If it passes a file, the old and new graphs perform the same steps for every sequence of outcomes, however long, with each flag deciding its own tests. The new tree has no more gotos and no new complaint from go/types, and has every knot, statement and comment that was found in the old one.
+- If it passes a file, the old and new graphs perform the same steps for every sequence of outcomes, however long, with each flag deciding its own tests. The new tree has no more gotos and no new complaint from go/types, and has every knot, statement and comment that was found in the old one. The tests of dropped ifs are taken out of the old graph first.
+- Taking those out changes nothing but tests that were marked as harmless, and each only if both of its outcomes led to the same step, or both to a bare return.
 - A version with flags is only proposed if you asked for flags, and if its tree has fewer gotos than the one without.
 
-The proofs stop at the trees. They say nothing of Go's libraries, or of the code that builds trees and graphs and finds things in them, such as the steps that set or test a flag. The check uses that code on both versions, so it wouldn't notice a slip there. Nor do they say that any rewrite passes, or that the report is right.
+The proofs stop at the trees. They say nothing of Go's libraries, or of the code that builds trees and graphs and finds things in them, such as the steps that set or test a flag, or the tests that are harmless. The check uses that code on both versions, so it wouldn't notice a slip there. Nor do they say that any rewrite passes, or that the report is right.
 
 **Only tested.**
 - That the graphs mean what the Go source means. A script untangles 2,000 random functions, with and without flags, compiles each version with Go and compares what they do. They have type switches, selects, iterators, NaNs of each kind of float, and types from a package that can't be loaded.
@@ -90,6 +126,7 @@ The proofs stop at the trees. They say nothing of Go's libraries, or of the code
 - That what a panic is given makes no difference. Random functions are compared with the same ones with a plain value in each panic.
 - Finding the loops with several entrances and the gotos, and reporting each at its line. A judge that shares no code with the program finds them again in those functions, and compares them with the output and the report.
 - That `--flags` leaves no goto in a function that has no loop with several entrances, no code that can never run and no declaration below its top. The judge checks that on the random functions too, along with the report's flags, and that the printed function never has more gotos than without the option. The names and places of flags are tested by examples.
+- Which tests are harmless, and which hold a last use. Examples test both. The random functions also have tests that call, panic or do nothing, and the judge checks that each empty if in the source stays, and that no new one is printed unless its test is of a kind that may have to stay.
 - That a remaining goto's reason is the right one, which only examples test.
 - That the rules remove gotos at all. They remove every one from random structured functions that were flattened into gotos, but on other code they may leave some that a person could remove.
 

@@ -337,3 +337,11 @@ test "nor is one in a function that has a flag" {
     "5 gotos before, 0 after, 1 flag added",
   )
 }
+
+test "README.md's example of empty ifs" {
+  expect_printed(
+    "func f(d, m float64) (e, t float64) \{ if d < 0 \{ goto L10 } else if d == 0 \{ goto L20 } else \{ goto L20 }; L10: d = -d; L20: if e = m - 5; e < 0 \{ goto L30 }\n// t = e * 0.9\nL30: t = d + e; return }",
+    `func f(d, m float64) (e, t float64) { if d < 0 { d = -d }; e = m - 5; // t = e * 0.9; t = d + e; return }`,
+    "4 gotos before, 0 after",
+  )
+}
