@@ -111,13 +111,16 @@ src/golang.go has go/parser and go/types read the file. src/flow.stet builds the
 - Each loop with several entrances is as it was, apart from its layout, comments and function literals. It has as many gotos to its labels as before, or more.
 - It has no more gotos than before, and no comment is missing, nor any statement but an if with such tests. Comments are compared by their words, or by their marks if they have none, and an empty `//` isn't counted.
 
-**Proved.** The rewriting rules aren't proved, and don't have to be trusted.
-- The check can't be bypassed. Apart from the help, all that's written to standard output is one text, which passed it. The trees that it compared were read from that very text, and from FILE after formatting.
-- If it passes a file, the old and new graphs perform the same steps for every sequence of outcomes, however long, with each flag deciding its own tests. The new tree has no more gotos and no new complaint from go/types, and has every knot, statement and comment that was found in the old one. The tests of dropped ifs are taken out of the old graph first.
-- Taking those out changes nothing but tests that were marked as harmless, and each only if both of its outcomes led to the same step, or both to a bare return.
-- A version with flags is only proposed if you asked for flags, and if its tree has fewer gotos than the one without.
+**Proved.** The rewriting rules aren't proved, since the check above stands between them and the output.
+- The check can't be bypassed. Apart from the help, the program prints nothing to standard output but one text, which passed the check against FILE.
+- If the check passes, the old and new code perform the same steps for every sequence of outcomes, however long. That leaves aside the setting and testing of flags, and the tests of dropped ifs.
+- The new file, taken as a whole, has no more gotos and no new complaint from go/types. It has every other statement, every comment and every loop with several entrances that the old one had.
+- The check only lets a test be missing if it was marked as harmless. Both of its outcomes also have to lead to the same step, or to a bare return. That part is proved for taking out one test, and not for the code that takes out several in turn.
+- Each rewrite that the rules propose has fewer gotos than the original function, and adding flags to it leaves fewer still.
 
-The proofs stop at the trees. They say nothing of Go's libraries, or of the code that builds trees and graphs and finds things in them, such as the steps that set or test a flag, or the tests that are harmless. The check uses that code on both versions, so it wouldn't notice a slip there. Nor do they say that any rewrite passes, or that the report is right.
+These proofs are about the program's own picture of your code. Building that picture and finding things in it aren't proved: what a step is, where an outcome leads, which steps belong to flags, and which tests are harmless. The check uses the same code for that on both versions, so it wouldn't notice a slip there. Nor is it proved that any rewrite passes, that the report is right, or that Go's libraries and compiler are.
+
+**Nothing checks the order in which a package's variables are initialized.** If a dropped test was a function's only mention of one, Go may initialize that variable later, which can change your results.
 
 **Only tested.**
 - That the graphs mean what the Go source means. A script untangles 2,000 random functions, with and without flags, compiles each version with Go and compares what they do. They have type switches, selects, iterators, NaNs of each kind of float, and types from a package that can't be loaded.
@@ -127,6 +130,7 @@ The proofs stop at the trees. They say nothing of Go's libraries, or of the code
 - Finding the loops with several entrances and the gotos, and reporting each at its line. A judge that shares no code with the program finds them again in those functions, and compares them with the output and the report.
 - That `--flags` leaves no goto in a function that has no loop with several entrances, no code that can never run and no declaration below its top. The judge checks that on the random functions too, along with the report's flags, and that the printed function never has more gotos than without the option. The names and places of flags are tested by examples.
 - Which tests are harmless, and which hold a last use. Examples test both. The random functions also have tests that call, panic or do nothing, and the judge checks that each empty if in the source stays, and that no new one is printed unless its test is of a kind that may have to stay.
+- That no flag is added unless you ask for `--flags`.
 - That a remaining goto's reason is the right one, which only examples test.
 - That the rules remove gotos at all. They remove every one from random structured functions that were flattened into gotos, but on other code they may leave some that a person could remove.
 
