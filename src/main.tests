@@ -345,3 +345,21 @@ test "README.md's example of empty ifs" {
     "4 gotos before, 0 after",
   )
 }
+
+test "an empty if stays if it's its function's last mention of a variable of the package" {
+  if each(false, true) { Env.arguments.push("--flags") }
+  (declarations, before, after) = each(
+    (
+      `var n int; var a = f(); var b = next(); func next() int { n++; return n }`,
+      `func f() int { if b > 0 { goto L }; L: return next() }`,
+      `func f() int { if b > 0 { }; return next() }`,
+    ),
+    (
+      `const limit = 5; var depth int`,
+      `func Last(m int) int { if depth > 0 { goto L10 }; L10: return m }; func Again(m int) int { if depth > 0 { goto L10 }; L10: return m + depth }; func Fixed(m int) int { if m > limit { goto L10 }; L10: return m }`,
+      `func Last(m int) int { if depth > 0 { }; return m }; func Again(m int) int { return m + depth }; func Fixed(m int) int { return m }`,
+    ),
+  )
+
+  expect_printed("{declarations}; {before}", "{declarations}; {after}", "0 after")
+}
