@@ -70,6 +70,9 @@ compare arithmetic 7 300 10
 test "$(grep -c 'if ' new.go)" -lt "$(($(grep -c 'if ' old.go) * 3 / 4))"
 compare quiet 8 150 8
 
+# Here such tests also decide the order in which Go initializes the package's variables.
+compare initialized 9 200 4
+
 # A structured function that was only spelled with gotos has to lose them all.
 compare flattened 4 150 20
 grep -q 'before, 0 after' report

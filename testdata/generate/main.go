@@ -150,6 +150,10 @@ func number(position int) int {
 
 func main() {
 	g := &generator{Rand: rand.New(rand.NewSource(int64(number(2))))}
+	if os.Args[1] == "initialized" {
+		g.printInitialized(number(3), number(4))
+		return
+	}
 	body := map[string]func(size int) []string{
 		"spaghetti":  g.spaghetti,
 		"knotted":    g.knotted,

@@ -10,10 +10,10 @@ import (
 
 // mustStay relies on the generator. These are its tests that call or may panic, and its variables
 // that may have no other use.
-var mustStay = regexp.MustCompile(`\b(t|n|word|Not)\(|\bx\[|"abcde"|/ \(v|\bonly\b|\bv >= 0|\bv < 0`)
+var mustStay = regexp.MustCompile(`\b(t|n|word|Not)\(|\bx\[|"abcde"|/ \(v|\bonly\b|\bv >= 0|\bv < 0|\.m [!=]= nil`)
 
 // addEmptyIfs notes the condition of each if that has no statement in it, or in its else.
-func (s *survey) addEmptyIfs(declaration ast.Decl) {
+func (f file) addEmptyIfs(s *survey, declaration ast.Decl) {
 	for inner := range ast.Preorder(declaration) {
 		n, ok := inner.(*ast.IfStmt)
 		if !ok || !holdsNothing(n.Body) {
@@ -21,8 +21,48 @@ func (s *survey) addEmptyIfs(declaration ast.Decl) {
 		}
 		if other, isBlock := n.Else.(*ast.BlockStmt); n.Else == nil || isBlock && holdsNothing(other) {
 			s.emptyIfs = append(s.emptyIfs, emptyIf{types.ExprString(n.Cond), n.Else != nil})
+			if f.hasLastMention(functionAround(n, declaration), n.Cond) {
+				s.lastMentions = append(s.lastMentions, types.ExprString(n.Cond))
+			}
 		}
 	}
+}
+
+func functionAround(part, declaration ast.Node) ast.Node {
+	function := declaration
+	for inner := range ast.Preorder(declaration) {
+		if literal, ok := inner.(*ast.FuncLit); ok && literal.Pos() < part.Pos() && part.End() < literal.End() {
+			function = literal
+		}
+	}
+	return function
+}
+
+// hasLastMention says whether a test has all of its function's mentions of something in the package.
+func (f file) hasLastMention(function, test ast.Node) bool {
+	all := f.mentionsIn(function)
+	for object, count := range f.mentionsIn(test) {
+		if count == all[object] {
+			return true
+		}
+	}
+	return false
+}
+
+func (f file) mentionsIn(part ast.Node) map[types.Object]int {
+	counts := map[types.Object]int{}
+	for inner := range ast.Preorder(part) {
+		name, _ := inner.(*ast.Ident)
+		switch object := f.uses[name].(type) {
+		case *types.Func:
+			counts[object]++
+		case *types.Var:
+			if object.Parent() == object.Pkg().Scope() {
+				counts[object]++
+			}
+		}
+	}
+	return counts
 }
 
 type emptyIf struct {
@@ -44,7 +84,8 @@ func compareEmptyIfs(before, after survey) {
 		}
 	}
 	for _, printed := range after.emptyIfs {
-		if !slices.Contains(before.emptyIfs, printed) && !mustStay.MatchString(printed.condition) {
+		mayStay := mustStay.MatchString(printed.condition) || slices.Contains(after.lastMentions, printed.condition)
+		if !slices.Contains(before.emptyIfs, printed) && !mayStay {
 			log.Fatalf("the function at line %d gained an empty `if %s`", before.line, printed.condition)
 		}
 	}

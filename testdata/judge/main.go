@@ -14,6 +14,7 @@ import (
 	"go/parser"
 	"go/scanner"
 	"go/token"
+	"go/types"
 	"log"
 	"os"
 	"regexp"
@@ -32,11 +33,14 @@ type survey struct {
 	flagged   []string // The labels that have flags.
 	hasExcuse bool
 	emptyIfs  []emptyIf
+
+	lastMentions []string // The conditions of the empty ifs that hold one.
 }
 
 type file struct {
 	*token.File
 	source []byte
+	uses   map[*ast.Ident]types.Object // These are only of the file's own names.
 }
 
 func must[T any](value T, err error) T {
@@ -49,9 +53,13 @@ func must[T any](value T, err error) T {
 func surveyFile(path string) []survey {
 	source, files := must(os.ReadFile(path)), token.NewFileSet()
 	tree := must(parser.ParseFile(files, path, source, parser.SkipObjectResolution))
+	info := &types.Info{Uses: map[*ast.Ident]types.Object{}}
+	config := types.Config{Error: func(error) {}} // It loads no import, and so has complaints.
+	config.Check("main", files, []*ast.File{tree}, info)
+
 	var surveys []survey
 	for _, declaration := range tree.Decls {
-		surveys = append(surveys, file{files.File(tree.Pos()), source}.survey(declaration))
+		surveys = append(surveys, file{files.File(tree.Pos()), source, info.Uses}.survey(declaration))
 	}
 	return surveys
 }
@@ -75,7 +83,7 @@ func (f file) survey(declaration ast.Decl) survey {
 			f.addFunction(&s, n.Body)
 		}
 	}
-	s.addEmptyIfs(declaration)
+	f.addEmptyIfs(&s, declaration)
 	slices.Sort(s.knots)
 	return s
 }
