@@ -1,8 +1,7 @@
 # Notes
 
 ## Open questions
-- **Should an empty if go even if its test does something?** It stays if its test calls a function, receives or may panic, as `if next() > 0 {}` and `if x[i] < 0 {}` do, since rule 1 outranks the ticket. `_ = next() > 0` would quiet the linter, but is a statement that you never wrote.
-- **Should it go if its test is the last use of a variable or an import?** It stays, since Go would refuse the file (rule 3). That takes in `if d := m - 5; d < 0 {}`. The other ways are to add `_ = d` or to delete the declaration.
+None.
 
 ## Rules that must always hold
 1. Whichever way each of my tests goes, the new function performs the same statements as the old one, in the same order, flags aside. Only a test that has no effect, can't panic and decides nothing may be left out. Every run checks that.
@@ -18,8 +17,9 @@
 11. With `--flags`, a function keeps no goto if it has no loop with several entrances, no code that can never run, and all of its declarations at its top.
 12. `--flags` never leaves a function more gotos than it has without the option.
 13. A label gets at most one flag, and only if that removes a goto. A variable of mine is never taken for a flag.
-14. The rebuilding leaves no empty if of its own making, unless dropping it would break rule 1 or rule 3. One that was empty in my source stays.
+14. The rebuilding leaves no empty if of its own making, unless dropping it might break rule 1, 3 or 16. One that was empty in my source stays.
 15. Dropping empty ifs never leaves a function more gotos, and changes no function that has none to drop.
+16. My package's variables are initialized in the same order, whichever files I name. So each function still mentions every variable, function and method of the package that it did.
 
 ## Other rules that a user would notice
 - A jump is a `goto`. Breaks, continues and returns don't count, so there may be more of them than there were gotos.
@@ -41,7 +41,8 @@
 - `if a {} else {}` isn't empty in my source, as it has an else, so it's dropped from a function that's rewritten. With a comment in that else, it stays.
 - The comments in a dropped if come after its setup. If an else goes with it, they come after the whole if.
 - If several empty ifs are the only uses of a variable or an import, the one that stays is the first in the last function that has any.
-- A dropped test may be a function's only mention of a package's variable. Go then needn't initialize that variable before one whose initializer calls the function.
+- If several empty ifs are a function's only mentions of something in the package, the first stays. A function literal keeps its own mentions, and those count for the function around it too.
+- An undefined name that a missing import may explain could be from a file that wasn't named. So a test of it only goes as one of the package's would, unless an import would be unused without that name.
 - If dropping an empty if lets more gotos go, they go, and a flag that's no longer tested goes too. Otherwise the code around it only closes up, and isn't rearranged.
 - With `--flags`, the rules above say what's done first. The labels that get flags, and their order, are those of that rebuilt function, so a new label such as `next` gets `toNext`.
 - Code that only a flag's gotos reached goes under `if toL80`, even if it's the long main path.

@@ -72,9 +72,10 @@ becomes
 	t = d + e
 ```
 
-Empty loops, switches and cases stay, and so does an if that was empty in your source. **Two other kinds of empty if stay,** since deleting one could change or break your program.
+Empty loops, switches and cases stay, and so does an if that was empty in your source. **Three other kinds of empty if stay,** since deleting one could change or break your program.
 - Its test may do something: it calls a function, receives, or may panic, as `x[i]`, `p.depth` and an integer's `i / j` may. Conversions to numbers, `len`, `cap`, `min`, `max` and the functions of math do nothing. The second test of an arithmetic IF on `x[i]` does go, since the first would have panicked already.
 - Its test is the last use of a local variable or an import, as in `if d := m - 5; d < 0 {}`. Go would refuse the file without it.
+- Its test is its function's last mention of a variable, function or method of your package, with or without an initializer. Go orders a package's initializers by such mentions, and one may be in a file that you didn't name. Constants and types don't count.
 
 ## Flags
 Shared tails, error exits and Brent's method need a variable to lose their gotos. `untangle --flags a.go` rebuilds each function as above, and then takes its labels from first to last, giving each at most one flag.
@@ -120,8 +121,6 @@ src/golang.go has go/parser and go/types read the file. src/flow.stet builds the
 
 These proofs are about the program's own picture of your code. Building that picture and finding things in it aren't proved: what a step is, where an outcome leads, which steps belong to flags, and which tests are harmless. The check uses the same code for that on both versions, so it wouldn't notice a slip there. Nor is it proved that any rewrite passes, that the report is right, or that Go's libraries and compiler are.
 
-**Nothing checks the order in which a package's variables are initialized.** If a dropped test was a function's only mention of one, Go may initialize that variable later, which can change your results.
-
 **Only tested.**
 - That the graphs mean what the Go source means. A script untangles 2,000 random functions, with and without flags, compiles each version with Go and compares what they do. They have type switches, selects, iterators, NaNs of each kind of float, and types from a package that can't be loaded.
 - That valid Go is accepted, and that the output compiles, when an import can't be loaded. Packages of Go's own library are tried with their imports hidden, and as whole folders.
@@ -129,7 +128,8 @@ These proofs are about the program's own picture of your code. Building that pic
 - That what a panic is given makes no difference. Random functions are compared with the same ones with a plain value in each panic.
 - Finding the loops with several entrances and the gotos, and reporting each at its line. A judge that shares no code with the program finds them again in those functions, and compares them with the output and the report.
 - That `--flags` leaves no goto in a function that has no loop with several entrances, no code that can never run and no declaration below its top. The judge checks that on the random functions too, along with the report's flags, and that the printed function never has more gotos than without the option. The names and places of flags are tested by examples.
-- Which tests are harmless, and which hold a last use. Examples test both. The random functions also have tests that call, panic or do nothing, and the judge checks that each empty if in the source stays, and that no new one is printed unless its test is of a kind that may have to stay.
+- That a package's variables are initialized in the same order. Go compiles and runs 200 random functions that initializers call, before and after.
+- Which tests are harmless, and which hold a last use or a last mention. Examples test both. The random functions also have tests that call, panic or do nothing, and the judge checks that each empty if in the source stays, and that no new one is printed unless its test is of a kind that may have to stay.
 - That no flag is added unless you ask for `--flags`.
 - That a remaining goto's reason is the right one, which only examples test.
 - That the rules remove gotos at all. They remove every one from random structured functions that were flattened into gotos, but on other code they may leave some that a person could remove.

@@ -55,7 +55,7 @@ pub fn EmptyIfs.drop(self, edit arm: Arm, edit work: Work, edit uses: Uses) -> B
   is_changed
 }
 
-// Returns false if the function would act differently without them, or Go would refuse it.
+// Returns false if the package might act differently without them, or Go would refuse it.
 fn give_up_tests(branch: Branch, edit work: Work, edit uses: Uses) -> Bool {
   if branch.setup is some(setup) and not setup.names.declares.is_empty() { return false }
 

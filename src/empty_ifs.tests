@@ -2,10 +2,13 @@ import ./golang { SourceFile }
 import ./samples { explained, explained_with_flags, flagged, untangled }
 import ./untangle { untangle }
 
+// These hide the package's variables, whose last mention would keep an if.
+const parameters = "(a, b, c, d bool, i, j int, x, y float64)"
+
 // What's printed for a function that needs no flag, which is the same with the option.
-fn printed(body: Str) -> Text {
-  expect flagged(body) == untangled(body) and explained(body) == ""
-  untangled(body)
+fn printed(body: Str, signature: Str = parameters) -> Text {
+  expect flagged(body, signature) == untangled(body, signature) and explained(body, signature) == ""
+  untangled(body, signature)
 }
 
 test "an empty if goes, and the code around it closes up" {
@@ -112,14 +115,29 @@ test "or of an import, whichever functions it's in" {
   expect result.printed.source.count("if x < ") == 1 and result.report[0].ends_with("0 after")
 }
 
+test "or its function's last mention of one of the package's, where a literal is a function too" {
+  (before, after) = each(
+    (`if a { goto L }; L: if !a { goto M }; M:`, `if a { }`),
+    (`if a && b { goto L }; L: do(a)`, `if a && b { }; do(a)`),
+    (`if a { goto L }; L: a = true`, `a = true`),
+    (`if i++; i < 0 { goto L }; L:`, `i++`),
+    (`if a { goto L }; L: return; do(a)`, `return; do(a)`),
+    (`if a { goto L }; L: do(func() { do(a) })`, `do(func() { do(a) })`),
+    (`do(a, func() { if a { goto L }; L: })`, `do(a, func() { if a { } })`),
+  )
+
+  expect printed(before, "()") == after
+}
+
 test "a knot stays as it was, beside an if that goes" {
   knot = `if a { goto B }; A: if c { goto M }; M: i++; B: if b { goto A }`
-  expect untangled("if d \{ goto L }; L: {knot}") == knot
+  expect untangled("if d \{ goto L }; L: {knot}", parameters) == knot
 }
 
 test "a flag that only skipped an empty if goes with it" {
   before = `if a { i++; if b { goto L } }; if c { goto M }; M: if d { goto N }; N: ; L: k++`
-  expect flagged(before) == `if a { i++ }; k++` and explained_with_flags(before) == ""
+  expect flagged(before, parameters) == `if a { i++ }; k++`
+  expect explained_with_flags(before, parameters) == ""
 }
 
 test "a goto that an empty if stood in the way of goes too, and gets no flag" {
@@ -149,6 +167,8 @@ test "if the check refuses that, the other gotos and the empty if still go" {
 
 test "a flag goes if the code that it guarded has, though other flags stay" {
   crossing = `if c { i--; if d { goto K } }; j--; K: k--`
-  expect flagged("if a \{ i++; if b \{ goto L } }; if c \{ goto M }; M: ; L: {crossing}")
-    == `var toK bool; if a { i++ }; if c { i--; if d { toK = true } }; if !toK { j-- }; k--`
+  expect flagged(
+    "if a \{ i++; if b \{ goto L } }; if c \{ goto M }; M: ; L: {crossing}",
+    parameters,
+  ) == `var toK bool; if a { i++ }; if c { i--; if d { toK = true } }; if !toK { j-- }; k--`
 }

@@ -69,7 +69,7 @@ test "a declaration doesn't stand in the way of a goto that's nowhere near it" {
 
 test "a statement that performs nothing doesn't give a loop a second entrance" {
   idle = each(`{}`, `{ {} }; {}`, `{ goto B }`, `for { break }`, `for { { goto B } }`)
-  expect flagged("if a \{ goto B }; A: {idle}; B: i++; if b \{ goto A }")
+  expect flagged("if a \{ goto B }; A: {idle}; B: i++; if b \{ goto A }", "(a bool)")
     == `for { i++; if !b { break } }`
 }
 

@@ -187,6 +187,11 @@ test "one that may act or panic isn't" {
   expect not ends_harmless("if {condition} \{}")
 }
 
+// Only one of the two undefined names can be that of seis/v2, so the other may be a nil pointer.
+test "nor is one that may use a variable from a file that wasn't named" {
+  expect not ends_harmless(`_ = seis.Limit; if x < config.Limit {}`)
+}
+
 test ends_harmless {
   `if row[i] < 0 { i++ } else if row[i] == 0 {}`           => true
   `if row[i] < 0 {} else if row[i] == 0 {} else if row[i] > 0 {}` => true

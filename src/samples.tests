@@ -50,7 +50,9 @@ pub fn untangled_with_import(body: Str) -> Text {
 }
 
 // The report's notes, without its first line.
-pub fn explained(body: Str) -> Text { untangle(source_with(body), []).report[1..].join("\n") }
+pub fn explained(body: Str, signature: Str = "()") -> Text {
+  untangle(source_with(body, signature), []).report[1..].join("\n")
+}
 
 // The same two, with --flags.
 pub fn flagged(body: Str, signature: Str = "()") -> Text {

@@ -31,7 +31,8 @@ pub data Test {
   uses: List<Use> = [],       // Those in it, if it's harmless.
 }
 
-// One use of a local variable or an import, which has `total` in the file. Go needs at least one.
+// One of the `total` uses of a local variable or an import, or of a function's mentions of
+// something in the package. At least one has to stay.
 pub data Use { of: Text, total: Size }
 
 pub type BoolType =

@@ -1,10 +1,11 @@
-// Keeps a use for each local variable and import of a file, as tests are dropped from it.
+// Keeps a use for each local variable and import of a file, as tests are dropped from it. Each
+// function also keeps a mention of the package's variables, functions and methods that it had.
 import ./syntax { Test }
 
 // A test that's dropped from any version of a function counts as gone, whichever is printed.
 pub type Uses {
   dropped: Set<Size> = Set(),    // The id of each test.
-  lost: Map<Text, Int> = Map(),  // How many uses each variable or import had in those.
+  lost: Map<Text, Int> = Map(),  // How many uses of each thing were in those.
 }
 
 pub fn Uses.new() -> Uses { Uses {} }

@@ -28,7 +28,7 @@ fn fates_in(file: File) -> Text {
 }
 
 fn fates(body: Str) -> Text {
-  fates_in(file_with("{body}; return", "(given int) (named int)"))
+  fates_in(file_with("{body}; return", "(i, given int) (named int)"))
 }
 
 test fates {
@@ -87,6 +87,47 @@ test "an import keeps a use, even if it can't be loaded" {
   body = "(x float64) \{ if x < {name} \{} }"
   text = "package p; import {imported}; func f{body}; func g{body}"
   expect fates_in(golang.read(SourceFile { name: "a.go", text }, []).file) == "GS"
+}
+
+const members = `
+  const limit = 1; type T int; func (T) m() {}; func h() {}; var v int; var site struct{ N int }
+  `
+
+test "a function keeps a mention of the package's variables and functions, and of nothing else" {
+  (test, rest, fate) = each(
+    (`v < 0`, "", "S"),
+    (`site.N < 0`, "", "S"),
+    (`h == nil`, "", "S"),
+    (`f == nil`, "", "S"),
+    (`h == nil`, `h()`, "G"),
+    (`T(n) < limit`, "", "G"),
+    (`v < 0`, `v = 1`, "G"),
+    (`v < 0`, `for v = range n {}`, "G"),
+    (`v < 0`, `_ = map[int]int{v: 1}`, "G"),
+    (`v < 0`, `_ = make(fortran.Row, v)`, "G"),
+    (`v < 0`, `v := 1; _ = v`, "S"),
+    (`v < 0`, `v: goto v`, "S"),
+    (`v < 0`, `_ = struct{ v int }{v: 1}.v`, "S"),
+    (`v < 0`, `_ = fortran.Row{Items: []struct{ v int }{{v: 1}}}`, "S"),
+    (`v < 0`, `_ = make(fortran.Row, len([]struct{ v int }{{v: 1}}))`, "S"),
+    (`v < 0`, `_ = make(fortran.Row, func() int { v := 1; return v }())`, "S"),
+  )
+
+  others = `func g() { h(); f(v + site.N) }; var _ fortran.Row`
+  text = "package p; import \"motion/fortran\"; func f(n int) \{ if {test} \{}; {rest} }; {others}"
+  expect fates_in(golang.read(SourceFile { name: "a.go", text: "{text}; {members}" }, []).file)
+    == fate
+}
+
+test "an undefined name may be the package's, unless an import would be unused without it" {
+  (imported, name, other, fates) = each(
+    (`. "example.org/fortran"`, `Pi`, `Pi`, "G"),
+    (`. "example.org/fortran"`, `Depth`, `Depth + Pi`, "S"),
+    (`(. "example.org/fortran"; "example.org/units/v2")`, `Pi`, `Pi + units.G`, "G"),
+  )
+
+  text = "package p; import {imported}; func f() \{ if {name} < 0 \{} }; var _ = {other}"
+  expect fates_in(golang.read(SourceFile { name: "a.go", text }, []).file) == fates
 }
 
 test "a test that's dropped from two versions of a function only counts once" {

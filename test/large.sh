@@ -7,7 +7,7 @@ repeat() { awk -v line="$1" 'BEGIN { for (n = 0; n < 1000; n++) { s = line; gsub
 
 # Takes a function's body on standard input, and the number of gotos that should remain.
 expect_gotos() {
-  { echo 'package p; var i, j int; func f() {'; cat; echo 'E: j++ }'; } > big.go
+  { echo 'package p; var depth int; func f(i, j int) {'; cat; echo 'E: j++ }'; } > big.go
   timeout 60 "$PROGRAM" big.go > out 2> report
   grep "before, $1 after" report
 }
@@ -30,6 +30,7 @@ expect_ifs() { expect_no_gotos; test "$(grep -c 'if ' out)" = "$1"; }
 { repeat 'if i == # { goto E } else' | tr '\n' ' '; echo '{ goto E }'; } | expect_ifs 0
 { repeat 'if i/j < # { goto K# } else if i/j == # { goto L# } else { goto L# }; K#: j++; L#:'; echo 'goto E'; } | expect_ifs 1000
 { echo 'k := i'; repeat 'if k < # { goto L# }; L#:'; echo 'goto E'; } | expect_ifs 1
+{ repeat 'if depth < # { goto L# }; L#:'; echo 'goto E'; } | expect_ifs 1
 { repeat 'if i < # { j++; if j < # { goto L# } }; if i > # { goto M# }; M#: ; L#: i++'; echo 'goto E'; } | expect_ifs 1000
 
 # 2,000 routines, of which one in seven can stop. Takes what their panics are given.

@@ -26,11 +26,16 @@ type Tests struct {
 	known  map[ast.Node]effect // These depend on the code around them.
 	used   map[ast.Node]string
 	totals map[string]int
+
+	// How many more undefined names there are than missing imports account for, by whether they're exported.
+	spareNames map[bool]int
 }
 
 func New(index *excerpt.Index) *Tests {
-	t := &Tests{Index: index, known: map[ast.Node]effect{}, used: map[ast.Node]string{}, totals: map[string]int{}}
+	t := &Tests{index, map[ast.Node]effect{}, map[ast.Node]string{}, map[string]int{}, map[bool]int{}}
+	t.countSpareNames()
 	t.countUses()
+	t.countMentions()
 	for node := range ast.Preorder(index.Syntax) {
 		switch n := node.(type) {
 		case *ast.IfStmt:
@@ -198,14 +203,15 @@ func (t *Tests) isConstant(expression ast.Expr) bool {
 }
 
 // isPackage takes an undefined name for one, since a package's name needn't be the end of its path.
-// But an exported name may be a variable from a dot import.
+// But it may be a variable from a file that wasn't named, or from a dot import if it's exported.
 func (t *Tests) isPackage(expression ast.Expr) bool {
 	name, ok := expression.(*ast.Ident)
 	if !ok {
 		return false
 	}
-	_, isImport := t.Info.Uses[name].(*types.PkgName)
-	return isImport || t.Info.Uses[name] == nil && !name.IsExported()
+	object := t.ObjectOf(name)
+	_, isImport := object.(*types.PkgName)
+	return isImport || object == nil && !name.IsExported() && !t.mayBeOurs(name)
 }
 
 // comparesSafely says whether == can't panic, as it does on two interfaces that hold slices.

@@ -7,10 +7,11 @@ import (
 	"go/types"
 )
 
-// Use is one use of a local variable or an import. Go refuses a file in which either has none.
+// Use is one use of something that has to keep one. Go refuses a file in which a local variable or
+// an import has none. A function also keeps a mention of each thing that countMentions counts.
 type Use struct {
 	Of    string // This is different for each of them.
-	Total int    // How many uses it has in the whole file.
+	Total int    // How many uses it has in the whole file, or mentions in the function.
 }
 
 // UsesIn returns those that would go with a test.

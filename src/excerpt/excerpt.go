@@ -146,11 +146,8 @@ func (x *Index) addName(ident *ast.Ident, isDeclared bool) {
 	case isDeclared:
 		name.Role = Reuses
 	}
-	if used, ok := x.Info.Uses[ident]; ok { // An embedded field is new, and also uses its type.
-		object = used
-	} else if !isNew {
-		// The checker skips parts of an expression whose type is from a missing package.
-		_, object = x.Package.Scope().Innermost(ident.Pos()).LookupParent(ident.Name, ident.Pos())
+	if !isNew || x.Info.Uses[ident] != nil { // An embedded field is new, and also uses its type.
+		object = x.ObjectOf(ident)
 	}
 
 	switch object.(type) {

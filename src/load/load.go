@@ -30,6 +30,16 @@ type File struct {
 	Doubts         []Doubt
 }
 
+// ObjectOf returns what a name that's used means, or nil if it's undefined. The checker skips parts
+// of an expression whose type is from a missing package, so this looks those up.
+func (f *File) ObjectOf(name *ast.Ident) types.Object {
+	if object, ok := f.Info.Uses[name]; ok {
+		return object
+	}
+	_, object := f.Info.Scopes[f.Syntax].Innermost(name.Pos()).LookupParent(name.Name, name.Pos())
+	return object
+}
+
 // checkTogether returns the first file, or else all that's wrong with any of them.
 func checkTogether(first Source, others []Source) (*File, []string) {
 	fset := token.NewFileSet()
