@@ -363,3 +363,17 @@ test "an empty if stays if it's its function's last mention of a variable of the
 
   expect_printed("{declarations}; {before}", "{declarations}; {after}", "0 after")
 }
+
+test "a test that may panic stays, though the one before it takes the length of the same array" {
+  if each(false, true) { Env.arguments.push("--flags") }
+  (start, array) = each(
+    (`func Row(c [][4]float64, i, n int) (r int)`, `c[i]`),
+    (`type Table struct{ c [4]float64 }; func Field(p *Table, n int) (r int)`, `p.c`),
+  )
+
+  expect_printed(
+    "{start} \{ if n > len({array}) \{ goto L90 }; if {array}[0] == 0 \{ goto L10 }; L10: r = 1; L90: return }",
+    "{start} \{ if n <= len({array}) \{ if {array}[0] == 0 \{ }; r = 1 }; return }",
+    "2 gotos before, 0 after",
+  )
+}
