@@ -70,6 +70,9 @@ compare arithmetic 7 300 10
 test "$(grep -c 'if ' new.go)" -lt "$(($(grep -c 'if ' old.go) * 3 / 4))"
 compare quiet 8 150 8
 
+# A test that decides nothing may only go if Go would have panicked already in the one before it.
+compare repeats 10 400 2
+
 # Here such tests also decide the order in which Go initializes the package's variables.
 compare initialized 9 200 4
 

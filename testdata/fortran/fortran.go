@@ -6,6 +6,8 @@ type (
 	Real    float64
 	Integer int
 	Turns   func(func() bool)
+	Row     [4]int
+	List    []int
 )
 
 const Stop = "stop"

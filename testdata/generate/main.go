@@ -14,8 +14,6 @@ import (
 )
 
 const harness = `
-import "math"
-
 var (
 	random, trace uint64
 	fuel, v, w    int
@@ -163,11 +161,13 @@ func main() {
 		"crossing":   g.crossing,
 		"arithmetic": g.arithmetic,
 		"quiet":      g.quietCrossing,
+		"repeats":    g.repeats,
 	}[os.Args[1]]
 
 	fmt.Println("package main")
-	if os.Args[1] == "imported" {
-		fmt.Println(`import "motion/fortran"`)
+	fmt.Println(`import "math"`)
+	if declarations, ok := map[string]string{"imported": "", "repeats": risky}[os.Args[1]]; ok {
+		fmt.Print(`import "motion/fortran"`, "\n", declarations)
 	}
 	fmt.Print(harness)
 	var names []string
