@@ -73,7 +73,7 @@ becomes
 ```
 
 Empty loops, switches and cases stay, and so does an if that was empty in your source. **Three other kinds of empty if stay,** since deleting one could change or break your program.
-- Its test may do something: it calls a function, receives, or may panic, as `x[i]`, `p.depth` and an integer's `i / j` may. Conversions to numbers, `len`, `cap`, `min`, `max` and the functions of math do nothing. The second test of an arithmetic IF on `x[i]` does go, since the first would have panicked already.
+- Its test may do something: it calls a function, receives, or may panic, as `x[i]`, `p.depth` and an integer's `i / j` may. Conversions to numbers, `len`, `cap`, `min`, `max` and the functions of math do nothing. The second test of an arithmetic IF on `x[i]` does go, since the first would have panicked already. That doesn't hold after `len(x[i])`, if `x[i]` may be an array, as Go doesn't work it out.
 - Its test is the last use of a local variable or an import, as in `if d := m - 5; d < 0 {}`. Go would refuse the file without it.
 - Its test is its function's last mention of a variable, function or method of your package, with or without an initializer. Go orders a package's initializers by such mentions, and one may be in a file that you didn't name. Constants and types don't count.
 
@@ -129,7 +129,7 @@ These proofs are about the program's own picture of your code. Building that pic
 - Finding the loops with several entrances and the gotos, and reporting each at its line. A judge that shares no code with the program finds them again in those functions, and compares them with the output and the report.
 - That `--flags` leaves no goto in a function that has no loop with several entrances, no code that can never run and no declaration below its top. The judge checks that on the random functions too, along with the report's flags, and that the printed function never has more gotos than without the option. The names and places of flags are tested by examples.
 - That a package's variables are initialized in the same order. Go compiles and runs 200 random functions that initializers call, before and after.
-- Which tests are harmless, and which hold a last use or a last mention. Examples test both. The random functions also have tests that call, panic or do nothing, and the judge checks that each empty if in the source stays, and that no new one is printed unless its test is of a kind that may have to stay.
+- Which tests are harmless, and which hold a last use or a last mention. Examples test both. The random functions also have tests that call, panic, repeat an operand or do nothing, and the judge checks that each empty if in the source stays, and that no new one is printed unless its test is of a kind that may have to stay.
 - That no flag is added unless you ask for `--flags`.
 - That a remaining goto's reason is the right one, which only examples test.
 - That the rules remove gotos at all. They remove every one from random structured functions that were flattened into gotos, but on other code they may leave some that a person could remove.

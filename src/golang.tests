@@ -113,6 +113,7 @@ const operands = `
   var (
     a bool; i, j int; u uint; x, y float64; row []float64; three [3]int; table map[int]int
     byAny map[any]int; site Site; nested Nested; p *Site; one, other any; ready chan bool
+    grid [][3]int; rows [][]int; unknown []fortran.Row
     f func() int; r fortran.Real; _ = math.Pi
   )
   `
@@ -193,17 +194,23 @@ test "nor is one that may use a variable from a file that wasn't named" {
 }
 
 test ends_harmless {
-  `if row[i] < 0 { i++ } else if row[i] == 0 {}`           => true
+  `if row[i] < 0 { i++ } else if row[i] == 0 {}`              => true
   `if row[i] < 0 {} else if row[i] == 0 {} else if row[i] > 0 {}` => true
   `L: if p.depth-row[i] < 0 { goto L }; if p.depth == row[i] {}` => true
-  `if row[i] < 0 {} else if row[j] == 0 {}`                => false
-  `if row[i] < 0 {} else if i++; row[i] == 0 {}`           => false
-  `if row[i] < float64(f()) {} else if row[i] == 0 {}`     => false
-  `if row[i] < 0 {} else if f() > 0 || row[i] == 0 {}`     => false
-  `if a && row[i] < 0 {} else if row[i] == 0 {}`           => false
-  `if row[i] < 0 { i++ }; if row[i] == 0 {}`               => false
-  `if row[i] < 0 { goto L }; L: if row[i] == 0 {}`         => false
-  `L: if i := 0; row[i] < 0 { goto L }; if row[i] == 0 {}` => false
+  `if len(rows[i]) < j {} else if rows[i] == nil {}`          => true
+  `if len(grid[i]) < j {} else if len(grid[i]) == j {}`       => true
+  `if len(unknown[i]) < j {} else if len(unknown[i]) == j {}` => true
+  `if grid[i][j] < 0 {} else if grid[i][0] == 0 {}`           => true
+  `if len(grid[i]) < j {} else if grid[i][0] == 0 {}`         => false
+  `if cap(unknown[i]) < j {} else if unknown[i] == 0 {}`      => false
+  `if row[i] < 0 {} else if row[j] == 0 {}`                   => false
+  `if row[i] < 0 {} else if i++; row[i] == 0 {}`              => false
+  `if row[i] < float64(f()) {} else if row[i] == 0 {}`        => false
+  `if row[i] < 0 {} else if f() > 0 || row[i] == 0 {}`        => false
+  `if a && row[i] < 0 {} else if row[i] == 0 {}`              => false
+  `if row[i] < 0 { i++ }; if row[i] == 0 {}`                  => false
+  `if row[i] < 0 { goto L }; L: if row[i] == 0 {}`            => false
+  `L: if i := 0; row[i] < 0 { goto L }; if row[i] == 0 {}`    => false
   `if len := func([]float64) int { return f() }; len(row) > 0 {}` => false
-  `if panic(1); a {}`                                      => false
+  `if panic(1); a {}`                                         => false
 }

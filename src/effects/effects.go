@@ -94,20 +94,47 @@ func (t *Tests) noteRepeats(first *ast.IfStmt, next ast.Stmt) {
 		return
 	}
 
-	passed := map[string]bool{}
-	for part := range ast.Preorder(first.Cond) {
+	passed, isReached := map[string]bool{}, true
+	ast.Inspect(first.Cond, func(part ast.Node) bool {
 		if binary, ok := part.(*ast.BinaryExpr); ok && (binary.Op == token.LAND || binary.Op == token.LOR) {
-			break // The rest may be skipped.
+			isReached = false // The rest may be skipped.
 		}
-		if t.effectAlone(part) == mayPanic {
+		if isReached && t.isRisky(part) {
 			passed[t.Tokens(excerpt.Of(part))] = true
 		}
-	}
+		return isReached && !t.maySkipOperand(part)
+	})
 	for part := range ast.Preorder(second.Cond) {
-		if t.effectOf(part) == mayPanic && passed[t.Tokens(excerpt.Of(part))] {
-			t.known[part] = nothing
+		if t.isRisky(part) && passed[t.Tokens(excerpt.Of(part))] {
+			for inner := range ast.Preorder(part) {
+				t.known[inner] = nothing
+			}
 		}
 	}
+}
+
+// isRisky says whether a part may panic, or has an operand that's only known to be safe along with it.
+func (t *Tests) isRisky(part ast.Node) bool {
+	return t.effectAlone(part) == mayPanic || t.maySkipOperand(part)
+}
+
+// maySkipOperand says whether Go may only look at the operand's type, as it does for len of an array.
+func (t *Tests) maySkipOperand(part ast.Node) bool {
+	call, ok := part.(*ast.CallExpr)
+	if !ok || t.isConstant(call) {
+		return ok
+	}
+	name, _ := ast.Unparen(call.Fun).(*ast.Ident)
+	if name == nil || name.Name != "len" && name.Name != "cap" || len(call.Args) != 1 {
+		return false
+	}
+	return !every(t.Info.TypeOf(call.Args[0]), func(measured types.Type) bool {
+		switch measured.(type) {
+		case *types.Slice, *types.Map, *types.Chan:
+			return true
+		}
+		return isBasic(measured, types.IsString)
+	})
 }
 
 func (t *Tests) effectOf(part ast.Node) effect {

@@ -10,7 +10,7 @@ import (
 
 // mustStay relies on the generator. These are its tests that call or may panic, and its variables
 // that may have no other use.
-var mustStay = regexp.MustCompile(`\b(t|n|word|Not)\(|\bx\[|"abcde"|/ \(v|\bonly\b|\bv >= 0|\bv < 0|\.m [!=]= nil|\brisky|\brecord\b`)
+var mustStay = regexp.MustCompile(`\b(t|n|word|Not)\(|\bx\[|"abcde"|/ \(v|\bonly\b|\bv >= 0|\bv < 0|\.m [!=]= nil|\brisky|\brecord\b|len\(\[1\]`)
 
 // addEmptyIfs notes the condition of each if that has no statement in it, or in its else.
 func (f file) addEmptyIfs(s *survey, declaration ast.Decl) {
