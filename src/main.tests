@@ -377,3 +377,13 @@ test "a test that may panic stays, though the one before it takes the length of 
     "2 gotos before, 0 after",
   )
 }
+
+test "a float of a missing package isn't taken for the integer of ours that it hides" {
+  if each(false, true) { Env.arguments.push("--flags") }
+  types = `type Count struct{ N int }; type Stats struct{ Count }; type Site struct { fortran.Block; Stats }`
+  sign = `func Sign(s Site) (r int) { if s.N < 0 { goto L10 }; r = 1; L10: return }`
+  expect run_beside(`"motion/fortran"`, "{types}; {sign}") == 0
+  expect printed_declarations()
+    == types + `; func Sign(s Site) (r int) { if !(s.N < 0) { r = 1 }; return }`
+  expect has_message("1 goto before, 0 after")
+}
