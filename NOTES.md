@@ -28,6 +28,7 @@ None.
 - A function is only rewritten if that leaves it with fewer gotos. Otherwise it's just formatted. Function literals count as functions.
 - A loop that's entered only by a goto to its middle has one entrance, and is rebuilt to start there. Code that can never run isn't an entrance.
 - A comparison of floats, of a type parameter or of a type that couldn't be loaded is negated as `!(x < y)`, and never as `x >= y`, which differs for NaN.
+- An exported field or method of mine counts as of a type that couldn't be loaded, if a missing import's embedded type may have a nearer one of that name. So does whatever is worked out from it, but not a type that a generic function infers from such a method's signature.
 - Two tests are only joined with `&&` or `||` if one is a comparison, or both are known to be the same type of bool.
 - Code that can never run is kept, so a goto in it or over it may remain. Labels that are no longer used are dropped.
 - A declaration is never hoisted or renamed. If that stands in the way, the goto remains and the report names the variable.

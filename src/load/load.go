@@ -55,14 +55,7 @@ func checkTogether(first Source, others []Source) (*File, []string) {
 	}
 
 	imports := &standardImporter{}
-	info := &types.Info{
-		Types:      map[ast.Expr]types.TypeAndValue{},
-		Defs:       map[*ast.Ident]types.Object{},
-		Uses:       map[*ast.Ident]types.Object{},
-		Implicits:  map[ast.Node]types.Object{},
-		Selections: map[*ast.SelectorExpr]*types.Selection{},
-		Scopes:     map[ast.Node]*types.Scope{},
-	}
+	info := newInfo()
 	pkg, complaints := typeCheck(fset, files, imports, info)
 
 	var doubts []Doubt
@@ -75,12 +68,24 @@ func checkTogether(first Source, others []Source) (*File, []string) {
 		complaints = withoutFalseMissingReturns(complaints, files, info)
 		problems, doubts = sortOut(complaints, files, dependence)
 		problems = append(problems, hiddenProblems(fset, files, dependence, complaints)...)
+		pkg, info = withoutHiddenMembers(fset, files, pkg, info)
 		problems = append(problems, uncheckedJumps(fset, files[0], info)...)
 	}
 	if problems != nil {
 		return nil, problems
 	}
 	return &File{files[0], fset.File(files[0].Pos()), pkg, info, imports.missing, doubts}, nil
+}
+
+func newInfo() *types.Info {
+	return &types.Info{
+		Types:      map[ast.Expr]types.TypeAndValue{},
+		Defs:       map[*ast.Ident]types.Object{},
+		Uses:       map[*ast.Ident]types.Object{},
+		Implicits:  map[ast.Node]types.Object{},
+		Selections: map[*ast.SelectorExpr]*types.Selection{},
+		Scopes:     map[ast.Node]*types.Scope{},
+	}
 }
 
 func typeCheck(fset *token.FileSet, files []*ast.File, imports types.Importer, info *types.Info) (*types.Package, []types.Error) {
