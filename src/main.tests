@@ -387,3 +387,35 @@ test "a float of a missing package isn't taken for the integer of ours that it h
     == types + `; func Sign(s Site) (r int) { if !(s.N < 0) { r = 1 }; return }`
   expect has_message("1 goto before, 0 after")
 }
+
+test "a routine loses its gotos though go/types complains of it for want of a package" {
+  if each(false, true) { Env.arguments.push("--flags") }
+  angle = `func Angle(n int) float64 { if n > 0 { n++; if n > 3 { goto L10 } }; n--; println(n); L10: return Pi }`
+  early = `func Angle(n int) float64 { if n > 0 { n++; if n > 3 { return Pi } }; n--; println(n); return Pi }`
+  (imported, before, after) = each(
+    (
+      `"motion/fortran"`,
+      `type Count fortran.Int; func Any(n Count) (r int) { if n == 0 { goto L10 }; r = 1; L10: return }`,
+      `type Count fortran.Int; func Any(n Count) (r int) { if n != 0 { r = 1 }; return }`,
+    ),
+    (
+      `"motion/fortran"`,
+      `type Site struct{ fortran.Block }; func Step(s Site, i int) float64 { if i > 0 { s.N++; if i > 3 { goto L10 } }; s.N--; L10: return s.N }`,
+      `type Site struct{ fortran.Block }; func Step(s Site, i int) float64 { if i > 0 { s.N++; if i > 3 { return s.N } }; s.N--; return s.N }`,
+    ),
+    (
+      `"motion/fortran"`,
+      `type Count fortran.Int; func Skip(n Count, m int) (r int) { if n == 0 { if m < 5 { goto L10 } } else { r = 2 }; L10: r += m; return }`,
+      `type Count fortran.Int; func Skip(n Count, m int) (r int) { if n != 0 { r = 2 }; r += m; return }`,
+    ),
+    (`. "motion/fortran"`, angle, early),
+    (
+      `"example.org/go-fortran"`,
+      angle.replace("Pi", "fortran.Pi"),
+      early.replace("Pi", "fortran.Pi"),
+    ),
+  )
+
+  expect run_beside(imported, before) == 0
+  expect printed_declarations() == after and has_message("1 goto before, 0 after")
+}

@@ -55,6 +55,26 @@ timeout $((3 * ($(date +%s) - start) + 10)) "$PROGRAM" own.go > own.out 2> repor
 grep '24,000 gotos before, 0 after' report
 sed 's/panic(fortran.Stop)/panic("stop")/' own.out | cmp - plain.out
 
+# 2,000 routines that go/types complains of, unless they have ints and numbers. Takes an import, the
+# type that they test and what they return.
+complained_of() {
+  echo "package p; import $1; type Count $2; type Site struct{ $2 }"
+  for file in 0 1; do
+    repeat "func f${file}_#(n Count, s Site) int { if n == 0 { goto K }; n++; if n == 3 { goto L }; K: n--; L: return $3 }"
+  done
+}
+
+# Those take about as long too.
+complained_of '_ "motion/fortran"' int 7 > plain.go
+start=$(date +%s)
+timeout 60 "$PROGRAM" plain.go > out 2> report
+limit=$((3 * ($(date +%s) - start) + 10))
+expect_quick() { complained_of "$@" > own.go; timeout $limit "$PROGRAM" own.go > out 2> report; grep '4,000 gotos before, 0 after' report; }
+
+expect_quick '"motion/fortran"' fortran.Int s.N
+expect_quick '. "motion/fortran"' Int Pi
+expect_quick '"example.org/go-fortran"' fortran.Int fortran.Pi
+
 # Prints a line 200 times. Each # is its number, and each @ is the next.
 numbered() { seq 0 199 | awk -v line="$1" '{ s = line; gsub(/#/, $1, s); gsub(/@/, $1 + 1, s); print s }'; }
 
