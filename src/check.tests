@@ -163,6 +163,24 @@ test "a complaint that a missing package may explain is only let pass if the ori
   expect approve(original, after, []) fails :new_doubt
 }
 
+test "a rewrite's own mistake is refused, even among complaints that a missing package explains" {
+  (before, after) = each(
+    (`p := 1; if p < 0 {}`, `p := 1`),
+    (`if math.Pi < 0 {}`, `r++`),
+    (`if b { if own { r++ } }`, `if b && own { r++ }`),
+    (`{ p := 1; r = p }; p := 2; r = p`, `p := 1; r = p; p := 2; r = p`),
+    (`if r := 1; r > 0 { goto L }; L:`, `if r := 1; r > 0 { return }`),
+    (`if n == func() Count { for {} }() {}`, `if n == func() Count { for b {} }() {}`),
+    (`return func() int { for {} }()`, `return func() int { for b {} }()`),
+  )
+
+  uses_math = if before.contains("math") { "" } else { "var _ = math.Pi" }
+  text = `package p; import ("math"; . "example.org/fortran"); type Count Int; type Own bool; `
+    + "func f(n Count, b bool, own Own) (r int) \{ if n == 0 \{ return N }; #; return }; {uses_math}"
+  original = golang.read(formatted(text.replace("#", before)), []).file
+  expect approve(original, formatted(text.replace("#", after)), []) fails :new_doubt
+}
+
 test "a change to a knot is refused, though it acts the same" {
   (before, after) = each(
     (`if c { goto M }; i++; M:`, `if !c { i++ }`),

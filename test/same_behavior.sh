@@ -65,6 +65,9 @@ plainly old.go > plain/old.go
 plainly new.go | diff - plain/new.go
 diff report plain/report
 
+# go/types complains of nearly every test in these, and of most returns.
+compare derived 11 200 10
+
 # Most of these tests do nothing, and many decide nothing, so their ifs go. The rest call or may panic.
 compare arithmetic 7 300 10
 test "$(grep -c 'if ' new.go)" -lt "$(($(grep -c 'if ' old.go) * 3 / 4))"

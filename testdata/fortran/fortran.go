@@ -8,6 +8,11 @@ type (
 	Turns   func(func() bool)
 	Row     [4]int
 	List    []int
+	Block   struct {
+		N  int
+		X  float64
+		Ok Logical
+	}
 )
 
 const Stop = "stop"

@@ -82,6 +82,7 @@ type generator struct {
 	last      int
 	tiesKnots bool
 	imports   bool
+	derives   bool
 	isQuiet   bool
 }
 
@@ -156,6 +157,7 @@ func main() {
 		"spaghetti":  g.spaghetti,
 		"knotted":    g.knotted,
 		"imported":   g.imported,
+		"derived":    g.derived,
 		"flattened":  g.flattened,
 		"shuffled":   g.shuffled,
 		"crossing":   g.crossing,
@@ -166,7 +168,7 @@ func main() {
 
 	fmt.Println("package main")
 	fmt.Println(`import "math"`)
-	if declarations, ok := map[string]string{"imported": "", "repeats": risky}[os.Args[1]]; ok {
+	if declarations, ok := map[string]string{"imported": "", "derived": derivedTypes, "repeats": risky}[os.Args[1]]; ok {
 		fmt.Print(`import "motion/fortran"`, "\n", declarations)
 	}
 	fmt.Print(harness)

@@ -13,7 +13,7 @@ type reach struct {
 
 // spaghetti is any valid mix of gotos, Go's own control flow, shadowed variables and comments.
 func (g *generator) spaghetti(size int) []string {
-	return append(g.tangle(2+g.Intn(size), reach{}), "return v")
+	return append(g.tangle(2+g.Intn(size), reach{}), g.result())
 }
 
 // knotted is spaghetti with many small knots in it, which seldom arise by chance.
@@ -111,7 +111,7 @@ func (g *generator) jump(here reach, isAfterTest bool) []string {
 	case choice < 9 && here.exits != nil:
 		return []string{g.pick(here.exits...)}
 	}
-	return []string{g.pick("return v", "return w", g.stop())}
+	return []string{g.pick(g.result(), "return w", g.stop())}
 }
 
 func (g *generator) stop() string {
@@ -139,6 +139,9 @@ func (g *generator) strand(size int, here reach) []string {
 	iterator := "turns"
 	if g.imports {
 		condition, iterator = g.importedTest(), "fortran.Turns(turns)"
+	}
+	if g.derives {
+		condition, setup = g.derivedTest(), ""
 	}
 
 	switch choice := g.Intn(44); {

@@ -1,0 +1,85 @@
+// What go/types says of valid code, for want of a package, never costs a function its rewrite.
+import ./golang { SourceFile }
+import ./untangle { untangle }
+
+// Each comes with how a name of the package is spelled.
+const imports: List<(Text, Text)> = [
+  (`"motion/fortran"`, "fortran."),
+  (`"example.org/go-fortran"`, "fortran."),
+  (`"example.org/fortran/v2"`, "fortran."),
+  (`. "motion/fortran"`, ""),
+]
+
+// A $ stands for that spelling.
+const declarations = `
+  type Count $Int; type Switch $Logical; type Row $Vector
+  type Inner struct{ N int; Ok bool }; type Outer struct{ Inner }
+  type Site struct{ $Block; Outer }
+  `
+
+const tests: List<Text> = [
+  `n == 0`,
+  `n != 1 && i > 0`,
+  `n < 2`,
+  `on`,
+  `!on`,
+  `on || i > 0`,
+  `s.Depth >= 0.5`,
+  `s.N > 0.5`,
+  `s.Ok && on`,
+  `row[i] == 0`,
+  `generic`,
+  `i < $Limit`,
+]
+
+const results: List<Text> = [`0`, `n + 1`, `s.Count`, `s.N`, `$Zero`]
+
+// Each has a # for each test, and an @ for its result. Every goto in them can go.
+const bodies: List<Text> = [
+  `if # { goto L }; i++; L: return @`,
+  `if # { goto L }; if # { goto L }; i++; L: return @`,
+  `if # { if # { goto L } }; i++; L: return @`,
+  `L: if # { goto M }; i++; goto L; M: return @`,
+  `L: i++; if # { goto L }; return @`,
+  `if # { i++; if # { goto L } }; i--; L: return @`,
+  `if # { if i < 5 { goto L } } else { i++ }; L: return @`,
+  `if # { goto L }; L: return @`,
+  `switch n { case 1: goto L; case 2: goto M }; i++; L: i--; M: return @`,
+  `if x < math.Pi { goto L }; L: row = make($Vector, math.MaxInt8); return @`,
+]
+
+fn expect_rewritten(body: Str, test: Str, result: Str, imported: (Text, Text), adds_flags: Bool) {
+  signature = `[T $Bool](n Count, on Switch, s Site, row Row, generic T, i int, x float64) Count`
+  loaded = if body.contains("math") { `"math"` } else { "" }
+  code = "func f{signature} \{ {body.replace("#", test).replace("@", result)} }\n{declarations}"
+  text = "package p; import ({imported.0}; {loaded}); {code.replace("$", imported.1)}"
+  report = untangle(SourceFile { name: "a.go", text }, [], adds_flags).report
+  expect report[0].contains(" before, 0 after")
+}
+
+test "a function loses its gotos, whatever it tests and returns" {
+  set_time_limit(120s)
+  (body, imported) = (bodies[each(0..bodies.size)], imports[each(0..imports.size)])
+  for test in tests {
+    expect_rewritten(body, test, `n`, imported, adds_flags: false)
+  }
+
+  for result in results {
+    expect_rewritten(body, `i > 0`, result, imported, adds_flags: false)
+  }
+}
+
+test "so does one that needs a flag" {
+  (test, imported) = (tests[each(0..tests.size)], imports[each(0..imports.size)])
+  crossing = `if # { i++; if # { goto L } }; i--; L: i *= 2; return @`
+  expect_rewritten(crossing, test, `s.Count`, imported, adds_flags: true)
+}
+
+// go/types would have no way to tell that from two tests of one type.
+test "tests of two types that have the same name aren't joined" {
+  body =
+    `type Switch fortran.Logical; var own Switch; if on { goto L }; if own { goto L }; f(on); L:`
+  text = "package p; import \"motion/fortran\"; type Switch fortran.Logical; func f(on Switch) \{ {body} }"
+  source = untangle(SourceFile { name: "a.go", text }, []).printed.source
+  expect source.contains("if !on \{") and source.contains("if !own \{")
+}

@@ -1,0 +1,49 @@
+package main
+
+import "fmt"
+
+// derivedTypes are built on those of ../fortran. Without it, go/types complains of most of their uses.
+const derivedTypes = `
+type (
+	Count  fortran.Integer
+	Switch fortran.Logical
+	Inner  struct{ X int }
+	Outer  struct{ Inner }
+	Common struct {
+		fortran.Block // Its X is a float, which hides the other.
+		Outer
+	}
+)
+
+var shared Common
+
+func count(value int) Count { return Count(value) }
+func on(value bool) Switch  { return Switch(value) }
+
+func common(value float64) (c Common) {
+	c.N, c.X, c.Ok = 1, value, value < 1
+	return c
+}
+`
+
+// derived is spaghetti that tests and returns values of those types.
+func (g *generator) derived(size int) []string {
+	g.imports, g.derives = true, true
+	return g.spaghetti(size)
+}
+
+func (g *generator) derivedTest() string {
+	operator := g.pick("<", "<=", "==", "!=", ">=", ">")
+	count := fmt.Sprintf("count(n(%d)) %s 1", g.id(), operator)
+	on := func() string { return fmt.Sprintf(g.pick("on(t(%d))", "!on(t(%d))"), g.id()) }
+	common := fmt.Sprintf("common(x[float64](%d))", g.id())
+	return g.pick(count, count, on(), on(), on()+" || "+on(), count+" && "+on(), g.importedTest(),
+		common+".X "+operator+" 1", common+".Ok", "!"+common+".Ok")
+}
+
+func (g *generator) result() string {
+	if g.derives {
+		return g.pick("return shared.N", "return shared.N + v")
+	}
+	return "return v"
+}
