@@ -6,13 +6,13 @@ None.
 ## Rules that must always hold
 1. Whichever way each of my tests goes, the new function performs the same statements as the old one, in the same order, flags aside. Only a test that has no effect, can't panic and decides nothing may be left out. Every run checks that.
 2. Every name still means the variable that it meant before.
-3. What's printed is formatted Go that go/types accepts, apart from complaints that the input had too, and that an import which couldn't be loaded may explain.
+3. What's printed is formatted Go that go/types accepts, apart from complaints that an import which couldn't be loaded may explain.
 4. The number of gotos never rises.
 5. A loop with several entrances is reported and left as it was. No flag is set or tested in it.
 6. Every goto that remains is explained. With `--flags`, that's never by saying that a flag may remove it.
 7. No comment is lost, nor any statement but an empty if, and my files are never changed.
 8. Valid Go isn't refused for what a missing import may explain, apart from the constants and the function literals at the end of this page. What's printed compiles with the real package.
-9. What a panic is given never costs a function its rewrite, unless moving it would break rule 2.
+9. A complaint that a missing import may explain never costs a function its rewrite. Nor does what a panic is given, unless moving it would break rule 2.
 10. A type error in a declaration that doesn't depend on a missing import is always refused.
 11. With `--flags`, a function keeps no goto if it has no loop with several entrances, no code that can never run, and all of its declarations at its top.
 12. `--flags` never leaves a function more gotos than it has without the option.
@@ -57,6 +57,5 @@ None.
 - A package's name needn't be the end of its path. So the undefined `x` in `x.Y` may be a missing import's, if Y is exported and that file gives the import no name. So may any undefined exported name, if that file has it as a dot import.
 - The body of a function literal is like any function's: using `var f = func() { … }` doesn't make a declaration depend on what's in it.
 - A mistake that's in several declarations, such as a name declared twice, is refused if any of them doesn't depend on a missing import.
-- A function is left as it was if its rewrite would copy a return that names something from a dot or /v2 import that can't be loaded. Many of those make a large file slow.
 - `const ( a = Pi + iota; b )` is refused if Pi is from such an import, since go/types calls it undefined at b.
 - A file is refused if it has a goto, a break or a continue in a function literal that go/types skips, as in `make(pkg.Row, func() int { … }())` where pkg couldn't be loaded.

@@ -107,7 +107,7 @@ src/golang.go has go/parser and go/types read the file. src/flow.stet builds the
 
 ## What's proved, and what isn't
 **Checked on every run.** A function whose rewrite fails any of these is printed as it was, and the report says why. If its version with flags fails, it's printed as without `--flags`.
-- go/types accepts the new file. If an import couldn't be loaded, it has no complaint that it didn't have before, though one may point to another line.
+- go/types accepts the new file. If an import couldn't be loaded, it has no complaint that it didn't have before, though one may point to another line. Three kinds aren't compared, since a right rewrite can change them: those in a return that has values, in a condition with a test of unknown type, and about an import that is used.
 - Whichever way each test goes, it performs the same statements in the same order, on the same variables, apart from setting and testing flags. A test may only be missing if it can't act or panic, and both of its outcomes led to the same step. Nothing of yours but a jump or a bare return has moved into an iterator's loop.
 - Each loop with several entrances is as it was, apart from its layout, comments and function literals. It has as many gotos to its labels as before, or more.
 - It has no more gotos than before, and no comment is missing, nor any statement but an if with such tests. Comments are compared by their words, or by their marks if they have none, and an empty `//` isn't counted.
@@ -115,7 +115,7 @@ src/golang.go has go/parser and go/types read the file. src/flow.stet builds the
 **Proved.** The rewriting rules aren't proved, since the check above stands between them and the output.
 - The check can't be bypassed. Apart from the help, the program prints nothing to standard output but one text, which passed the check against FILE.
 - If the check passes, the old and new code perform the same steps for every sequence of outcomes, however long. That leaves aside the setting and testing of flags, and the tests of dropped ifs.
-- The new file, taken as a whole, has no more gotos and no new complaint from go/types. It has every other statement, every comment and every loop with several entrances that the old one had.
+- The new file, taken as a whole, has no more gotos, and no new complaint from go/types but of those three kinds. It has every other statement, every comment and every loop with several entrances that the old one had.
 - The check only lets a test be missing if it was marked as harmless. Both of its outcomes also have to lead to the same step, or to a bare return. That part is proved for taking out one test, and not for the code that takes out several in turn.
 - Each rewrite that the rules propose has fewer gotos than the original function, and adding flags to it leaves fewer still.
 
@@ -124,6 +124,7 @@ These proofs are about the program's own picture of your code. Building that pic
 **Only tested.**
 - That the graphs mean what the Go source means. A script untangles 2,000 random functions, with and without flags, compiles each version with Go and compares what they do. They have type switches, selects, iterators, NaNs of each kind of float, and types from a package that can't be loaded.
 - That valid Go is accepted, and that the output compiles, when an import can't be loaded. Packages of Go's own library are tried with their imports hidden, and as whole folders.
+- That a complaint which a missing import may explain costs no rewrite, and which complaints are of those three kinds. Each shape of rewrite is tried beside four kinds of import, and Go compiles random functions with the real package.
 - That a member of a missing package is never taken for one of yours that it hides. Functions are compared with how they're rebuilt when the package's types are declared.
 - That a type error is refused unless its declaration depends on a missing import. Random chains of declarations are tried with and without a mistake, and so are those packages.
 - That what a panic is given makes no difference. Random functions are compared with the same ones with a plain value in each panic.

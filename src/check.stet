@@ -33,7 +33,8 @@ pub type Approved {
   claim includes(steps_of(@file, @flag_counts, []), steps_of(@original, [], @dropped))
   claim includes(comments_of(@file), comments_of(@original))
 
-  // go/types has no doubt about it that it didn't have about the original.
+  // go/types has no doubt about it that it didn't have about the original, apart from those that
+  // may vary.
   claim includes(doubts_of(@original), doubts_of(@file))
 
 // For each function of the original, the ids of the tests that are said to have been dropped, in
@@ -170,7 +171,10 @@ fn has_all(tally: Tally, wanted: Tally) -> Bool {
 // A message may end with the place of a declaration, which moves when the code above it is rebuilt.
 fn doubts_of(file: File) -> Tally {
   var tally = Tally()
-  for doubt in file.doubts { tally.increment(doubt.message.cut_text(" (declared at ").0) }
+  for doubt in file.doubts {
+    if not doubt.may_vary { tally.increment(doubt.message.cut_text(" (declared at ").0) }
+  }
+
   tally
 }
 

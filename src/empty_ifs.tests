@@ -155,16 +155,6 @@ test "a goto that an empty if stood in the way of goes too, and gets no flag" {
   expect printed(before) == after
 }
 
-// Copying that return would draw one more complaint from go/types.
-test "if the check refuses that, the other gotos and the empty if still go" {
-  body = `if a { goto K }; K: if a { i++; if b { goto L } }; i--; L: if b { goto M }; M: return Pi`
-  text = "package p; import . \"example.org/fortran\"; func f(a, b bool, i int) float64 \{ {body} }"
-  result = untangle(SourceFile { name: "a.go", text }, [])
-  expect result.report[0] == "a.go: 3 gotos before, 1 after"
-    and result.printed.source.count("if ") == 2
-  expect not result.report.any(line => line.contains("the rewritten one"))
-}
-
 test "a flag goes if the code that it guarded has, though other flags stay" {
   crossing = `if c { i--; if d { goto K } }; j--; K: k--`
   expect flagged(

@@ -117,7 +117,11 @@ pub data Flag { name: Text, label: Text }
 pub data Version { body: Arm, flags: List<Flag> = [], dropped: List<Size> = [] }
 
 // A complaint from go/types that may only be due to a package that couldn't be loaded.
-pub data Doubt { place: Text, message: Text }
+pub data Doubt {
+  place: Text,
+  message: Text,
+  may_vary: Bool,  // A faithful rewrite may reword, repeat or add it, as by negating `n == 0`.
+}
 
 pub data File {
   code: Code,  // The whole file, without the bodies of its functions.

@@ -22,6 +22,21 @@ test "a wrong rewrite is refused and explained, and the others are kept" {
   ]
 }
 
+test "if a retry is refused, the first rewrite is kept, with its own reasons" {
+  body = `if a { goto K }; K: if a { i++; if b { goto L } }; i--; L: if b { goto M }; M: return i`
+  text = golang.format("package p; func f(a, b bool, i int) int \{ {body} }")
+  original = golang.read(SourceFile { name: "a.go", text }, []).file
+  var uses = Uses()
+  first = rewrite(original.functions[0], edit uses).first.plain else panic("two gotos are needless")
+
+  var job = Job { name: "a.go", original, others: [] }
+  wrong = Proposal { index: 0, version: Version { body: Arm {} }, is_retry: true }
+  printed = job.finish([[Proposal { index: 0, version: first }], [wrong]])
+  expect printed.file.goto_count() == 1 and printed.source.count("if ") == 2
+  expect not report.notes(printed.file, job.reasons)
+    .any(note => note.text.contains("the rewritten one"))
+}
+
 test "a goto doesn't get the reason for one in another function of the same name" {
   (first, second) = each(("(T) m", "(U) m"), ("init", "init"))
   hidden = `if a { k := 1; if k > 0 { goto L } }; k++; return; L: k--`

@@ -10,11 +10,14 @@ import (
 
 // Doubt is a complaint from the type checker that may only be due to a missing import. Valid code
 // can draw almost any complaint then, from a missing field to an unused variable.
-type Doubt struct{ Place, Message string }
+type Doubt struct {
+	Place, Message string
+	MayVary        bool // It says nothing about whether a rewrite is right.
+}
 
 // sortOut tells doubts from the problems that no import could explain. Those are all that's outside
 // the declarations that depend on one, and any wrong label or jump or plainly undefined name.
-func sortOut(complaints []types.Error, files []*ast.File, d *dependence) (problems []string, doubts []Doubt) {
+func (f *File) sortOut(complaints []types.Error, files []*ast.File, d *dependence) (problems []string, doubts []Doubt) {
 	isJump, mayBeImported := map[token.Pos]bool{}, map[token.Pos]bool{}
 	for _, file := range files {
 		hasDotImport := slices.ContainsFunc(file.Imports, func(spec *ast.ImportSpec) bool {
@@ -51,7 +54,8 @@ func sortOut(complaints []types.Error, files []*ast.File, d *dependence) (proble
 			if isRefused {
 				problems = append(problems, line.Error())
 			} else {
-				doubts = append(doubts, Doubt{line.Fset.Position(line.Pos).String(), line.Msg})
+				mayVary := f.mayVary(d.at(line.Pos).Node, line.Pos)
+				doubts = append(doubts, Doubt{line.Fset.Position(line.Pos).String(), line.Msg, mayVary})
 			}
 		}
 	}

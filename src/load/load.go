@@ -58,23 +58,23 @@ func checkTogether(first Source, others []Source) (*File, []string) {
 	info := newInfo()
 	pkg, complaints := typeCheck(fset, files, imports, info)
 
-	var doubts []Doubt
+	file := &File{files[0], fset.File(files[0].Pos()), pkg, info, imports.missing, nil}
 	if imports.missing == nil {
 		for _, complaint := range complaints {
 			problems = append(problems, complaint.Error())
 		}
 	} else {
+		file.Package, file.Info = withoutHiddenMembers(fset, files, pkg, info)
 		dependence := findDependence(files, pkg, info, imports.missing)
 		complaints = withoutFalseMissingReturns(complaints, files, info)
-		problems, doubts = sortOut(complaints, files, dependence)
+		problems, file.Doubts = file.sortOut(complaints, files, dependence)
 		problems = append(problems, hiddenProblems(fset, files, dependence, complaints)...)
-		pkg, info = withoutHiddenMembers(fset, files, pkg, info)
-		problems = append(problems, uncheckedJumps(fset, files[0], info)...)
+		problems = append(problems, uncheckedJumps(fset, files[0], file.Info)...)
 	}
 	if problems != nil {
 		return nil, problems
 	}
-	return &File{files[0], fset.File(files[0].Pos()), pkg, info, imports.missing, doubts}, nil
+	return file, nil
 }
 
 func newInfo() *types.Info {
