@@ -170,6 +170,34 @@ test "valid Go is accepted, wherever go/types puts its complaint" {
   ]) == []
 }
 
+test "a type of the import is accepted wherever a type can be, and excuses what's built on it" {
+  (imported, name) = each(
+    (plain, "fortran.Block"),
+    (`import "example.org/fortran/v2"; `, "fortran.Block"),
+    (dot, "Block"),
+  )
+
+  built = each(
+    `#`,
+    `= #`,
+    `[]#`,
+    `map[#]int`,
+    `chan #`,
+    `func(#)`,
+    `func() (_ #)`,
+    `struct{ field # }`,
+    `struct{ # }`,
+    `struct{ *# }`,
+    `struct{ #[int] }`,
+    `interface{ # }`,
+    `interface{ m(#) }`,
+    `[P #] int`,
+  )
+
+  text = "{imported}type T {built.replace("#", name)}; func f(t T) string \{ return 1 }"
+  expect problems_in([text]) == []
+}
+
 test "a real mistake is let pass where go/types never gets as far as the import's name" {
   expect problems_in([plain + `func f(n int) { _ = n.(fortran.Real) }`]) == []
 }

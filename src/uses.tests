@@ -123,6 +123,7 @@ test "an undefined name may be the package's, unless an import would be unused w
   (imported, name, other, fates) = each(
     (`. "example.org/fortran"`, `Pi`, `Pi`, "G"),
     (`. "example.org/fortran"`, `Depth`, `Depth + Pi`, "S"),
+    (`. "example.org/fortran"`, `Depth`, `[]any{Depth, struct{ Block }{}}`, "S"),
     (`(. "example.org/fortran"; "example.org/units/v2")`, `Pi`, `Pi + units.G`, "G"),
   )
 
