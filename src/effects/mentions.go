@@ -5,6 +5,8 @@ import (
 	"go/ast"
 	"go/types"
 	"slices"
+
+	"untangle/src/load"
 )
 
 // countMentions counts each function's mentions of the package's variables, functions and methods.
@@ -56,8 +58,7 @@ func (t *Tests) namesIn(root ast.Node) map[*ast.Ident]types.Object {
 				mayBeField[name] = true
 			}
 		case *ast.Ident:
-			_, isDeclared := t.Info.Defs[n]
-			if t.Info.Uses[n] != nil || !isDeclared && !mayBeField[n] && n.Name != "_" {
+			if t.Info.Uses[n] != nil || !load.OnlyDeclares(t.Info, n) && !mayBeField[n] && n.Name != "_" {
 				names[n] = t.ObjectOf(n)
 			}
 		}

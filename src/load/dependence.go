@@ -162,7 +162,7 @@ func (d *dependence) addUses(owner *declaration, root ast.Node, user *part) {
 
 func (d *dependence) addUse(file *ast.File, name *ast.Ident, isQualifier bool, user *part) {
 	object, isUsed := d.info.Uses[name]
-	if _, isNew := d.info.Defs[name]; isNew && !isUsed || name.Name == "_" {
+	if OnlyDeclares(d.info, name) && !isUsed || name.Name == "_" {
 		return
 	}
 	if !isUsed { // It's undefined, or the checker skipped it.

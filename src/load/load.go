@@ -40,6 +40,13 @@ func (f *File) ObjectOf(name *ast.Ident) types.Object {
 	return object
 }
 
+// OnlyDeclares says whether a name is new, and isn't an embedded field, which also uses its type.
+func OnlyDeclares(info *types.Info, name *ast.Ident) bool {
+	object, isNew := info.Defs[name]
+	field, _ := object.(*types.Var)
+	return isNew && (field == nil || !field.Embedded())
+}
+
 // checkTogether returns the first file, or else all that's wrong with any of them.
 func checkTogether(first Source, others []Source) (*File, []string) {
 	fset := token.NewFileSet()
