@@ -75,11 +75,24 @@ test "so does one that needs a flag" {
   expect_rewritten(crossing, test, `s.Count`, imported, adds_flags: true)
 }
 
-// go/types would have no way to tell that from two tests of one type.
-test "tests of two types that have the same name aren't joined" {
-  body =
-    `type Switch fortran.Logical; var own Switch; if on { goto L }; if own { goto L }; f(on); L:`
-  text = "package p; import \"motion/fortran\"; type Switch fortran.Logical; func f(on Switch) \{ {body} }"
+// go/types has no complaint of a wrong join here, so the check wouldn't refuse one.
+test "two tests are joined just if their types are the same, however those are named" {
+  kinds: List<(Text, Text)> = [
+    ("outer", "Switch"),
+    ("alias", "Switch"),
+    ("inner", "inner Switch"),
+    ("again", "inner Switch"),
+    ("outerOf", "Of[Switch]"),
+    ("innerOf", "Of[inner Switch]"),
+    ("plain", "bool"),
+    ("own", "inner bool"),
+  ]
+
+  (first, second) = (kinds[each(0..kinds.size)], kinds[each(0..kinds.size)])
+  text = `package p; import "motion/fortran"; type Switch fortran.Logical; type Same = Switch; type Of[T any] fortran.Logical`
+    + "\nfunc f(outer Switch, alias Same, outerOf Of[Switch], plain bool) \{ type Switch fortran.Logical; type bool fortran.Logical"
+    + "\nvar (inner, again Switch; innerOf Of[Switch]; own bool); _ = []any\{inner, again, innerOf, own}"
+    + "\nif {first.0} \{ goto L }; if {second.0} \{ goto L }; println(); L: }"
   source = untangle(SourceFile { name: "a.go", text }, []).printed.source
-  expect source.contains("if !on \{") and source.contains("if !own \{")
+  expect not source.contains("goto") and source.contains("&&") == (first.1 == second.1)
 }
