@@ -26,7 +26,7 @@ pub fn guard(flag: Str, take statements: List<Statement>) -> Statement {
   test = Test {
     code: Code { text: flag, tokens: flag },
     opposite: "!{flag}",
-    bool_type: :named("bool"),
+    bool_type: :known(0),
     is_flag: true,
   }
 

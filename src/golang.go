@@ -33,7 +33,7 @@ func Read(file SourceFile, others []SourceFile) (FlatFile, error) {
 		return FlatFile{}, InvalidGo{Problems: problems}
 	}
 
-	r := &reader{Index: excerpt.New(checked, file.Text)}
+	r := &reader{Index: excerpt.New(checked, file.Text), boolTypes: []types.Type{types.Typ[types.Bool]}}
 	r.tests = effects.New(r.Index)
 	tree := FlatFile{MissingImports: checked.MissingImports}
 	tree.Code = r.codeWithComments(excerpt.Span{From: checked.Syntax.FileStart, To: checked.Syntax.FileEnd})
@@ -81,6 +81,8 @@ type reader struct {
 	tests   *effects.Tests
 	results *ast.FieldList // These are the current function's.
 	owners  []owner        // The innermost is last.
+
+	boolTypes []types.Type // Each that a test has had, by its number.
 }
 
 // owner is a statement that a break can leave.
@@ -431,13 +433,16 @@ func (r *reader) test(node ast.Expr, boolType BoolType) Test {
 }
 
 func (r *reader) boolType(node ast.Expr) BoolType {
-	if known := r.Info.TypeOf(node); known != nil {
-		// This is how go/types spells a type that it couldn't load, even as part of another.
-		if name := types.Default(types.Unalias(known)).String(); !strings.Contains(name, "invalid type") {
-			return BoolTypeNamed{name}
-		}
+	// This is how go/types spells a type that it couldn't load, even as part of another.
+	known := types.Default(types.Unalias(r.Info.TypeOf(node)))
+	if known == nil || strings.Contains(known.String(), "invalid type") {
+		return BoolTypeUnknown{}
 	}
-	return BoolTypeUnknown{}
+	number := slices.IndexFunc(r.boolTypes, func(other types.Type) bool { return types.Identical(known, other) })
+	if number < 0 {
+		number, r.boolTypes = len(r.boolTypes), append(r.boolTypes, known)
+	}
+	return BoolTypeKnown{number}
 }
 
 // operands lists the parts of a chain such as a && b && c.

@@ -36,9 +36,9 @@ pub data Test {
 pub data Use { of: Text, total: Size }
 
 pub type BoolType =
-  | untyped  // A comparison suits any kind of bool.
-  | named(Text)
-  | unknown  // It depends on a package that couldn't be loaded.
+  | untyped      // A comparison suits any kind of bool.
+  | known(Size)  // Each type has its own number, since two may have one name. Go's bool is 0.
+  | unknown      // It depends on a package that couldn't be loaded.
 
 pub type Logic = test(Test) | negation(Logic) | both(Logic, Logic) | either(Logic, Logic)
 
