@@ -419,3 +419,21 @@ test "a routine loses its gotos though go/types complains of it for want of a pa
   expect run_beside(imported, before) == 0
   expect printed_declarations() == after and has_message("1 goto before, 0 after")
 }
+
+test "a goto that code which can never run keeps is explained by that, with or without --flags" {
+  if each(false, true) { Env.arguments.push("--flags") }
+  dead = `func Dead(m int) (y int) { if m < 4 { goto L10; y = 9 }; y = 1; L10: println(y); return }`
+  expect_printed(
+    dead,
+    dead,
+    "goto L10 remains: code that can never run stands in its way to line 9",
+  )
+}
+
+test "a goto gets its flag if the code that could never run has gone with an empty if" {
+  expect_flagged(
+    `func Find(x []int) (y int) { for y = range x { if x[y] < 0 { goto L20 } }; y = -1; goto L20; if y > 0 { goto L20 }; L20: println(y); return }`,
+    `func Find(x []int) (y int) { var toL20 bool; for y = range x { if x[y] < 0 { toL20 = true; break } }; if !toL20 { y = -1 }; println(y); return }`,
+    "3 gotos before, 0 after, 1 flag added",
+  )
+}
