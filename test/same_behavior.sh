@@ -83,7 +83,12 @@ compare initialized 9 200 4
 compare flattened 4 150 20
 grep -q 'before, 0 after' report
 
-# With flags, so does any function that has no knot, dead code or declaration.
+# If code that can never run is put into one, that's the reason for any goto that remains.
+compare littered 12 150 10
+if grep ' remains: ' report | grep -v 'never run'; then exit 1; fi
+compare cluttered 13 150 6
+
+# With flags, a function has to lose every goto if it has no knot, dead code or declaration.
 # In the 60th of these, the rules leave a return where it can never run.
 compare crossing 24 300 12
 "$PROGRAM" --flags old.go 2>&1 > new.go | grep 'before, 0 after'

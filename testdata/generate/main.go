@@ -163,6 +163,8 @@ func main() {
 		"crossing":   g.crossing,
 		"arithmetic": g.arithmetic,
 		"quiet":      g.quietCrossing,
+		"littered":   g.littered,
+		"cluttered":  g.cluttered,
 		"repeats":    g.repeats,
 	}[os.Args[1]]
 

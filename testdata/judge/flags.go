@@ -29,26 +29,12 @@ func (f file) addFlags(s *survey, body *ast.BlockStmt) {
 
 // hasExcuse says whether a function has code that can never run, or a declaration below its top.
 func hasExcuse(body *ast.BlockStmt) (found bool) {
-	live, seen := map[token.Pos]bool{}, nodes{}
-	var visit func(*node)
-	visit = func(from *node) {
-		if !seen[from] {
-			seen[from], live[from.at] = true, true
-			for _, next := range from.next {
-				visit(next)
-			}
-		}
-	}
-	visit(entryOf(body))
-
+	live := liveIn(body)
 	top := slices.IndexFunc(body.List, func(statement ast.Stmt) bool { return !declares(statement) })
 	ast.Inspect(&ast.BlockStmt{List: body.List[max(top, 0):]}, func(inner ast.Node) bool {
 		for _, statement := range statementsOf(inner) {
-			switch statement.(type) {
-			case *ast.BlockStmt, *ast.EmptyStmt, *ast.CaseClause, *ast.CommClause: // These have no node.
-			default:
-				found = found || !live[statement.Pos()] || declares(statement)
-			}
+			_, isBlock := statement.(*ast.BlockStmt)
+			found = found || hasNode(statement) && !isBlock && (!live[statement.Pos()] || declares(statement))
 		}
 		_, isLiteral := inner.(*ast.FuncLit)
 		return !isLiteral
@@ -84,7 +70,7 @@ func compareFlags(before, plain, after survey) {
 	if after.gotoCount() == plain.gotoCount() && after.flagged != nil {
 		log.Fatalf("the function at line %d has flags that removed no goto", before.line)
 	}
-	if after.gotoCount() > 0 && before.knots == nil && !before.hasExcuse {
+	if after.gotoCount() > 0 && before.knots == nil && !(before.hasExcuse && after.hasExcuse) {
 		log.Fatalf("the function at line %d keeps a goto, with nothing in its way", before.line)
 	}
 }

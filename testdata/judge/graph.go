@@ -29,12 +29,48 @@ type exits struct{ onBreak, onContinue, onFallthrough *node }
 type builder struct {
 	labels map[string]*node
 	named  map[string]exits // By the label of a loop or a switch.
+
+	marksBlocks bool
 }
 
-// entryOf builds a function's graph, and returns the node at which it starts.
-func entryOf(body *ast.BlockStmt) *node {
-	b := builder{map[string]*node{}, map[string]exits{}}
+// entryOf builds a function's graph, and returns the node at which it starts. A block only has a
+// node of its own if that's asked for, since it's no part of a knot.
+func entryOf(body *ast.BlockStmt, marksBlocks bool) *node {
+	b := builder{map[string]*node{}, map[string]exits{}, marksBlocks}
 	return b.list(body.List, step(body), exits{})
+}
+
+func hasNode(statement ast.Stmt) bool {
+	switch statement.(type) {
+	case *ast.EmptyStmt, *ast.CaseClause, *ast.CommClause:
+		return false
+	}
+	return true
+}
+
+// liveNodes returns those that can be reached.
+func liveNodes(entry *node) nodes {
+	seen := nodes{}
+	var visit func(*node)
+	visit = func(from *node) {
+		if !seen[from] {
+			seen[from] = true
+			for _, next := range from.next {
+				visit(next)
+			}
+		}
+	}
+	visit(entry)
+	return seen
+}
+
+// liveIn says which statements can run, by where they start.
+func liveIn(body *ast.BlockStmt) map[token.Pos]bool {
+	live := map[token.Pos]bool{}
+	for found := range liveNodes(entryOf(body, true)) {
+		live[found.at] = true
+	}
+	return live
 }
 
 func (b builder) label(name string) *node {
@@ -67,6 +103,9 @@ func (b builder) statement(statement ast.Stmt, name string, after *node, around 
 	case *ast.BranchStmt:
 		return jump(s, b.target(s, around))
 	case *ast.BlockStmt:
+		if b.marksBlocks {
+			return jump(s, b.list(s.List, after, around))
+		}
 		return b.list(s.List, after, around)
 	case *ast.IfStmt:
 		return step(s, b.list(s.Body.List, after, around), b.statement(s.Else, "", after, around))

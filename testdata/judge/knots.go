@@ -44,7 +44,7 @@ func reached(start *node, isAllowed func(*node) bool) nodes {
 // knotsOf follows the definition, slowly. A loop is all the steps that can reach each other. If
 // control can come into it at just one, the loops inside it are those that avoid that one.
 func knotsOf(body *ast.BlockStmt) []knot {
-	caller := step(body, entryOf(body))
+	caller := step(body, entryOf(body, false))
 	live := reached(caller, func(*node) bool { return true })
 	live[caller] = true
 

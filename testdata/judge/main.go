@@ -29,6 +29,7 @@ type survey struct {
 	knots   []string       // The tokens of each.
 	guarded []string       // The labels that lead into a knot.
 	notes   []string       // What the report has to say, without its reasons.
+	sites   []site
 
 	flagged   []string // The labels that have flags.
 	hasExcuse bool
@@ -91,6 +92,7 @@ func (f file) survey(declaration ast.Decl) survey {
 func (f file) addFunction(s *survey, body *ast.BlockStmt) {
 	f.addKnots(s, body)
 	f.addFlags(s, body)
+	f.addSites(s, body)
 	s.hasExcuse = s.hasExcuse || hasExcuse(body)
 }
 
@@ -199,6 +201,7 @@ func main() {
 
 	var gotosBefore, gotosAfter, knots int
 	var notes []string
+	var sites []site
 	for i := range before {
 		compare(before[i], after[i])
 		compareEmptyIfs(before[i], after[i])
@@ -206,6 +209,7 @@ func main() {
 		gotosAfter += after[i].gotoCount()
 		knots += len(before[i].knots)
 		notes = append(notes, after[i].notes...)
+		sites = append(sites, after[i].sites...)
 	}
 
 	added := ""
@@ -217,6 +221,10 @@ func main() {
 		}
 		added = strings.Replace(fmt.Sprintf(", %d flags added", flags), " 1 flags", " 1 flag", 1)
 	}
-	checkReport(string(must(os.ReadFile(os.Args[3]))), gotosBefore, gotosAfter, added, notes)
+	report := string(must(os.ReadFile(os.Args[3])))
+	checkReport(report, gotosBefore, gotosAfter, added, notes)
+	if wrong := falseReasons(report, sites); wrong != nil {
+		log.Fatalf("%d reasons aren't true of the printed code:\n%s", len(wrong), strings.Join(wrong, "\n"))
+	}
 	fmt.Println(knots)
 }
