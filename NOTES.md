@@ -9,7 +9,7 @@ None.
 3. What's printed is formatted Go that go/types accepts, apart from complaints that an import which couldn't be loaded may explain.
 4. The number of gotos never rises.
 5. A loop with several entrances is reported and left as it was. No flag is set or tested in it.
-6. Every goto that remains is explained. With `--flags`, that's never by saying that a flag may remove it.
+6. Every goto that remains is explained, by a reason that's true of the printed code. With `--flags`, that's never by saying that a flag may remove it.
 7. No comment is lost, nor any statement but an empty if, and my files are never changed.
 8. Valid Go isn't refused for what a missing import may explain, apart from the constants and the function literals at the end of this page. What's printed compiles with the real package.
 9. A complaint that a missing import may explain never costs a function its rewrite. Nor does what a panic is given, unless moving it would break rule 2.
@@ -31,6 +31,7 @@ None.
 - An exported field or method of mine counts as of a type that couldn't be loaded, if a missing import's embedded type may have a nearer one of that name. So does whatever is worked out from it, but not a type that a generic function infers from such a method's signature.
 - Two tests are only joined with `&&` or `||` if one is a comparison, or both are known to be the same type of bool.
 - Code that can never run is kept, so a goto in it or over it may remain. Labels that are no longer used are dropped.
+- The report blames code that can never run if a goto would go without it, or if a flag would have to skip it first, even without `--flags`.
 - A declaration is never hoisted or renamed. If that stands in the way, the goto remains and the report names the variable.
 - Code may change places. If a goto remains after that, it may be a new one, with a label such as `next` or `rest`.
 - If a goto out of a loop skips the code after the loop, up to 8 statements of that code move inside it. With more, the goto remains.
@@ -44,7 +45,7 @@ None.
 - If several empty ifs are the only uses of a variable or an import, the one that stays is the first in the last function that has any.
 - If several empty ifs are a function's only mentions of something in the package, the first stays. A function literal keeps its own mentions, and those count for the function around it too.
 - An undefined name that a missing import may explain could be from a file that wasn't named. So a test of it only goes as one of the package's would, unless an import would be unused without that name.
-- If dropping an empty if lets more gotos go, they go, and a flag that's no longer tested goes too. Otherwise the code around it only closes up, and isn't rearranged.
+- If dropping an empty if lets more gotos go, they go, with flags if those were asked for, and a flag that's no longer tested goes too. Otherwise the code around it only closes up, and isn't rearranged.
 - With `--flags`, the rules above say what's done first. The labels that get flags, and their order, are those of that rebuilt function, so a new label such as `next` gets `toNext`.
 - Code that only a flag's gotos reached goes under `if toL80`, even if it's the long main path.
 - Any identifier in a function's signature or body counts as a use of a flag's name, even a field or a label. So `site.toL80` makes the flag `toL80_2`.

@@ -122,7 +122,7 @@ src/golang.go has go/parser and go/types read the file. src/flow.stet builds the
 These proofs are about the program's own picture of your code. Building that picture and finding things in it aren't proved: what a step is, where an outcome leads, which steps belong to flags, and which tests are harmless. The check uses the same code for that on both versions, so it wouldn't notice a slip there. Nor is it proved that any rewrite passes, that the report is right, or that Go's libraries and compiler are.
 
 **Only tested.**
-- That the graphs mean what the Go source means. A script untangles 2,000 random functions, with and without flags, compiles each version with Go and compares what they do. They have type switches, selects, iterators, NaNs of each kind of float, and types from a package that can't be loaded.
+- That the graphs mean what the Go source means. A script untangles 3,000 random functions, with and without flags, compiles each version with Go and compares what they do. They have type switches, selects, iterators, NaNs of each kind of float, and types from a package that can't be loaded.
 - That valid Go is accepted, and that the output compiles, when an import can't be loaded. Packages of Go's own library are tried with their imports hidden, and as whole folders.
 - That a complaint which a missing import may explain costs no rewrite, and which complaints are of those three kinds. Each shape of rewrite is tried beside four kinds of import, and Go compiles random functions with the real package.
 - That a member of a missing package is never taken for one of yours that it hides. Functions are compared with how they're rebuilt when the package's types are declared.
@@ -133,7 +133,7 @@ These proofs are about the program's own picture of your code. Building that pic
 - That a package's variables are initialized in the same order. Go compiles and runs 200 random functions that initializers call, before and after.
 - Which tests are harmless, and which hold a last use or a last mention. Examples test both. The random functions also have tests that call, panic, repeat an operand or do nothing, and the judge checks that each empty if in the source stays, and that no new one is printed unless its test is of a kind that may have to stay.
 - That no flag is added unless you ask for `--flags`.
-- That a remaining goto's reason is the right one, which only examples test.
+- That a remaining goto's reason is true of the printed code. For each reason in the random functions, the judge looks for what it names, such as a path that crosses or code that can never run. That this is what really keeps the goto is tested by examples, and by structured functions that have had such code put in.
 - That the rules remove gotos at all. They remove every one from random structured functions that were flattened into gotos, but on other code they may leave some that a person could remove.
 
 The program is allowed to read only the files that you name and the system's libraries, and to write none.

@@ -73,6 +73,11 @@ test "a statement that performs nothing doesn't give a loop a second entrance" {
     == `for { i++; if !b { break } }`
 }
 
+test "an empty if that can never run doesn't stand in a flag's way, once it has gone" {
+  before = crossing.replace("goto L", `goto L; if p { goto M }; M:`)
+  expect flagged(before, "(p bool)") == "var toL bool; {uncrossed}"
+}
+
 test "a goto that can only run once the function is rebuilt gets its flag" {
   before = `for range iterator { i++; if a { goto L } else { j++; goto L }; goto L }; j++; L: k++`
   expect not flagged(before).contains("goto")

@@ -1,6 +1,7 @@
 // Explains the gotos that remain. It works from the printed file, so it can't miss one.
 import ./barriers { barriers }
 import ./check { Fault }
+import ./dead_code { DeadCode }
 import ./flow { Flow }
 import ./knots { Knot }
 import ./skipped { Barrier }
@@ -61,8 +62,7 @@ fn notes_on(function: Function, index: Size, reasons: Reasons, has_flags: Bool) 
   var notes = knots.find(function.body).map(knot => knot_note(knot))
   var body = copy function.body
   knots.pin(edit body)
-  var survey = Survey.of(body)
-  if has_flags { survey.barriers = barriers(body) }
+  survey = Survey.of(body, DeadCode.of(function.body), has_flags)
   body.visit(statement => {
     if statement.kind is :goto(jump) {
       reason = survey.reason(jump, statement, reasons.get((index, jump.label)))
@@ -84,20 +84,28 @@ fn knot_note(knot: Knot) -> Note {
 
 // What's known about a function's gotos. Each goto is known by its id.
 type Survey {
+  has_flags: Bool,  // They were asked for.
+  dead_code: DeadCode,
+  barriers: Map<Size, Barrier>,
+  steps: List<(Size, Size)>,  // From the id of a statement that can run to the next's.
   labels: Map<Text, (Size, Size)> = Map(),  // Each label's id and line.
   in_knot: Set<Size> = Set(),
   leaves_loop: Set<Size> = Set(),
-  can_run: List<Size>,                   // The ids of the statements that can, in order.
-  barriers: Map<Size, Barrier>? = none,  // This is none unless flags were asked for.
+  leaves_choice: Set<Size> = Set(),
 }
 
-fn Survey.of(body: Arm) -> Survey {
+fn Survey.of(body: Arm, take dead_code: DeadCode, has_flags: Bool) -> Survey {
   flow = Flow.of(body)
-  var survey = Survey { can_run: flow.reached().map(node => flow.nodes[node].statement).sorted() }
+  steps = flow.reached().flat_map(at => {
+    flow.nodes[at].next.map(next => (flow.nodes[at].statement, flow.nodes[next].statement))
+  })
+
+  var survey = Survey { has_flags, dead_code, barriers: barriers(body), steps }
   body.visit(statement => match statement.kind {
     :label(name) => survey.labels[name] = (statement.id, statement.line)
     :knot => statement.visit(inner => survey.in_knot.add(inner.id))
     :for_loop(_) | :range_loop(_) => survey.leaves_loop.extend(gotos_out_of(statement))
+    :choice(_) => survey.leaves_choice.extend(gotos_out_of(statement))
     else => {}
   })
 
@@ -121,20 +129,26 @@ fn Survey.reason(self, jump: Goto, statement: Statement, known: Reason?) -> Text
     return "it enters a loop that has several entrances, at line {line}"
   }
 
-  // A flag moves no code, so what kept code from moving doesn't keep a goto that goes forward.
-  goes_back = label_id < statement.id
-  if known is some(reason) and (reason.is_refusal or goes_back or @barriers is none) {
-    return reason.text
-  }
+  if known is some(reason) and reason.is_refusal { return reason.text }
 
-  after = @can_run.partition_point(id => id <= statement.id)
-  if @can_run.get(after - 1) != statement.id { return "it can never run" }
-  if @can_run.get(after) == label_id {
+  live = @dead_code.live
+  after = live.partition_point(id => id <= statement.id)
+  if live.get(after - 1) != statement.id { return "it can never run" }
+  if live.get(after) == label_id {
     return "it only skips code that can never run, which isn't deleted for you"
   }
 
-  if @barriers is some(found) {
-    if found.get(statement.id) is some(barrier) { return @barrier_text(barrier, line) }
+  // A flag moves no code, so what kept code from moving doesn't keep a goto that goes forward.
+  goes_back = label_id < statement.id
+  if known is some(reason) and (goes_back or not @has_flags) { return reason.text }
+
+  if @barriers.get(statement.id) is some(barrier)
+      and (@has_flags or (barrier is :dead_code and not goes_back)) {
+    return @barrier_text(barrier, line)
+  }
+
+  if @dead_code.kept.has(statement.id) { return @barrier_text(:dead_code, line) }
+  if @has_flags {
     return "its path to line {line} is tangled with those of other gotos that remain"
   }
 
@@ -143,9 +157,16 @@ fn Survey.reason(self, jump: Goto, statement: Statement, known: Reason?) -> Text
     "it goes back to line {line}, and the code in between doesn't form a loop of its own. {cost}"
   } else if @leaves_loop.has(statement.id) {
     "it leaves a loop for line {line}, skipping code that a break would run. {cost}"
+  } else if @leaves_choice.has(statement.id) and @ways_into(statement.id, label_id) <= 1 {
+    "it leaves a switch or a select for line {line}, skipping code that a break would run. {cost}"
   } else {
     "its path to line {line} crosses another, so the two don't nest as an if and an else. {cost}"
   }
+}
+
+// How many ways lead into the code between two statements. It takes two for paths to cross there.
+fn Survey.ways_into(self, first: Size, last: Size) -> Int {
+  @steps.count(((from, to)) => first < to < last and not first < from < last)
 }
 
 fn Survey.barrier_text(self, barrier: Barrier, line: Size) -> Text {

@@ -20,10 +20,33 @@ test "any other goto gets a reason, even in a function literal" {
     (`if a { i++; if b { goto M } } | L: return | M: goto L`, "it goes back to line 5"),
     (`goto L | i++ | L: j++`, "it only skips code that can never run"),
     (`return | goto L | L:`, "it can never run"),
+    (`switch any(i).(type) { case int: goto L } | j++ | L: k++`, "it leaves a switch or a select"),
+    (
+      `select { case <-make(chan int): goto L; default: break } | {} | L: k++`,
+      "it leaves a switch",
+    ),
+    (`switch { case a: goto L; case b: i++ } | j++ | L: k++`, "crosses another"),
+    (`if a { i++; if b { goto L } } | j++ | L: return; k++`, "crosses another"),
   )
 
   expect explain(body).size == file_with(body.replace(" | ", "\n")).goto_count()
   expect explain(body).any(note => note.contains(reason))
+}
+
+test "code that can never run is named if that's what keeps a goto, wherever it is" {
+  body = each(
+    `if a { goto L; i++ } | j++ | L: k++`,
+    `if a { goto L; {} } | j++ | L: k++`,
+    `if a { if b { goto L }; return; i++ } | j++ | L: k++`,
+    `for { if a { goto L }; i++ } | j++ | L: k++`,
+    `switch i { case 1: goto L; fallthrough; case 2: default: i++ } | j++ | L: k++`,
+    `if a { return; i++; goto M } | L: i++ | M: if b { goto L }`,
+  )
+
+  notes = explain(body)
+  expect notes.any(
+    note => note.contains("goto L remains: code that can never run stands in its way")
+  )
 }
 
 test "a //line directive doesn't change the lines that are reported" {

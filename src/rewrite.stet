@@ -64,11 +64,24 @@ fn versions_of(original: Function, rebuilt: Draft, edit uses: Uses, adds_flags: 
   var rewritten = Rewritten { plain, obstacles: rebuilt.work.obstacles }
   fewest = (plain?.body else original.body).goto_count()
   if adds_flags and fewest > 0 {
-    rewritten.flagged =
-      version_with_fewer(fewest, original, with_flags(original, rebuilt), edit uses)
+    rewritten.flagged = flagged_with_fewer(fewest, original, rebuilt, edit uses)
   }
 
   rewritten
+}
+
+// An empty if may have been all that stood in a flag's way, as code that can never run.
+fn flagged_with_fewer(gotos: Int, original: Function, rebuilt: Draft, edit uses: Uses) -> Version? {
+  claim if result is some(version) { version.body.goto_count() < gotos }
+
+  first = version_with_fewer(gotos, original, with_flags(original, rebuilt), edit uses)
+  fewest = first?.body.goto_count() else gotos
+  if fewest == 0 { return first }
+
+  var closed_up = copy rebuilt
+  drop_empty_ifs(edit closed_up, original, edit uses)
+  if closed_up.work.dropped.size == rebuilt.work.dropped.size { return first }
+  version_with_fewer(fewest, original, with_flags(original, closed_up), edit uses) else first
 }
 
 // Empty ifs go last, so that they make no difference to which functions are rewritten, or how.
@@ -85,6 +98,9 @@ fn version_with_fewer(
   version = finished(draft)
   if version.body.goto_count() < gotos { version } else { none }
 }
+
+// What the rules make of a body, without flags.
+pub fn apply_rules(take body: Arm) -> Arm { best_attempt(body).body }
 
 // Reordering frees the loops whose parts are scattered, but it takes gotos of its own. So if any
 // remain, the source's order gets a try too.

@@ -3,7 +3,14 @@ package main
 import "strings"
 
 // littered is a structured function, so only the code that can never run may keep a goto in it.
-func (g *generator) littered(size int) []string { return g.litter(g.flattened(size)) }
+// It has no switch, since the paths through one that's half rebuilt may really cross.
+func (g *generator) littered(size int) []string {
+	for {
+		if code := g.flattened(size); !strings.Contains(strings.Join(code, ""), "switch") {
+			return g.litter(code)
+		}
+	}
+}
 
 // cluttered needs flags too. Much of its litter is ifs that are left empty, and so go.
 func (g *generator) cluttered(size int) []string {

@@ -99,7 +99,7 @@ var reasons = map[string]func(s site, name string) bool{
 	`it leaves a switch or a select for line #, skipping code that a break would run`: func(s site, _ string) bool {
 		return leaves[*ast.SwitchStmt](s) || leaves[*ast.TypeSwitchStmt](s) || leaves[*ast.SelectStmt](s)
 	},
-	`its path to line # crosses another`: func(s site, _ string) bool { return !s.goesBack() && s.waysIn() > 1 },
+	`its path to line # crosses another`: func(s site, _ string) bool { return s.isCrossed() },
 }
 
 func (s site) isExplainedBy(reason string) bool {
@@ -144,21 +144,19 @@ func leaves[T ast.Stmt](s site) bool {
 	})
 }
 
-// waysIn counts the ways into the code that a goto skips. With just one, that code could be an else.
-func (s site) waysIn() (count int) {
+// isCrossed says whether the code that a goto skips has several ways in, or one by another goto.
+func (s site) isCrossed() bool {
+	waysIn := 0
 	for from := range liveNodes(entryOf(s.body, true)) {
 		for _, next := range from.next {
 			if !s.isSkipped(from.at) && s.isSkipped(next.at) {
-				count++
+				waysIn++
 			}
 		}
 	}
-	for _, jump := range gotosIn(s.body) {
-		if !s.canRun(jump) && !s.isSkipped(jump.Pos()) && s.isSkipped(labelIn(s.body, jump.Label.Name).Pos()) {
-			count++
-		}
-	}
-	return count
+	return waysIn > 1 || slices.ContainsFunc(gotosIn(s.body), func(other *ast.BranchStmt) bool {
+		return !s.isSkipped(other.Pos()) && s.isSkipped(labelIn(s.body, other.Label.Name).Pos())
+	})
 }
 
 // falseReasons returns each line of the report that isn't true of the printed code.
