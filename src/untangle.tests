@@ -58,6 +58,13 @@ test "nor the reason for one in a function literal that uses the same label" {
     and notes[2].contains("crosses another")
 }
 
+test "a name isn't blamed once the goto that it stood in the way of has become a break" {
+  body =
+    `switch any(i).(type) { case int: goto L }; for a { k := 1; if k > 0 { goto L } }; L: return k`
+  notes = untangle(source_with(body, "() int"), []).report
+  expect notes.size == 2 and notes[1].contains("it leaves a switch")
+}
+
 // Each of these keeps one goto to L, for a different reason.
 const stubborn: List<Text> = [
   `if a { k := 1; if k > 0 { goto L } }; k++; return; L: k--`,
