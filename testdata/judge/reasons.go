@@ -129,11 +129,26 @@ func (s site) statementsAt(isWanted func(token.Pos) bool) (found []ast.Stmt) {
 	return found
 }
 
+// declares says whether the name is declared in a block around the label, or in a statement of one
+// that has a goto. No other declaration could be passed by moving code.
 func (s site) declares(name string) bool {
-	return slices.ContainsFunc(own[ast.Stmt](s.body), func(statement ast.Stmt) bool {
+	isDeclaration := func(statement ast.Stmt) bool {
 		declared, _, _ := strings.Cut(s.tokens(s.body, statement.Pos(), statement.End()), "=")
 		return declares(statement) && slices.Contains(strings.Fields(declared), name)
-	})
+	}
+	for _, part := range ownParts(s.body) {
+		holdsLabel := part.Pos() < s.label.Pos() && s.label.Pos() < part.End()
+		for _, statement := range statementsOf(part) {
+			for label, ok := statement.(*ast.LabeledStmt); ok; label, ok = statement.(*ast.LabeledStmt) {
+				statement = label.Stmt
+			}
+			whole := &ast.BlockStmt{List: []ast.Stmt{statement}}
+			if holdsLabel && (isDeclaration(statement) || gotosIn(whole) != nil && slices.ContainsFunc(own[ast.Stmt](whole)[1:], isDeclaration)) {
+				return true
+			}
+		}
+	}
+	return false
 }
 
 // leaves says whether the goto is in a statement of this type, and skips some code after that.
