@@ -4,6 +4,7 @@ import ./check { Fault }
 import ./dead_code { DeadCode }
 import ./flow { Flow }
 import ./knots { Knot }
+import ./rewrite
 import ./skipped { Barrier }
 import ./syntax { Arm, File, Flag, Function, Goto, Statement }
 import ./work { Obstacle }
@@ -63,14 +64,33 @@ fn notes_on(function: Function, index: Size, reasons: Reasons, has_flags: Bool) 
   var body = copy function.body
   knots.pin(edit body)
   survey = Survey.of(body, DeadCode.of(function.body), has_flags)
+  known = still_true(function.body, index, reasons)
   body.visit(statement => {
     if statement.kind is :goto(jump) {
-      reason = survey.reason(jump, statement, reasons.get((index, jump.label)))
+      reason = survey.reason(jump, statement, known.get(jump.label))
       notes.push(Note { line: statement.line, text: "goto {jump.label} remains: {reason}" })
     }
   })
 
   notes
+}
+
+// By label. An obstacle may have been that of a goto or of code that has since gone, so the rules
+// are asked again about the printed function.
+fn still_true(body: Arm, index: Size, reasons: Reasons) -> Map<Text, Reason> {
+  var known = Map<Text, Reason>()
+  for label in body.all_labels() {
+    if reasons.get((index, label)) is some(reason) { known[label] = reason }
+  }
+
+  if known.all((_, reason) => reason.is_refusal) { return known }
+  obstacles = rewrite.obstacles_in(body)
+  known.retain((label, reason) => reason.is_refusal or obstacles.has(label))
+  for label, edit reason in known {
+    if not reason.is_refusal { reason.text = obstacle_text(obstacles[label]) }
+  }
+
+  known
 }
 
 fn knot_note(knot: Knot) -> Note {

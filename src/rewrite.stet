@@ -99,8 +99,10 @@ fn version_with_fewer(
   if version.body.goto_count() < gotos { version } else { none }
 }
 
-// What the rules make of a body, without flags.
+// These two are for the report: what the rules make of a body, and what holds them up, by label.
 pub fn apply_rules(take body: Arm) -> Arm { best_attempt(body).body }
+
+pub fn obstacles_in(take body: Arm) -> Map<Text, Obstacle> { best_attempt(body).work.obstacles }
 
 // Reordering frees the loops whose parts are scattered, but it takes gotos of its own. So if any
 // remain, the source's order gets a try too.
