@@ -65,6 +65,12 @@ test "a name isn't blamed once the goto that it stood in the way of has become a
   expect notes.size == 2 and notes[1].contains("it leaves a switch")
 }
 
+test "a goto that's only held up by another isn't said to cross it" {
+  body = `if k := 1; k > 0 { goto L } else if b { goto M }; k++; M: j++; L: m++`
+  notes = untangle(source_with(body), []).report
+  expect notes.size == 3 and notes[1].contains("tangled") and notes[2].contains("the name k")
+}
+
 // Each of these keeps one goto to L, for a different reason.
 const stubborn: List<Text> = [
   `if a { k := 1; if k > 0 { goto L } }; k++; return; L: k--`,
