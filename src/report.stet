@@ -107,8 +107,9 @@ type Survey {
   has_flags: Bool,  // They were asked for.
   dead_code: DeadCode,
   barriers: Map<Size, Barrier>,
-  steps: List<(Size, Size)>,  // From the id of a statement that can run to the next's.
+  steps: Set<(Size, Size)>,  // From the id of a statement that can run to the next's.
   labels: Map<Text, (Size, Size)> = Map(),  // Each label's id and line.
+  gotos: Set<Size> = Set(),
   in_knot: Set<Size> = Set(),
   leaves_loop: Set<Size> = Set(),
   leaves_choice: Set<Size> = Set(),
@@ -120,9 +121,10 @@ fn Survey.of(body: Arm, take dead_code: DeadCode, has_flags: Bool) -> Survey {
     flow.nodes[at].next.map(next => (flow.nodes[at].statement, flow.nodes[next].statement))
   })
 
-  var survey = Survey { has_flags, dead_code, barriers: barriers(body), steps }
+  var survey = Survey { has_flags, dead_code, barriers: barriers(body), steps: Set.of(steps) }
   body.visit(statement => match statement.kind {
     :label(name) => survey.labels[name] = (statement.id, statement.line)
+    :goto(_) => survey.gotos.add(statement.id)
     :knot => statement.visit(inner => survey.in_knot.add(inner.id))
     :for_loop(_) | :range_loop(_) => survey.leaves_loop.extend(gotos_out_of(statement))
     :choice(_) => survey.leaves_choice.extend(gotos_out_of(statement))
@@ -168,25 +170,31 @@ fn Survey.reason(self, jump: Goto, statement: Statement, known: Reason?) -> Text
   }
 
   if @dead_code.kept.has(statement.id) { return @barrier_text(:dead_code, line) }
-  if @has_flags {
-    return "its path to line {line} is tangled with those of other gotos that remain"
+  if not @has_flags and @shape_text(statement.id, label_id, line) is some(text) {
+    return "{text}. Removing it may take a flag or a copy of some code"
   }
 
-  cost = "Removing it may take a flag or a copy of some code"
-  if goes_back {
-    "it goes back to line {line}, and the code in between doesn't form a loop of its own. {cost}"
-  } else if @leaves_loop.has(statement.id) {
-    "it leaves a loop for line {line}, skipping code that a break would run. {cost}"
-  } else if @leaves_choice.has(statement.id) and @ways_into(statement.id, label_id) <= 1 {
-    "it leaves a switch or a select for line {line}, skipping code that a break would run. {cost}"
-  } else {
-    "its path to line {line} crosses another, so the two don't nest as an if and an else. {cost}"
-  }
+  if @gotos.size == 1 { return "none of the rules fits its path to line {line}" }
+  "its path to line {line} is tangled with those of other gotos that remain"
 }
 
-// How many ways lead into the code between two statements. It takes two for paths to cross there.
-fn Survey.ways_into(self, first: Size, last: Size) -> Int {
-  @steps.count(((from, to)) => first < to < last and not first < from < last)
+// What there is about a goto's path that no if or loop can stand for.
+fn Survey.shape_text(self, id: Size, label_id: Size, line: Size) -> Text? {
+  if label_id < id {
+    return "it goes back to line {line}, and the code in between doesn't form a loop of its own"
+  }
+
+  if @leaves_loop.has(id) {
+    return "it leaves a loop for line {line}, skipping code that a break would run"
+  }
+
+  ways_in = @steps.filter(((from, to)) => id < to < label_id and not id < from < label_id)
+  if ways_in.size > 1 or ways_in.any(((from, _)) => @gotos.has(from)) {
+    return "its path to line {line} crosses another, so the two don't nest as an if and an else"
+  }
+
+  if not @leaves_choice.has(id) { return none }
+  "it leaves a switch or a select for line {line}, skipping code that a break would run"
 }
 
 fn Survey.barrier_text(self, barrier: Barrier, line: Size) -> Text {

@@ -20,6 +20,7 @@ test "any other goto gets a reason, even in a function literal" {
     (`if a { i++; if b { goto M } } | L: return | M: goto L`, "it goes back to line 5"),
     (`goto L | i++ | L: j++`, "it only skips code that can never run"),
     (`return | goto L | L:`, "it can never run"),
+    (`if a { goto L } | j++ | L: k++`, "none of the rules fits"),
     (`switch any(i).(type) { case int: goto L } | j++ | L: k++`, "it leaves a switch or a select"),
     (
       `select { case <-make(chan int): goto L; default: break } | {} | L: k++`,

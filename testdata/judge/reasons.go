@@ -90,6 +90,8 @@ var reasons = map[string]func(s site, name string) bool{
 		return len(gotosIn(s.body)) > 1
 	},
 
+	`none of the rules fits its path to line #`: func(s site, _ string) bool { return len(gotosIn(s.body)) == 1 },
+
 	`it goes back to line #, and the code in between doesn't form a loop of its own`: func(s site, _ string) bool {
 		return s.goesBack()
 	},
