@@ -65,6 +65,12 @@ test "a name isn't blamed once the goto that it stood in the way of has become a
   expect notes.size == 2 and notes[1].contains("it leaves a switch")
 }
 
+test "a name isn't blamed if no goto is where it means something else" {
+  body = `for range n { if b { k := 1; do(k) }; if a { goto L } }; j++; L: return k`
+  notes = untangle(source_with(body, "() int"), []).report
+  expect notes.size == 2 and notes[1].contains("it leaves a loop")
+}
+
 test "a goto that's only held up by another isn't said to cross it" {
   body = `if k := 1; k > 0 { goto L } else if b { goto M }; k++; M: j++; L: m++`
   notes = untangle(source_with(body), []).report
