@@ -59,12 +59,15 @@ fn landing_at(arm: Arm, site: Site, edit work: Work) -> (Text, Kind)? {
     return none
   }
 
-  if obstacle(arm, site, next) is some(name) {
+  if obstacle(arm, site, next, _ => true) is none { return (label, next.kind) }
+
+  // The report only blames a name that's declared around one of the gotos.
+  if obstacle(arm, site, next, inner => inner.statements.any(own => own.leads_to(label)))
+      is some(name) {
     _ = work.give_up(label, name)
-    return none
   }
 
-  (label, next.kind)
+  none
 }
 
 // It has no call, function literal or composite literal.
@@ -84,8 +87,8 @@ fn leaves_iterator(arm: Arm, site: Site, label: Text) -> Bool {
   is_found
 }
 
-// A name that may mean something else at one of the gotos.
-fn obstacle(arm: Arm, site: Site, landing: Statement) -> Name? {
+// A name that may mean something else at one of the gotos, going by the inner arms that count.
+fn obstacle(arm: Arm, site: Site, landing: Statement, counts: fn(Arm) -> Bool) -> Name? {
   :stop(code) = landing.kind else return none
   if code.names.uses.is_empty() { return none }
 
@@ -95,7 +98,9 @@ fn obstacle(arm: Arm, site: Site, landing: Statement) -> Name? {
   var passed = scopes.declared_by(arm.statements[from..to])
   for user in users {
     arm.statements[user].visit(statement => {
-      for index in 0..statement.arms.size { passed.append(scopes.declared_in(statement, index)) }
+      for index, inner in statement.arms {
+        if counts(inner) { passed.append(scopes.declared_in(statement, index)) }
+      }
     })
   }
 
