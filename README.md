@@ -125,7 +125,7 @@ These proofs are about the program's own picture of your code. Building that pic
 - That the graphs mean what the Go source means. A script untangles 3,000 random functions, with and without flags, compiles each version with Go and compares what they do. They have type switches, selects, iterators, NaNs of each kind of float, and types from a package that can't be loaded.
 - That valid Go is accepted, and that the output compiles, when an import can't be loaded. Packages of Go's own library are tried with their imports hidden, and as whole folders.
 - That a complaint which a missing import may explain costs no rewrite, and which complaints are of those three kinds. Each shape of rewrite is tried beside four kinds of import, and Go compiles random functions with the real package.
-- That a member of a missing package is never taken for one of yours that it hides. Functions are compared with how they're rebuilt when the package's types are declared.
+- That a member of a missing package isn't taken for one of yours that it hides. Functions are compared with how they're rebuilt when the package's types are declared. It still can be if a generic function infers a type from such a method.
 - That a type error is refused unless its declaration depends on a missing import. Random chains of declarations are tried with and without a mistake, and so are those packages.
 - That what a panic is given makes no difference. Random functions are compared with the same ones with a plain value in each panic.
 - Finding the loops with several entrances and the gotos, and reporting each at its line. A judge that shares no code with the program finds them again in those functions, and compares them with the output and the report.
