@@ -28,6 +28,7 @@ type File struct {
 	Info           *types.Info
 	MissingImports []string
 	Doubts         []Doubt
+	lookedUp       map[*ast.Ident]types.Object // Each lookup takes as long as the file has functions.
 }
 
 // ObjectOf returns what a name that's used means, or nil if it's undefined. The checker skips parts
@@ -36,8 +37,10 @@ func (f *File) ObjectOf(name *ast.Ident) types.Object {
 	if object, ok := f.Info.Uses[name]; ok {
 		return object
 	}
-	_, object := f.Info.Scopes[f.Syntax].Innermost(name.Pos()).LookupParent(name.Name, name.Pos())
-	return object
+	if _, ok := f.lookedUp[name]; !ok {
+		_, f.lookedUp[name] = f.Info.Scopes[f.Syntax].Innermost(name.Pos()).LookupParent(name.Name, name.Pos())
+	}
+	return f.lookedUp[name]
 }
 
 // OnlyDeclares says whether a name is new, and isn't an embedded field, which also uses its type.
@@ -65,7 +68,7 @@ func checkTogether(first Source, others []Source) (*File, []string) {
 	info := newInfo()
 	pkg, complaints := typeCheck(fset, files, imports, info)
 
-	file := &File{files[0], fset.File(files[0].Pos()), pkg, info, imports.missing, nil}
+	file := &File{files[0], fset.File(files[0].Pos()), pkg, info, imports.missing, nil, map[*ast.Ident]types.Object{}}
 	if imports.missing == nil {
 		for _, complaint := range complaints {
 			problems = append(problems, complaint.Error())
