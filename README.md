@@ -122,7 +122,7 @@ src/golang.go has go/parser and go/types read the file. src/flow.stet builds the
 These proofs are about the program's own picture of your code. Building that picture and finding things in it aren't proved: what a step is, where an outcome leads, which steps belong to flags, and which tests are harmless. The check uses the same code for that on both versions, so it wouldn't notice a slip there. Nor is it proved that any rewrite passes, that the report is right, or that Go's libraries and compiler are.
 
 **Only tested.**
-- That the graphs mean what the Go source means. A script untangles 3,000 random functions, with and without flags, compiles each version with Go and compares what they do. They have type switches, selects, iterators, NaNs of each kind of float, and types from a package that can't be loaded.
+- That the graphs mean what the Go source means. Two scripts untangle 3,000 random functions, with and without flags, compile each version with Go and compare what they do. They have type switches, selects, iterators, NaNs of each kind of float, and types from a package that can't be loaded.
 - That valid Go is accepted, and that the output compiles, when an import can't be loaded. Packages of Go's own library are tried with their imports hidden, and as whole folders.
 - That a complaint which a missing import may explain costs no rewrite, and which complaints are of those three kinds. Each shape of rewrite is tried beside four kinds of import, and Go compiles random functions with the real package.
 - That a member of a missing package isn't taken for one of yours that it hides. Functions are compared with how they're rebuilt when the package's types are declared. It still can be if a generic function infers a type from such a method.

@@ -106,6 +106,9 @@ var reasons = map[string]func(s site, name string) bool{
 
 func (s site) isExplainedBy(reason string) bool {
 	for pattern, holds := range reasons {
+		if !strings.HasPrefix(reason, pattern[:strings.IndexAny(pattern+"#", "#(")]) {
+			continue // That saves compiling it.
+		}
 		pattern = strings.Replace(pattern, "#", fmt.Sprint(s.line(s.label.Pos()), `\b`), 1)
 		if match := regexp.MustCompile("^" + pattern).FindStringSubmatch(reason); match != nil {
 			return holds(s, match[len(match)-1])
