@@ -103,7 +103,7 @@ A goto then only remains on account of a loop with several entrances, code that 
 **Go 1.26.8 compiles some correct output wrongly.** For the function `Scaler` in src/main.tests, once it has its flags, `Scaler(3)(-3, -3)` gives -10, but the right answer, 5, with `-gcflags=-N`. This has only been seen where nested tests compare one integer with constants, as `if m >= 5 { …; if m > 7 { toL20 = true } }` does. The program doesn't work around it, so compare your results with those of a build that has `-gcflags=-N`.
 
 ## How it works
-src/golang.go has go/parser and go/types read the file. src/flow.stet builds the graph of which statement can follow which, and src/knots.stet finds the loops with several entrances in it. src/rewrite.stet lists the rules, and applies them from the inside out. src/flags.stet adds any flags, and src/empty_ifs.stet drops the empty ifs. src/check.stet then reads the formatted result afresh, and compares it with the original.
+src/golang.go has go/parser and go/types read the file. src/flow.stet builds the graph of which statement can follow which, and src/knots.stet finds the loops with several entrances in it. src/rules.stet lists the rules, and applies them from the inside out. src/flags.stet adds any flags, and src/empty_ifs.stet drops the empty ifs. src/check.stet then reads the formatted result afresh, and compares it with the original.
 
 ## What's proved, and what isn't
 **Checked on every run.** A function whose rewrite fails any of these is printed as it was, and the report says why. If its version with flags fails, it's printed as without `--flags`.

@@ -1,6 +1,6 @@
 // Finds what a function would be without its code that can never run, for the report.
 import ./context { goes_on }
-import ./rewrite
+import ./draft { Draft }
 import ./skipped { Liveness }
 import ./syntax { Arm }
 
@@ -16,8 +16,8 @@ pub fn DeadCode.of(body: Arm) -> DeadCode {
   if not has_any { return found }
 
   // The rules may swap one goto for another, or remove one at a second try whatever is there.
-  (before, left) = (gotos_in(rest), gotos_in(rewrite.apply_rules(rest)))
-  if left.size < before.size and left.size < rewrite.apply_rules(body).goto_count() {
+  (before, left) = (gotos_in(rest), gotos_in(Draft.of(rest).body))
+  if left.size < before.size and left.size < Draft.of(body).body.goto_count() {
     found.kept = Set.of(before).difference(Set.of(left))
   }
 

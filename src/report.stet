@@ -2,9 +2,9 @@
 import ./barriers { barriers }
 import ./check { Fault }
 import ./dead_code { DeadCode }
+import ./draft { Draft }
 import ./flow { Flow }
 import ./knots { Knot }
-import ./rewrite
 import ./skipped { Barrier }
 import ./syntax { Arm, File, Flag, Function, Goto, Statement }
 import ./work { Obstacle }
@@ -84,7 +84,7 @@ fn still_true(body: Arm, index: Size, reasons: Reasons) -> Map<Text, Reason> {
   }
 
   if known.all((_, reason) => reason.is_refusal) { return known }
-  obstacles = rewrite.obstacles_in(body)
+  obstacles = Draft.of(body).work.obstacles
   known.retain((label, reason) => reason.is_refusal or obstacles.has(label))
   for label, edit reason in known {
     if not reason.is_refusal { reason.text = obstacle_text(obstacles[label]) }
