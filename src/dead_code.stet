@@ -1,27 +1,42 @@
-// Finds what a function would be without its code that can never run, for the report.
+// Finds the gotos that remain on account of code that can never run, by taking that code out.
 import ./context { goes_on }
 import ./draft { Draft }
+import ./reason { Reason }
 import ./skipped { Liveness }
 import ./syntax { Arm }
 
-pub data DeadCode {
-  live: List<Size>,  // The ids of all the other statements, in order.
-  kept: Set<Size>,   // The ids of the gotos that the rules would remove, but for that code.
-}
-
-pub fn DeadCode.of(body: Arm) -> DeadCode {
-  var rest = copy body, found = DeadCode { live: [], kept: Set() }
-  has_any = remove_from(edit rest, Liveness.of(body))
-  rest.visit(statement => found.live.push(statement.id))
-  if not has_any { return found }
-
-  // The rules may swap one goto for another, or remove one at a second try whatever is there.
-  (before, left) = (gotos_in(rest), gotos_in(Draft.of(rest).body))
-  if left.size < before.size and left.size < Draft.of(body).body.goto_count() {
-    found.kept = Set.of(before).difference(Set.of(left))
+// By the id of the goto.
+pub fn reasons(body: Arm) -> Map<Size, Reason> {
+  var live = copy body, found = Map<Size, Reason>()
+  if remove_from(edit live, Liveness.of(body)) {
+    for id in Set.of(gotos_in(body)).difference(Set.of(gotos_in(live))) { found[id] = :never_runs }
+    for id in freed_gotos(body, live) { found[id] = :held_by_dead_code }
   }
 
+  for id in idle_gotos(live) { found[id] = :skips_dead_code }
   found
+}
+
+// Those that the rules remove from the live code, and wouldn't from the whole body.
+fn freed_gotos(body: Arm, live: Arm) -> Set<Size> {
+  // The rules may swap one goto for another, or remove one at a second try whatever is there.
+  (before, left) = (gotos_in(live), gotos_in(Draft.of(live).body))
+  if left.size >= before.size or left.size >= Draft.of(body).body.goto_count() { return Set() }
+  Set.of(before).difference(Set.of(left))
+}
+
+// Those whose label is the very next statement.
+fn idle_gotos(body: Arm) -> List<Size> {
+  var ids = List<Size>(), previous: (Size, Text)? = none
+  body.visit(statement => {
+    if previous is some((id, label)) and statement.kind is :label(name) and name == label {
+      ids.push(id)
+    }
+
+    previous = if statement.kind is :goto(jump) { (statement.id, jump.label) } else { none }
+  })
+
+  ids
 }
 
 fn gotos_in(body: Arm) -> List<Size> {

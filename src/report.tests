@@ -2,7 +2,8 @@ import ./samples { file_with }
 
 // The body starts on line 4.
 fn explain(body: Str) -> List<Text> {
-  notes(file_with(body.replace(" | ", "\n")), Map()).map(note => "{note.line}: {note.text}")
+  file = file_with(body.replace(" | ", "\n"))
+  notes(file, file.functions.map(_ => History {})).map(note => "{note.line}: {note.text}")
 }
 
 test "a knot is reported with its entrances" {

@@ -2,12 +2,11 @@
 import ./draft { Draft }
 import ./syntax { Arm, Function, Version }
 import ./uses { Uses }
-import ./work { Obstacle }
 
 pub data Rewritten {
-  plain: Version? = none,                  // This is none unless it has fewer gotos.
-  flagged: Version? = none,                // And this is none unless it has fewer still.
-  obstacles: Map<Text, Obstacle> = Map(),  // By label.
+  plain: Version? = none,    // This is none unless it has fewer gotos.
+  flagged: Version? = none,  // And this is none unless it has fewer still.
+  held_up: List<Text> = [],  // The labels for which a rule gave up.
 }
 
 // `retry` has no versions unless the rules could remove more gotos once the empty ifs had gone.
@@ -42,7 +41,7 @@ fn versions_of(original: Function, rebuilt: Draft, edit uses: Uses, adds_flags: 
   claim removes_gotos(result, original.body, adds_flags)
 
   plain = version_with_fewer(original.body.goto_count(), original, rebuilt, edit uses)
-  var rewritten = Rewritten { plain, obstacles: rebuilt.work.obstacles }
+  var rewritten = Rewritten { plain, held_up: rebuilt.work.obstacles.keys() }
   fewest = (plain?.body else original.body).goto_count()
   if adds_flags and fewest > 0 {
     rewritten.flagged = flagged_with_fewer(fewest, original, rebuilt, edit uses)

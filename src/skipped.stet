@@ -1,15 +1,9 @@
 // Divides the code that a goto skips into runs that can each go in a block, or says why it can't.
 import ./flow { Flow }
 import ./outline { Outline }
+import ./reason { Reason }
 import ./scopes
 import ./syntax { Arm, Statement }
-
-// What keeps a flag from standing in for a goto.
-pub type Barrier =
-  | dead_code          // It would be put under a test, and so look as if it could run.
-  | declaration(Text)  // This name would mean something else.
-  | knot               // Another goto enters it, and no goto can enter a block.
-  | label(Text)        // The same goes for this label, which a goto comes back to or past.
 
 // Whether each statement can run, by its id.
 pub type Liveness { can_run: Map<Size, Bool> }
@@ -50,7 +44,7 @@ pub fn runs(arm: Arm, from: Size, to: Size, liveness: Liveness) -> List<Run> {
     if arm.statements[position].kind is :label(label)
         and outline.is_entered_before(position, found[found.size - 1].from) {
       // A way past its code would look like another entrance to a loop around it.
-      if outline.is_passed_going_back(position) { fail Barrier.label(label) }
+      if outline.is_passed_going_back(position) { fail Reason.passes_label(label) }
       found[found.size - 1].to = position
       found.push(Run { from: position + 1, to })
     }
@@ -63,11 +57,16 @@ pub fn runs(arm: Arm, from: Size, to: Size, liveness: Liveness) -> List<Run> {
   found
 }
 
-fn barrier_in(arm: Arm, run: Run, outline: Outline, liveness: Liveness) -> Barrier? {
-  if liveness.can_start(arm.statements[run.from..run.to]) == false { return :dead_code }
+fn barrier_in(arm: Arm, run: Run, outline: Outline, liveness: Liveness) -> Reason? {
+  // Under a test, it would look as if it could run.
+  if liveness.can_start(arm.statements[run.from..run.to]) == false { return :held_by_dead_code }
   if outline.first_entered(run.from, run.to) is some(position) {
-    return if arm.statements[position].kind is :label(name) { :label(name) } else { :knot }
+    return if arm.statements[position].kind is :label(name) {
+      :passes_label(name)
+    } else {
+      :passes_knot
+    }
   }
 
-  scopes.obstacle_to_block(arm, run.from, run.to).map(name => Barrier.declaration(name.text))
+  scopes.obstacle_to_block(arm, run.from, run.to).map(name => Reason.passes_declaration(name.text))
 }

@@ -2,9 +2,10 @@
 import ./check { Approved, Fault }
 import ./golang { Parsed, SourceFile }
 import ./printer { Printed }
-import ./report { Reason, Reasons }
+import ./report
 import ./rewrite { Rewrites, rewrite }
-import ./syntax { File, Flag, Version }
+import ./survey { History }
+import ./syntax { File, Version }
 import ./uses { Uses }
 
 pub data Untangled { printed: Approved, report: List<Text> }
@@ -22,11 +23,11 @@ pub fn untangle(input: SourceFile, others: [SourceFile], adds_flags: Bool = fals
 
   // Mistakes are reported at the lines of the input, before formatting moves them.
   as_written = golang.read(input, others)
-  warnings = warnings_on(as_written)
+  warnings = report.warnings_on(as_written)
   formatted = SourceFile { name: input.name, text: golang.format_fully(input.text) }
   original = if formatted == input { as_written } else { golang.read(formatted, others) }
 
-  var job = Job { name: input.name, original: original.file, others }
+  var job = Job(input.name, original.file, others)
   var rounds = List.filled(4, List<Proposal>()), uses = Uses()
   for index, function in original.file.functions {
     Rewrites { first, retry } = rewrite(function, edit uses, adds_flags)
@@ -36,18 +37,12 @@ pub fn untangle(input: SourceFile, others: [SourceFile], adds_flags: Bool = fals
       }
     }
 
-    for rewritten in [first, retry] {
-      for label, obstacle in rewritten.obstacles {
-        job.reasons[(index, label)] = Reason { text: report.obstacle_text(obstacle) }
-      }
-    }
+    job.histories[index].held_up = Set.of(first.held_up + retry.held_up)
   }
 
   printed = job.finish(rounds)
-  order = job.draft().order
-  flags = if adds_flags { some(job.flags_in(order)) } else { none }
   Untangled {
-    report: report_on(input.name, printed, warnings, job.reasons_in(order), flags),
+    report: report.lines(input.name, printed, warnings, job.printed_histories(), adds_flags),
     printed,
   }
 }
@@ -58,11 +53,15 @@ type Job {
   name: Str,
   original: read File,
   others: [SourceFile],
+  histories: List<History>,  // For each function of the original.
   accepted: Map<Size, Version> = Map(),
   latest: Approved? = none,
-  reasons: Reasons = Map(),
 }
   claim if @latest is some(latest) { latest.original == @original }
+
+fn Job.new(name: Str, original: File, others: [SourceFile]) -> Job {
+  Job { name, original, others, histories: List.filled(original.functions.size, History {}) }
+}
 
 // Flags and retries come in later rounds, so one that fails leaves what there would be without it.
 fn Job.finish(edit self, take rounds: List<List<Proposal>>) -> Approved {
@@ -83,7 +82,7 @@ fn Job.is_no_worse(self, retry: Proposal) -> Bool {
 
 fn Job.approve(self) -> Approved {
   Printed { text, order } = @draft()
-  flag_counts = @flags_in(order).map(flags => Size(flags.size))
+  flag_counts = order.map(index => Size(@accepted.get(index)?.flags.size else 0))
   var dropped = List.filled(@original.functions.size, List<Size>())
   for index, version in @accepted { dropped[index] = version.dropped }
   check.approve(@original, SourceFile { name: @name, text }, @others, flag_counts, dropped)
@@ -119,57 +118,15 @@ fn Job.accept(edit self, proposals: [Proposal]) {
 fn Job.refuse(edit self, proposal: Proposal, fault: Fault) {
   if proposal.is_retry { return }
   index = proposal.index
-  reason =
-    report.refusal(fault, has_flags: @accepted.has(index) or not proposal.version.flags.is_empty())
+  had_flags = @accepted.has(index) or not proposal.version.flags.is_empty()
   for label in (@accepted.get(index)?.body else @original.functions[index].body).all_labels() {
-    @reasons[(index, label)] = Reason { text: reason, is_refusal: true }
+    @histories[index].refusals[label] = :refused(fault, had_flags)
   }
 }
 
-// These two go by each function's index in the printed file, and not in the original.
-fn Job.flags_in(self, order: [Size]) -> List<List<Flag>> {
-  order.map(index => @accepted.get(index)?.flags else [])
-}
-
-fn Job.reasons_in(self, order: [Size]) -> Reasons {
-  var positions = Map<Size, Size>(), reasons = Reasons()
-  for position, index in order { positions[index] = position }
-  for (index, label), reason in @reasons { reasons[(positions[index], label)] = reason }
-  reasons
-}
-
-fn warnings_on(input: Parsed) -> List<Text> {
-  var lines = input.missing_imports.map(
-    path => "package {path} couldn't be loaded, so its uses weren't type-checked"
-  )
-  if input.file.doubts is [first, ..] {
-    count = input.file.doubts.size.with_noun("complaint", "complaints")
-    lines.push("that may explain {count} from go/types, such as {first.place}: {first.message}")
-  }
-
-  lines
-}
-
-// `flags` has those of each function, or is none if flags weren't asked for.
-fn report_on(
-  name: Str,
-  printed: Approved,
-  warnings: [Text],
-  reasons: Reasons,
-  flags: List<List<Flag>>?,
-) -> List<Text> {
-  before = printed.original.goto_count().with_noun("goto", "gotos")
-  var lines: List<Text> = [
-    "{name}: {before} before, {printed.file.goto_count().with_commas()} after",
-  ]
-  if flags is some(added) {
-    lines[0].add(", {added.sum(own => own.size).with_noun("flag", "flags")} added")
-  }
-
-  lines.extend(warnings)
-  for note in report.notes(printed.file, reasons, flags) {
-    lines.push("output line {note.line}: {note.text}")
-  }
-
-  lines
+// These go by each function's index in the printed file, and not in the original.
+fn Job.printed_histories(self) -> List<History> {
+  @draft().order.map(index => {
+    History { ..@histories[index], flags: @accepted.get(index)?.flags else [] }
+  })
 }

@@ -13,11 +13,11 @@ test "a wrong rewrite is refused and explained, and the others are kept" {
   var uses = Uses()
   right = rewrite(original.functions[1], edit uses).first.plain else panic("g has a needless goto")
 
-  var job = Job { name: "a.go", original, others: [] }
+  var job = Job("a.go", original, [])
   wrong = Proposal { index: 0, version: Version { body: Arm {} } }
   printed = job.finish([[wrong, Proposal { index: 1, version: right }]])
   expect printed.source.contains("goto L") and not printed.source.contains("goto M")
-  expect report.notes(printed.file, job.reasons).map(note => note.text) == [
+  expect report.notes(printed.file, job.printed_histories()).map(note => note.text) == [
     "goto L remains: its function was left as it was, because the rewritten one couldn't be shown to act like the original",
   ]
 }
@@ -29,11 +29,11 @@ test "if a retry is refused, the first rewrite is kept, with its own reasons" {
   var uses = Uses()
   first = rewrite(original.functions[0], edit uses).first.plain else panic("two gotos are needless")
 
-  var job = Job { name: "a.go", original, others: [] }
+  var job = Job("a.go", original, [])
   wrong = Proposal { index: 0, version: Version { body: Arm {} }, is_retry: true }
   printed = job.finish([[Proposal { index: 0, version: first }], [wrong]])
   expect printed.file.goto_count() == 1 and printed.source.count("if ") == 2
-  expect not report.notes(printed.file, job.reasons)
+  expect not report.notes(printed.file, job.printed_histories())
     .any(note => note.text.contains("the rewritten one"))
 }
 

@@ -1,17 +1,12 @@
 // What the rules share while they rewrite one function.
+import ./reason { Reason }
 import ./syntax { Arm, Name }
-
-// Why a goto couldn't be rewritten.
-pub type Obstacle =
-  | name(Text)         // It would come to mean something else.
-  | declaration(Text)  // A goto would jump over it, which Go doesn't allow.
-  | knot_exit          // A break or a continue in a knot would need a new label.
 
 pub type Work {
   labels: Set<Text>,
   last_id: Size,
   next_numbers: Map<Text, Int> = Map(),
-  pub readonly obstacles: Map<Text, Obstacle> = Map(),  // By label.
+  pub readonly obstacles: Map<Text, Reason> = Map(),  // Why a rule gave up, by label.
   pub dropped: List<Size> = [],  // The id of each test that went with an empty if, in that order.
 }
 
@@ -46,16 +41,16 @@ pub fn Work.new_label(edit self, stem: Str) -> Text {
 
 // Notes why a rule didn't apply, for the report. It returns false, for the rule to return.
 pub fn Work.give_up(edit self, label: Str, name: Name) -> Bool {
-  @obstacles[label] = :name(name.text)
+  @obstacles[label] = :changes_name(name.text)
   false
 }
 
 pub fn Work.give_up_for_declaration(edit self, label: Str, name: Name) -> Bool {
-  @obstacles[label] = :declaration(name.text)
+  @obstacles[label] = :jumps_declaration(name.text)
   false
 }
 
 pub fn Work.give_up_for_knot(edit self, label: Str) -> Bool {
-  @obstacles[label] = :knot_exit
+  @obstacles[label] = :changes_knot_exit
   false
 }
