@@ -2,8 +2,9 @@
 import ./check { Approved, Fault }
 import ./golang { Parsed, SourceFile }
 import ./printer { Printed }
+import ./reason { Reason }
 import ./report
-import ./rewrite { Rewrites, rewrite }
+import ./rewrite { Proposal, Round, rewrite }
 import ./survey { History }
 import ./syntax { File, Version }
 import ./uses { Uses }
@@ -27,47 +28,36 @@ pub fn untangle(input: SourceFile, others: [SourceFile], adds_flags: Bool = fals
   formatted = SourceFile { name: input.name, text: golang.format_fully(input.text) }
   original = if formatted == input { as_written } else { golang.read(formatted, others) }
 
-  var job = Job(input.name, original.file, others)
-  var rounds = List.filled(4, List<Proposal>()), uses = Uses()
-  for index, function in original.file.functions {
-    Rewrites { first, retry } = rewrite(function, edit uses, adds_flags)
-    for round, proposed in [first.plain, first.flagged, retry.plain, retry.flagged] {
-      if proposed is some(version) {
-        rounds[round].push(Proposal { index, version, is_retry: round >= 2 })
-      }
-    }
-
-    job.histories[index].held_up = Set.of(first.held_up + retry.held_up)
-  }
-
-  printed = job.finish(rounds)
+  var uses = Uses()
+  proposals = original.file.functions.map(function => rewrite(function, edit uses, adds_flags))
+  var job = Job { name: input.name, original: original.file, others, proposals }
+  printed = job.finish()
   Untangled {
-    report: report.lines(input.name, printed, warnings, job.printed_histories(), adds_flags),
+    report: report.lines(input.name, printed, warnings, job.histories(), adds_flags),
     printed,
   }
 }
 
-data Proposal { index: Size, version: Version, is_retry: Bool = false }
-
+// Puts the proposals through the check. A function is known by its index in the original.
 type Job {
   name: Str,
   original: read File,
   others: [SourceFile],
-  histories: List<History>,  // For each function of the original.
+  proposals: List<Proposal>,
   accepted: Map<Size, Version> = Map(),
+  refusals: Map<Size, Map<Text, Reason>> = Map(),
   latest: Approved? = none,
 }
   claim if @latest is some(latest) { latest.original == @original }
 
-fn Job.new(name: Str, original: File, others: [SourceFile]) -> Job {
-  Job { name, original, others, histories: List.filled(original.functions.size, History {}) }
-}
+fn Job.finish(edit self) -> Approved {
+  for round in Round.all {
+    var indexes = List<Size>()
+    for index in 0..@proposals.size {
+      if @is_worth_trying(round, index) { indexes.push(index) }
+    }
 
-// Flags and retries come in later rounds, so one that fails leaves what there would be without it.
-fn Job.finish(edit self, take rounds: List<List<Proposal>>) -> Approved {
-  for edit proposals in rounds {
-    proposals.retain(proposal => not proposal.is_retry or @is_no_worse(proposal))
-    if not proposals.is_empty() { @accept(proposals) }
+    if not indexes.is_empty() { @accept(round, indexes) }
   }
 
   @latest.take()
@@ -75,23 +65,25 @@ fn Job.finish(edit self, take rounds: List<List<Proposal>>) -> Approved {
 }
 
 // A tie goes to a retry, which has fewer gotos for flags to stand in for.
-fn Job.is_no_worse(self, retry: Proposal) -> Bool {
-  @accepted.get(retry.index) is some(version)
-    and retry.version.body.goto_count() <= version.body.goto_count()
+fn Job.is_worth_trying(self, round: Round, index: Size) -> Bool {
+  version = @proposals[index].version_for(round) else return false
+  not round.is_retry
+    or (@accepted.get(index) is some(rival)
+      and version.body.goto_count() <= rival.body.goto_count())
 }
 
 fn Job.approve(self) -> Approved {
-  Printed { text, order } = @draft()
+  Printed { text, order } = @print()
   flag_counts = order.map(index => Size(@accepted.get(index)?.flags.size else 0))
   var dropped = List.filled(@original.functions.size, List<Size>())
   for index, version in @accepted { dropped[index] = version.dropped }
   check.approve(@original, SourceFile { name: @name, text }, @others, flag_counts, dropped)
 }
 
-fn Job.draft(self) -> Printed { printer.source(@original, @accepted) }
+fn Job.print(self) -> Printed { printer.source(@original, @accepted) }
 
-// Tries the proposals together, and halves them after a failure, so one bad one spoils no other.
-fn Job.accept(edit self, proposals: [Proposal]) {
+// Tries these functions together, and halves them after a failure, so one bad one spoils no other.
+fn Job.accept(edit self, round: Round, indexes: [Size]) {
   claim @original == old @original
   claim if @latest is some(latest) {
     @latest == old @latest
@@ -99,34 +91,38 @@ fn Job.accept(edit self, proposals: [Proposal]) {
   }
 
   var replaced = List<Version?>()
-  for proposal in proposals {
-    replaced.push(@accepted.put(proposal.index, proposal.version))
+  for index in indexes {
+    version = @proposals[index].version_for(round) else panic("it has one for this round")
+    replaced.push(@accepted.put(index, version))
   }
 
   @latest = @approve() catch fault {
-    for position, proposal in proposals {
-      _ = @accepted.swap_remove(proposal.index)
-      if replaced[position].take() is some(version) { @accepted[proposal.index] = version }
+    for position, index in indexes {
+      _ = @accepted.swap_remove(index)
+      if replaced[position].take() is some(version) { @accepted[index] = version }
     }
 
-    if proposals is [only] { return @refuse(only, fault) }
-    @accept(proposals[..proposals.size / 2])
-    return @accept(proposals[proposals.size / 2..])
+    if indexes is [only] { return @refuse(round, only, fault) }
+    @accept(round, indexes[..indexes.size / 2])
+    return @accept(round, indexes[indexes.size / 2..])
   }
 }
 
-fn Job.refuse(edit self, proposal: Proposal, fault: Fault) {
-  if proposal.is_retry { return }
-  index = proposal.index
-  had_flags = @accepted.has(index) or not proposal.version.flags.is_empty()
+// A retry that fails leaves an earlier version, whose gotos have reasons of their own.
+fn Job.refuse(edit self, round: Round, index: Size, fault: Fault) {
+  if round.is_retry { return }
+  has_any_flag = @proposals[index].version_for(round)?.flags.is_empty() == false
+  reason = Reason.refused(fault, had_flags: @accepted.has(index) or has_any_flag)
   for label in (@accepted.get(index)?.body else @original.functions[index].body).all_labels() {
-    @histories[index].refusals[label] = :refused(fault, had_flags)
+    @refusals.get_or_insert(index, Map())[label] = reason
   }
 }
 
-// These go by each function's index in the printed file, and not in the original.
-fn Job.printed_histories(self) -> List<History> {
-  @draft().order.map(index => {
-    History { ..@histories[index], flags: @accepted.get(index)?.flags else [] }
+// These come in the order that the functions are printed, since a literal may have moved.
+fn Job.histories(self) -> List<History> {
+  @print().order.map(index => History {
+    flags: @accepted.get(index)?.flags else [],
+    held_up: @proposals[index].held_up,
+    refusals: @refusals.get(index) else Map(),
   })
 }

@@ -11,13 +11,13 @@ test "a wrong rewrite is refused and explained, and the others are kept" {
   text = golang.format(`package p; func f() { goto L; L: f() }; func g() { goto M; M: g() }`)
   original = golang.read(SourceFile { name: "a.go", text }, []).file
   var uses = Uses()
-  right = rewrite(original.functions[1], edit uses).first.plain else panic("g has a needless goto")
+  wrong = Proposal { plain: Version { body: Arm {} } }
+  right = rewrite(original.functions[1], edit uses)
 
-  var job = Job("a.go", original, [])
-  wrong = Proposal { index: 0, version: Version { body: Arm {} } }
-  printed = job.finish([[wrong, Proposal { index: 1, version: right }]])
+  var job = Job { name: "a.go", original, others: [], proposals: [wrong, right] }
+  printed = job.finish()
   expect printed.source.contains("goto L") and not printed.source.contains("goto M")
-  expect report.notes(printed.file, job.printed_histories()).map(note => note.text) == [
+  expect report.notes(printed.file, job.histories()).map(note => note.text) == [
     "goto L remains: its function was left as it was, because the rewritten one couldn't be shown to act like the original",
   ]
 }
@@ -27,13 +27,13 @@ test "if a retry is refused, the first rewrite is kept, with its own reasons" {
   text = golang.format("package p; func f(a, b bool, i int) int \{ {body} }")
   original = golang.read(SourceFile { name: "a.go", text }, []).file
   var uses = Uses()
-  first = rewrite(original.functions[0], edit uses).first.plain else panic("two gotos are needless")
+  plain = rewrite(original.functions[0], edit uses).plain else panic("two gotos are needless")
+  proposal = Proposal { plain, plain_retry: Version { body: Arm {} } }
 
-  var job = Job("a.go", original, [])
-  wrong = Proposal { index: 0, version: Version { body: Arm {} }, is_retry: true }
-  printed = job.finish([[Proposal { index: 0, version: first }], [wrong]])
+  var job = Job { name: "a.go", original, others: [], proposals: [proposal] }
+  printed = job.finish()
   expect printed.file.goto_count() == 1 and printed.source.count("if ") == 2
-  expect not report.notes(printed.file, job.printed_histories())
+  expect not report.notes(printed.file, job.histories())
     .any(note => note.text.contains("the rewritten one"))
 }
 
