@@ -13,7 +13,7 @@ import (
 // declaration is a function, a method, or one entry of an import, const, var or type at the top level.
 type declaration struct {
 	ast.Node
-	file *ast.File
+	file *Resolver
 
 	// What others can see of it is its outside, which is all but the bodies of its functions.
 	outside, bodies part
@@ -54,10 +54,17 @@ type dependence struct {
 }
 
 func findDependence(files []*ast.File, pkg *types.Package, info *types.Info, missing []string) *dependence {
-	d := &dependence{pkg, info, missing, nil, map[*ast.File]bool{}, map[*ast.File]bool{}, map[token.Pos]bool{}}
+	d := &dependence{
+		pkg:            pkg,
+		info:           info,
+		missing:        missing,
+		hasDotImport:   map[*ast.File]bool{},
+		hasUnknownName: map[*ast.File]bool{},
+		nameClashes:    map[token.Pos]bool{},
+	}
 	for _, file := range files {
 		d.addImports(file)
-		d.addDeclarations(file)
+		d.addDeclarations(newResolver(file, info))
 	}
 	for _, user := range d.declarations {
 		d.addUses(user, user.Node, &user.outside)
@@ -104,8 +111,8 @@ func (d *dependence) addImports(file *ast.File) {
 	}
 }
 
-func (d *dependence) addDeclarations(file *ast.File) {
-	for _, node := range file.Decls {
+func (d *dependence) addDeclarations(file *Resolver) {
+	for _, node := range file.Syntax.Decls {
 		group, ok := node.(*ast.GenDecl)
 		if !ok {
 			d.declarations = append(d.declarations, &declaration{Node: node, file: file})
@@ -152,7 +159,7 @@ func (d *dependence) addUses(owner *declaration, root ast.Node, user *part) {
 				}
 			}
 		case *ast.Ident:
-			if !isMember[n] && !user.depends {
+			if !isMember[n] && !user.depends && owner.file.isUse(n) {
 				d.addUse(owner.file, n, isQualifier[n], user)
 			}
 		}
@@ -160,21 +167,14 @@ func (d *dependence) addUses(owner *declaration, root ast.Node, user *part) {
 	})
 }
 
-func (d *dependence) addUse(file *ast.File, name *ast.Ident, isQualifier bool, user *part) {
-	object, isUsed := d.info.Uses[name]
-	if OnlyDeclares(d.info, name) && !isUsed || name.Name == "_" {
-		return
-	}
-	if !isUsed { // It's undefined, or the checker skipped it.
-		_, object = d.info.Scopes[file].Innermost(name.Pos()).LookupParent(name.Name, name.Pos())
-	}
-
+func (d *dependence) addUse(file *Resolver, name *ast.Ident, isQualifier bool, user *part) {
+	object := file.ObjectOf(name)
 	imported, isPackage := object.(*types.PkgName)
 	switch {
 	case isPackage && slices.Contains(d.missing, imported.Imported().Path()):
 		user.markDependent()
 	case object == nil || object.Parent() == types.Universe:
-		if isQualifier && d.hasUnknownName[file] || name.IsExported() && d.hasDotImport[file] {
+		if isQualifier && d.hasUnknownName[file.Syntax] || name.IsExported() && d.hasDotImport[file.Syntax] {
 			user.markDependent()
 		}
 	case object.Parent() == d.pkg.Scope():

@@ -22,32 +22,11 @@ type Source struct{ Name, Text string }
 
 // File is a file that has passed the type checker.
 type File struct {
-	Syntax         *ast.File
+	*Resolver
 	Lines          *token.File
 	Package        *types.Package
-	Info           *types.Info
 	MissingImports []string
 	Doubts         []Doubt
-	lookedUp       map[*ast.Ident]types.Object // Each lookup takes as long as the file has functions.
-}
-
-// ObjectOf returns what a name that's used means, or nil if it's undefined. The checker skips parts
-// of an expression whose type is from a missing package, so this looks those up.
-func (f *File) ObjectOf(name *ast.Ident) types.Object {
-	if object, ok := f.Info.Uses[name]; ok {
-		return object
-	}
-	if _, ok := f.lookedUp[name]; !ok {
-		_, f.lookedUp[name] = f.Info.Scopes[f.Syntax].Innermost(name.Pos()).LookupParent(name.Name, name.Pos())
-	}
-	return f.lookedUp[name]
-}
-
-// OnlyDeclares says whether a name is new, and isn't an embedded field, which also uses its type.
-func OnlyDeclares(info *types.Info, name *ast.Ident) bool {
-	object, isNew := info.Defs[name]
-	field, _ := object.(*types.Var)
-	return isNew && (field == nil || !field.Embedded())
 }
 
 // checkTogether returns the first file, or else all that's wrong with any of them.
@@ -68,7 +47,12 @@ func checkTogether(first Source, others []Source) (*File, []string) {
 	info := newInfo()
 	pkg, complaints := typeCheck(fset, files, imports, info)
 
-	file := &File{files[0], fset.File(files[0].Pos()), pkg, info, imports.missing, nil, map[*ast.Ident]types.Object{}}
+	file := &File{
+		Resolver:       newResolver(files[0], info),
+		Lines:          fset.File(files[0].Pos()),
+		Package:        pkg,
+		MissingImports: imports.missing,
+	}
 	if imports.missing == nil {
 		for _, complaint := range complaints {
 			problems = append(problems, complaint.Error())
@@ -78,7 +62,7 @@ func checkTogether(first Source, others []Source) (*File, []string) {
 		dependence := findDependence(files, pkg, info, imports.missing)
 		complaints = withoutFalseMissingReturns(complaints, files, info)
 		problems, file.Doubts = file.sortOut(complaints, files, dependence)
-		problems = append(problems, hiddenProblems(fset, files, dependence, complaints)...)
+		problems = append(problems, unreportedProblems(fset, files, dependence, complaints)...)
 		problems = append(problems, uncheckedJumps(fset, files[0], file.Info)...)
 	}
 	if problems != nil {

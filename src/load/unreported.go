@@ -6,10 +6,10 @@ import (
 	"go/types"
 )
 
-// hiddenProblems finds what go/types kept quiet about because an import had failed. After any
+// unreportedProblems finds what go/types kept quiet about because an import had failed. After any
 // complaint, it drops each message with "invalid type" in it, and leaves out its last pass. So this
 // checks the files again, without the missing imports and all that depends on them.
-func hiddenProblems(fset *token.FileSet, files []*ast.File, d *dependence, known []types.Error) (problems []string) {
+func unreportedProblems(fset *token.FileSet, files []*ast.File, d *dependence, known []types.Error) (problems []string) {
 	for _, declaration := range d.declarations {
 		if declaration.bodies.depends {
 			for _, body := range declaration.blocks {
