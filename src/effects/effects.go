@@ -26,14 +26,10 @@ type Tests struct {
 	known  map[ast.Node]effect // These depend on the code around them.
 	used   map[ast.Node]string
 	totals map[string]int
-
-	// How many more undefined names there are than missing imports account for, by whether they're exported.
-	spareNames map[bool]int
 }
 
 func New(index *excerpt.Index) *Tests {
-	t := &Tests{index, map[ast.Node]effect{}, map[ast.Node]string{}, map[string]int{}, map[bool]int{}}
-	t.countSpareNames()
+	t := &Tests{index, map[ast.Node]effect{}, map[ast.Node]string{}, map[string]int{}}
 	t.countUses()
 	t.countMentions()
 	for node := range ast.Preorder(index.Syntax) {
@@ -167,7 +163,7 @@ func (t *Tests) effectAlone(part ast.Node) effect {
 		return panicsUnless(t.isSafeOperation(n))
 	case *ast.SelectorExpr:
 		field := t.Info.Selections[n]
-		return panicsUnless(t.isPackage(n.X) || field != nil && field.Kind() == types.FieldVal && !field.Indirect())
+		return panicsUnless(t.IsPackage(n.X) || field != nil && field.Kind() == types.FieldVal && !field.Indirect())
 	case *ast.IndexExpr:
 		return panicsUnless(every(t.Info.TypeOf(n.X), func(indexed types.Type) bool {
 			_, isArray := indexed.(*types.Array)
@@ -227,18 +223,6 @@ func (t *Tests) isSafeOperation(node *ast.BinaryExpr) bool {
 func (t *Tests) isConstant(expression ast.Expr) bool {
 	_, isLiteral := expression.(*ast.BasicLit)
 	return isLiteral || t.Info.Types[expression].Value != nil
-}
-
-// isPackage takes an undefined name for one, since a package's name needn't be the end of its path.
-// But it may be a variable from a file that wasn't named, or from a dot import if it's exported.
-func (t *Tests) isPackage(expression ast.Expr) bool {
-	name, ok := expression.(*ast.Ident)
-	if !ok {
-		return false
-	}
-	object := t.ObjectOf(name)
-	_, isImport := object.(*types.PkgName)
-	return isImport || object == nil && !name.IsExported() && !t.mayBeOurs(name)
 }
 
 // comparesSafely says whether == can't panic, as it does on two interfaces that hold slices.

@@ -42,7 +42,7 @@ func (t *Tests) countUses() {
 		case *ast.KeyValueExpr:
 			isNoUse[n.Key] = t.Info.Types[n.Key].Type == nil // It may be a field.
 		case *ast.SelectorExpr:
-			isNoUse[n.Sel], isQualifier[n.X] = true, t.isPackage(n.X)
+			isNoUse[n.Sel], isQualifier[n.X] = true, true
 		case *ast.Ident:
 			_, isDeclared := t.Info.Defs[n]
 			if isDeclared || isNoUse[n] || isParameter[t.Info.Uses[n]] {
@@ -58,10 +58,10 @@ func (t *Tests) countUses() {
 
 // usedBy returns "" if the name needs no use.
 func (t *Tests) usedBy(name *ast.Ident, isQualifier bool) string {
-	object := t.Info.Uses[name]
-	if isQualifier || object == nil && name.IsExported() { // That may be from a missing dot import.
+	if t.MayUseImport(name, isQualifier) {
 		return name.Name
 	}
+	object := t.Info.Uses[name]
 	if object == nil || object.Pkg() == nil {
 		return ""
 	}

@@ -6,7 +6,6 @@ import (
 	"go/types"
 	"slices"
 	"sort"
-	"strconv"
 	"strings"
 )
 
@@ -46,25 +45,18 @@ type dependence struct {
 	pkg          *types.Package
 	info         *types.Info
 	missing      []string
-	declarations []*declaration // In the order of their positions.
-
-	// These are about the missing imports. A package's name needn't be the end of its path.
-	hasDotImport, hasUnknownName map[*ast.File]bool
-	nameClashes                  map[token.Pos]bool // Our own names that go/types took for one's.
+	files        []*Resolver
+	declarations []*declaration     // In the order of their positions.
+	nameClashes  map[token.Pos]bool // Our own names that go/types took for a missing import's.
 }
 
 func findDependence(files []*ast.File, pkg *types.Package, info *types.Info, missing []string) *dependence {
-	d := &dependence{
-		pkg:            pkg,
-		info:           info,
-		missing:        missing,
-		hasDotImport:   map[*ast.File]bool{},
-		hasUnknownName: map[*ast.File]bool{},
-		nameClashes:    map[token.Pos]bool{},
-	}
-	for _, file := range files {
-		d.addImports(file)
-		d.addDeclarations(newResolver(file, info))
+	d := &dependence{pkg: pkg, info: info, missing: missing, nameClashes: map[token.Pos]bool{}}
+	for _, syntax := range files {
+		file := newResolver(syntax, info, missing)
+		d.files = append(d.files, file)
+		d.addNameClashes(file)
+		d.addDeclarations(file)
 	}
 	for _, user := range d.declarations {
 		d.addUses(user, user.Node, &user.outside)
@@ -95,18 +87,13 @@ func (d *dependence) at(pos token.Pos) *declaration {
 	return d.declarations[i]
 }
 
-func (d *dependence) addImports(file *ast.File) {
-	for _, spec := range file.Imports {
-		path, _ := strconv.Unquote(spec.Path.Value)
-		switch {
-		case !slices.Contains(d.missing, path) || path == "C":
-		case spec.Name == nil:
-			d.hasUnknownName[file] = true
-			if guess := d.info.PkgNameOf(spec); guess != nil && d.pkg.Scope().Lookup(guess.Name()) != nil {
-				d.nameClashes[d.pkg.Scope().Lookup(guess.Name()).Pos()] = true
+// addNameClashes allows for go/types, which guesses that a package's name is the end of its path.
+func (d *dependence) addNameClashes(file *Resolver) {
+	for _, spec := range file.imports.missing {
+		if guess := d.info.PkgNameOf(spec); guess != nil && spec.Name == nil && !isCgo(spec) {
+			if ours := d.pkg.Scope().Lookup(guess.Name()); ours != nil {
+				d.nameClashes[ours.Pos()] = true
 			}
-		case spec.Name.Name == ".":
-			d.hasDotImport[file] = true
 		}
 	}
 }
@@ -141,7 +128,7 @@ func (d *dependence) addMethods(owner *declaration, spec *ast.TypeSpec) {
 
 // addUses notes each name that's looked up in a node, which is in this part of a declaration.
 func (d *dependence) addUses(owner *declaration, root ast.Node, user *part) {
-	isMember, isQualifier := map[ast.Expr]bool{}, map[ast.Expr]bool{}
+	isMember, selectorOn := map[ast.Expr]bool{}, map[ast.Expr]*ast.SelectorExpr{}
 	ast.Inspect(root, func(node ast.Node) bool {
 		switch n := node.(type) {
 		case *ast.BlockStmt:
@@ -151,7 +138,7 @@ func (d *dependence) addUses(owner *declaration, root ast.Node, user *part) {
 				return false
 			}
 		case *ast.SelectorExpr:
-			isMember[n.Sel], isQualifier[n.X] = true, n.Sel.IsExported()
+			isMember[n.Sel], selectorOn[n.X] = true, n
 		case *ast.CompositeLit:
 			for _, element := range n.Elts {
 				if pair, ok := element.(*ast.KeyValueExpr); ok && isStruct(d.info.TypeOf(n)) {
@@ -160,21 +147,21 @@ func (d *dependence) addUses(owner *declaration, root ast.Node, user *part) {
 			}
 		case *ast.Ident:
 			if !isMember[n] && !user.depends && owner.file.isUse(n) {
-				d.addUse(owner.file, n, isQualifier[n], user)
+				d.addUse(owner.file, n, selectorOn[n], user)
 			}
 		}
 		return true
 	})
 }
 
-func (d *dependence) addUse(file *Resolver, name *ast.Ident, isQualifier bool, user *part) {
+func (d *dependence) addUse(file *Resolver, name *ast.Ident, selector *ast.SelectorExpr, user *part) {
 	object := file.ObjectOf(name)
 	imported, isPackage := object.(*types.PkgName)
 	switch {
 	case isPackage && slices.Contains(d.missing, imported.Imported().Path()):
 		user.markDependent()
 	case object == nil || object.Parent() == types.Universe:
-		if isQualifier && d.hasUnknownName[file.Syntax] || name.IsExported() && d.hasDotImport[file.Syntax] {
+		if file.mayBeImported(name, selector) {
 			user.markDependent()
 		}
 	case object.Parent() == d.pkg.Scope():

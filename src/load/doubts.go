@@ -17,13 +17,11 @@ type Doubt struct {
 
 // sortOut tells doubts from the problems that no import could explain. Those are all that's outside
 // the declarations that depend on one, and any wrong label or jump or plainly undefined name.
-func (f *File) sortOut(complaints []types.Error, files []*ast.File, d *dependence) (problems []string, doubts []Doubt) {
-	isJump, mayBeImported := map[token.Pos]bool{}, map[token.Pos]bool{}
-	for _, file := range files {
-		hasDotImport := slices.ContainsFunc(file.Imports, func(spec *ast.ImportSpec) bool {
-			return spec.Name != nil && spec.Name.Name == "."
-		})
-		for node := range ast.Preorder(file) {
+func (f *File) sortOut(complaints []types.Error, d *dependence) (problems []string, doubts []Doubt) {
+	isJump, looksImported := map[token.Pos]bool{}, map[token.Pos]bool{}
+	for _, file := range d.files {
+		selectorOn := map[ast.Expr]*ast.SelectorExpr{}
+		for node := range ast.Preorder(file.Syntax) {
 			switch n := node.(type) {
 			case *ast.LabeledStmt:
 				isJump[n.Pos()] = true
@@ -32,20 +30,18 @@ func (f *File) sortOut(complaints []types.Error, files []*ast.File, d *dependenc
 				if n.Label != nil {
 					isJump[n.Label.Pos()] = true
 				}
-			case *ast.SelectorExpr: // A package's name needn't be the end of its path.
-				if name, ok := n.X.(*ast.Ident); ok {
-					mayBeImported[name.Pos()] = true
-				}
+			case *ast.SelectorExpr:
+				selectorOn[n.X] = n
 			case *ast.Ident:
-				if hasDotImport && n.IsExported() {
-					mayBeImported[n.Pos()] = true
+				if file.looksImported(n, selectorOn[n]) {
+					looksImported[n.Pos()] = true
 				}
 			}
 		}
 	}
 
 	isProblem := func(complaint types.Error) bool {
-		isUndefined := strings.HasPrefix(complaint.Msg, "undefined: ") && !mayBeImported[complaint.Pos]
+		isUndefined := strings.HasPrefix(complaint.Msg, "undefined: ") && !looksImported[complaint.Pos]
 		return isJump[complaint.Pos] || isUndefined || !d.mayExplain(complaint)
 	}
 	for _, lines := range grouped(complaints) {

@@ -48,7 +48,7 @@ func checkTogether(first Source, others []Source) (*File, []string) {
 	pkg, complaints := typeCheck(fset, files, imports, info)
 
 	file := &File{
-		Resolver:       newResolver(files[0], info),
+		Resolver:       newResolver(files[0], info, imports.missing),
 		Lines:          fset.File(files[0].Pos()),
 		Package:        pkg,
 		MissingImports: imports.missing,
@@ -61,7 +61,7 @@ func checkTogether(first Source, others []Source) (*File, []string) {
 		file.Package, file.Info = withoutHiddenMembers(fset, files, pkg, info)
 		dependence := findDependence(files, pkg, info, imports.missing)
 		complaints = withoutFalseMissingReturns(complaints, files, info)
-		problems, file.Doubts = file.sortOut(complaints, files, dependence)
+		problems, file.Doubts = file.sortOut(complaints, dependence)
 		problems = append(problems, unreportedProblems(fset, files, dependence, complaints)...)
 		problems = append(problems, uncheckedJumps(fset, files[0], file.Info)...)
 	}

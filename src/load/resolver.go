@@ -7,13 +7,21 @@ import (
 
 // Resolver says what the names in one file mean.
 type Resolver struct {
-	Syntax   *ast.File
-	Info     *types.Info
-	lookedUp map[*ast.Ident]types.Object // Each lookup takes as long as the file has functions.
+	Syntax  *ast.File
+	Info    *types.Info
+	imports imports
+
+	lookedUp   map[*ast.Ident]types.Object // Each lookup takes as long as the file has functions.
+	spareNames map[bool]int                // This is nil until MayBeOurs needs it.
 }
 
-func newResolver(file *ast.File, info *types.Info) *Resolver {
-	return &Resolver{Syntax: file, Info: info, lookedUp: map[*ast.Ident]types.Object{}}
+func newResolver(file *ast.File, info *types.Info, missingPaths []string) *Resolver {
+	return &Resolver{
+		Syntax:   file,
+		Info:     info,
+		imports:  importsOf(file, missingPaths),
+		lookedUp: map[*ast.Ident]types.Object{},
+	}
 }
 
 // ObjectOf returns what a name that's used means, or nil if it's undefined. The checker skips parts
