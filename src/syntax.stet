@@ -32,8 +32,8 @@ pub data Test {
 }
 
 // One of the `total` uses of a local variable or an import, or of a function's mentions of
-// something in the package. At least one has to stay.
-pub data Use { of: Text, total: Size }
+// something in the package. At least one has to stay. Each such thing has its own number.
+pub data Use { of: Size, total: Size }
 
 pub type BoolType =
   | untyped      // A comparison suits any kind of bool.

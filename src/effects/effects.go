@@ -23,13 +23,20 @@ const (
 // Tests answers for the tests of one file.
 type Tests struct {
 	*excerpt.Index
-	known  map[ast.Node]effect // These depend on the code around them.
-	used   map[ast.Node]string
-	totals map[string]int
+	known map[ast.Node]effect // These depend on the code around them.
+
+	uses       map[ast.Node]*Use // By each name of a local variable or an import.
+	mentions   map[ast.Node]*Use // By each name of something in the package.
+	lastNumber int
 }
 
 func New(index *excerpt.Index) *Tests {
-	t := &Tests{index, map[ast.Node]effect{}, map[ast.Node]string{}, map[string]int{}}
+	t := &Tests{
+		Index:    index,
+		known:    map[ast.Node]effect{},
+		uses:     map[ast.Node]*Use{},
+		mentions: map[ast.Node]*Use{},
+	}
 	t.countUses()
 	t.countMentions()
 	for node := range ast.Preorder(index.Syntax) {

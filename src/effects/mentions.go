@@ -1,7 +1,6 @@
 package effects
 
 import (
-	"fmt"
 	"go/ast"
 	"go/types"
 )
@@ -9,32 +8,27 @@ import (
 // countMentions counts each function's mentions of the package's variables, functions and methods.
 // Go orders its initializers by those, and any file may have one that calls the function.
 func (t *Tests) countMentions() {
-	for _, function := range t.Functions { // A literal comes after the function that it's in.
+	// A literal comes after the function that it's in. So its mentions add to both totals, and then
+	// go by its own.
+	for _, function := range t.Functions {
+		totals := tally{}
 		for _, name := range t.NamesIn(function.Body) {
-			if mentioned := t.mentionedBy(name); mentioned != "" {
-				t.used[name] = fmt.Sprint(mentioned, " in function ", function.Index)
-				t.totals[t.used[name]]++
+			if mentioned, ok := t.mentionedBy(name); ok {
+				t.mentions[name] = t.count(totals, mentioned)
 			}
 		}
 	}
 }
 
-// mentionedBy returns "" if the name makes no difference to that order.
-func (t *Tests) mentionedBy(name *ast.Ident) string {
-	object := t.ObjectOf(name)
-	switch object.(type) {
+// mentionedBy returns false if the name makes no difference to that order.
+func (t *Tests) mentionedBy(name *ast.Ident) (thing, bool) {
+	switch object := t.ObjectOf(name).(type) {
 	case nil:
-		if t.MayBeOurs(name) {
-			return name.Name
-		}
+		return thing{spelled: name.Name}, t.MayBeOurs(name)
 	case *types.Var:
-		if object.Parent() == t.Package.Scope() {
-			return name.Name
-		}
+		return thing{declaredAt: object.Pos()}, object.Parent() == t.Package.Scope()
 	case *types.Func:
-		if object.Pkg() == t.Package {
-			return fmt.Sprint(object.Pos())
-		}
+		return thing{declaredAt: object.Pos()}, object.Pkg() == t.Package
 	}
-	return ""
+	return thing{}, false
 }

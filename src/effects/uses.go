@@ -1,7 +1,7 @@
 package effects
 
 import (
-	"fmt"
+	"cmp"
 	"go/ast"
 	"go/token"
 	"go/types"
@@ -10,22 +10,44 @@ import (
 // Use is one use of something that has to keep one. Go refuses a file in which a local variable or
 // an import has none. A function also keeps a mention of each thing that countMentions counts.
 type Use struct {
-	Of    string // This is different for each of them.
-	Total int    // How many uses it has in the whole file, or mentions in the function.
+	Of    int // Each of them has its own number.
+	Total int // How many uses it has in the whole file, or mentions in the function.
 }
 
-// UsesIn returns those that would go with a test.
+// UsesIn returns those that would go with a test. A name that's both counts as a mention, since the
+// file keeps a use of whatever a function keeps a mention of.
 func (t *Tests) UsesIn(test ast.Expr) (uses []Use) {
 	for part := range ast.Preorder(test) {
-		if used, ok := t.used[part]; ok {
-			uses = append(uses, Use{used, t.totals[used]})
+		if use := cmp.Or(t.mentions[part], t.uses[part]); use != nil {
+			uses = append(uses, *use)
 		}
 	}
 	return uses
 }
 
+// thing is what a name uses or mentions. Just one of its fields is set.
+type thing struct {
+	declaredAt token.Pos // It's ours. The cases of a type switch share this for their variable.
+	spelled    string    // It's a package's name, or go/types didn't resolve it.
+	dotImport  string    // It's the dot import with this path, which was loaded.
+}
+
+// tally has the totals for a file, or for a function.
+type tally map[thing]*Use
+
+// count adds one to a thing's total. All of its names share the Use that's returned.
+func (t *Tests) count(totals tally, of thing) *Use {
+	if totals[of] == nil {
+		t.lastNumber++
+		totals[of] = &Use{Of: t.lastNumber}
+	}
+	totals[of].Total++
+	return totals[of]
+}
+
 // countUses leaves out any that go/types skipped, since too few only keeps a test that could go.
 func (t *Tests) countUses() {
+	totals := tally{}
 	isParameter, isNoUse, isQualifier := map[types.Object]bool{}, map[ast.Expr]bool{}, map[ast.Expr]bool{}
 	for node := range ast.Preorder(t.Syntax) {
 		switch n := node.(type) {
@@ -48,28 +70,25 @@ func (t *Tests) countUses() {
 			if isDeclared || isNoUse[n] || isParameter[t.Info.Uses[n]] {
 				continue
 			}
-			if used := t.usedBy(n, isQualifier[n]); used != "" {
-				t.used[n] = used
-				t.totals[used]++
+			if used, ok := t.usedBy(n, isQualifier[n]); ok {
+				t.uses[n] = t.count(totals, used)
 			}
 		}
 	}
 }
 
-// usedBy returns "" if the name needs no use.
-func (t *Tests) usedBy(name *ast.Ident, isQualifier bool) string {
+// usedBy returns false if the name needs no use.
+func (t *Tests) usedBy(name *ast.Ident, isQualifier bool) (thing, bool) {
 	if t.MayUseImport(name, isQualifier) {
-		return name.Name
+		return thing{spelled: name.Name}, true
 	}
 	object := t.Info.Uses[name]
 	if object == nil || object.Pkg() == nil {
-		return ""
+		return thing{}, false
 	}
 	if object.Pkg() != t.Package {
-		return ". " + object.Pkg().Path()
+		return thing{dotImport: object.Pkg().Path()}, true
 	}
-	if variable, ok := object.(*types.Var); ok && variable.Parent() != t.Package.Scope() {
-		return fmt.Sprint(variable.Pos()) // The cases of a type switch share this.
-	}
-	return ""
+	_, isVariable := object.(*types.Var)
+	return thing{declaredAt: object.Pos()}, isVariable && object.Parent() != t.Package.Scope()
 }
