@@ -13,12 +13,14 @@ const declarations = `
   )
   `
 
+// A file of the package p. The code starts on line 3.
+pub fn source_of(code: Str, name: Str = "a.go") -> SourceFile {
+  SourceFile { name, text: "package p\n\n{code}\n" }
+}
+
 // A file whose first function has this body, which starts on line 4.
 pub fn source_with(body: Str, signature: Str = "()") -> SourceFile {
-  SourceFile {
-    name: "a.go",
-    text: "package p\n\nfunc f{signature} \{\n{body}\n}\n\n{declarations}\n",
-  }
+  source_of("func f{signature} \{\n{body}\n}\n\n{declarations}")
 }
 
 pub fn file_with(body: Str, signature: Str = "()") -> File {
