@@ -1,13 +1,12 @@
 // Beside an import that can't be loaded, a mistake is refused unless its declaration depends on
 // one.
-import ./golang { InvalidGo, SourceFile }
+import ./imports { Import }
+import ../golang { InvalidGo }
+import ../samples { source_of }
 
 // The files are named 0.go, 1.go and so on.
 fn problems_in(texts: [Text]) -> List<Text> {
-  files = List.filled_by(texts.size, at => {
-    SourceFile { name: "{at}.go", text: "package p; {texts[at]}" }
-  })
-
+  files = List.filled_by(texts.size, at => source_of(texts[at], name: "{at}.go"))
   _ = golang.read(files[0], files[1..]) catch InvalidGo(invalid) { return invalid.problems }
   []
 }
@@ -32,20 +31,13 @@ table Form     | text: Str                               | is_type: Bool        
   other_method | `type $ [0]int; func ($) m([@]int) {}; func ($) n() { _ = # }` | true | true          | true
 }
 
-table Import | line: Str                         | value: Str {
-  plain      | `import "example.org/fortran"`    | `fortran.Pi`
-  renamed    | `import f "example.org/fortran"`  | `f.Pi`
-  versioned  | `import "example.org/fortran/v2"` | `fortran.Pi`
-  dot        | `import . "example.org/fortran"`  | `Pi`
-  cgo        | `import "C"`                      | `C.pi`
-}
-
 // Each link uses the one before it. The first uses the import, and the last has the mistake.
 type Link { form: Form, is_in_other_file: Bool, is_on_top: Bool }
 type Chain = List<Link> where 1 <= it.size <= 4
 
 fn spell(chain: Chain, imported: Import, mistake: Str) -> List<Text> {
-  var files: List<Text> = ["", ""], used: Text = imported.value
+  var files: List<Text> = ["", ""]
+  var used: Text = if imported is :cgo { "C.pi" } else { "{imported.qualifier}Pi" }
   for at, link in chain {
     declaration = link.form.text
       .replace("$", "d{at}")
@@ -56,7 +48,7 @@ fn spell(chain: Chain, imported: Import, mistake: Str) -> List<Text> {
     used = if link.form.is_type { "d{at}\{}" } else { "d{at}" }
   }
 
-  files.map(file => "{imported.line}\n{file}")
+  files.map(file => imported.above(file))
 }
 
 // go/types keeps quiet about the second, once it has had any other complaint.
@@ -89,8 +81,8 @@ test "that holds for every pair of declarations" {
   )
 }
 
-const plain = `import "example.org/fortran"; `
-const dot = `import . "example.org/fortran"; `
+const plain = "{Import.plain.line}; "
+const dot = "{Import.dot.line}; "
 
 test "a name that can't be the import's excuses nothing" {
   (text, problem) = each(
@@ -122,7 +114,7 @@ test "each problem is given, and nothing that the import may explain" {
   expect problems_in([dot + "var a int = `a`\nvar b Real\nvar c int = 0.5", "var d, d int"])
       .map(line => line.cut(' ').0)
       .sorted()
-    == ["0.go:1:56:", "0.go:3:13:", "1.go:1:16:", "1.go:1:19:"]
+    == ["0.go:3:45:", "0.go:5:13:", "1.go:3:5:", "1.go:3:8:"]
 }
 
 test "what doesn't depend on the import gets the problems that it would get alone" {
@@ -171,12 +163,7 @@ test "valid Go is accepted, wherever go/types puts its complaint" {
 }
 
 test "a type of the import is accepted wherever a type can be, and excuses what's built on it" {
-  (imported, name) = each(
-    (plain, "fortran.Block"),
-    (`import "example.org/fortran/v2"; `, "fortran.Block"),
-    (dot, "Block"),
-  )
-
+  imported = each(Import.all)
   built = each(
     `#`,
     `= #`,
@@ -194,16 +181,16 @@ test "a type of the import is accepted wherever a type can be, and excuses what'
     `[P #] int`,
   )
 
-  text = "{imported}type T {built.replace("#", name)}; func f(t T) string \{ return 1 }"
-  expect problems_in([text]) == []
+  code = "type T {built.replace("#", "$Block")}; func f(t T) string \{ return 1 }"
+  expect problems_in([imported.above(code)]) == []
 }
 
 test "a real mistake is let pass where go/types never gets as far as the import's name" {
   expect problems_in([plain + `func f(n int) { _ = n.(fortran.Real) }`]) == []
 }
 
-// This is valid Go, but go/types calls the name undefined at b. NOTES.md asks the owner about it.
+// This is valid Go, but go/types calls the name undefined at b. It's a known limit.
 test "a constant can't repeat a name that only may be the import's" {
-  expect problems_in([dot + `const ( a = Pi + iota; b )`]) == ["0.go:1:67: undefined: Pi"]
+  expect problems_in([dot + `const ( a = Pi + iota; b )`]) == ["0.go:3:56: undefined: Pi"]
   expect problems_in([plain + `const ( a = fortran.Pi + iota; b )`]) == []
 }

@@ -1,8 +1,9 @@
 // A member of a package that can't be loaded may hide one of ours that's embedded more deeply. Each
 // test compares a file beside that package with one that declares the package's types itself.
-import ./golang { InvalidGo, SourceFile }
-import ./samples { on_one_line }
-import ./untangle { untangle }
+import ./imports { Import }
+import ../golang { InvalidGo }
+import ../samples { on_one_line, source_of }
+import ../untangle { untangle }
 
 // Each member allows a rewrite that would be wrong for its namesake in Block.
 const ours = `
@@ -31,13 +32,13 @@ const bodies: List<Text> = [
   `if r/len(s.Row) < 0 { goto L }; L: return`,
 ]
 
-// Each embeds a type of the package, whose name follows the #.
+// Each embeds a type of the package, whose name follows the $.
 table Embedding | field: Str | declaration: Str {
-  direct        | `#Block`   | ""
-  pointer       | `*#Block`  | ""
-  defined       | `Base`     | `type Base #Block`
-  alias         | `Base`     | `type Base = #Block`
-  methods       | `Base`     | `type Base interface{ #Shape }`
+  direct        | `$Block`   | ""
+  pointer       | `*$Block`  | ""
+  defined       | `Base`     | `type Base $Block`
+  alias         | `Base`     | `type Base = $Block`
+  methods       | `Base`     | `type Base interface{ $Shape }`
 }
 
 // Declares a type that holds a field within this many other structs.
@@ -50,9 +51,12 @@ fn nest(name: Str, field: Str, levels: Int) -> Text {
   text + "type {name} = {name}{levels}\n"
 }
 
-fn printed_function(header: Str, declarations: Str, body: Str) -> Text {
-  text = "package p\n{header}\n{ours}\n{declarations}\nfunc f(s Site, b bool) (r int) \{ {body} }"
-  source = untangle(SourceFile { name: "a.go", text }, []).printed.source
+fn code_with(declarations: Str, body: Str) -> Text {
+  "{ours}\n{declarations}\nfunc f(s Site, b bool) (r int) \{ {body} }"
+}
+
+fn printed_function(code: Str) -> Text {
+  source = untangle(source_of(code), []).printed.source
   on_one_line((source.cut_text("func f(").1 else panic("it's still there")).lines())
 }
 
@@ -63,8 +67,10 @@ test "a function is rebuilt as it would be with the real package, whichever memb
     + nest("Ours", "Count", our_levels)
     + "{embedding.declaration}\ntype Site struct\{ Theirs; Ours }\nvar global = Site\{}.N"
   for body in bodies {
+    code = code_with(declarations, body)
+
     // Go refuses a member that's as deep in both.
-    real = printed_function(theirs, declarations.replace("#", ""), body) catch InvalidGo(invalid) {
+    real = printed_function("{theirs}\n{code.replace("$", "")}") catch InvalidGo(invalid) {
       expect their_levels == our_levels and invalid.problems[0].contains("ambiguous")
       continue
     }
@@ -75,8 +81,7 @@ test "a function is rebuilt as it would be with the real package, whichever memb
       continue
     }
 
-    expect printed_function(`import "motion/fortran"`, declarations.replace("#", "fortran."), body)
-      == real
+    expect printed_function(Import.hostless.above(code)) == real
   }
 }
 
@@ -87,5 +92,6 @@ test "a member is known if it's as near as the package's can be, or if it isn't 
   )
 
   body = "if s.{member} < 0 \{ goto L }; r = 1; L: return"
-  expect printed_function(`import "motion/fortran"`, site, body).contains("if s.{member} >= 0")
+  expect printed_function(Import.hostless.above(code_with(site, body)))
+    .contains("if s.{member} >= 0")
 }

@@ -1,16 +1,8 @@
 // What go/types says of valid code, for want of a package, never costs a function its rewrite.
-import ./golang { SourceFile }
-import ./untangle { untangle }
+import ./imports { Import }
+import ../samples { source_of }
+import ../untangle { untangle }
 
-// Each comes with how a name of the package is spelled.
-const imports: List<(Text, Text)> = [
-  (`"motion/fortran"`, "fortran."),
-  (`"example.org/go-fortran"`, "fortran."),
-  (`"example.org/fortran/v2"`, "fortran."),
-  (`. "motion/fortran"`, ""),
-]
-
-// A $ stands for that spelling.
 const declarations = `
   type Count $Int; type Switch $Logical; type Row $Vector
   type Inner struct{ N int; Ok bool }; type Outer struct{ Inner }
@@ -48,18 +40,18 @@ const bodies: List<Text> = [
   `if x < math.Pi { goto L }; L: row = make($Vector, math.MaxInt8); return @`,
 ]
 
-fn expect_rewritten(body: Str, test: Str, result: Str, imported: (Text, Text), adds_flags: Bool) {
+fn expect_rewritten(body: Str, test: Str, result: Str, imported: Import, adds_flags: Bool) {
   signature = `[T $Bool](n Count, on Switch, s Site, row Row, generic T, i int, x float64) Count`
-  loaded = if body.contains("math") { `"math"` } else { "" }
-  code = "func f{signature} \{ {body.replace("#", test).replace("@", result)} }\n{declarations}"
-  text = "package p; import ({imported.0}; {loaded}); {code.replace("$", imported.1)}"
-  report = untangle(SourceFile { name: "a.go", text }, [], adds_flags).report
+  loaded = if body.contains("math") { `import "math"; ` } else { "" }
+  code =
+    "{loaded}func f{signature} \{ {body.replace("#", test).replace("@", result)} }\n{declarations}"
+  report = untangle(source_of(imported.above(code)), [], adds_flags).report
   expect report[0].contains(" before, 0 after")
 }
 
 test "a function loses its gotos, whatever it tests and returns" {
   set_time_limit(120s)
-  (body, imported) = (bodies[each(0..bodies.size)], imports[each(0..imports.size)])
+  (body, imported) = (bodies[each(0..bodies.size)], each(Import.all))
   for test in tests {
     expect_rewritten(body, test, `n`, imported, adds_flags: false)
   }
@@ -70,7 +62,7 @@ test "a function loses its gotos, whatever it tests and returns" {
 }
 
 test "so does one that needs a flag" {
-  (test, imported) = (tests[each(0..tests.size)], imports[each(0..imports.size)])
+  (test, imported) = (tests[each(0..tests.size)], each(Import.all))
   crossing = `if # { i++; if # { goto L } }; i--; L: i *= 2; return @`
   expect_rewritten(crossing, test, `s.Count`, imported, adds_flags: true)
 }
@@ -89,10 +81,10 @@ test "two tests are joined just if their types are the same, however those are n
   ]
 
   (first, second) = (kinds[each(0..kinds.size)], kinds[each(0..kinds.size)])
-  text = `package p; import "motion/fortran"; type Switch fortran.Logical; type Same = Switch; type Of[T any] fortran.Logical`
+  code = `type Switch fortran.Logical; type Same = Switch; type Of[T any] fortran.Logical`
     + "\nfunc f(outer Switch, alias Same, outerOf Of[Switch], plain bool) \{ type Switch fortran.Logical; type bool fortran.Logical"
     + "\nvar (inner, again Switch; innerOf Of[Switch]; own bool); _ = []any\{inner, again, innerOf, own}"
     + "\nif {first.0} \{ goto L }; if {second.0} \{ goto L }; println(); L: }"
-  source = untangle(SourceFile { name: "a.go", text }, []).printed.source
+  source = untangle(source_of(Import.hostless.above(code)), []).printed.source
   expect not source.contains("goto") and source.contains("&&") == (first.1 == second.1)
 }

@@ -1,30 +1,37 @@
 // What a panic is given makes no difference, so each test compares it with panic("stop").
-import ./golang { InvalidGo, SourceFile }
-import ./untangle { untangle }
+import ./imports { Import }
+import ../golang { InvalidGo, SourceFile }
+import ../samples { source_of }
+import ../untangle { untangle }
 
 // An import that can't be loaded, and a value that go/types can't work out without it.
-const unknowns: List<(Text, Text)> = [
-  (`"example.org/fortran"`, `fortran.Stop`),
-  (`"example.org/fortran"`, `fortran.Errorf("no period %d", n)`),
-  (`"example.org/fortran"`, `fortran.Failure{Code: n}`),
-  (`"example.org/fortran"`, `status`),
-  (`"example.org/fortran"`, `first(codes)`),
-  (`"example.org/fortran/v2"`, `fortran.Stop`),
-  (`. "example.org/fortran"`, `Stop`),
-  (`. "example.org/fortran"`, `Errorf("no period")`),
-  (`"C"`, `C.stop`),
+const unknowns: List<(Import, Text)> = [
+  (:plain, `fortran.Stop`),
+  (:plain, `fortran.Errorf("no period %d", n)`),
+  (:plain, `fortran.Failure{Code: n}`),
+  (:plain, `status`),
+  (:plain, `first(codes)`),
+  (:versioned, `fortran.Stop`),
+  (:dot, `Stop`),
+  (:dot, `Errorf("no period")`),
+  (:cgo, `C.stop`),
 ]
 
 // The body is that of a function with a result, and has a # for what each panic is given.
-fn source_with(imported: Str, body: Str, is_literal: Bool, given: Str) -> SourceFile {
+fn function_with(body: Str, is_literal: Bool, given: Str) -> Text {
   start = if is_literal { "var f = func" } else { "func f" }
-  var text = "package p\nimport {imported}\n{start}(n int) int \{\n{body.replace("#", given)}\n}\n"
-  if imported == `"example.org/fortran"` {
-    text.add("var status fortran.Status\nvar codes []int\n")
-    text.add("func first[S fortran.Slice[E], E any](items S) E \{ return items[0] }\n")
-  }
+  "{start}(n int) int \{\n{body.replace("#", given)}\n}\n"
+}
 
-  SourceFile { name: "a.go", text }
+// Some of the values need these, which only go with the plain import.
+const declarations = `
+  var status fortran.Status
+  var codes []int
+  func first[S fortran.Slice[E], E any](items S) E { return items[0] }
+  `
+
+fn source_beside(imported: Import, function: Str) -> SourceFile {
+  source_of(imported.above(if imported is :plain { "{function}{declarations}" } else { function }))
 }
 
 // A program of up to 6 lines, each of which may jump to another.
@@ -60,8 +67,8 @@ fn spell(lines: Lines) -> Text {
 }
 
 // The printed file with a # for what its panics are given, and the count and reasons of its gotos.
-fn outcome(imported: Str, body: Str, is_literal: Bool, given: Str) -> (Text, List<Text>) {
-  result = untangle(source_with(imported, body, is_literal, given), [])
+fn outcome(imported: Import, body: Str, is_literal: Bool, given: Str) -> (Text, List<Text>) {
+  result = untangle(source_beside(imported, function_with(body, is_literal, given)), [])
   (
     result.printed.source.replace("panic({given})", "panic(#)"),
     result.report.filter(line => line.starts_with("a.go: ") or line.starts_with("output line ")),
@@ -146,8 +153,8 @@ test "a return is missing just where Go says so with every import loaded" {
       for last in last_statements {
         nested = outer.replace("$", "1").replace("@", "\{ {inner.replace("$", "2")} }")
         body = "Top: if n > 9 \{ goto Top }; {nested.replace("@", last)}"
-        unknown = source_with(`"example.org/fortran"`, body, false, `fortran.Stop`)
-        known = source_with(`_ "unsafe"`, body, false, `"stop"`)
+        unknown = source_beside(:plain, function_with(body, false, `fortran.Stop`))
+        known = source_of(function_with(body, false, `"stop"`))
         expect (body, missing_returns(unknown)) == (body, missing_returns(known))
       }
     }
