@@ -100,7 +100,7 @@ The report counts the flags, and has a line for each.
 
 A goto then only remains on account of a loop with several entrances, code that can never run, or a declaration that isn't at the top of its function.
 
-**Go 1.26.8 compiles some correct output wrongly.** For the function `Scaler` in src/main.tests, once it has its flags, `Scaler(3)(-3, -3)` gives -10, but the right answer, 5, with `-gcflags=-N`. This has only been seen where nested tests compare one integer with constants, as `if m >= 5 { …; if m > 7 { toL20 = true } }` does. The program doesn't work around it, so compare your results with those of a build that has `-gcflags=-N`.
+**Go 1.26.8 compiles some correct output wrongly.** For the function `Scaler` in src/flags.tests, once it has its flags, `Scaler(3)(-3, -3)` gives -10, but the right answer, 5, with `-gcflags=-N`. This has only been seen where nested tests compare one integer with constants, as `if m >= 5 { …; if m > 7 { toL20 = true } }` does. The program doesn't work around it, so compare your results with those of a build that has `-gcflags=-N`.
 
 ## How it works
 src/golang.go has go/parser and go/types read the file. src/flow.stet builds the graph of which statement can follow which, and src/knots.stet finds the loops with several entrances in it. src/rules.stet lists the rules, and applies them from the inside out. src/flags.stet adds any flags, and src/empty_ifs.stet drops the empty ifs. src/check.stet then reads the formatted result afresh, and compares it with the original.

@@ -1,4 +1,5 @@
 import ./golang { SourceFile }
+import ./main { expect_printed }
 import ./samples { explained, explained_with_flags, flagged, untangled }
 import ./untangle { untangle }
 
@@ -161,4 +162,97 @@ test "a flag goes if the code that it guarded has, though other flags stay" {
     "if a \{ i++; if b \{ goto L } }; if c \{ goto M }; M: ; L: {crossing}",
     parameters,
   ) == `var toK bool; if a { i++ }; if c { i--; if d { toK = true } }; if !toK { j-- }; k--`
+}
+
+test "no empty if is printed, with or without --flags" {
+  adds_flags = each(false, true)
+  (before, after, message) = each(
+    (
+      `func Sign(d float64) (t float64) { if d < 0 { goto L10 } else if d == 0 { goto L20 } else { goto L20 }; L10: t = -1; goto L30; L20: t = 1; L30: t = t * d; return }`,
+      `func Sign(d float64) (t float64) { if d < 0 { t = -1 } else { t = 1 }; t = t * d; return }`,
+      "4 gotos before, 0 after",
+    ),
+    (
+      `func Sum(n int) (t int) { var i int; i = 1; L10: if i > n { goto L40 }; if i-3 < 0 { goto L20 } else if i-3 == 0 { goto L30 } else { goto L30 }; L20: t = t + i; L30: i = i + 1; goto L10; L40: return }`,
+      `func Sum(n int) (t int) { var i int; for i = 1; i <= n; i = i + 1 { if i-3 < 0 { t = t + i } }; return }`,
+      "5 gotos before, 0 after",
+    ),
+    (
+      `func Same(d float64) (t float64) { t = 1; if d < 0 { goto L10 } else if d == 0 { goto L10 } else { goto L10 }; L10: t = t + d; return }`,
+      `func Same(d float64) (t float64) { t = 1; t = t + d; return }`,
+      "3 gotos before, 0 after",
+    ),
+    (
+      "func Step(m float64) (t float64) \{ var d float64\n// The correction for small events was withdrawn.\nif d = m - 5; d < 0 \{ goto L10 }\n// t = d * 0.9\nL10: t = t + d; return }",
+      `func Step(m float64) (t float64) { var d float64; // The correction for small events was withdrawn.; d = m - 5; // t = d * 0.9; t = t + d; return }`,
+      "1 goto before, 0 after",
+    ),
+    (
+      `func Far(d float64, r int) (t float64) { if d < 0 { goto L10 } else if d == 0 { goto L20 } else { goto L20 }; L10: t = -1; goto L30; L20: if r > 50 { goto L30 }; t = 1; L30: t = t * d; return }`,
+      `func Far(d float64, r int) (t float64) { if d < 0 { t = -1 } else if r <= 50 { t = 1 }; t = t * d; return }`,
+      "5 gotos before, 0 after",
+    ),
+    (
+      `func Site(m float64, n int) (t float64) { if n > 0 { if m < 5 { goto L10 } } else { t = 2 }; L10: t = t + m; return }`,
+      `func Site(m float64, n int) (t float64) { if n <= 0 { t = 2 }; t = t + m; return }`,
+      "1 goto before, 0 after",
+    ),
+    (
+      `func Mech(m float64, n int) (t float64) { if n == 7 { }; if m < 5 { goto L10 }; L10: switch n { case 1: goto L20; case 2: goto L20 }; L20: t = t + m; return }`,
+      `func Mech(m float64, n int) (t float64) { if n == 7 { }; switch n { case 1: case 2: }; t = t + m; return }`,
+      "3 gotos before, 0 after",
+    ),
+  )
+
+  expect_printed(before, after, message, adds_flags)
+}
+
+test "nor is one in a function that has a flag" {
+  expect_printed(
+    `func Taper(m, r float64) (t float64) { if m < 5 { goto L40 }; if r < 0 { goto L10 } else if r == 0 { goto L20 } else { goto L20 }; L10: r = -r; L20: t = m * r; if t > 1 { goto L50 }; L40: t = 0; L50: t = t + r; return }`,
+    `func Taper(m, r float64) (t float64) { var toL50 bool; if !(m < 5) { if r < 0 { r = -r }; t = m * r; if t > 1 { toL50 = true } }; if !toL50 { t = 0 }; t = t + r; return }`,
+    "5 gotos before, 0 after, 1 flag added",
+    adds_flags: true,
+  )
+}
+
+test "README.md's example of empty ifs" {
+  expect_printed(
+    "func f(d, m float64) (e, t float64) \{ if d < 0 \{ goto L10 } else if d == 0 \{ goto L20 } else \{ goto L20 }; L10: d = -d; L20: if e = m - 5; e < 0 \{ goto L30 }\n// t = e * 0.9\nL30: t = d + e; return }",
+    `func f(d, m float64) (e, t float64) { if d < 0 { d = -d }; e = m - 5; // t = e * 0.9; t = d + e; return }`,
+    "4 gotos before, 0 after",
+  )
+}
+
+test "an empty if stays if it's its function's last mention of a variable of the package" {
+  adds_flags = each(false, true)
+  (declarations, before, after) = each(
+    (
+      `var n int; var a = f(); var b = next(); func next() int { n++; return n }`,
+      `func f() int { if b > 0 { goto L }; L: return next() }`,
+      `func f() int { if b > 0 { }; return next() }`,
+    ),
+    (
+      `const limit = 5; var depth int`,
+      `func Last(m int) int { if depth > 0 { goto L10 }; L10: return m }; func Again(m int) int { if depth > 0 { goto L10 }; L10: return m + depth }; func Fixed(m int) int { if m > limit { goto L10 }; L10: return m }`,
+      `func Last(m int) int { if depth > 0 { }; return m }; func Again(m int) int { return m + depth }; func Fixed(m int) int { return m }`,
+    ),
+  )
+
+  expect_printed("{declarations}; {before}", "{declarations}; {after}", "0 after", adds_flags)
+}
+
+test "a test that may panic stays, though the one before it takes the length of the same array" {
+  adds_flags = each(false, true)
+  (start, array) = each(
+    (`func Row(c [][4]float64, i, n int) (r int)`, `c[i]`),
+    (`type Table struct{ c [4]float64 }; func Field(p *Table, n int) (r int)`, `p.c`),
+  )
+
+  expect_printed(
+    "{start} \{ if n > len({array}) \{ goto L90 }; if {array}[0] == 0 \{ goto L10 }; L10: r = 1; L90: return }",
+    "{start} \{ if n <= len({array}) \{ if {array}[0] == 0 \{ }; r = 1 }; return }",
+    "2 gotos before, 0 after",
+    adds_flags,
+  )
 }

@@ -2,6 +2,7 @@
 // test compares a file beside that package with one that declares the package's types itself.
 import ./imports { Import }
 import ../golang { InvalidGo }
+import ../main { expect_printed }
 import ../samples { on_one_line, source_of }
 import ../untangle { untangle }
 
@@ -94,4 +95,17 @@ test "a member is known if it's as near as the package's can be, or if it isn't 
   body = "if s.{member} < 0 \{ goto L }; r = 1; L: return"
   expect printed_function(Import.hostless.above(code_with(site, body)))
     .contains("if s.{member} >= 0")
+}
+
+test "a float of a missing package isn't taken for the integer of ours that it hides" {
+  adds_flags = each(false, true)
+  types = `type Count struct{ N int }; type Stats struct{ Count }; type Site struct { fortran.Block; Stats }`
+  sign = `func Sign(s Site) (r int) { if s.N < 0 { goto L10 }; r = 1; L10: return }`
+  after = `func Sign(s Site) (r int) { if !(s.N < 0) { r = 1 }; return }`
+  expect_printed(
+    Import.hostless.above("{types}; {sign}"),
+    Import.hostless.above("{types}; {after}"),
+    "1 goto before, 0 after",
+    adds_flags,
+  )
 }

@@ -2,6 +2,7 @@
 // one.
 import ./imports { Import }
 import ../golang { InvalidGo }
+import ../main { expect_printed, run_on, run_on_code }
 import ../samples { source_of }
 
 // The files are named 0.go, 1.go and so on.
@@ -193,4 +194,92 @@ test "a real mistake is let pass where go/types never gets as far as the import'
 test "a constant can't repeat a name that only may be the import's" {
   expect problems_in([dot + `const ( a = Pi + iota; b )`]) == ["0.go:3:56: undefined: Pi"]
   expect problems_in([plain + `const ( a = fortran.Pi + iota; b )`]) == []
+}
+
+// The rest run the whole command.
+test "a package that can't be loaded is reported" {
+  run = run_on_code(Import.plain.above(`var x = fortran.Pi`))
+  expect run.exit_code == 0 and run.has_message("package example.org/fortran couldn't be loaded")
+}
+
+test "a complaint that's put down to a missing package is reported, at its line in the input" {
+  run = run_on([("a.go", `package p; import . "example.org/fortran"; var x Real = Pi`)])
+  expect run.exit_code == 0
+  expect run.has_message(
+    "that may explain 2 complaints from go/types, such as a.go:1:50: undefined: Real"
+  )
+}
+
+test "valid Go isn't refused for what a package that can't be loaded declares" {
+  (imported, code) = each(
+    (Import.dot, `var x Real = Pi`),
+    (Import.versioned, `var x = fortran.Pi`),
+    (Import.plain, `type Site struct{ fortran.Common }; var x = Site{}.Depth`),
+    (Import.plain, `type Row fortran.Array; var x = Row{}[0]`),
+    (Import.plain, `var x = fortran.Matrix{{1, 0}, {0, 1}}`),
+    (Import.plain, `func g() any { n := 3; return make(fortran.Vector, n) }`),
+    (Import.plain, `func g() int { panic(fortran.Stop) }`),
+    (Import.cgo, `func g() int { panic(C.stop) }`),
+  )
+
+  run = run_on_code(imported.above("{code}; func f() \{ goto L; L: f() }"))
+  expect run.exit_code == 0
+    and run.has_message("1 goto before, 0 after")
+    and run.has_message("couldn't be loaded")
+}
+
+test "a function may depend on a missing package without naming it" {
+  site = "type site struct\{ fortran.Common }\nfunc here() site \{ return site\{} }"
+  depth = `func Depth(n int) int { if n >= 0 { goto L10 }; n = here().Depth; L10: return n }`
+  after = `func Depth(n int) int { if n < 0 { n = here().Depth }; return n }`
+  expect_printed(
+    Import.plain.above("{site}\n{depth}"),
+    Import.plain.above("{site}\n{after}"),
+    "couldn't be loaded",
+  )
+}
+
+test "a mistake that no package could explain is still refused" {
+  (body, problem) = each(
+    (`goto L`, "label L not declared"),
+    (`L: f()`, "label L declared and not used"),
+    (`goto L; { L: f() }`, "jumps into block"),
+    (`goto L; var _ int; L: f()`, "jumps over variable declaration"),
+    (`break`, "break"),
+    (`for { continue L }`, "L"),
+    (`fallthrough`, "fallthrough"),
+    (`helper()`, "undefined: helper"),
+    (`Helper()`, "undefined: Helper"),
+  )
+
+  run = run_on_code(Import.plain.above("var _ fortran.Real; func f() \{ {body} }"))
+  expect run.was_refused_for(problem)
+}
+
+test "a function isn't rewritten without knowing its variables" {
+  literal = `func() int { L: n := 1; if n > 1 { goto L }; return n }`
+  text = `package p; import "example.org/fortran"; var x = make(fortran.Row, #())`
+  run = run_on([("a.go", text.replace("#", literal))])
+  expect run.exit_code == 1 and run.has_message("a.go:1:68: go/types skips this function")
+}
+
+const abs = `func Abs(n int) int { if n >= 0 { goto L10 }; n = -n; L10: return n }`
+const show = `func Show(n int) { fortran.Write(n) }`
+
+test "a type error that has nothing to do with a missing package is refused" {
+  name = `func Name() string { var s string = 3; return s }`
+  run = run_on_code(Import.plain.above("{abs}\n{show}\n{name}"))
+  expect run.was_refused_for("a.go:7:37: cannot use 3")
+}
+
+test "so is one in a function that only calls another that uses the package" {
+  sign = `func Sign(n int) int { Show(n); if n >= 0 { goto L10 }; return -1; L10: println(n) }`
+  run = run_on_code(Import.plain.above("{show}\n{sign}"))
+  expect run.was_refused_for("a.go:6:84: missing return")
+}
+
+test "a type error is refused even if go/types would keep quiet about it" {
+  fault = `func Fault() int { return "invalid type of fault" }`
+  run = run_on_code(Import.plain.above("{show}\n{fault}"))
+  expect run.was_refused_for("a.go:6:27: cannot use")
 }

@@ -1,6 +1,7 @@
 // What a panic is given makes no difference, so each test compares it with panic("stop").
 import ./imports { Import }
 import ../golang { InvalidGo, SourceFile }
+import ../main { expect_printed }
 import ../samples { source_of }
 import ../untangle { untangle }
 
@@ -159,4 +160,42 @@ test "a return is missing just where Go says so with every import loaded" {
       }
     }
   }
+}
+
+test "a routine that can STOP loses its gotos" {
+  (imported, before, after) = each(
+    (
+      Import.plain,
+      `func Kind(mech int) int { switch mech { case 1: goto L10; case 2: goto L20 }; panic(fortran.Stop); L10: return 5; L20: return 7 }`,
+      `func Kind(mech int) int { switch mech { case 1: return 5; case 2: return 7 }; panic(fortran.Stop) }`,
+    ),
+    (
+      Import.plain,
+      `func Find(period []int, t int) int { var i int; L10: if period[i] == t { goto L20 }; i++; if i < len(period) { goto L10 }; panic(fortran.Errorf("no period %d", t)); L20: return i }`,
+      `func Find(period []int, t int) int { var i int; for { if period[i] == t { return i }; i++; if i >= len(period) { break } }; panic(fortran.Errorf("no period %d", t)) }`,
+    ),
+    (
+      Import.plain,
+      `func Bin(m, n int) int { if n > 0 { goto L20 }; L10: println("magnitude is out of range"); panic(fortran.Stop); L20: m = m - 4; if m > n { goto L10 }; return m }`,
+      `func Bin(m, n int) int { if n > 0 { m = m - 4; if m <= n { return m } }; println("magnitude is out of range"); panic(fortran.Stop) }`,
+    ),
+    (
+      Import.versioned,
+      `func Bin(m, n int) int { if n > 0 { goto L20 }; L10: panic(fortran.Stop); L20: m = m - 4; if m > n { goto L10 }; return m }`,
+      `func Bin(m, n int) int { if n > 0 { m = m - 4; if m <= n { return m } }; panic(fortran.Stop) }`,
+    ),
+  )
+
+  expect_printed(imported.above(before), imported.above(after), "0 after")
+}
+
+test "a function of our own that's named panic is an ordinary call" {
+  own = `func panic(why any) { println("warning") }`
+  level = `func Level(n int) int { if n > 0 { goto L20 }; panic(fortran.Stop); L20: println(n); return n }`
+  after = `func Level(n int) int { if n <= 0 { panic(fortran.Stop) }; println(n); return n }`
+  expect_printed(
+    Import.plain.above("{own}\n{level}"),
+    Import.plain.above("{own}\n{after}"),
+    "0 after",
+  )
 }

@@ -1,5 +1,6 @@
 // What go/types says of valid code, for want of a package, never costs a function its rewrite.
 import ./imports { Import }
+import ../main { expect_printed }
 import ../samples { source_of }
 import ../untangle { untangle }
 
@@ -87,4 +88,36 @@ test "two tests are joined just if their types are the same, however those are n
     + "\nif {first.0} \{ goto L }; if {second.0} \{ goto L }; println(); L: }"
   source = untangle(source_of(Import.hostless.above(code)), []).printed.source
   expect not source.contains("goto") and source.contains("&&") == (first.1 == second.1)
+}
+
+test "a routine loses its gotos though go/types complains of it for want of a package" {
+  adds_flags = each(false, true)
+  angle = `func Angle(n int) float64 { if n > 0 { n++; if n > 3 { goto L10 } }; n--; println(n); L10: return $Pi }`
+  early = `func Angle(n int) float64 { if n > 0 { n++; if n > 3 { return $Pi } }; n--; println(n); return $Pi }`
+  (imported, before, after) = each(
+    (
+      Import.hostless,
+      `type Count fortran.Int; func Any(n Count) (r int) { if n == 0 { goto L10 }; r = 1; L10: return }`,
+      `type Count fortran.Int; func Any(n Count) (r int) { if n != 0 { r = 1 }; return }`,
+    ),
+    (
+      Import.hostless,
+      `type Site struct{ fortran.Block }; func Step(s Site, i int) float64 { if i > 0 { s.N++; if i > 3 { goto L10 } }; s.N--; L10: return s.N }`,
+      `type Site struct{ fortran.Block }; func Step(s Site, i int) float64 { if i > 0 { s.N++; if i > 3 { return s.N } }; s.N--; return s.N }`,
+    ),
+    (
+      Import.hostless,
+      `type Count fortran.Int; func Skip(n Count, m int) (r int) { if n == 0 { if m < 5 { goto L10 } } else { r = 2 }; L10: r += m; return }`,
+      `type Count fortran.Int; func Skip(n Count, m int) (r int) { if n != 0 { r = 2 }; r += m; return }`,
+    ),
+    (Import.dot, angle, early),
+    (Import.prefixed, angle, early),
+  )
+
+  expect_printed(
+    imported.above(before),
+    imported.above(after),
+    "1 goto before, 0 after",
+    adds_flags,
+  )
 }
