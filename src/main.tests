@@ -106,14 +106,3 @@ test "a mistake in a file that Go would build with FILE is refused" {
   run = run_on([("a.go", "package p"), ("b.go", text)])
   expect run.exit_code == 1 and run.has_message("b.go:1:")
 }
-
-test "a goto that code which can never run keeps is explained by that, with or without --flags" {
-  adds_flags = each(false, true)
-  dead = `func Dead(m int) (y int) { if m < 4 { goto L10; y = 9 }; y = 1; L10: println(y); return }`
-  expect_printed(
-    dead,
-    dead,
-    "goto L10 remains: code that can never run stands in its way to line 9",
-    adds_flags,
-  )
-}

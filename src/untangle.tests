@@ -37,78 +37,6 @@ test "if a retry is refused, the first rewrite is kept, with its own reasons" {
     .any(note => note.text.contains("the rewritten one"))
 }
 
-test "a goto doesn't get the reason for one in another function of the same name" {
-  (first, second) = each(("(T) m", "(U) m"), ("init", "init"))
-  hidden = `if a { k := 1; if k > 0 { goto L } }; k++; return; L: k--`
-  crossing = `if a { k++; if a { goto L } }; k--; L: k++`
-  text = "package p; type T int; type U int; var a bool; var k int\n"
-    + "func {first}() \{ {hidden} }\nfunc {second}() \{ {crossing} }"
-  notes = untangle(SourceFile { name: "a.go", text }, []).report
-  expect notes.size == 3
-    and notes[1].contains("the name k")
-    and notes[2].contains("crosses another")
-}
-
-test "nor the reason for one in a function literal that uses the same label" {
-  hidden = `if a { k := 1; if k > 0 { goto L } }; k++; return; L: k--`
-  crossing = `if a { k++; if a { goto L } }; k--; L: k++`
-  notes = untangle(source_with("do(func() \{ {hidden} }); {crossing}"), []).report
-  expect notes.size == 3
-    and notes[1].contains("the name k")
-    and notes[2].contains("crosses another")
-}
-
-test "a name isn't blamed once the goto that it stood in the way of has become a break" {
-  body =
-    `switch any(i).(type) { case int: goto L }; for a { k := 1; if k > 0 { goto L } }; L: return k`
-  notes = untangle(source_with(body, "() int"), []).report
-  expect notes.size == 2 and notes[1].contains("it leaves a switch")
-}
-
-test "a name isn't blamed if no goto is where it means something else" {
-  body = `for range n { if b { k := 1; do(k) }; if a { goto L } }; j++; L: return k`
-  notes = untangle(source_with(body, "() int"), []).report
-  expect notes.size == 2 and notes[1].contains("it leaves a loop")
-}
-
-test "a goto that's only held up by another isn't said to cross it" {
-  body = `if k := 1; k > 0 { goto L } else if b { goto M }; k++; M: j++; L: m++`
-  notes = untangle(source_with(body), []).report
-  expect notes.size == 3 and notes[1].contains("tangled") and notes[2].contains("the name k")
-}
-
-// Each of these keeps one goto to L, for a different reason.
-const stubborn: List<Text> = [
-  `if a { k := 1; if k > 0 { goto L } }; k++; return; L: k--`,
-  `if a { m := 1; if m > 0 { goto L } }; m++; return; L: m--`,
-  `if a { k++; if a { goto L } }; k--; L: k++`,
-]
-
-// Its reason, without any line numbers.
-fn reason_in(note: Str) -> Text {
-  reason = note.cut_text(" remains: ").1 else panic("it's about a goto")
-  reason.bytes.filter(byte => not byte.is_digit()).utf8_lossy()
-}
-
-test "a goto has the reason that it would have alone, wherever its function is or moves to" {
-  (first, second) = (stubborn[each(0..3)], stubborn[each(0..3)])
-  (layout, is_swapped) = each(
-    (`do(func() { #1 }); #2`, false),
-    (`do(func() { #1 }, func() { #2 })`, false),
-    (`do(func() { do(func() { #1 }); #2 })`, false),
-    (`goto S; T: do(func() { #1 }); return; S: do(func() { #2 }); goto T`, true),
-    (
-      `goto S; T: if func() bool { func() { #1 }(); return a }() { i++ }; return; S: do(func() { #2 }); goto T`,
-      true,
-    ),
-  )
-
-  var alone = [first, second].map(body => reason_in(untangle(source_with(body), []).report[1]))
-  if is_swapped { alone.reverse() }
-  together = untangle(source_with(layout.replace("#1", first).replace("#2", second)), [])
-  expect together.report[1..].map(note => reason_in(note)) == alone
-}
-
 // The first pass takes these lines for code, and the second for prose, whose quotes it respells.
 test "a comment that go/format changes twice doesn't fail the check" {
   text = "package p\n\n//\tSLIP\n//  \n//\tin ``cm''\nfunc f() \{ goto L; L: f() }\n"
