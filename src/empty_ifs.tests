@@ -1,5 +1,6 @@
 import ./golang { SourceFile }
 import ./main { expect_printed }
+import ./missing_imports/imports { Import }
 import ./samples { explained, explained_with_flags, flagged, untangled }
 import ./untangle { untangle }
 
@@ -254,5 +255,28 @@ test "a test that may panic stays, though the one before it takes the length of 
     "{start} \{ if n <= len({array}) \{ if {array}[0] == 0 \{ }; r = 1 }; return }",
     "2 gotos before, 0 after",
     adds_flags,
+  )
+}
+
+test "a search needs no flag once the empty if after its loop has gone" {
+  start = `func First(sites func(func(int) bool), m int) (n int)`
+  expect_printed(
+    start
+      + ` { for s := range sites { if s > m { goto L20 }; n++ }; if m < 5 { goto L10 }; L10: L20: println(n); return }`,
+    start + ` { for s := range sites { if s > m { break }; n++ }; println(n); return }`,
+    "2 gotos before, 0 after, 0 flags added",
+    adds_flags: true,
+  )
+}
+
+test "an undefined name that may be the package's keeps a mention in each function" {
+  last = `func Last(m int) int { if Depth < 0 { goto L10 }; L10: return m }`
+  again = `func Again() float64 { if Depth < 0 { goto L10 }; L10: return Depth * Pi }`
+  expect_printed(
+    Import.dot.above("{last}; {again}"),
+    Import.dot.above(
+      `func Last(m int) int { if Depth < 0 { }; return m }; func Again() float64 { return Depth * Pi }`
+    ),
+    "2 gotos before, 0 after",
   )
 }

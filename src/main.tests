@@ -48,6 +48,14 @@ test "a file without gotos is only formatted" {
   expect not run.has_message("couldn't be loaded")
 }
 
+test "a loop that's entered at its test is printed as a for" {
+  expect_printed(
+    `func Halve(n int) (k int) { goto L20; L10: n = n / 2; k++; L20: if n > 1 { goto L10 }; return }`,
+    `func Halve(n int) (k int) { for n > 1 { n = n / 2; k++ }; return }`,
+    "2 gotos before, 0 after",
+  )
+}
+
 test "a syntax error is refused" {
   run = run_on([("a.go", "package p\nfunc f( \{")])
   expect run.was_refused_for("a.go:2:9: expected ')'")
@@ -99,6 +107,20 @@ test "the types are those that Go would build with, even beside an import that c
   ])
   expect run.exit_code == 0
   expect run.output.contains("if !(x < 1) \{")
+}
+
+test "or beside FILE itself, a generator and a file that's ignored" {
+  text = source_of(`func Deep() (r int) { if depth < 1 { goto L10 }; r = 1; L10: return }`).text
+  run = run_on([
+    ("a.go", text),
+    ("a.go", text),
+    ("depth.go", "package p; var depth float64"),
+    ("gen.go", "//go:build ignore\n\npackage main; func main() \{}"),
+    ("old.go", "//go:build ignore\n\npackage p; var depth int"),
+  ])
+  expect run.exit_code == 0 and run.has_message("1 goto before, 0 after")
+  expect on_one_line(run.output.lines())
+    == `package p; func Deep() (r int) { if !(depth < 1) { r = 1 }; return }`
 }
 
 test "a mistake in a file that Go would build with FILE is refused" {

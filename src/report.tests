@@ -189,3 +189,35 @@ test "a //line directive doesn't change the lines that are reported" {
   expect explain(`return | //line motion.f:90 | goto L | L:`)
     == ["6: goto L remains: it can never run"]
 }
+
+test "the command gives each goto's line in what it printed, and the reason" {
+  (code, adds_flags, message) = each(
+    (
+      `func Pick(n int) (k int) { if n > 0 { k := n - 1; if k > 0 { goto L10 } }; k++; return; L10: k--; return }`,
+      false,
+      "output line 7: goto L10 remains: moving the code around it would change what the name k refers to",
+    ),
+    (
+      `func Scale(n int) (y int) { if n > 0 { goto L10 }; const c = 2; y = n; L10: y = y + c; return }`,
+      true,
+      "output line 5: goto L10 remains: the declaration of c stands in its way to line 9",
+    ),
+    (
+      `func Kind(v any) (k int) { switch v.(type) { case int: goto L10 }; k = 2; L10: k++; return }`,
+      false,
+      "output line 6: goto L10 remains: it leaves a switch or a select for line 9",
+    ),
+  )
+
+  expect_printed(code, code, message, adds_flags)
+}
+
+test "so it does if a version with flags was refused" {
+  rest = `if m != 0 { s = m; if n < 3 { goto L60 } }; s = s + n; L60: s = s * true; return }`
+  expect_printed(
+    `func Sum(n, m, true int) (s int) { if n >= 0 { goto L10 }; n = -n; L10: ` + rest,
+    `func Sum(n, m, true int) (s int) { if n < 0 { n = -n }; ` + rest,
+    "output line 10: goto L60 remains: its function was left without flags",
+    adds_flags: true,
+  )
+}
