@@ -2,8 +2,12 @@
 # Untangles functions and files far longer than any real one, in the shapes that are slowest.
 set -eu
 
-# Prints a line 1,000 times, with each # replaced by a number.
-repeat() { awk -v line="$1" 'BEGIN { for (n = 0; n < 1000; n++) { s = line; gsub(/#/, n, s); print s } }'; }
+# Takes a count and a line, and prints that many copies. Each # is a copy's number, and each @ the next.
+repeat() {
+  awk -v count="$1" -v line="$2" 'BEGIN {
+    for (n = 0; n < count; n++) { s = line; gsub(/#/, n, s); gsub(/@/, n + 1, s); print s }
+  }'
+}
 
 # Takes a function's body on standard input, and the number of gotos that should remain.
 expect_gotos() {
@@ -14,24 +18,24 @@ expect_gotos() {
 
 expect_no_gotos() { expect_gotos 0; }
 
-repeat 'if i == # { goto E }; i += #' | expect_no_gotos
-repeat 'if i == # { goto E }' | expect_no_gotos
-repeat 'if i != # { goto L# }; j = #; goto E; L#:' | expect_no_gotos
-{ repeat 'if i == # { goto L# }'; repeat 'goto E; L#: j = #'; } | expect_no_gotos
-{ echo 'switch i {'; repeat 'case #: goto L#'; echo '}'; repeat 'L#: j = #; goto E'; } | expect_no_gotos
-{ repeat 'i = 0; L#: if i > 9 { goto M# }; j += i; i++; goto L#; M#:'; echo 'goto E'; } | expect_no_gotos
-{ repeat 'if i == # { goto B# }; A#: i++; B#: if j > # { goto A# }'; echo 'goto E'; } | expect_gotos 2,000
+repeat 1000 'if i == # { goto E }; i += #' | expect_no_gotos
+repeat 1000 'if i == # { goto E }' | expect_no_gotos
+repeat 1000 'if i != # { goto L# }; j = #; goto E; L#:' | expect_no_gotos
+{ repeat 1000 'if i == # { goto L# }'; repeat 1000 'goto E; L#: j = #'; } | expect_no_gotos
+{ echo 'switch i {'; repeat 1000 'case #: goto L#'; echo '}'; repeat 1000 'L#: j = #; goto E'; } | expect_no_gotos
+{ repeat 1000 'i = 0; L#: if i > 9 { goto M# }; j += i; i++; goto L#; M#:'; echo 'goto E'; } | expect_no_gotos
+{ repeat 1000 'if i == # { goto B# }; A#: i++; B#: if j > # { goto A# }'; echo 'goto E'; } | expect_gotos 2,000
 test "$(grep -c 'has 2 entrances' report)" = 1000
 
 # Each of these leaves 1,000 empty ifs or more. Takes the number of ifs that should remain.
 expect_ifs() { expect_no_gotos; test "$(grep -c 'if ' out)" = "$1"; }
 
-{ repeat 'if j = #; i < j { goto L# }; L#:'; echo 'goto E'; } | expect_ifs 0
-{ repeat 'if i == # { goto E } else' | tr '\n' ' '; echo '{ goto E }'; } | expect_ifs 0
-{ repeat 'if i/j < # { goto K# } else if i/j == # { goto L# } else { goto L# }; K#: j++; L#:'; echo 'goto E'; } | expect_ifs 1000
-{ echo 'k := i'; repeat 'if k < # { goto L# }; L#:'; echo 'goto E'; } | expect_ifs 1
-{ repeat 'if depth < # { goto L# }; L#:'; echo 'goto E'; } | expect_ifs 1
-{ repeat 'if i < # { j++; if j < # { goto L# } }; if i > # { goto M# }; M#: ; L#: i++'; echo 'goto E'; } | expect_ifs 1000
+{ repeat 1000 'if j = #; i < j { goto L# }; L#:'; echo 'goto E'; } | expect_ifs 0
+{ repeat 1000 'if i == # { goto E } else' | tr '\n' ' '; echo '{ goto E }'; } | expect_ifs 0
+{ repeat 1000 'if i/j < # { goto K# } else if i/j == # { goto L# } else { goto L# }; K#: j++; L#:'; echo 'goto E'; } | expect_ifs 1000
+{ echo 'k := i'; repeat 1000 'if k < # { goto L# }; L#:'; echo 'goto E'; } | expect_ifs 1
+{ repeat 1000 'if depth < # { goto L# }; L#:'; echo 'goto E'; } | expect_ifs 1
+{ repeat 1000 'if i < # { j++; if j < # { goto L# } }; if i > # { goto M# }; M#: ; L#: i++'; echo 'goto E'; } | expect_ifs 1000
 
 # 2,000 routines, of which one in seven can stop. Takes what their panics are given.
 routines() {
@@ -60,7 +64,7 @@ sed 's/panic(fortran.Stop)/panic("stop")/' own.out | cmp - plain.out
 complained_of() {
   echo "package p; import $1; type Count $2; type Site struct{ $2 }"
   for file in 0 1; do
-    repeat "func f${file}_#(n Count, s Site) int { if n == 0 { goto K }; n++; if n == 3 { goto L }; K: n--; L: return $3 }"
+    repeat 1000 "func f${file}_#(n Count, s Site) int { if n == 0 { goto K }; n++; if n == 3 { goto L }; K: n--; L: return $3 }"
   done
 }
 
@@ -75,26 +79,23 @@ expect_quick '"motion/fortran"' fortran.Int s.N
 expect_quick '. "motion/fortran"' Int Pi
 expect_quick '"example.org/go-fortran"' fortran.Int fortran.Pi
 
-# Prints a line 200 times. Each # is its number, and each @ is the next.
-numbered() { seq 0 199 | awk -v line="$1" '{ s = line; gsub(/#/, $1, s); gsub(/@/, $1 + 1, s); print s }'; }
-
 expect_200_flags() {
   { echo 'package p; var i, j int; var it func(func() bool); func f() {'; cat; echo 'println() }'; } > big.go
   timeout 60 "$PROGRAM" --flags big.go > out 2> report
   grep 'before, 0 after, 200 flags added' report
 }
 
-crossings() { numbered 'if i > # { j++; if j > # { goto L# } }; i++; L#: j--'; }
+crossings() { repeat 200 'if i > # { j++; if j > # { goto L# } }; i++; L#: j--'; }
 crossings | expect_200_flags
 { echo 'for i < 9 {'; crossings; echo 'println() }'; } | expect_200_flags
-{ echo 'if i == 0 { goto L0 }'; numbered 'j++; if i == # { goto L@ }; i++; L#: j--'; echo 'L200:'; } | expect_200_flags
-{ echo 'for range it {'; numbered 'if i == # { goto L# }'; echo '}'; numbered 'goto E; L#: j--'; echo 'E:'; } | expect_200_flags
-numbered 'for range it { if i == # { goto L# } }; j++; return; L#: i++' | expect_200_flags
+{ echo 'if i == 0 { goto L0 }'; repeat 200 'j++; if i == # { goto L@ }; i++; L#: j--'; echo 'L200:'; } | expect_200_flags
+{ echo 'for range it {'; repeat 200 'if i == # { goto L# }'; echo '}'; repeat 200 'goto E; L#: j--'; echo 'E:'; } | expect_200_flags
+repeat 200 'for range it { if i == # { goto L# } }; j++; return; L#: i++' | expect_200_flags
 
 {
   echo 'package p'
   for file in 0 1 2 3 4 5 6 7 8 9; do
-    numbered "func f${file}_#(i, j int) { $(crossings | head -3 | tr '\n' ';') println() }"
+    repeat 200 "func f${file}_#(i, j int) { $(crossings | head -3 | tr '\n' ';') println() }"
   done
 } > many.go
 timeout 60 "$PROGRAM" --flags many.go > out 2> report
