@@ -2,16 +2,13 @@ package main
 
 import "fmt"
 
-// arithmetic is spaghetti with a few knots, and many tests that do nothing and decide nothing.
-func (g *generator) arithmetic(size int) []string {
-	g.isQuiet = true
-	return g.spaghetti(size)
-}
-
-// quietCrossing has such tests too, so that some flags only skip those.
-func (g *generator) quietCrossing(size int) []string {
-	g.isQuiet = true
-	return g.crossing(size)
+// quietStyle has a few knots, and many tests that do nothing and decide nothing.
+func quietStyle() style {
+	s := plainStyle()
+	s.test = func(g *generator) string { return g.operand() + g.pick(" < 0", " == 0", " >= 0") }
+	s.burnFuel = lines("s(0, w)")
+	s.knotOdds, s.idleOdds = 40, 4
+	return s
 }
 
 // operand may call or panic, but usually does neither. Its number tells it from all others.
@@ -51,12 +48,4 @@ func (g *generator) arithmeticIf(targets []string, after ...string) []string {
 		return lines("if "+operand+" < 0 {", jump(), "}", "if "+operand+" == 0 {", jump(), "}", jump(), after)
 	}
 	return lines("if "+operand+" < 0 {", jump(), "} else if "+operand+" == 0 {", jump(), "} else {", jump(), "}", after)
-}
-
-// fuel is for a loop whose tests may use none.
-func (g *generator) fuel() []string {
-	if g.isQuiet {
-		return lines("s(0, w)")
-	}
-	return nil
 }

@@ -17,11 +17,11 @@ func (g *generator) crossing(size int) []string {
 			jumps = append(jumps, "goto "+labels[target])
 		}
 		if jumps == nil || g.Intn(8) == 0 {
-			jumps = append(jumps, g.pick("return v", "return n(0)", g.stop()))
+			jumps = append(jumps, g.pick("return v", "return n(0)", g.style.stop(g)))
 		}
 		g.Shuffle(len(jumps), func(a, b int) { jumps[a], jumps[b] = jumps[b], jumps[a] })
 		start := lines("s(0, w)")
-		if g.isQuiet && !slices.ContainsFunc(targets[i:], func(later []int) bool { return slices.Contains(later, i) }) {
+		if g.style.idleOdds > 0 && !slices.ContainsFunc(targets[i:], func(later []int) bool { return slices.Contains(later, i) }) {
 			start = g.idle() // No loop starts here, so it needn't use fuel.
 		}
 		pieces = append(pieces, lines(label+": ;"+g.comment(), start, g.maybe(jumps[1:]), jumps[0]+g.comment()))
@@ -67,7 +67,7 @@ func (g *generator) around(jumps []string) []string {
 	switch g.Intn(14) {
 	case 0, 1, 2:
 		header := g.pick(g.test(), "v = 0; "+g.test()+"; v++", "range n(0)", "range turns")
-		return lines("for "+header+" {", g.fuel(), g.maybe(jumps), g.pick("", "", "break", "continue"), "}")
+		return lines("for "+header+" {", g.style.burnFuel, g.maybe(jumps), g.pick("", "", "break", "continue"), "}")
 	case 3:
 		return lines("if "+g.test()+" {", g.maybe(first), "} else {", g.maybe(second), "}")
 	case 4:

@@ -26,10 +26,17 @@ func common(value float64) (c Common) {
 }
 `
 
-// derived is spaghetti that tests and returns values of those types.
-func (g *generator) derived(size int) []string {
-	g.imports, g.derives = true, true
-	return g.spaghetti(size)
+// derivedStyle tests and returns values of those types.
+func derivedStyle() style {
+	s := importedStyle()
+	s.header = (*generator).derivedHeader
+	s.result = func(g *generator) string { return g.pick("return shared.N", "return shared.N + v") }
+	return s
+}
+
+func (g *generator) derivedHeader() (setup, condition string) {
+	g.importedHeader() // Without these draws, each seed in the scripts would give another program.
+	return "", g.derivedTest()
 }
 
 func (g *generator) derivedTest() string {
@@ -39,11 +46,4 @@ func (g *generator) derivedTest() string {
 	common := fmt.Sprintf("common(x[float64](%d))", g.id())
 	return g.pick(count, count, on(), on(), on()+" || "+on(), count+" && "+on(), g.importedTest(),
 		common+".X "+operator+" 1", common+".Ok", "!"+common+".Ok")
-}
-
-func (g *generator) result() string {
-	if g.derives {
-		return g.pick("return shared.N", "return shared.N + v")
-	}
-	return "return v"
 }

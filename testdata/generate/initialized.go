@@ -33,7 +33,7 @@ func init() { println($first, $a, $site.depth, $row[0], $table[0], $b, $c) }
 `
 
 // printInitialized prints a program that shows the order in which its variables are initialized.
-func (g *generator) printInitialized(count, size int) {
+func printInitialized(bodies []string) {
 	fmt.Print(`package main
 
 type Site struct{ depth int }
@@ -45,8 +45,8 @@ var ticks int
 func tick() int { ticks++; return ticks }
 func main()     {}
 `)
-	for i := range count {
-		text := strings.Replace(unit, "#", withoutUnusedLabels(g.mentions(size)), 1)
+	for i, body := range bodies {
+		text := strings.Replace(unit, "#", body, 1)
 		fmt.Print(strings.ReplaceAll(text, "$", fmt.Sprintf("u%d_", i)))
 	}
 }

@@ -12,9 +12,8 @@ func (g *generator) littered(size int) []string {
 	}
 }
 
-// cluttered needs flags too. Much of its litter is ifs that are left empty, and so go.
+// cluttered needs flags too. In the quiet style, much of its litter is ifs that are left empty, and so go.
 func (g *generator) cluttered(size int) []string {
-	g.isQuiet = true
 	return g.litter(g.crossing(size))
 }
 

@@ -13,30 +13,12 @@ type reach struct {
 
 // spaghetti is any valid mix of gotos, Go's own control flow, shadowed variables and comments.
 func (g *generator) spaghetti(size int) []string {
-	return append(g.tangle(2+g.Intn(size), reach{}), g.result())
-}
-
-// knotted is spaghetti with many small knots in it, which seldom arise by chance.
-func (g *generator) knotted(size int) []string {
-	g.tiesKnots = true
-	return g.spaghetti(size)
-}
-
-// imported is spaghetti that uses the types of ../fortran, which the untangler can't load.
-func (g *generator) imported(size int) []string {
-	g.imports = true
-	return g.spaghetti(size)
-}
-
-// importedTest may be any of several kinds of bool, so it has to stand alone.
-func (g *generator) importedTest() string {
-	return fmt.Sprintf(g.pick("fortran.Logical(t(%d))", "!fortran.Logical(t(%d))", "fortran.Not(t(%d))", "t(%d)",
-		"fortran.Real(x[F](%d)) < 1", "fortran.Integer(n(%d)) >= 1"), g.id())
+	return append(g.tangle(2+g.Intn(size), reach{}), g.style.result(g))
 }
 
 func (g *generator) knot(size int, here reach) []string {
 	first, second := g.label(), g.label()
-	return lines("if "+g.test()+" {", "goto "+second, "}", first+":", g.fuel(), g.action(), g.strand(size/2, here),
+	return lines("if "+g.test()+" {", "goto "+second, "}", first+":", g.style.burnFuel, g.action(), g.strand(size/2, here),
 		second+":", g.strand(size/2, here), "if "+g.test()+" {", "goto "+first, "}")
 }
 
@@ -104,28 +86,26 @@ func (g *generator) jump(here reach, isAfterTest bool) []string {
 	case choice < 6 && here.ahead != nil:
 		return []string{"goto " + g.pick(here.ahead...)}
 	case choice < 8 && here.behind != nil:
-		if isAfterTest && !g.isQuiet {
+		if isAfterTest && g.style.burnFuel == nil {
 			return []string{"goto " + g.pick(here.behind...)}
 		}
 		return []string{fmt.Sprintf("s(%d, v)", g.id()), "goto " + g.pick(here.behind...)}
 	case choice < 9 && here.exits != nil:
 		return []string{g.pick(here.exits...)}
 	}
-	return []string{g.pick(g.result(), "return w", g.stop())}
+	return []string{g.pick(g.style.result(g), "return w", g.style.stop(g))}
 }
 
-func (g *generator) stop() string {
-	if g.imports {
-		return g.pick("panic(fortran.Stop)", "panic(fortran.Not(true))")
-	}
-	return "panic(0)"
+func (g *generator) plainHeader() (setup, condition string) {
+	condition = g.pick(g.test(), g.test(), g.test()+" && "+g.test(), "!("+g.test()+" || "+g.test()+")")
+	return g.pick("", "", "", "", "v := w; v >= 0 && "), condition
 }
 
 func (g *generator) strand(size int, here reach) []string {
-	if g.tiesKnots && g.Intn(10) == 0 || g.isQuiet && g.Intn(40) == 0 {
+	if g.oneIn(g.style.knotOdds) {
 		return g.knot(size, here)
 	}
-	if g.isQuiet && g.Intn(4) == 0 {
+	if g.oneIn(g.style.idleOdds) {
 		return g.idle()
 	}
 	inner := func(exits ...string) []string {
@@ -134,15 +114,7 @@ func (g *generator) strand(size int, here reach) []string {
 		}
 		return g.tangle(g.Intn(min(size, 5)+1), reach{here.ahead, here.behind, slices.Concat(here.exits, exits)})
 	}
-	condition := g.pick(g.test(), g.test(), g.test()+" && "+g.test(), "!("+g.test()+" || "+g.test()+")")
-	setup := g.pick("", "", "", "", "v := w; v >= 0 && ")
-	iterator := "turns"
-	if g.imports {
-		condition, iterator = g.importedTest(), "fortran.Turns(turns)"
-	}
-	if g.derives {
-		condition, setup = g.derivedTest(), ""
-	}
+	setup, condition := g.style.header(g)
 
 	switch choice := g.Intn(44); {
 	case choice < 12:
@@ -155,7 +127,7 @@ func (g *generator) strand(size int, here reach) []string {
 		return lines("if "+setup+condition+" {", inner(), "} else {", inner(), "}")
 	case choice < 23:
 		name := g.label()
-		header := g.pick(condition, "v = 0; "+condition+"; v++", "w := v; "+condition+"; w++", "range n(0)", "range "+iterator, "")
+		header := g.pick(condition, "v = 0; "+condition+"; v++", "w := v; "+condition+"; w++", "range n(0)", "range "+g.style.iterator, "")
 		return lines(name+":", "for "+header+" {", "s(0, w)", inner("break", "continue", "break "+name, "continue "+name), "}")
 	case choice < 26:
 		cases := lines(g.pick("switch n(0) {", "switch w := n(0); w {"))
