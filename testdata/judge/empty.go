@@ -6,11 +6,26 @@ import (
 	"log"
 	"regexp"
 	"slices"
+	"strings"
 )
 
-// mustStay relies on the generator. These are its tests that call or may panic, and its variables
-// that may have no other use.
-var mustStay = regexp.MustCompile(`\b(t|n|word|Not)\(|\bx\[|"abcde"|/ \(v|\bonly\b|\bv >= 0|\bv < 0|\.m [!=]= nil|\brisky|\brecord\b|len\(\[1\]`)
+// mayStay matches the generator's spellings of the tests that the untangler may have to keep, so an
+// empty if that has one is let pass. It needn't stay: the judge doesn't work out whether it has to.
+var mayStay = regexp.MustCompile(strings.Join([]string{
+	// These call a function.
+	`\b(t|n|word|Not)\(`,
+	`\bx\[`, // It's generic, as in x[float32](7).
+
+	// These may panic.
+	`"abcde"`,                       // It's indexed.
+	`/ \(v`,                         // The divisor may be 0.
+	`\.m [!=]= nil`,                 // A method value isn't known to be safe.
+	`\brisky|\brecord\b|len\(\[1\]`, // They're the operands of the kind "repeats".
+
+	// These may hold the last use of a local variable.
+	`\bonly\b`,
+	`\bv >= 0|\bv < 0`, // It's from `if v := w; v >= 0`, which may be negated.
+}, "|"))
 
 // addEmptyIfs notes the condition of each if that has no statement in it, or in its else.
 func (f file) addEmptyIfs(s *survey, declaration ast.Decl) {
@@ -84,8 +99,8 @@ func compareEmptyIfs(before, after survey) {
 		}
 	}
 	for _, printed := range after.emptyIfs {
-		mayStay := mustStay.MatchString(printed.condition) || slices.Contains(after.lastMentions, printed.condition)
-		if !slices.Contains(before.emptyIfs, printed) && !mayStay {
+		isExcused := mayStay.MatchString(printed.condition) || slices.Contains(after.lastMentions, printed.condition)
+		if !slices.Contains(before.emptyIfs, printed) && !isExcused {
 			log.Fatalf("the function at line %d gained an empty `if %s`", before.line, printed.condition)
 		}
 	}
