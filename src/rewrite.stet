@@ -91,11 +91,12 @@ fn version_with_fewer(
   if version.body.goto_count() < gotos { version } else { none }
 }
 
+// What a second try removes gotos with.
 type Means = rules | flags
 
-// But an empty if may have been all that kept a goto from becoming a break, or that stood in a
-// flag's way as code that can never run. So if gotos are left, a draft that has such ifs gets
-// another try without them.
+// An empty if may have been all that kept a goto from becoming a break, or that stood in a flag's
+// way as code that can never run. So if gotos are left, a draft that has such ifs gets another try
+// without them.
 fn try_again(
   draft: Draft,
   gotos_left: Int,
